@@ -1,0 +1,29 @@
+import ./hundredths
+import ./run { Mark, Run }
+
+// Makes a run from words such as "10.5 ?+2 31", where ? is a missing split and +2 is a penalty.
+pub fn timed(boat: Int, words: Str) -> Run {
+  var marks = List<Mark>()
+  for word in words.split(' ') {
+    (split, penalty) = word.cut('+')
+    marks.push(Mark {
+      split: hundredths.parse(split),
+      penalty: hundredths.parse(penalty else "0") else panic("that isn't a penalty"),
+    })
+  }
+
+  Run(boat, "Boat {boat}", marks)
+}
+
+// What happened in one section of a generated run.
+pub data Effort { took: u8, penalty: u8, is_timed: Bool }
+
+pub fn paddled(boat: Int, efforts: [Effort]) -> Run {
+  var marks = List<Mark>(), clock = 0
+  for effort in efforts {
+    clock += Int(effort.took) + 1
+    marks.push(Mark { split: if effort.is_timed { clock } else { none }, penalty: effort.penalty })
+  }
+
+  Run(boat, "Boat {boat}", marks)
+}

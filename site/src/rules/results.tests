@@ -1,0 +1,14 @@
+import ./fixtures { timed }
+
+fn order(runs: [Run]) -> List<(Int, Int?)> { standings(runs).map(it => (it.run.boat, it.place)) }
+
+test "a penalty drops the quickest run behind a clean one, by a hundredth" {
+  expect order([timed(1, "10+2 20"), timed(2, "11 21.99")]) == [(2, 1), (1, 2)]
+}
+
+test "a tie shares its place, and a run with no finish time comes last with none" {
+  runs = [timed(1, "5 ?"), timed(2, "10 23"), timed(3, "10+2 20.1"), timed(4, "? 22.1")]
+  expect order(runs) == [(3, 1), (4, 1), (2, 3), (1, none)]
+}
+
+expect order([]).is_empty()

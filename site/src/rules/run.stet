@@ -1,0 +1,51 @@
+// One paddler's timed run. A course has a mark at each gate and one at the finish, and section n is
+// the water that leads to mark n, so a gate's penalty belongs to the section that ends there.
+import ./hundredths { Hundredths }
+
+// `split` is the stopwatch's time since the start, without penalties, or none if it was missed.
+pub data Mark { split: Hundredths? = none, penalty: Hundredths = 0 }
+
+// `boat` is the number that the run wears, which tells apart two runs by the same paddler.
+pub type Run { pub readonly boat: Int, pub readonly name: Text, pub readonly marks: List<Mark> }
+  claim @marks.size >= 1 and is_in_order(@marks)
+
+pub fn Run.new(boat: Int, take name: Text, take marks: List<Mark>) -> Run {
+  require marks.size >= 1 and is_in_order(marks)
+
+  Run { boat, name, marks }
+}
+
+// Whether every split is after the start, and after all the splits upstream of it.
+pub fn is_in_order(marks: [Mark]) -> Bool {
+  every later in 0..marks.size {
+    match marks[later].split {
+      some(split) => split > 0
+        and every earlier in 0..later { (marks[earlier].split else 0) < split }
+      none => true
+    }
+  }
+}
+
+// The stopwatch's time at the finish, without penalties.
+pub fn Run.time(self) -> Hundredths? { @marks[@marks.size - 1].split }
+
+// The penalties of all the gates upstream of a mark.
+pub fn Run.penalties_before(self, mark: Size) -> Int { @marks[..mark].sum(it => Int(it.penalty)) }
+
+pub fn Run.penalties(self) -> Int { @penalties_before(@marks.size) }
+
+// The time that the run is ranked by. A penalty counts even if its gate's split is missing.
+pub fn Run.total(self) -> Int? {
+  spec finish = @marks[@marks.size - 1].split
+  claim (result is none) == (finish is none)
+  claim if finish is some(time) { result == time + @marks.sum(it => Int(it.penalty)) }
+
+  try @time() + @penalties()
+}
+
+// How long a section took, with its penalty. That needs the splits at both of its ends.
+pub fn Run.section_time(self, section: Size) -> Int? {
+  entered = if section == 0 { 0 } else { try @marks[section - 1].split }
+  left = try @marks[section].split
+  left - entered + @marks[section].penalty
+}
