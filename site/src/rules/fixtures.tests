@@ -1,4 +1,5 @@
 import ./hundredths
+import ./race { Race }
 import ./run { Mark, Run }
 
 // Makes a run from words such as "10.5 ?+2 31", where ? is a missing split and +2 is a penalty.
@@ -26,4 +27,12 @@ pub fn paddled(boat: Int, efforts: [Effort]) -> Run {
   }
 
   Run(boat, "Boat {boat}", marks)
+}
+
+// The boats are numbered from 1.
+pub fn race_of(runs: [Str]) -> Race {
+  var race = Race("Test race", timed(1, runs[0]).marks.size - 1)
+  for i, words in runs { race.put(timed(i + 1, words)) }
+
+  race
 }

@@ -1,0 +1,82 @@
+// The ideal run, stitched together from everyone's best sections.
+import ./race { Race }
+import ./run { Run }
+
+// One of the ghost's sections. `supplier` is a position among the race's runs, and `time` includes
+// that run's penalty.
+pub data Stitch { supplier: Size, time: Int }
+
+// There's an item for each section, which is none if no run was timed through it.
+pub data Ghost { stitches: List<Stitch?> }
+
+pub fn Ghost.of(race: Race) -> Ghost {
+  claim result.stitches.size == race.gates + 1
+  claim every section, stitch in result.stitches { stitch == best_in(race.runs, section) }
+
+  Ghost { stitches: List.filled_by(race.sections(), section => best_in(race.runs, section)) }
+}
+
+// If several runs are equally quick, the one that was entered first supplies the section.
+pub fn best_in(runs: [Run], section: Size) -> Stitch? {
+  require every run in runs { section < run.marks.size }
+  claim (result is none) == every run in runs { not has_both_splits(run, section) }
+  claim if result is some(best) {
+    best.supplier < runs.size
+      and has_both_splits(runs[best.supplier], section)
+      and best.time == with_penalty(runs[best.supplier], section)
+      and every run in runs {
+        if has_both_splits(run, section) { best.time <= with_penalty(run, section) }
+      }
+  }
+
+  supplier = try runs.find_min_by(
+    run => (run.section_time(section) is none, run.section_time(section) else 0)
+  )
+  Stitch { supplier, time: try runs[supplier].section_time(section) }
+}
+
+// A ghost that lacks a section has no total.
+pub fn Ghost.total(self) -> Int? {
+  claim (result is none) == any stitch in @stitches { stitch is none }
+
+  if @stitches.any(stitch => stitch is none) { return none }
+  @stitches.sum(stitch => stitch?.time else 0)
+}
+
+pub fn Ghost.sections_from(self, supplier: Size) -> Int {
+  @stitches.count(stitch => stitch?.supplier == supplier)
+}
+
+spec fn has_both_splits(run: Run, section: Int) -> Bool {
+  run.marks[section].split is not none
+    and (section == 0 or run.marks[section - 1].split is not none)
+}
+
+spec fn with_penalty(run: Run, section: Int) -> Int {
+  split_before(run, section + 1) - split_before(run, section) + run.marks[section].penalty
+}
+
+spec fn split_before(run: Run, section: Int) -> Int {
+  if section == 0 { 0 } else { run.marks[section - 1].split else 0 }
+}
+
+// An ideal that a real paddler could beat would be no ideal. This needs all of the run's splits,
+// since a run may have been the quickest through sections that it can't supply.
+pub proof fn no_fully_timed_run_beats_the_ghost(race: Race, run: Run) {
+  require race.runs.has(run) and every mark in run.marks { mark.split is not none }
+  claim Ghost.of(race).total() is some(ideal) and run.total() is some(total) and ideal <= total
+
+  stays_ahead(Ghost.of(race), run, race.sections())
+}
+
+proof fn stays_ahead(ghost: Ghost, run: Run, sections: Int) {
+  require 0 <= sections <= run.marks.size == ghost.stitches.size
+  require every section, stitch in ghost.stitches {
+    (stitch?.time else 0) <= with_penalty(run, section)
+  }
+
+  claim ghost.stitches[..sections].sum(stitch => stitch?.time else 0)
+    <= split_before(run, sections) + run.marks[..sections].sum(it => Int(it.penalty))
+
+  if sections > 0 { stays_ahead(ghost, run, sections - 1) }
+}

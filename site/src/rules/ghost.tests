@@ -1,0 +1,40 @@
+import ./fixtures { Effort, paddled, race_of }
+
+fn stitched(runs: [Str]) -> List<(Int, Int)?> {
+  Ghost.of(race_of(runs)).stitches.map(stitch => stitch.map(it => (Int(it.supplier), it.time)))
+}
+
+test "a penalty can cost the quickest run its section" {
+  expect stitched(["9+2 18", "10 20"]) == [(1, 1000), (0, 900)]
+  expect Ghost.of(race_of(["9+2 18", "10 20"])).total() == 1900
+}
+
+test "a run that's quickest even with its penalty supplies the section, penalty and all" {
+  expect stitched(["7+2 18", "10 20"]) == [(0, 900), (1, 1000)]
+}
+
+test "a missing split rules out the sections on both sides of it" {
+  expect stitched(["? 2 5", "10 20 30"]) == [(1, 1000), (1, 1000), (0, 300)]
+}
+
+test "a tie goes to the run that was entered first" {
+  expect stitched(["11 30", "10 20", "8+2 18"]) == [(1, 1000), (1, 1000)]
+}
+
+test "the ghost has no total if nobody can supply a section" {
+  expect stitched(["? 20 30", "10 ? 30"]) == [(1, 1000), none, (0, 1000)]
+  expect Ghost.of(race_of(["? 20 30", "10 ? 30"])).total() is none
+  expect Ghost.of(Race("Empty", 3)).total() is none
+}
+
+test "the ghost's sections are the least of the efforts that were timed" (
+  field: List<[Effort; 4]>,
+) {
+  var race = Race("Generated", 3)
+  for boat, efforts in field { race.put(paddled(boat + 1, efforts)) }
+
+  for section, stitch in Ghost.of(race).stitches {
+    seen = field.filter(it => it[section].is_timed and (section == 0 or it[section - 1].is_timed))
+    expect stitch?.time == seen.map(it => Int(it[section].took) + 1 + it[section].penalty).min()
+  }
+}
