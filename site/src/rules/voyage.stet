@@ -1,0 +1,119 @@
+// The replay: where a boat is at each hundredth of a second after they all launch together.
+import ./ghost { Ghost }
+import ./hundredths { Hundredths, second }
+import ./race { Race }
+import ./run { Mark, Run }
+
+// A boat paddles down a section, and then spins in the eddy at its gate for as long as its penalty.
+pub data Leg { paddling: Hundredths, eddy: Hundredths }
+
+pub type Position =
+  | paddling(section: Size, elapsed: Int)
+  | in_eddy(section: Size, elapsed: Int)
+  | at_rest
+
+spec fn time_taken(legs: [Leg]) -> Int { legs.sum(leg => Int(leg.paddling) + leg.eddy) }
+
+pub fn duration(legs: [Leg]) -> Int {
+  claim result == time_taken(legs)
+
+  legs.sum(leg => Int(leg.paddling) + leg.eddy)
+}
+
+pub fn position_at(legs: [Leg], clock: Int) -> Position {
+  require clock >= 0
+  claim (result is :at_rest) == (clock >= time_taken(legs))
+
+  // A boat is in a gate's eddy from when it gets there until its penalty is over, and only then.
+  claim every section, leg in legs {
+    since = clock - time_taken(legs[..section]) - leg.paddling
+    (result is :in_eddy(at, _) and at == section) == (0 <= since < leg.eddy)
+  }
+
+  var elapsed = clock
+  for section, leg in legs {
+    invariant 0 <= elapsed == clock - time_taken(legs[..section])
+
+    if elapsed < leg.paddling { return :paddling(section, elapsed) }
+    elapsed -= leg.paddling
+    if elapsed < leg.eddy { return :in_eddy(section, elapsed) }
+    elapsed -= leg.eddy
+  }
+
+  :at_rest
+}
+
+// A run with no finish time stops at its last split. `pace` is only used to place the boat where a
+// split is missing, and never changes a result.
+pub fn legs_of(run: Run, pace: [Weight]) -> List<Leg> {
+  require pace.size == run.marks.size
+  claim result.size <= run.marks.size
+  claim every section, leg in result { leg.eddy == run.marks[section].penalty }
+  claim every section, mark in run.marks {
+    if mark.split is some(split) {
+      section < result.size and result[..section + 1].sum(leg => leg.paddling) == split
+    }
+  }
+
+  claim if run.total() is some(total) { time_taken(result) == total }
+
+  var legs = List<Leg>(), clock = 0
+  for section, mark in run.marks {
+    invariant legs.size == section and clock == legs.sum(leg => leg.paddling)
+    invariant time_taken(legs) == clock + run.marks[..section].sum(it => Int(it.penalty))
+
+    paddling = time_to_next(run.marks[section..], pace[section..], clock) else break
+    legs.push(Leg { paddling, eddy: mark.penalty })
+    clock += paddling
+  }
+
+  legs
+}
+
+// The time to the first of these marks. If its split is missing, that's its share of the time to
+// the next one that has a split.
+fn time_to_next(ahead: [Mark], pace: [Weight], clock: Int) -> Int? {
+  timed = try ahead.find_where(mark => mark.split is not none)
+  remaining = try ahead[timed].split - clock
+  if timed == 0 { return remaining }
+  remaining * pace[0] / pace[..timed + 1].sum(it => Int(it))
+}
+
+// How long a section usually takes, next to the others.
+pub type Weight = Int where it > 0
+
+// Slalom gates tend to be about this far apart.
+const usual_section = 6 * second
+
+// The field's middle time for each section, without penalties.
+pub fn pace_of(race: Race) -> List<Weight> {
+  List.filled_by(race.sections(), section => {
+    times = race.runs.filter_map(run => try run.section_time(section) - run.marks[section].penalty)
+    if times.is_empty() { usual_section } else { times.sorted()[times.size / 2] }
+  })
+}
+
+// The ghost stops short of the first section that nobody can supply.
+pub fn ghost_legs(ghost: Ghost, runs: [Run]) -> List<Leg> {
+  claim if ghost.total() is some(total) { time_taken(result) == total }
+
+  var legs = List<Leg>()
+  for section, supplied in ghost.stitches {
+    invariant time_taken(legs) == ghost.stitches[..section].sum(stitch => stitch?.time else 0)
+
+    stitch = supplied else break
+    eddy = runs[stitch.supplier].marks[section].penalty
+    legs.push(Leg { paddling: stitch.time - eddy, eddy })
+  }
+
+  legs
+}
+
+// Someone who watches the replay never sees a boat get home while one that beat it is still racing.
+pub proof fn boats_finish_in_order(winner: Run, loser: Run, pace: [Weight], clock: Int) {
+  require pace.size == winner.marks.size == loser.marks.size and clock >= 0
+  require winner.total() is some(quicker) and loser.total() is some(slower) and quicker <= slower
+  claim if legs_of(winner, pace) returns ahead and legs_of(loser, pace) returns behind {
+    if position_at(behind, clock) is :at_rest { position_at(ahead, clock) is :at_rest }
+  }
+}

@@ -1,0 +1,40 @@
+import ./fixtures { Effort, paddled, race_of, timed }
+
+test "a boat spins for exactly its penalty, and is home at its total" {
+  legs = legs_of(timed(1, "10+2 20"), [1, 1])
+  expect position_at(legs, 999) == :paddling(0, 999)
+  expect position_at(legs, 1000) == :in_eddy(0, 0)
+  expect position_at(legs, 1199) == :in_eddy(0, 199)
+  expect position_at(legs, 1200) == :paddling(1, 0)
+  expect position_at(legs, 2199) == :paddling(1, 999)
+  expect position_at(legs, 2200) == :at_rest
+}
+
+test "a boat keeps the field's pace past a missing split, and still serves its penalty there" {
+  race = race_of(["?+2 40", "5+50 20"])
+  expect pace_of(race) == [500, 1500]
+  expect legs_of(race.runs[0], pace_of(race))
+    == [Leg { paddling: 1000, eddy: 200 }, Leg { paddling: 3000, eddy: 0 }]
+}
+
+test "a run with no finish time stops at its last split" {
+  expect legs_of(timed(1, "? 10 ? ?"), [1, 1, 1, 1]).map(leg => leg.paddling) == [500, 500]
+  expect legs_of(timed(1, "? ?"), [1, 1]).is_empty()
+}
+
+test "the ghost serves a penalty that comes with its section, and stops where nobody was timed" {
+  race = race_of(["7+2 ? 30 40", "10 ? 30 40"])
+  expect ghost_legs(Ghost.of(race), race.runs) == [Leg { paddling: 700, eddy: 200 }]
+}
+
+test "any race can be replayed" (field: List<[Effort; 5]>) {
+  var race = Race("Generated", 4)
+  for boat, efforts in field { race.put(paddled(boat + 1, efforts)) }
+
+  for run in race.runs {
+    expect (legs_of(run, pace_of(race)).size == 5) == (run.total() is not none)
+  }
+
+  ghost = Ghost.of(race)
+  expect (ghost_legs(ghost, race.runs).size == 5) == (ghost.total() is not none)
+}
