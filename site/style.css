@@ -21,3 +21,17 @@ main {
 
 h1 { font-size: 1.75rem; font-style: italic; font-weight: 500 }
 h2 { font-size: 1.4rem; font-weight: 500 }
+
+.panel { overflow: hidden; border: 1px solid var(--border); border-radius: 0.9rem; background: var(--card) }
+
+.paint-1 { --paint: #ffc53d }
+.paint-2 { --paint: #c4a7ff }
+.paint-3 { --paint: #ff7a8a }
+.paint-4 { --paint: #a3e858 }
+.paint-5 { --paint: #ff9a4d }
+.paint-6 { --paint: #7cc4ff }
+.paint-7 { --paint: #ff9de2 }
+.paint-8 { --paint: #5eead4 }
+.paint-9 { --paint: #f4f08a }
+.paint-0 { --paint: #d8b799 }
+.paint-ghost { --paint: var(--mist) }

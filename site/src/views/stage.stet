@@ -1,6 +1,7 @@
 // The big picture.
 import ../geometry/river { Frame, River }
 import ../state/club
+import ./boats { Boats, Thread }
 import ./landscape { Course, Rocks, Water, Woods }
 
 fn fitting_frame() -> Frame {
@@ -24,5 +25,7 @@ pub view Stage() {
     <Water river={@meander}/>
     <Rocks river={@meander}/>
     <Course river={@meander}/>
+    if club.boats.first() is some(ghost) { <Thread ghost={ghost} river={@meander}/> }
+    <Boats boats={club.boats} river={@meander}/>
   </svg>
 }

@@ -1,0 +1,65 @@
+import test_tabs { BrowserTab, css, open_tab, wait }
+import ./helpers { place, seek }
+
+with test_tabs
+
+fn clock(tab: BrowserTab) -> F64 {
+  tab.texts(css(".clock"))[0].to_float() else panic("that isn't a time")
+}
+
+test "the clock runs at the chosen speed, and stands still while it's paused" {
+  tab = open_tab("/")
+  tab.click("Launch")
+  wait(1s)
+  expect 3.8 < clock(tab) < 4.1
+  tab.click("1×")
+  wait(1s)
+  tab.click("Pause")
+  paused_at = clock(tab)
+  wait(1s)
+  expect 4.8 < paused_at < 5.1 and clock(tab) == paused_at
+  tab.click("Resume")
+  tab.click("Back to the start")
+  wait(1s)
+  expect clock(tab) == 0.0 and tab.is_visible("Launch")
+}
+
+test "the replay ends as the last boat finishes, and can be run again" {
+  tab = open_tab("/")
+  seek(tab, 14_600)
+  tab.click("Resume")
+  wait(1s)
+  expect clock(tab) == 147.08
+  tab.click("Race again")
+  wait(500ms)
+  expect 1.8 < clock(tab) < 2.1
+}
+
+test "Tom spins at gate 5 for his two seconds, and Jun at gate 9 for fifty" {
+  tab = open_tab("/")
+  for (time, eddies) in [
+    (3466, ""), (3467, "+2 s"), (3666, "+2 s"), (3667, ""), (11_846, "+50 s"), (11_847, ""),
+  ] {
+    seek(tab, time)
+    expect tab.texts(css(".eddy")).join(" ") == eddies
+  }
+
+  // Halfway through the penalty, his bow has swung round to face upstream.
+  seek(tab, 3467)
+  entered = place(tab, ".kayak.paint-1 .body")
+  expect entered.distance_to(place(tab, ":nth-child(5 of .gate)")) < 15.0
+  seek(tab, 3567)
+  expect place(tab, ".kayak.paint-1 .body").distance_to(entered) > 50.0
+  seek(tab, 3667)
+  expect place(tab, ".kayak.paint-1 .body") == entered
+}
+
+test "the ghost's thread has the color of each section's supplier, as far as it has paddled" {
+  tab = open_tab("/")
+  seek(tab, 574)
+  expect tab.count(css(".seam")) == 2
+  seek(tab, 8897)
+  for i, boat in [2, 4, 1, 2, 6, 3, 2, 5, 3, 1, 6, 1, 1] {
+    expect tab.count(css(".paint-{boat}:nth-child({i + 1} of .seam)")) == 1
+  }
+}

@@ -1,0 +1,39 @@
+// All the boats that launch together: one for each run, and the ghost.
+import ./ghost { Ghost }
+import ./race { Race }
+import ./voyage { Leg, ghost_legs, legs_of, pace_of, position_at }
+
+pub type Crew = ghost | paddler(boat: Int)
+
+pub data Boat { key crew: Crew, name: Text, legs: List<Leg>, total: Int? }
+
+// The ghost comes first. It stays ashore until there's a run to make it from.
+pub fn launch(race: Race) -> List<Boat> {
+  if race.runs.is_empty() { return [] }
+  (ghost, pace) = (Ghost.of(race), pace_of(race))
+  var boats: List<Boat> = [
+    Boat { crew: :ghost, name: "Ghost", legs: ghost_legs(ghost, race.runs), total: ghost.total() },
+  ]
+
+  for run in race.runs {
+    boats.push(Boat {
+      crew: :paddler(run.boat),
+      name: run.name,
+      legs: legs_of(run, pace),
+      total: run.total(),
+    })
+  }
+
+  boats
+}
+
+// How many sections the boat has behind it, with a fraction for the one that it's in.
+pub fn Boat.progress(self, clock: Int) -> F64 {
+  match position_at(@legs, clock) {
+    :paddling(section, elapsed) => F64(section) + F64(elapsed) / F64(@legs[section].paddling)
+    :in_eddy(section, _) => F64(section + 1)
+    :at_rest => F64(@legs.size)
+  }
+}
+
+pub fn Boat.is_home(self, clock: Int) -> Bool { @total is some(total) and total <= clock }

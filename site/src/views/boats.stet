@@ -1,0 +1,103 @@
+// The boats, their eddies and the ghost's trail.
+import ../geometry/motion
+import ../geometry/point { Point, path_through }
+import ../geometry/river { River }
+import ../rules/fleet { Boat }
+import ../rules/hundredths { show_short }
+import ../rules/voyage { position_at }
+import ../state/club
+import ../state/playback
+import ./paint { paint_of }
+
+pub view Boats(boats: [Boat], river: River) {
+  for i, boat in boats {
+    <Kayak boat={boat} river={river} lane={motion.lane(i, boats.size)}/>
+  }
+}
+
+view Kayak(boat: Boat, river: River, lane: F64) {
+  live position = position_at(boat.legs, playback.clock)
+  live bow = motion.bow(boat, playback.clock, river, lane)
+  live is_paddling = playback.clock > 0 and @position is :paddling(_, _)
+
+  // Adding the lane keeps the paddlers out of step with each other.
+  live stroke = if @is_paddling {
+    42.0 * (F64(playback.clock) / 32.0 + lane * 20.0).sin()
+  } else {
+    55.0
+  }
+
+  <g class="kayak {paint_of(boat.crew)}" class.ghostly={boat.crew is :ghost}>
+    if @position is :in_eddy(section, elapsed) {
+      <Eddy
+        at={motion.eddy_at(river, section + 1, lane)}
+        elapsed={elapsed}
+        penalty={boat.legs[section].eddy}
+      />
+    }
+    <g class="body" transform={@bow.transform()}>
+      if @is_paddling { <path class="wake" d="M-4 0L-78-11L-58 0L-78 11Z"/> }
+      <path class="hull" d="M0 0C-14-9-38-9-52 0C-38 9-14 9 0 0Z"/>
+      <g transform="translate(-24 0) rotate({@stroke.to_fixed(0)})">
+        <path class="shaft" d="M0-17V17"/>
+        <path class="blades" d="M0-19V-14M0 14V19"/>
+      </g>
+    </g>
+    <g transform="translate({motion.cockpit(@bow).pair()})">
+      match boat.crew {
+        :paddler(number) => {
+          <circle class="helmet" r="8"/>
+          <text class="digits">{number}</text>
+        }
+        :ghost => {
+          <path class="sheet" d="M-8 9V-3A8 8 0 0 1 8-3V9L4 6L0 9L-4 6Z"/>
+          <path class="eyes" d="M-3-4V-2M3-4V-2"/>
+        }
+      }
+    </g>
+  </g>
+}
+
+// The ring round the eddy runs out with the penalty.
+view Eddy(at: Point, elapsed: Int, penalty: Int) {
+  <g class="eddy" transform="translate({at.pair()})">
+    <circle class="pool" r="34"/>
+    for arm in 0..4 {
+      <path
+        class="swirl"
+        d="M4 0A14 14 0 0 0-12-16A24 24 0 0 0-28 8"
+        transform="rotate({(arm * 90 + elapsed) % 360})"
+      />
+    }
+    <circle
+      class="countdown"
+      r="34"
+      pathLength={penalty}
+      stroke-dasharray="{penalty - elapsed} {penalty}"
+      transform="rotate(-90)"
+    />
+    <text class="cost" y="-50">"+{show_short(penalty)} s"</text>
+  </g>
+}
+
+// The ghost sews a thread down the river, in the color of whoever supplied each section.
+pub view Thread(ghost: Boat, river: River) {
+  live progress = ghost.progress(playback.clock)
+
+  for section, supplied in club.ideal.stitches key section {
+    stitch = supplied else continue
+    if @progress <= F64(section) { continue }
+    <Seam
+      river={river}
+      from={F64(section)}
+      to={min(@progress, F64(section + 1))}
+      boat={club.race.runs[stitch.supplier].boat}
+    />
+  }
+}
+
+view Seam(river: River, from: F64, to: F64, boat: Int) {
+  live points = river.line(river.step_at(from), river.step_at(to))
+
+  <path class="seam {paint_of(:paddler(boat))}" d={path_through(@points)}/>
+}
