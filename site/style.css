@@ -35,3 +35,15 @@ h2 { font-size: 1.4rem; font-weight: 500 }
 .paint-9 { --paint: #f4f08a }
 .paint-0 { --paint: #d8b799 }
 .paint-ghost { --paint: var(--mist) }
+
+.bib {
+  display: inline-grid;
+  flex: none;
+  place-items: center;
+  min-width: 1.5rem;
+  height: 1.5rem;
+  border-radius: 0.75rem;
+  background: var(--paint);
+  color: var(--night);
+  font: 700 0.8rem/1 var(--font-sans);
+}

@@ -1,14 +1,18 @@
 import widgets/tooltips
+import ./views/lineup { Lineup }
 import ./views/stage { Stage }
 import ./views/transport { Transport }
 
 view Page() {
   <main class="dark">
     <h1>"Ghosts on the Slalom"</h1>
-    <section class="panel" aria-label="Replay">
-      <Stage/>
-      <Transport/>
-    </section>
+    <div class="arena">
+      <section class="panel" aria-label="Replay">
+        <Stage/>
+        <Transport/>
+      </section>
+      <Lineup/>
+    </div>
     <tooltips.Tooltips/>
   </main>
 }

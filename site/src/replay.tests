@@ -63,3 +63,25 @@ test "the ghost's thread has the color of each section's supplier, as far as it 
     expect tab.count(css(".paint-{boat}:nth-child({i + 1} of .seam)")) == 1
   }
 }
+
+fn rank(tab: BrowserTab, boat: Str) -> Text {
+  style = tab.attribute(css(".entrant.paint-{boat}"), "style") else ""
+  style.replace("--rank:", "").replace(";", "").trim()
+}
+
+test "the list follows the race, and Maya is home four hundredths before Tom" {
+  tab = open_tab("/")
+  expect tab.texts(css(".doing")).all(it => it == "At the start")
+  seek(tab, 3500)
+  expect tab.texts(css(".doing"))[..4]
+    == ["To gate 6", "In the eddy at gate 5", "To gate 5", "To gate 5"]
+  expect ["ghost", "1", "6", "3", "4", "2", "5"].map(boat => rank(tab, boat)).join("") == "0123456"
+  seek(tab, 9641)
+  expect tab.texts(css(".entrant .total")) == ["88.97"]
+  seek(tab, 9645)
+  expect tab.texts(css(".entrant .total")) == ["88.97", "96.42"]
+  seek(tab, 14_708)
+  expect ["ghost", "3", "1", "2", "4", "5", "6"].map(boat => rank(tab, boat)).join("") == "0123456"
+  expect tab.texts(css(".doing"))[..4]
+    == ["The ideal run", "Finished 2nd", "Finished 3rd", "Finished 1st"]
+}

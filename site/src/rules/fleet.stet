@@ -1,11 +1,12 @@
 // All the boats that launch together: one for each run, and the ghost.
 import ./ghost { Ghost }
 import ./race { Race }
+import ./results { place_of }
 import ./voyage { Leg, ghost_legs, legs_of, pace_of, position_at }
 
 pub type Crew = ghost | paddler(boat: Int)
 
-pub data Boat { key crew: Crew, name: Text, legs: List<Leg>, total: Int? }
+pub data Boat { key crew: Crew, name: Text, legs: List<Leg>, total: Int?, place: Int? = none }
 
 // The ghost comes first. It stays ashore until there's a run to make it from.
 pub fn launch(race: Race) -> List<Boat> {
@@ -21,6 +22,7 @@ pub fn launch(race: Race) -> List<Boat> {
       name: run.name,
       legs: legs_of(run, pace),
       total: run.total(),
+      place: place_of(run, race.runs),
     })
   }
 
@@ -37,3 +39,9 @@ pub fn Boat.progress(self, clock: Int) -> F64 {
 }
 
 pub fn Boat.is_home(self, clock: Int) -> Bool { @total is some(total) and total <= clock }
+
+// The boats by how far they've got, and those that are home by when they got there.
+pub fn running_order(boats: [Boat], clock: Int) -> List<Crew> {
+  in_order = boats.sorted_by(boat => (-boat.progress(clock), min(boat.total else clock, clock)))
+  in_order.map(boat => boat.crew)
+}

@@ -1,4 +1,5 @@
 // A boat's color and number, which are the same everywhere on the page.
+import icons { Icon }
 import ../rules/fleet { Crew }
 
 // This class sets the CSS variable --paint. The colors are in style.css.
@@ -7,4 +8,13 @@ pub fn paint_of(crew: Crew) -> HtmlName {
     :ghost => "paint-ghost"
     :paddler(boat) => "paint-{boat.floor_mod(10)}"
   }
+}
+
+pub view Bib(crew: Crew) {
+  <span class="bib {paint_of(crew)}">
+    match crew {
+      :ghost => <Icon name={icons.ghost}/>
+      :paddler(boat) => "{boat}"
+    }
+  </span>
 }

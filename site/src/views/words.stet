@@ -1,0 +1,17 @@
+// Wording that several views share.
+
+pub fn mark_name(mark: Int, gates: Int) -> Text {
+  if mark == gates { "the finish" } else { "gate {mark + 1}" }
+}
+
+pub fn ordinal(place: Int) -> Text { "{place}{suffix(place / 10 % 10, place % 10)}" }
+
+table suffix(tens: Int, units: Int) -> Str {
+  1 | _ => "th"
+  _ | 1 => "st"
+  _ | 2 => "nd"
+  _ | 3 => "rd"
+  _ | _ => "th"
+}
+
+expect [1, 2, 3, 4, 11, 12, 21].map(ordinal).join(" ") == "1st 2nd 3rd 4th 11th 12th 21st"
