@@ -1,32 +1,48 @@
 // All the boats that launch together: one for each run, and the ghost.
+import ./duel { Checkpoints }
 import ./ghost { Ghost }
 import ./race { Race }
 import ./results { place_of }
-import ./voyage { Leg, ghost_legs, legs_of, pace_of, position_at }
+import ./run { Run }
+import ./voyage { Leg, Weight, ghost_legs, legs_of, pace_of, position_at }
 
 pub type Crew = ghost | paddler(boat: Int)
 
-pub data Boat { key crew: Crew, name: Text, legs: List<Leg>, total: Int?, place: Int? = none }
+pub data Boat {
+  key crew: Crew,
+  name: Text,
+  legs: List<Leg>,
+  checkpoints: Checkpoints,
+  total: Int?,
+  place: Int? = none,
+}
 
 // The ghost comes first. It stays ashore until there's a run to make it from.
 pub fn launch(race: Race) -> List<Boat> {
   if race.runs.is_empty() { return [] }
-  (ghost, pace) = (Ghost.of(race), pace_of(race))
-  var boats: List<Boat> = [
-    Boat { crew: :ghost, name: "Ghost", legs: ghost_legs(ghost, race.runs), total: ghost.total() },
-  ]
+  pace = pace_of(race)
+  [ghost_boat(Ghost.of(race), race.runs)] + race.runs.map(run => boat_for(run, race.runs, pace))
+}
 
-  for run in race.runs {
-    boats.push(Boat {
-      crew: :paddler(run.boat),
-      name: run.name,
-      legs: legs_of(run, pace),
-      total: run.total(),
-      place: place_of(run, race.runs),
-    })
+fn ghost_boat(ghost: Ghost, runs: [Run]) -> Boat {
+  Boat {
+    crew: :ghost,
+    name: "Ghost",
+    legs: ghost_legs(ghost, runs),
+    checkpoints: ghost.checkpoints(),
+    total: ghost.total(),
   }
+}
 
-  boats
+fn boat_for(run: Run, runs: [Run], pace: [Weight]) -> Boat {
+  Boat {
+    crew: :paddler(run.boat),
+    name: run.name,
+    legs: legs_of(run, pace),
+    checkpoints: run.checkpoints(),
+    total: run.total(),
+    place: place_of(run, runs),
+  }
 }
 
 // How many sections the boat has behind it, with a fraction for the one that it's in.

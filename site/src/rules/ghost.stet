@@ -1,4 +1,5 @@
 // The ideal run, stitched together from everyone's best sections.
+import ./duel { Checkpoints }
 import ./race { Race }
 import ./run { Run }
 
@@ -38,9 +39,18 @@ pub fn best_in(runs: [Run], section: Size) -> Stitch? {
 // A ghost that lacks a section has no total.
 pub fn Ghost.total(self) -> Int? {
   claim (result is none) == any stitch in @stitches { stitch is none }
+  claim if result is some(total) { total == @stitches.sum(stitch => stitch?.time else 0) }
 
-  if @stitches.any(stitch => stitch is none) { return none }
-  @stitches.sum(stitch => stitch?.time else 0)
+  @time_leaving(@stitches.size)
+}
+
+pub fn Ghost.checkpoints(self) -> Checkpoints {
+  List.filled_by(@stitches.size + 1, gate => @time_leaving(gate))
+}
+
+fn Ghost.time_leaving(self, gate: Size) -> Int? {
+  if @stitches[..gate].any(stitch => stitch is none) { return none }
+  @stitches[..gate].sum(stitch => stitch?.time else 0)
 }
 
 pub fn Ghost.sections_from(self, supplier: Size) -> Int {

@@ -26,6 +26,22 @@ pub fn place_of(run: Run, runs: [Run]) -> Int? {
   1 + runs.count(other => (other.total() else total) < total)
 }
 
+// Two boats that finished next to each other, and the time between them.
+pub data Contest { ahead: Int, behind: Int, margin: Int }
+
+// If several are equally close, this is the one that's highest up the results.
+pub fn closest_contest(runs: [Run]) -> Contest? {
+  in_order = standings(runs).map(it => it.run)
+  var contests = List<Contest>()
+  for i in 1..in_order.size {
+    (ahead, behind) = (in_order[i - 1], in_order[i])
+    (some(quicker), some(slower)) = (ahead.total(), behind.total()) else break
+    contests.push(Contest { ahead: ahead.boat, behind: behind.boat, margin: slower - quicker })
+  }
+
+  contests.min_by(contest => contest.margin)
+}
+
 spec fn beats(run: Run, other: Run) -> Bool {
   match (run.total(), other.total()) {
     (some(total), some(other_total)) => total < other_total

@@ -12,3 +12,9 @@ test "a tie shares its place, and a run with no finish time comes last with none
 }
 
 expect order([]).is_empty()
+
+test "the closest contest needn't be for first place, and needs two finishers" {
+  runs = [timed(1, "10+2 28.05"), timed(2, "10 20"), timed(3, "10 ?"), timed(4, "10 30")]
+  expect closest_contest(runs) == Contest { ahead: 4, behind: 1, margin: 5 }
+  expect closest_contest(runs[1..3]) is none
+}

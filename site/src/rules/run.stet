@@ -1,5 +1,6 @@
 // One paddler's timed run. A course has a mark at each gate and one at the finish, and section n is
 // the water that leads to mark n, so a gate's penalty belongs to the section that ends there.
+import ./duel { Checkpoints }
 import ./hundredths { Hundredths }
 
 // `split` is the stopwatch's time since the start, without penalties, or none if it was missed.
@@ -30,7 +31,7 @@ pub fn is_in_order(marks: [Mark]) -> Bool {
 pub fn Run.time(self) -> Hundredths? { @marks[@marks.size - 1].split }
 
 // The penalties of all the gates upstream of a mark.
-pub fn Run.penalties_before(self, mark: Size) -> Int { @marks[..mark].sum(it => Int(it.penalty)) }
+fn Run.penalties_before(self, mark: Size) -> Int { @marks[..mark].sum(it => Int(it.penalty)) }
 
 pub fn Run.penalties(self) -> Int { @penalties_before(@marks.size) }
 
@@ -48,4 +49,14 @@ pub fn Run.section_time(self, section: Size) -> Int? {
   entered = if section == 0 { 0 } else { try @marks[section - 1].split }
   left = try @marks[section].split
   left - entered + @marks[section].penalty
+}
+
+pub fn Run.checkpoints(self) -> Checkpoints {
+  claim result.size == @marks.size + 1 and result[@marks.size] == @total()
+
+  List.filled_by(@marks.size + 1, gate => @time_leaving(gate))
+}
+
+fn Run.time_leaving(self, gate: Size) -> Int? {
+  if gate == 0 { 0 } else { try @marks[gate - 1].split + @penalties_before(gate) }
 }
