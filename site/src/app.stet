@@ -1,4 +1,5 @@
 import widgets/tooltips
+import ./views/caption { Caption }
 import ./views/lineup { Lineup }
 import ./views/stage { Stage }
 import ./views/transport { Transport }
@@ -8,6 +9,7 @@ view Page() {
     <h1>"Ghosts on the Slalom"</h1>
     <div class="arena">
       <section class="panel" aria-label="Replay">
+        <Caption/>
         <Stage/>
         <Transport/>
       </section>

@@ -87,3 +87,13 @@ pub fn River.line(self, from: F64, to: F64, across: F64 = 0.0) -> List<Point> {
   steps = (to - from).ceil().to_int_clamped(1, @points.size)
   List.filled_by(steps + 1, i => @pose(from + (to - from) * F64(i) / F64(steps), across: across).at)
 }
+
+// The shape that's partway to another. The river of a different course has nothing to bend from.
+pub fn River.toward(self, other: River, share: F64) -> River {
+  if @sections != other.sections { return other }
+  River {
+    points: List.filled_by(@points.size, i => @points[i].toward(other.points[i], share)),
+    sections: @sections,
+    width: @width + (other.width - @width) * share,
+  }
+}

@@ -30,3 +30,7 @@ li { position: absolute; inset: 0 0 auto; margin: 0; translate: 0 calc(var(--ran
 .who > * { overflow: hidden; text-overflow: ellipsis; white-space: nowrap }
 .doing { color: var(--muted-foreground) }
 .total { color: var(--paint); font-size: 1.1rem; font-weight: 700 }
+
+.tile:hover { border-color: color-mix(in srgb, var(--paint) 45%, transparent) }
+.tile[aria-pressed="true"] { border-color: var(--paint); background: color-mix(in srgb, var(--paint) 18%, var(--card)) }
+.hint { min-height: 2.8em; font-size: 0.85rem; line-height: 1.4; overflow-wrap: anywhere }

@@ -1,9 +1,11 @@
 // The boats in their running order, beside the river.
+import icons { Icon }
 import ../rules/fleet { Boat, running_order }
 import ../rules/hundredths { show }
 import ../rules/voyage { position_at }
 import ../state/club
 import ../state/playback
+import ../state/selection
 import ./paint { Bib, paint_of }
 import ./words { mark_name, ordinal }
 
@@ -12,6 +14,13 @@ pub view Lineup() {
 
   <aside class="panel">
     <h2>"On the water"</h2>
+    <p class="hint muted" role="status">
+      match selection.picked {
+        [] => "Pick two boats to bend the river into a chart of their contest."
+        [only] => "Now pick a rival for {only.name}."
+        [first, ..] => "Pick another boat to try against {first.name}."
+      }
+    </p>
     // The rows slide to their ranks, but keep their order in the markup so as not to lose the
     // focus.
     <div class="scroller">
@@ -23,11 +32,26 @@ pub view Lineup() {
         }
       </ul>
     </div>
+    if selection.closest is some(contest) {
+      <button on.click={selection.pick_closest()}>
+        <Icon name={icons.swords}/>"Closest contest: {show(contest.margin)} s"
+      </button>
+    }
   </aside>
 }
 
 view Entrant(boat: Boat) {
-  <div class="tile">
+  live label = match boat.crew {
+    :ghost => "Compare the ghost"
+    :paddler(number) => "Compare {boat.name}, boat {number}"
+  }
+
+  <button
+    class="plain tile"
+    aria-label={@label}
+    aria-pressed={selection.is_picked(boat.crew)}
+    on.click={selection.toggle(boat.crew)}
+  >
     <Bib crew={boat.crew}/>
     <span class="who">
       <strong>{boat.name}</strong>
@@ -36,7 +60,7 @@ view Entrant(boat: Boat) {
     if boat.is_home(playback.clock) and boat.total is some(total) {
       <span class="total">{show(total)}</span>
     }
-  </div>
+  </button>
 }
 
 fn doing(boat: Boat, clock: Int, gates: Int) -> Text {

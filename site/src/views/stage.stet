@@ -1,31 +1,79 @@
-// The big picture.
+// The big picture, which is the river or the chart that it bends into.
+import ../geometry/chart { Chart }
+import ../geometry/point { ease }
 import ../geometry/river { Frame, River }
 import ../state/club
+import ../state/selection
 import ./boats { Boats, Thread }
+import ./gap_chart { Gains, Grid, Leads }
 import ./landscape { Course, Rocks, Water, Woods }
+
+const bending_ms = 1100.0
 
 fn fitting_frame() -> Frame {
   if Window.size().0 < 640 { :tall } else { :wide }
 }
 
-pub view Stage() {
-  var frame = fitting_frame()
-  live sections = club.race.sections()
-  live meander = River.meandering(@frame, @sections)
+var frame = fitting_frame()
 
-  task follow_window {
+live sections = club.race.sections()
+live meander = River.meandering(@frame, @sections)
+live plot = selection.head_to_head.map(pair => Chart(@frame, @sections, pair.stretches))
+
+// The river as it's drawn now, which is on its way to the shape that's wanted.
+live wanted = @plot?.river() else @meander
+var drawn = @meander
+
+task follow_window {
+  loop {
+    await Window.wait_for(["resize"])
+    @frame = fitting_frame()
+  }
+}
+
+task bend {
+  restart on @wanted
+
+  from = @drawn
+  if from != @wanted and not Window.matches_media("(prefers-reduced-motion: reduce)") {
+    began = await Window.next_frame()
     loop {
-      await Window.wait_for(["resize"])
-      @frame = fitting_frame()
+      share = (await Window.next_frame() - began) / bending_ms
+      if share >= 1.0 { break }
+      @drawn = from.toward(@wanted, ease(share))
     }
   }
 
-  <svg class="stage" viewBox="0 0 {@frame.width} {@frame.height}" role="img" aria-label="The river">
-    <Woods frame={@frame} river={@meander}/>
-    <Water river={@meander}/>
-    <Rocks river={@meander}/>
-    <Course river={@meander}/>
-    if club.boats.first() is some(ghost) { <Thread ghost={ghost} river={@meander}/> }
-    <Boats boats={club.boats} river={@meander}/>
+  @drawn = @wanted
+}
+
+pub view Stage() {
+  <svg
+    class="stage"
+    class.charted={@plot is not none}
+    viewBox="0 0 {@frame.width} {@frame.height}"
+    role="img"
+    aria-label={
+      if @plot is none {
+        "The river"
+      } else {
+        "The river, bent into a chart of time gained and lost"
+      }
+    }
+  >
+    <g class="land"><Woods frame={@frame} river={@meander}/></g>
+    if @plot is some(plot) and selection.head_to_head is some(pair) {
+      <Grid chart={plot} pair={pair}/>
+      <Gains chart={plot} pair={pair}/>
+    }
+    <Water river={@drawn}/>
+    <g class="land"><Rocks river={@meander}/><Course river={@meander}/></g>
+    if @plot is some(plot) and selection.head_to_head is some(pair) {
+      <Leads chart={plot} pair={pair} river={@drawn}/>
+      <Boats boats={selection.picked} river={@drawn}/>
+    } else if club.boats.first() is some(ghost) {
+      <Thread ghost={ghost} river={@drawn}/>
+      <Boats boats={club.boats} river={@drawn}/>
+    }
   </svg>
 }

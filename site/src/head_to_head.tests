@@ -1,0 +1,62 @@
+import test_tabs { BrowserTab, css, open_tab, wait }
+import ./helpers { place, seek }
+
+with test_tabs
+
+fn figures(tab: BrowserTab, selector: Str) -> Text { tab.texts(css(selector)).join(" ") }
+
+test "picking two paddlers charts the lead at each gate, and what each section did to it" {
+  tab = open_tab("/")
+  tab.click("Compare Tom, boat 1")
+  expect tab.count(css(".lead")) == 0 and tab.is_visible("Now pick a rival for Tom.")
+  tab.click("Compare Maya, boat 3")
+  wait(2s)
+  expect figures(tab, ".verdict") == "3 Maya beats 1 Tom by 0.04 s"
+  expect figures(tab, ".legend") == "↑ Tom ahead ↓ Maya ahead"
+  expect figures(tab, ".lead")
+    == "+0.12 +0.68 +1.18 +1.35 −0.68 −1.29 −2.09 −2.56 −2.70 −2.06 −1.87 −0.91 −0.04"
+  expect figures(tab, ".gain")
+    == "+0.12 +0.56 +0.50 +0.17 −2.03 −0.61 −0.80 −0.47 −0.14 +0.64 +0.19 +0.96 +0.87"
+  expect tab.count(css(".bar.paint-1")) == 8 and tab.count(css(".buoy.paint-1")) == 4
+
+  // The scale runs from 2 s up at y = 84 to 3 s down at y = 390.
+  expect figures(tab, ".tick") == "3 s 2 s 1 s 1 s 2 s"
+  expect place(tab, ":nth-child(4 of .buoy)").y == 123.8
+  expect place(tab, ":nth-child(9 of .buoy)").y == 371.6
+
+  // The biggest loss hangs from the line, at the bars' full height.
+  expect tab.attribute(css(":nth-child(5 of .bar) rect"), "y")?.to_float() == 0.0
+  expect tab.attribute(css(":nth-child(5 of .bar) rect"), "height")?.to_float() == 38.0
+}
+
+test "only the two picked boats race on the chart" {
+  tab = open_tab("/")
+  tab.click("Closest contest: 0.04 s")
+  wait(2s)
+  seek(tab, 2923)
+  expect tab.count(css(".kayak")) == 2
+  expect place(tab, ".kayak.paint-3 .body").x == place(tab, ":nth-child(4 of .buoy)").x
+}
+
+test "a third pick replaces the second, and a missing split is bridged by a dotted line" {
+  tab = open_tab("/")
+  tab.click("Closest contest: 0.04 s")
+  tab.click("Compare Kofi, boat 4")
+  wait(2s)
+  expect figures(tab, ".verdict") == "3 Maya beats 4 Kofi by 3.73 s"
+  expect tab.count(css(".buoy")) == 12 and tab.count(css(".guess")) == 1
+  expect tab.texts(css(".gain"))[6] == "+0.87"
+  tab.click("Compare the ghost")
+  expect figures(tab, ".verdict") == "Ghost beats 3 Maya by 7.45 s"
+}
+
+test "the river goes back to its bed, even from halfway through bending" {
+  tab = open_tab("/")
+  bed = tab.attribute(css(".shallows"), "d")
+  tab.click("Closest contest: 0.04 s")
+  wait(500ms)
+  expect tab.attribute(css(".shallows"), "d") != bed
+  tab.click(each("Back to the river", "Compare Tom, boat 1"))
+  wait(2s)
+  expect tab.attribute(css(".shallows"), "d") == bed and tab.count(css(".kayak")) == 7
+}

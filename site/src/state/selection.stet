@@ -1,0 +1,38 @@
+// The boats that are picked for a head-to-head.
+import ../rules/duel { Stretch }
+import ../rules/fleet { Boat, Crew }
+import ../rules/results
+import ./club
+
+pub data HeadToHead { first: Boat, second: Boat, stretches: List<Stretch> }
+
+var crews = List<Crew>()
+
+// A run may have been deleted since it was picked.
+pub live picked = @crews.filter_map(crew => club.boats.first_where(boat => boat.crew == crew))
+
+pub live head_to_head: HeadToHead? = match @picked {
+  [first, second] => HeadToHead {
+    first,
+    second,
+    stretches: duel.stretches(first.checkpoints, second.checkpoints),
+  }
+  else => none
+}
+
+pub live closest = results.closest_contest(club.race.runs)
+
+pub fn is_picked(crew: Crew) -> Bool { @picked.any(boat => boat.crew == crew) }
+
+// A third pick replaces the second, so that one paddler can be tried against each of the others.
+pub fn toggle(crew: Crew) {
+  others = @picked.map(boat => boat.crew).filter(other => other != crew)
+  @crews = if is_picked(crew) { others } else { others.first_items(1).list() + [crew] }
+}
+
+pub fn pick_closest() {
+  contest = @closest else return
+  @crews = [:paddler(contest.ahead), :paddler(contest.behind)]
+}
+
+pub fn clear() { @crews.clear() }

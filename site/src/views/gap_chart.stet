@@ -1,0 +1,131 @@
+// What's drawn round the river once it has bent into a chart.
+import ../geometry/chart { Chart, top }
+import ../geometry/point { path_through }
+import ../geometry/river { River }
+import ../rules/duel { Stretch }
+import ../rules/hundredths { show_short, show_signed }
+import ../state/selection { HeadToHead }
+import ./paint { paint_of }
+
+// The color of whichever boat a difference favors.
+fn favored(pair: HeadToHead, difference: Int) -> HtmlName {
+  if difference == 0 { return "level" }
+  paint_of(if difference > 0 { pair.first.crew } else { pair.second.crew })
+}
+
+// This goes under the water.
+pub view Grid(chart: Chart, pair: HeadToHead) {
+  live level = chart.y(0)
+  live floor = chart.bottom() + 62.0
+
+  <g class="grid">
+    <g class={paint_of(pair.first.crew)}>
+      <rect class="side" width={chart.frame.width} height={@level}/>
+      <text class="legend" x="16" y="24">"↑ {pair.first.name} ahead"</text>
+    </g>
+    <g class={paint_of(pair.second.crew)}>
+      <rect class="side" y={@level} width={chart.frame.width} height={@floor - @level}/>
+      <text class="legend" x="16" y={@floor - 18.0}>"↓ {pair.second.name} ahead"</text>
+    </g>
+    for lead in chart.ticks() {
+      <path class="rule" class.zero={lead == 0} d="M0 {chart.y(lead)}H{chart.frame.width}"/>
+      if lead != 0 {
+        <text class="tick" x="16" y={chart.y(lead) - 10.0}>"{show_short(lead.abs())} s"</text>
+      }
+    }
+    for gate in 0..=chart.sections {
+      <path class="rule" d="M{chart.x(gate)} {top - 36.0}V{@floor}"/>
+      <text class="gate-number" x={chart.x(gate)} y={@floor + 16.0}>{axis_label(chart, gate)}</text>
+    }
+  </g>
+}
+
+fn axis_label(chart: Chart, gate: Int) -> Text {
+  room = chart.section_width()
+  if gate == 0 {
+    return if room > 45.0 { "Start" } else { "S" }
+  }
+
+  if gate == chart.sections {
+    return if room > 45.0 { "Finish" } else { "F" }
+  }
+
+  if room > 24.0 or gate % 2 == 0 { "{gate}" } else { "" }
+}
+
+// This goes over the water: the exact line, and the lead at each gate where both boats were timed.
+pub view Leads(chart: Chart, pair: HeadToHead, river: River) {
+  <g class="leads">
+    for stretch in chart.stretches {
+      <Trace
+        river={river}
+        from={stretch.from}
+        to={stretch.to}
+        is_guess={stretch.to - stretch.from > 1}
+      />
+    }
+    if chart.last_timed_gate() < chart.sections {
+      <Trace river={river} from={chart.last_timed_gate()} to={chart.sections} is_guess={true}/>
+    }
+    for stretch in chart.stretches {
+      <g
+        class="buoy {favored(pair, stretch.lead)}"
+        transform="translate({river.at_gate(stretch.to).at.pair()})"
+      >
+        <circle r="5"/>
+        if chart.section_width() > 50.0 or stretch.to == chart.last_timed_gate() {
+          <text class="lead" y={if stretch.lead < 0 { 33 } else { -33 }}>
+            {show_signed(stretch.lead)}
+          </text>
+        }
+      </g>
+    }
+  </g>
+}
+
+view Trace(river: River, from: Int, to: Int, is_guess: Bool) {
+  live points = river.line(river.step_at(F64(from)), river.step_at(F64(to)))
+
+  <path class="trace" class.guess={is_guess} d={path_through(@points)}/>
+}
+
+// A bar for the time that the first boat gained or lost in each stretch.
+pub view Gains(chart: Chart, pair: HeadToHead) {
+  live largest = max(chart.stretches.map(it => it.gained.abs()).max() else 0, 1)
+
+  <g class="gains" transform="translate(0 {chart.frame.height - 66.0})">
+    <text class="caption" x="16" y="-72">"Seconds gained and lost by {pair.first.name}"</text>
+    <path class="rule zero" d="M{chart.x(0)} 0H{chart.x(chart.sections)}"/>
+    for stretch in chart.stretches {
+      <g class="bar {favored(pair, stretch.gained)}">
+        <Bar
+          chart={chart}
+          stretch={stretch}
+          height={38.0 * F64(stretch.gained.abs()) / F64(@largest)}
+        />
+      </g>
+    }
+  </g>
+}
+
+view Bar(chart: Chart, stretch: Stretch, height: F64) {
+  live width = chart.x(stretch.to) - chart.x(stretch.from)
+  live middle = chart.x(stretch.from) + @width / 2.0
+  live way = if stretch.gained < 0 { 1.0 } else { -1.0 }
+
+  // A figure that's wider than its bar stands on end, on the empty side of the line.
+  live placement = if chart.section_width() > 50.0 {
+    "translate({@middle} {@way * (height + 13.0)})"
+  } else {
+    "translate({@middle} {@way * -30.0}) rotate(-90)"
+  }
+
+  <rect
+    x={chart.x(stretch.from) + 3.0}
+    y={min(@way * height, 0.0)}
+    width={@width - 6.0}
+    height={height}
+    rx="2"
+  />
+  <text class="gain" transform={@placement}>{show_signed(stretch.gained)}</text>
+}
