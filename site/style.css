@@ -19,6 +19,7 @@ main {
   font-variant-numeric: tabular-nums;
 }
 
+h1, h2, p { margin: 0 }
 h1 { font-size: 1.75rem; font-style: italic; font-weight: 500 }
 h2 { font-size: 1.4rem; font-weight: 500 }
 
@@ -47,3 +48,9 @@ h2 { font-size: 1.4rem; font-weight: 500 }
   color: var(--night);
   font: 700 0.8rem/1 var(--font-sans);
 }
+
+section.sheet { display: grid; grid-template-columns: minmax(0, 1fr); gap: 0.75rem; margin-top: 1.25rem }
+header { display: flex; flex-wrap: wrap; align-items: center; justify-content: space-between; gap: 0.5rem 1rem }
+.paddler { display: inline-flex; align-items: center; gap: 0.5rem; font-weight: 600 }
+.penalty { color: var(--penalty) }
+.sheet :is(th, td):last-child { padding-inline-end: 0.75rem }

@@ -1,6 +1,9 @@
 import widgets/tooltips
+import ./state/club
 import ./views/caption { Caption }
+import ./views/ghost_table { GhostSections }
 import ./views/lineup { Lineup }
+import ./views/results_table { Results }
 import ./views/stage { Stage }
 import ./views/transport { Transport }
 
@@ -15,6 +18,8 @@ view Page() {
       </section>
       <Lineup/>
     </div>
+    <Results/>
+    if not club.race.runs.is_empty() { <GhostSections/> }
     <tooltips.Tooltips/>
   </main>
 }

@@ -1,8 +1,38 @@
 import test_tabs { css, open_tab }
+import ./helpers { column }
 
 with test_tabs
 
 test "a first visit shows the sample's course" {
   tab = open_tab("/")
   expect tab.texts(css(".board")).join(" ") == "Start 1 2 3 4 5 6 7 8 9 10 11 12 Finish"
+}
+
+test "the results are by time plus penalties" {
+  tab = open_tab("/")
+  expect column(tab, "results", 1) == "1st, 2nd, 3rd, 4th, 5th, 6th"
+  expect column(tab, "results", 2) == "3 Maya, 1 Tom, 2 Inês, 4 Kofi, 5 Freya, 6 Jun"
+  expect column(tab, "results", 3) == "96.42, 94.46, 93.80, 98.15, 102.63, 97.08"
+  expect column(tab, "results", 4) == "Clean, +2, +4, +2, Clean, +50"
+  expect column(tab, "results", 5) == "96.42, 96.46, 97.80, 100.15, 102.63, 147.08"
+  expect column(tab, "results", 6) == "0.00, +0.04, +1.38, +3.73, +6.21, +50.66"
+}
+
+test "sorting the results by raw time leaves everyone their place" {
+  tab = open_tab("/")
+  tab.click("Time")
+  expect column(tab, "results", 1) == "3rd, 2nd, 1st, 6th, 4th, 5th"
+}
+
+test "the ghost's table has everyone's sections, and marks the ones that it takes" {
+  tab = open_tab("/")
+  expect tab.is_visible(
+    "Everyone's best sections add up to 88.97, which is 7.45 s quicker than the winner."
+  )
+  expect column(tab, "sections", 2)
+    == "5.73, 6.62, 8.42, 6.02, 6.44, 8.67, 5.73, 6.38, 8.24, 6.17, 7.66, 7.03, 5.86"
+  expect column(tab, "sections", 6)
+    == "6.64, 6.62, 8.92, 6.74, 7.22, 9.21, –, –, 8.65, 6.80, (2 s) 10.15, 7.93, 6.62"
+  expect tab.texts(css("mark.paint-1")) == ["8.42", "6.17", "7.03", "5.86"]
+  expect tab.count(css("mark")) == 13
 }

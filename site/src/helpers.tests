@@ -14,3 +14,8 @@ pub fn place(tab: BrowserTab, selector: Str) -> Point {
     y: y?.to_float() else panic("y isn't a number"),
   }
 }
+
+// The cells of one column of the table in a section of the page, counting from 1.
+pub fn column(tab: BrowserTab, section: Str, number: Int) -> Text {
+  tab.texts(css(".{section} tbody tr > :nth-child({number})")).join(", ")
+}

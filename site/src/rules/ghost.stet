@@ -53,10 +53,6 @@ fn Ghost.time_leaving(self, gate: Size) -> Int? {
   @stitches[..gate].sum(stitch => stitch?.time else 0)
 }
 
-pub fn Ghost.sections_from(self, supplier: Size) -> Int {
-  @stitches.count(stitch => stitch?.supplier == supplier)
-}
-
 spec fn has_both_splits(run: Run, section: Int) -> Bool {
   run.marks[section].split is not none
     and (section == 0 or run.marks[section - 1].split is not none)

@@ -1,0 +1,88 @@
+// Everyone's section times, and which of them the ghost is made of.
+import fields
+import icons { Icon }
+import extra/data_table { Column, Query, column }
+import ../rules/ghost { Ghost }
+import ../rules/hundredths { show, show_short }
+import ../rules/race { Race }
+import ../state/club
+import ./paint { paint_of }
+import ./words { mark_name }
+
+data Row { section: Size }
+Row is fields.Fields
+
+// A run's column is named by its position among the runs.
+fn columns_for(race: Race) -> List<Column> {
+  var columns: List<Column> = [
+    column("name", "Section", has_data: false),
+    column("ghost", "Ghost", numeric: true, has_data: false),
+  ]
+  for i, run in race.runs {
+    columns.push(column("{i}", "{run.boat} {run.name}", numeric: true, has_data: false))
+  }
+
+  columns
+}
+
+pub view GhostSections() {
+  live rows = List.filled_by(club.race.sections(), section => Row { section })
+  live columns = columns_for(club.race)
+  live table =
+    data_table.table(@rows, row => "{row.section}", @columns, query: Query { page_size: 50 })
+
+  <section class="sheet sections">
+    <hgroup>
+      <h2>"The ghost's run"</h2>
+      <p class="summary">{summary(club.ideal, club.race)}</p>
+    </hgroup>
+    <data_table.Table table={@table} label="Section times" cards={false} class="pin-first">
+      view cell(row, field) {
+        match field.to_int() {
+          some(position) => <SectionTime position={position} section={row.section}/>
+          none if field == "ghost" => <strong>
+            {club.ideal.stitches[row.section].map(it => show(it.time)) else "–"}
+          </strong>
+          none => "To {mark_name(row.section, club.race.gates)}"
+        }
+      }
+    </data_table.Table>
+    <small class="muted">
+      "Each time includes the penalty that's noted beside it. A dash means that a split is missing at one end of the section, so it can't supply the ghost."
+    </small>
+  </section>
+}
+
+view SectionTime(position: Size, section: Size) {
+  run = club.race.runs[position]
+  penalty = run.marks[section].penalty
+
+  if penalty > 0 { <small class="penalty">"({show_short(penalty)} s) "</small> }
+  match run.section_time(section) {
+    none => <span class="muted">"–"</span>
+    some(time) if club.ideal.stitches[section]?.supplier == position => {
+      <mark class={paint_of(:paddler(run.boat))}><Icon name={icons.ghost}/>{show(time)}</mark>
+    }
+    some(time) => "{show(time)}"
+  }
+}
+
+fn summary(ghost: Ghost, race: Race) -> Text {
+  ideal = ghost.total() else {
+    gap = ghost.stitches.find_where(stitch => stitch is none)
+      else panic("a whole ghost has a total")
+    return "The ghost can't finish, since no run has both splits for the section to {mark_name(gap, race.gates)}."
+  }
+
+  // Someone supplied the last section, so someone has a finish time.
+  best = race.runs.filter_map(run => run.total()).min() else panic("nobody finished")
+  comparison = if ideal < best {
+    "{show(best - ideal)} s quicker than the winner"
+  } else if ideal == best {
+    "level with the winner"
+  } else {
+    "{show(ideal - best)} s slower than the winner, whose missing splits keep some sections from it"
+  }
+
+  "Everyone's best sections add up to {show(ideal)}, which is {comparison}."
+}
