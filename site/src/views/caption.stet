@@ -27,13 +27,11 @@ view Verdict(pair: HeadToHead) {
     (some(ours), some(theirs)) if ours == theirs => {
       <Named boat={pair.first}/> " and " <Named boat={pair.second}/> " tie on {show(ours)}"
     }
+    (some(ours), some(theirs)) if ours < theirs => {
+      <Named boat={pair.first}/> " beats " <Named boat={pair.second}/> " by {show(theirs - ours)} s"
+    }
     (some(ours), some(theirs)) => {
-      (winner, loser) = if ours < theirs {
-        (pair.first, pair.second)
-      } else {
-        (pair.second, pair.first)
-      }
-      <Named boat={winner}/> " beats " <Named boat={loser}/> " by {show((ours - theirs).abs())} s"
+      <Named boat={pair.second}/> " beats " <Named boat={pair.first}/> " by {show(ours - theirs)} s"
     }
     else => {
       <Named boat={pair.first}/> " and " <Named boat={pair.second}/> ", as far as both were timed"

@@ -1,0 +1,85 @@
+// A run as it's typed, which may not make sense yet. Reading one is the only way that a person's
+// text becomes a Run.
+import ./hundredths { Hundredths, show, show_short }
+import ./run { Mark, Run }
+
+pub data Entry { split: Text = "", penalty: Text = "" }
+pub data Draft { name: Text, entries: List<Entry> }
+
+pub type Field = name | split(mark: Size) | penalty(mark: Size)
+pub data Mistake { field: Field, advice: Text }
+
+pub fn Draft.blank(sections: Size) -> Draft {
+  Draft { name: "", entries: List.filled(sections, Entry {}) }
+}
+
+pub fn Draft.of(run: Run) -> Draft {
+  entries = run.marks.map(mark => Entry {
+    split: mark.split.map(it => show(it)) else "",
+    penalty: if mark.penalty == 0 { "" } else { show_short(mark.penalty) },
+  })
+
+  Draft { name: run.name, entries }
+}
+
+// Fails with the first Mistake.
+pub fn Draft.to_run(self, boat: Int) -> Run {
+  if @name.is_blank() {
+    fail Mistake { field: :name, advice: "Give the paddler's name." }
+  }
+
+  Run(boat, @name.trim(), @marks())
+}
+
+pub fn Draft.marks(self) -> List<Mark> {
+  claim if succeeds { result.size == @entries.size and run.is_in_order(result) }
+
+  var marks = List<Mark>(), latest = 0
+  for mark, entry in @entries {
+    invariant run.is_in_order(marks) and latest >= 0
+    invariant every earlier in marks { (earlier.split else 0) <= latest }
+
+    split = read_split(entry.split.trim(), mark, latest)
+    marks.push(Mark { split, penalty: read_penalty(entry.penalty.trim(), mark) })
+    latest = split else latest
+  }
+
+  marks
+}
+
+fn read_split(text: Str, mark: Size, latest: Int) -> Hundredths? {
+  if text.is_empty() { return none }
+  field = Field.split(mark)
+  split = hundredths.parse(text)
+    else fail Mistake { field, advice: "Write a time such as 83.45 or 1:23.45, under an hour." }
+  if split <= latest {
+    fail Mistake {
+      field,
+      advice: "Times count from the start, so this must be after {show(latest)}.",
+    }
+  }
+
+  split
+}
+
+fn read_penalty(text: Str, mark: Size) -> Hundredths {
+  if text.is_empty() { return 0 }
+  hundredths.parse(text.strip_prefix("+") else text) else fail Mistake {
+    field: :penalty(mark),
+    advice: "Write the penalty in seconds, such as 2 or 50.",
+  }
+}
+
+// The cells of a column or a row that was copied from a spreadsheet. A blank one is a missing
+// split.
+pub fn pasted_cells(text: Str) -> List<Text> {
+  text.replace("\t", "\n").lines().map(cell => Text(cell.trim()))
+}
+
+// Returns false, and changes nothing, if the times would run past the finish.
+pub fn Draft.fill_from(edit self, mark: Size, splits: [Text]) -> Bool {
+  if mark + splits.size > @entries.size { return false }
+  for i, split in splits { @entries[mark + i].split = split }
+
+  true
+}
