@@ -1,4 +1,5 @@
 // A course, and the runs that were timed down it.
+import json { Json }
 import ./run { Run }
 
 // An international course has up to 25 gates. The river has room to draw a few more.
@@ -8,14 +9,21 @@ pub type Race {
   pub readonly title: Text,
   pub readonly gates: GateCount,
   pub readonly runs: List<Run>,
+  // A number is never given out twice, so a deleted run can always be put back.
+  pub readonly next_boat: Int,
 }
   // Every run has a mark for each gate and the finish, and no two wear the same number.
-  claim every run in @runs { run.marks.size == @gates + 1 }
+  claim every run in @runs { run.marks.size == @gates + 1 and run.boat < @next_boat }
+  // allow(slow-guard): A race has a club's worth of runs.
   claim every later in 0..@runs.size {
-    every earlier in 0..later { @runs[earlier].boat != @runs[later].boat }
+    every earlier in 0..later { @runs[earlier].boat < @runs[later].boat }
   }
 
-pub fn Race.new(take title: Text, gates: GateCount) -> Race { Race { title, gates, runs: [] } }
+pub Race is Json
+
+pub fn Race.new(take title: Text, gates: GateCount) -> Race {
+  Race { title, gates, runs: [], next_boat: 1 }
+}
 
 pub fn Race.sections(self) -> Size { @gates + 1 }
 
@@ -27,11 +35,27 @@ pub data WrongCourse {}
 pub fn Race.put(edit self, take run: Run) {
   claim succeeds == (run.marks.size == @gates + 1)
   claim if succeeds { @runs.has(run) } else { identical(self, old self) }
-  claim every i, other in old @runs { other.boat == run.boat or @runs[i] == other }
+  claim every other in old @runs { other.boat == run.boat or @runs.has(other) }
 
   if run.marks.size != @sections() { fail WrongCourse {} }
-  match @runs.find_where(other => other.boat == run.boat) {
-    some(at) => @runs[at] = run
+  @next_boat = max(@next_boat, run.boat + 1)
+  match @runs.find_where(other => other.boat >= run.boat) {
+    some(at) if @runs[at].boat == run.boat => @runs[at] = run
+    some(at) => @runs.insert(at, run)
     none => @runs.push(run)
   }
+}
+
+pub fn Race.remove(edit self, boat: Int) -> Run? {
+  @runs.remove(try @runs.find_where(run => run.boat == boat))
+}
+
+// Fails with GateInUse if that would lose a split or a penalty.
+pub fn Race.set_course(edit self, take title: Text, gates: GateCount) {
+  claim @runs.size == old @runs.size
+  claim every i, run in old @runs { @runs[i].total() == run.total() }
+
+  @runs = @runs.map(run => run.with_gates(gates))
+  @gates = gates
+  @title = title
 }

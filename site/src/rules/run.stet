@@ -1,14 +1,18 @@
 // One paddler's timed run. A course has a mark at each gate and one at the finish, and section n is
 // the water that leads to mark n, so a gate's penalty belongs to the section that ends there.
+import json { Json }
 import ./duel { Checkpoints }
 import ./hundredths { Hundredths }
 
 // `split` is the stopwatch's time since the start, without penalties, or none if it was missed.
 pub data Mark { split: Hundredths? = none, penalty: Hundredths = 0 }
+pub Mark is Json
 
 // `boat` is the number that the run wears, which tells apart two runs by the same paddler.
 pub type Run { pub readonly boat: Int, pub readonly name: Text, pub readonly marks: List<Mark> }
   claim @marks.size >= 1 and is_in_order(@marks)
+
+pub Run is Json
 
 pub fn Run.new(boat: Int, take name: Text, take marks: List<Mark>) -> Run {
   require marks.size >= 1 and is_in_order(marks)
@@ -59,4 +63,21 @@ pub fn Run.checkpoints(self) -> Checkpoints {
 
 fn Run.time_leaving(self, gate: Size) -> Int? {
   if gate == 0 { 0 } else { try @marks[gate - 1].split + @penalties_before(gate) }
+}
+
+pub data GateInUse { gate: Int, name: Text }
+
+// The same run with gates added or taken away just above the finish. Only blank ones can go.
+pub fn Run.with_gates(self, gates: Size) -> Run {
+  claim if succeeds {
+    result.boat == @boat and result.marks.size == gates + 1 and result.total() == @total()
+  }
+
+  finish = @marks.size - 1
+  kept = min(gates, finish)
+  if @marks[kept..finish].find_last_where(mark => mark != Mark {}) is some(used) {
+    fail GateInUse { gate: kept + used + 1, name: @name }
+  }
+
+  Run(@boat, @name, @marks[..kept].list() + List.filled(gates - kept, Mark {}) + [@marks[finish]])
 }

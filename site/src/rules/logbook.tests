@@ -1,0 +1,17 @@
+test "a logbook reads back as it was saved" {
+  var book = Logbook()
+  _ = book.add(Race("Regatta", 3))
+  expect json.try_decode<Logbook>(json.encode(book)) == book
+}
+
+test "a saved logbook that breaks the rules isn't loaded" {
+  (good, bad) = each(("1296", "592"), (`"gates":12`, `"gates":11`), (`"boat":2`, `"boat":1`))
+  expect json.try_decode<Logbook>(json.encode(Logbook()).replace(good, bad)) is none
+}
+
+test "a deleted race can't be changed, and its id isn't used again" {
+  var book = Logbook()
+  book.remove(1)
+  expect book.entries.size == 1 and book.entry(1).id == 2
+  expect book.change(1, race => race.remove(1)) fails RaceDeleted {}
+}
