@@ -1,10 +1,13 @@
 // The finishing order.
 import fields
+import icons { Icon }
 import extra/data_table { column }
+import widgets/toasts
 import ../rules/hundredths { show, show_short, show_signed }
 import ../rules/results { Standing }
 import ../state/club
 import ./paint { Bib }
+import ./run_editor
 import ./words { ordinal }
 
 data Row {
@@ -41,6 +44,7 @@ pub view Results() {
     column("penalties", "Penalties"),
     column("total", "Total"),
     column("behind", "Behind"),
+    data_table.actions_column("Changes", width: 96),
   ]
   live table = data_table.table(@rows, row => "{row.boat}", @columns)
 
@@ -50,6 +54,7 @@ pub view Results() {
         <h2>"Results"</h2>
         <p>"Time plus penalties, in seconds."</p>
       </hgroup>
+      <button on.click={run_editor.add_run()}><Icon name={icons.plus}/>"Add a run"</button>
     </header>
     <data_table.Table table={@table} label="Results" empty="No runs have been timed yet.">
       view cell(row, field) { <Cell row={row} field={field}/> }
@@ -66,6 +71,39 @@ view Cell(row: Row, field: Str) {
     "penalties" if row.penalties == 0 => <span class="muted">"Clean"</span>
     "penalties" => <span class="penalty">"+{show_short(row.penalties)}"</span>
     "total" => <strong>{row.total.map(show) else "–"}</strong>
-    else => "{row.behind.map(show_signed) else "–"}"
+    "behind" => "{row.behind.map(show_signed) else "–"}"
+    else => <Changes boat={row.boat} name={row.name}/>
+  }
+}
+
+view Changes(boat: Int, name: Str) {
+  <button
+    class="ghost icon small"
+    aria-label="Edit {name}, boat {boat}"
+    data-tip="Edit"
+    on.click={run_editor.edit_run(boat)}
+  >
+    <Icon name={icons.pencil}/>
+  </button>
+  <button
+    class="ghost icon small"
+    aria-label="Delete {name}, boat {boat}"
+    data-tip="Delete"
+    on.click={delete_run(club.race_id, boat)}
+  >
+    <Icon name={icons.trash_2}/>
+  </button>
+}
+
+action delete_run(race_id: Int, boat: Int) {
+  overlap if running
+
+  {
+    run = club.remove_run(race_id, boat) else return
+    if await toasts.show_with_button("Deleted {run.name}'s run.", "Undo") {
+      club.restore_run(race_id, run)
+    }
+  } catch _ {
+    toasts.show("That run's race has since been changed or deleted.", kind: :error)
   }
 }

@@ -1,0 +1,17 @@
+.editor { width: min(42rem, 100vw - 1rem); max-width: none }
+form { max-width: none }
+.marks { columns: 15rem; column-gap: 2rem }
+
+.mark {
+  display: grid;
+  grid-template-columns: 3.6rem 3fr 2fr;
+  align-items: center;
+  gap: 0.15rem 0.4rem;
+  padding-block: 0.2rem;
+  break-inside: avoid;
+}
+
+.mark input { width: 100%; min-width: 0; text-align: right }
+.mark input::placeholder { opacity: 0.55 }
+.advice { grid-column: 1 / -1 }
+output { margin-right: auto; font-size: 1.1rem; font-weight: 600 }

@@ -1,0 +1,182 @@
+// The form in which a coach enters a run. Nothing is saved until all of it makes sense.
+import widgets/dialog
+import widgets/toasts
+import ../rules/draft { Draft, Entry, Field, Mistake, pasted_cells }
+import ../rules/hundredths { show, show_short }
+import ../rules/run { Run }
+import ../state/club
+import ./words { mark_name }
+
+// `boat` is none for a new run.
+data Subject { race_id: Int, boat: Int?, original: Draft }
+
+var subject: Subject? = none
+
+pub fn add_run() {
+  @subject = Subject {
+    race_id: club.race_id,
+    boat: none,
+    original: Draft.blank(club.race.sections()),
+  }
+}
+
+pub fn edit_run(boat: Int) {
+  found = club.race.find(boat) else return
+  @subject = Subject { race_id: club.race_id, boat, original: Draft.of(found) }
+}
+
+pub view RunEditor() {
+  if @subject is some(subject) { <Form subject={subject} on.done={@subject = none}/> }
+}
+
+fn id_of(field: Field) -> HtmlName {
+  match field {
+    :name => "paddler"
+    :split(mark) => "split-{mark}"
+    :penalty(mark) => "penalty-{mark}"
+  }
+}
+
+view Form(subject: Subject, on.done) {
+  var typed = subject.original
+  var mistake: Mistake? = none
+  live gates = @typed.entries.size - 1
+
+  fn save() {
+    club.save_run(subject.race_id, subject.boat, @typed) catch e {
+      match e {
+        Mistake(found) => {
+          Window.focus(id_of(found.field))
+          @mistake = found
+        }
+        else => toasts.show(
+          "This run can't be saved, since its race was changed or deleted in another tab.",
+          kind: :error,
+        )
+      }
+
+      return
+    }
+
+    on.done()
+  }
+
+  action cancel() {
+    skip if running
+
+    if @typed == subject.original
+        or await dialog.confirm(
+          "Discard what you've entered?",
+          accept: "Discard",
+          decline: "Keep editing",
+          is_destructive: true,
+        ) {
+      await on.done()
+    }
+  }
+
+  fn fill_from(mark: Size, splits: [Text]) {
+    @mistake = none
+    if not @typed.fill_from(mark, splits) {
+      toasts.show("Those {splits.size} times would run past the finish.", kind: :warning)
+    }
+  }
+
+  <dialog.AlertDialog class="editor" aria-labelledby="editor-title" on.close={cancel()}>
+    <form on.submit={save()} on.input={@mistake = none}>
+      <h2 id="editor-title">
+        if subject.boat is none { "A new run" } else { "Edit this run" }
+      </h2>
+      <label>
+        "Paddler's name"
+        <input
+          id="paddler"
+          autofocus
+          autocomplete="off"
+          value={edit @typed.name}
+          on.keydown.enter.prevent={Window.focus(id_of(:split(0)))}
+        />
+      </label>
+      <Advice mistake={@mistake} field={:name}/>
+      <p class="muted">
+        "Give the stopwatch's time at each gate, without penalties, and leave a gate blank if you missed it. You can paste a column of times."
+      </p>
+      <div class="marks">
+        for mark in 0..=@gates {
+          <MarkFields
+            entry={edit @typed.entries[mark]}
+            mark={mark}
+            gates={@gates}
+            mistake={@mistake}
+            on.fill={fill_from(mark, value)}
+          />
+        }
+      </div>
+      <footer>
+        <output>{sum_so_far(@typed)}</output>
+        <button type="button" on.click={cancel()}>"Cancel"</button>
+        <button class="primary">"Save run"</button>
+      </footer>
+    </form>
+  </dialog.AlertDialog>
+}
+
+view MarkFields(edit entry: Entry, mark: Size, gates: Int, mistake: Mistake?, on.fill: List<Text>) {
+  <div class="mark">
+    <label for={id_of(:split(mark))}>
+      if mark < gates { "Gate {mark + 1}" } else { "Finish" }
+    </label>
+    <input
+      id={id_of(:split(mark))}
+      aria-label="Time at {mark_name(mark, gates)}"
+      aria-invalid={mistake?.field == Field.split(mark)}
+      placeholder="time"
+      inputmode="decimal"
+      autocomplete="off"
+      value={edit @entry.split}
+      on.keydown.enter={
+        // Enter goes on to the next gate, and only saves the run at the finish.
+        if mark < gates {
+          event.prevent_default()
+          Window.focus(id_of(:split(mark + 1)))
+        }
+      }
+      on.paste={
+        cells = pasted_cells(event.text)
+        if cells.size > 1 {
+          event.prevent_default()
+          on.fill(cells)
+        }
+      }
+    />
+    if mark < gates {
+      <input
+        id={id_of(:penalty(mark))}
+        class="penalty"
+        aria-label="Penalty at {mark_name(mark, gates)}"
+        aria-invalid={mistake?.field == Field.penalty(mark)}
+        placeholder="penalty"
+        inputmode="decimal"
+        autocomplete="off"
+        value={edit @entry.penalty}
+        on.keydown.enter.prevent={Window.focus(id_of(:split(mark + 1)))}
+      />
+    }
+    <Advice mistake={mistake} field={:split(mark)}/>
+    <Advice mistake={mistake} field={:penalty(mark)}/>
+  </div>
+}
+
+view Advice(mistake: Mistake?, field: Field) {
+  if mistake is some(it) and it.field == field {
+    <small class="advice danger" role="alert">{it.advice}</small>
+  }
+}
+
+// This is blank until the times can be read and there's one at the finish.
+fn sum_so_far(typed: Draft) -> Text {
+  marks = typed.marks() catch _ { return "" }
+  so_far = Run(0, "", marks)
+  (some(time), some(total)) = (so_far.time(), so_far.total()) else return ""
+  "{show(time)} + {show_short(so_far.penalties())} = {show(total)}"
+}
