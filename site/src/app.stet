@@ -5,6 +5,8 @@ import ./state/club
 import ./views/caption { Caption }
 import ./views/ghost_table { GhostSections }
 import ./views/lineup { Lineup }
+import ./views/masthead { Masthead }
+import ./views/race_editor { RaceEditor }
 import ./views/results_table { Results }
 import ./views/run_editor { RunEditor }
 import ./views/stage { Stage }
@@ -12,7 +14,7 @@ import ./views/transport { Transport }
 
 view Page() {
   <main class="dark">
-    <h1>"Ghosts on the Slalom"</h1>
+    <Masthead/>
     if club.is_unreadable {
       <p class="alert warning">
         "The races saved in this browser couldn't be read, so this is the sample."
@@ -21,16 +23,27 @@ view Page() {
     <div class="arena">
       <section class="panel" aria-label="Replay">
         <Caption/>
-        <Stage/>
+        <div class="picture">
+          <Stage/>
+          if club.race.runs.is_empty() { <Invitation/> }
+        </div>
         <Transport/>
       </section>
       <Lineup/>
     </div>
     <Results/>
     if not club.race.runs.is_empty() { <GhostSections/> }
+    <RaceEditor/>
     <RunEditor/>
     <dialog.ConfirmDialog/>
     <toasts.ToastList/>
     <tooltips.Tooltips/>
   </main>
+}
+
+view Invitation() {
+  <div class="invitation">
+    <p>"The gates are hung, and the river is empty."</p>
+    <button class="primary" on.click={run_editor.add_run()}>"Add the first run"</button>
+  </div>
 }

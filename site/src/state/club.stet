@@ -4,12 +4,14 @@ import ../rules/draft { Draft }
 import ../rules/fleet
 import ../rules/ghost { Ghost }
 import ../rules/logbook { Logbook }
+import ../rules/race { GateCount, Race }
 import ../rules/run { Run }
 
 live store = storage.slot("logbook", Logbook())
 
 var opened = @store.value.last_opened
 
+pub live entries = @store.value.entries
 live entry = @store.value.entry(@opened)
 pub live race_id = @entry.id
 pub live race = @entry.race
@@ -17,7 +19,22 @@ pub live ideal = Ghost.of(@race)
 pub live boats = fleet.launch(@race)
 pub live is_unreadable = @store.is_unreadable
 
+pub fn open(id: Int) {
+  @opened = id
+  @store.change(book => book.last_opened = id)
+}
+
+pub fn add_race(added: Race) { open(@store.change(book => book.add(added))) }
+
+pub fn remove_race(id: Int) {
+  @store.change(book => book.remove(id))
+  open(@race_id)
+}
+
 // Each change names its race, since another may be open by the time that it's made.
+pub fn set_course(id: Int, title: Str, gates: GateCount) {
+  @store.change(book => book.change(id, it => it.set_course(title, gates)))
+}
 
 // A draft with no boat is a new run.
 pub fn save_run(id: Int, boat: Int?, draft: Draft) {

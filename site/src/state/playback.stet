@@ -28,6 +28,12 @@ task run_clock {
   @is_playing = false
 }
 
+task rewind_for_another_race {
+  restart on club.race_id
+
+  rewind()
+}
+
 pub fn play_or_pause() {
   if @clock == @end { @elapsed = 0.0 }
   @is_playing = not @is_playing

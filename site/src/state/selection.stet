@@ -22,6 +22,12 @@ pub live head_to_head: HeadToHead? = match @picked {
 
 pub live closest = results.closest_contest(club.race.runs)
 
+task clear_for_another_race {
+  restart on club.race_id
+
+  clear()
+}
+
 pub fn is_picked(crew: Crew) -> Bool { @picked.any(boat => boat.crew == crew) }
 
 // A third pick replaces the second, so that one paddler can be tried against each of the others.

@@ -16,6 +16,7 @@ pub view Lineup() {
     <h2>"On the water"</h2>
     <p class="hint muted" role="status">
       match selection.picked {
+        [] if club.boats.is_empty() => "Each run that you add gets a boat here."
         [] => "Pick two boats to bend the river into a chart of their contest."
         [only] => "Now pick a rival for {only.name}."
         [first, ..] => "Pick another boat to try against {first.name}."

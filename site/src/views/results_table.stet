@@ -49,13 +49,10 @@ pub view Results() {
   live table = data_table.table(@rows, row => "{row.boat}", @columns)
 
   <section class="sheet results">
-    <header>
-      <hgroup>
-        <h2>"Results"</h2>
-        <p>"Time plus penalties, in seconds."</p>
-      </hgroup>
-      <button on.click={run_editor.add_run()}><Icon name={icons.plus}/>"Add a run"</button>
-    </header>
+    <hgroup>
+      <h2>"Results"</h2>
+      <p>"Time plus penalties, in seconds."</p>
+    </hgroup>
     <data_table.Table table={@table} label="Results" empty="No runs have been timed yet.">
       view cell(row, field) { <Cell row={row} field={field}/> }
     </data_table.Table>

@@ -1,0 +1,84 @@
+import test_tabs { BrowserTab, css, open_tab }
+import ./helpers { column, seek }
+
+with test_tabs
+
+const sample = "Sample: Thursday at the weir"
+
+fn new_race(tab: BrowserTab, title: Str, gates: Int) {
+  tab.click("Races")
+  tab.click("New race…")
+  tab.type("Title", title)
+  tab.type("Gates", "{gates}")
+  tab.click("Save race")
+}
+
+fn set_gates(tab: BrowserTab, gates: Int) {
+  tab.click("This race")
+  tab.click("Title and gates…")
+  tab.type("Gates", "{gates}")
+  tab.click("Save race")
+}
+
+fn delete_race(tab: BrowserTab, answer: Str) {
+  tab.click("This race")
+  tab.click("Delete…")
+  tab.click(answer)
+}
+
+test "a new race starts with an empty river, even from the middle of a replay on a chart" {
+  tab = open_tab("/")
+  tab.click("Closest contest: 0.04 s")
+  seek(tab, 9000)
+  tab.click("Resume")
+  new_race(tab, "Sprint", 2)
+  expect tab.texts(css(".board")) == ["Start", "1", "2", "Finish"]
+  expect tab.is_disabled("Launch") and tab.count(css(".kayak")) == 0
+  tab.click("Add the first run")
+  tab.type("Paddler's name", "Ana")
+  tab.paste("Time at gate 1", "5\n10\n15")
+  tab.press_in("Time at the finish", "enter")
+  expect tab.texts(css(".clock")) == ["0.00"] and tab.count(css(".kayak")) == 2
+  expect tab.count(css(".tile[aria-pressed=true]")) == 0
+}
+
+test "the last race to be opened comes back after a reload, and the others are kept" {
+  tab = open_tab("/")
+  new_race(tab, "Sprint", 2)
+  tab.reload()
+  expect tab.is_visible("0 runs · 2 gates")
+  tab.click("Races")
+  tab.click(sample)
+  expect tab.is_visible("6 runs · 12 gates")
+}
+
+test "a gate that's added changes no total, and one that's in use can't be taken away" {
+  tab = open_tab("/")
+  totals = column(tab, "results", 5)
+  set_gates(tab, 13)
+  expect tab.is_visible("6 runs · 13 gates") and column(tab, "results", 5) == totals
+  seek(tab, 10_000)
+  expect tab.texts(css(".paint-ghost .doing")) == ["No section to gate 13"]
+  set_gates(tab, 11)
+  expect tab.is_visible("Tom has a time or a penalty at gate 12, so it can't be taken away.")
+}
+
+test "a race is only deleted once that's confirmed" {
+  tab = open_tab("/")
+  new_race(tab, "Sprint", 2)
+  delete_race(tab, "Cancel")
+  expect tab.is_visible("Sprint")
+  delete_race(tab, "Delete")
+  expect tab.is_visible(sample) and not tab.is_visible("Sprint")
+}
+
+test "a run isn't saved into the wrong race when another tab deletes its own" {
+  tab = open_tab("/")
+  new_race(tab, "Same course", 12)
+  tab.click("Add a run")
+  tab.type("Paddler's name", "Ana")
+  delete_race(open_tab("/"), "Delete")
+  tab.click("Save run")
+  expect tab.has_text(css(".toast"), "can't be saved") and tab.value("Paddler's name") == "Ana"
+  expect open_tab("/").is_visible("6 runs · 12 gates")
+}

@@ -1,0 +1,48 @@
+// The page's title, and the controls for whole races.
+import icons { Icon }
+import widgets/dialog
+import widgets/menus { Menu, MenuItem, RadioItem }
+import ../state/club
+import ./race_editor
+import ./run_editor
+
+pub view Masthead() {
+  <header>
+    <hgroup>
+      <h1>"Ghosts on the Slalom"</h1>
+      <p>"They paddled alone against the clock. Now watch them race."</p>
+    </hgroup>
+    <div class="row">
+      <button on.click={run_editor.add_run()}><Icon name={icons.plus}/>"Add a run"</button>
+      <Menu>
+        view label() { "This race" <Icon name={icons.chevron_down}/> }
+        <MenuItem on.click={race_editor.edit_race()}>"Title and gates…"</MenuItem>
+        <MenuItem on.click={delete_race(club.race_id, club.race.title)}>"Delete…"</MenuItem>
+      </Menu>
+      <Menu>
+        view label() { "Races" <Icon name={icons.chevron_down}/> }
+        for entry in club.entries {
+          <RadioItem checked={entry.id == club.race_id} on.click={club.open(entry.id)}>
+            {entry.race.title}
+          </RadioItem>
+        }
+        <hr/>
+        <MenuItem on.click={race_editor.new_race()}>"New race…"</MenuItem>
+      </Menu>
+    </div>
+  </header>
+}
+
+action delete_race(id: Int, title: Text) {
+  skip if running
+
+  detail = "All of its runs go with it, and this can't be undone."
+  if await dialog.confirm(
+    "Delete “{title}”?",
+    detail: detail,
+    accept: "Delete",
+    is_destructive: true,
+  ) {
+    club.remove_race(id)
+  }
+}
