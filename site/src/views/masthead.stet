@@ -1,8 +1,10 @@
 // The page's title, and the controls for whole races.
 import icons { Icon }
+import uploads
 import widgets/dialog
 import widgets/menus { Menu, MenuItem, RadioItem }
 import ../state/club
+import ../state/sharing
 import ./race_editor
 import ./run_editor
 
@@ -17,6 +19,9 @@ pub view Masthead() {
       <Menu>
         view label() { "This race" <Icon name={icons.chevron_down}/> }
         <MenuItem on.click={race_editor.edit_race()}>"Title and gates…"</MenuItem>
+        <MenuItem on.click={sharing.copy_link()}>"Copy a link"</MenuItem>
+        <MenuItem on.click={sharing.download()}>"Download as CSV"</MenuItem>
+        <hr/>
         <MenuItem on.click={delete_race(club.race_id, club.race.title)}>"Delete…"</MenuItem>
       </Menu>
       <Menu>
@@ -29,6 +34,12 @@ pub view Masthead() {
         <hr/>
         <MenuItem on.click={race_editor.new_race()}>"New race…"</MenuItem>
       </Menu>
+      <uploads.FileButton
+        accept=".csv,text/csv"
+        on.files={for file in value { sharing.open_file(file) }}
+      >
+        "Open CSV"
+      </uploads.FileButton>
     </div>
   </header>
 }

@@ -1,0 +1,44 @@
+import ./fixtures { Effort, paddled, race_of }
+import ./run { Run }
+
+const header = "Paddler,Gate 1,Penalty 1,Finish\r\n"
+
+expect to_csv(race_of(["?+2 20.5"])) == header + "Boat 1,,2,20.50\r\n"
+
+test "a race comes back from its sheet and from its link" (field: List<[Effort; 3]>) {
+  var race = Race("Tête-à-tête", 2)
+  for i, efforts in field {
+    // The finish isn't a gate, so there's nowhere to enter a penalty for it.
+    var marks = paddled(1, efforts).marks
+    marks[2].penalty = 0
+    race.put(Run(i + 1, [`Inês "Ace", K1`, "=1+1", "a;b;c;d;e;f;g"][i % 3], marks))
+  }
+
+  expect from_csv(race.title, to_csv(race)) == race
+  expect from_link(to_link(race)) == race
+}
+
+test "a sheet may have semicolons, decimal commas and empty rows" {
+  race = from_csv("", "\u{feff}paddler;gate 1;penalty 1;finish\nAna;9,5;2;20,25\n;;;\n")
+  expect race.runs.map(run => run.total()) == [2225]
+}
+
+fn refusal(text: Str) -> Text {
+  _ = from_csv("", text) catch e { return e.why }
+  "accepted"
+}
+
+test "a sheet that can't be trusted is refused, with the reason" {
+  expect refusal("").starts_with("The columns must be")
+  expect refusal("Paddler,Gate 1,Gate 2,Finish\n").starts_with("The columns must be")
+  expect refusal(header + "Ana,9,20") == "The row for Ana doesn't have one cell for each column."
+  expect refusal(header + "Ana,9,,20\nBo,9,,8").starts_with("Run 2, Finish: Times count from")
+}
+
+test "a link that's cut short never gives other times" {
+  race = race_of(["10+2 20.55", "11 21.66"])
+  link = to_link(race)
+  for size in 0..link.size {
+    if from_link(link.first_bytes(size)) is some(found) { expect found.runs == race.runs }
+  }
+}

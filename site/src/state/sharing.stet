@@ -1,0 +1,52 @@
+// Races that come and go as files and links.
+import browser
+import router
+import widgets/toasts
+import ../rules/sheet
+import ./club
+
+// Excel needs the byte-order mark to read the accents in names.
+pub fn download() {
+  Files.download(File(["\u{feff}{sheet.to_csv(club.race)}"], "{club.race.title}.csv"))
+}
+
+pub action open_file(file: File) {
+  queue if running
+
+  name = Files.name(file)
+  {
+    text = await Files.read_text(file)
+      else fail sheet.Unreadable { why: "Save it as CSV, in UTF-8." }
+    club.add_race(sheet.from_csv(name.strip_suffix(".csv") else name, text))
+  } catch e {
+    toasts.show("{name} couldn't be opened. {e.why}", kind: :error, duration: 0s)
+  }
+}
+
+// The race is in the fragment, which a browser doesn't send to the page's host.
+pub action copy_link() {
+  skip if running
+
+  if await Clipboard.write("{window.location.href.cut('#').0}#race={sheet.to_link(club.race)}") {
+    toasts.show("Copied a link that holds this race as it is now.", kind: :success)
+  } else {
+    toasts.show("This browser wouldn't copy the link.", kind: :error)
+  }
+}
+
+task follow_link {
+  restart on router.url
+
+  fragment = router.fragment()
+  link = fragment.strip_prefix("race=") else return
+  if club.entries.first_where(entry => sheet.to_link(entry.race) == link) is some(known) {
+    club.open(known.id)
+  } else if sheet.from_link(link) is some(race) {
+    club.add_race(race)
+  } else {
+    toasts.show("That link is damaged, so its race couldn't be opened.", kind: :error, duration: 0s)
+  }
+
+  // Otherwise a reload would bring the link's race back after it had been changed or deleted.
+  router.replace("#")
+}
