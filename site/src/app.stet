@@ -4,6 +4,7 @@ import widgets/tooltips
 import ./state/club
 import ./views/caption { Caption }
 import ./views/ghost_table { GhostSections }
+import ./views/keys { KeysHelp }
 import ./views/lineup { Lineup }
 import ./views/masthead { Masthead }
 import ./views/race_editor { RaceEditor }
@@ -13,7 +14,7 @@ import ./views/stage { Stage }
 import ./views/transport { Transport }
 
 view Page() {
-  <main class="dark">
+  <main class="dark" on.keydown={keys.press(event)}>
     <Masthead/>
     if club.is_unreadable {
       <p class="alert warning">
@@ -33,6 +34,10 @@ view Page() {
     </div>
     <Results/>
     if not club.race.runs.is_empty() { <GhostSections/> }
+    <footer class="row muted">
+      <span>"Your races are kept in this browser only."</span>
+      <KeysHelp/>
+    </footer>
     <RaceEditor/>
     <RunEditor/>
     <dialog.ConfirmDialog/>

@@ -1,4 +1,5 @@
 import test_tabs { BrowserTab, css, open_tab, wait }
+import ./geometry/point { Point }
 import ./helpers { place, seek }
 
 with test_tabs
@@ -84,4 +85,36 @@ test "the list follows the race, and Maya is home four hundredths before Tom" {
   expect ["ghost", "3", "1", "2", "4", "5", "6"].map(boat => rank(tab, boat)).join("") == "0123456"
   expect tab.texts(css(".doing"))[..4]
     == ["The ideal run", "Finished 2nd", "Finished 3rd", "Finished 1st"]
+}
+
+test "the keys step the clock, but not from inside a form" {
+  tab = open_tab("/")
+  for key in ["j", "l", "l", ".", ".", ",", "n", "l"] { tab.press(key) }
+  expect clock(tab) == 2.01 and tab.value("Paddler's name") == "l"
+  tab.press("escape")
+  tab.click("Discard")
+  tab.press("k")
+  expect tab.is_visible("Pause")
+}
+
+fn middle_of_view(tab: BrowserTab) -> Point {
+  box = (tab.attribute(css(".stage"), "viewBox") else "").split(' ')
+    .list()
+    .filter_map(it => it.to_float())
+  Point { x: box[0] + box[2] / 2.0, y: box[1] + box[3] / 2.0 }
+}
+
+test "the close-up follows the leader, or the boat that's picked, and lets go for the chart" {
+  tab = open_tab("/")
+  gate = place(tab, ":nth-child(4 of .gate)")
+  tab.click("Close-up")
+  wait(1s)
+  seek(tab, 2788)
+  expect middle_of_view(tab).distance_to(gate) < 0.2
+  tab.click("Compare Freya, boat 5")
+  seek(tab, 3064)
+  expect middle_of_view(tab).distance_to(gate) < 0.2
+  tab.click("Compare Tom, boat 1")
+  wait(1s)
+  expect middle_of_view(tab) == Point { x: 600.0, y: 320.0 }
 }

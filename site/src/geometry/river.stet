@@ -8,6 +8,17 @@ pub table Frame | width: F64 | height: F64 | bends: F64 {
   tall          | 600.0      | 840.0       | 4.0
 }
 
+// The part of the picture that's seen when zoomed in on a place. It never goes past an edge.
+pub fn Frame.view_box(self, focus: Point, zoom: F64) -> Text {
+  size = Point { x: @width / zoom, y: @height / zoom }
+  corner = Point {
+    x: (focus.x - size.x / 2.0).clamp(0.0, @width - size.x),
+    y: (focus.y - size.y / 2.0).clamp(0.0, @height - size.y),
+  }
+
+  "{corner.pair()} {size.pair()}"
+}
+
 // The middle of the river is a line of points. There are this many above the start and again below
 // the finish, and between those every gate falls exactly on one.
 pub const pool_steps = 26

@@ -1,14 +1,13 @@
 // The big picture, which is the river or the chart that it bends into.
 import ../geometry/chart { Chart }
-import ../geometry/point { ease }
 import ../geometry/river { Frame, River }
+import ../state/animation
+import ../state/camera
 import ../state/club
 import ../state/selection
 import ./boats { Boats, Thread }
 import ./gap_chart { Gains, Grid, Leads }
 import ./landscape { Course, Rocks, Water, Woods }
-
-const bending_ms = 1100.0
 
 fn fitting_frame() -> Frame {
   if Window.size().0 < 640 { :tall } else { :wide }
@@ -35,13 +34,8 @@ task bend {
   restart on @wanted
 
   from = @drawn
-  if from != @wanted and not Window.matches_media("(prefers-reduced-motion: reduce)") {
-    began = await Window.next_frame()
-    loop {
-      share = (await Window.next_frame() - began) / bending_ms
-      if share >= 1.0 { break }
-      @drawn = from.toward(@wanted, ease(share))
-    }
+  if from != @wanted {
+    await animation.play(1100.0, share => @drawn = from.toward(@wanted, share))
   }
 
   @drawn = @wanted
@@ -51,7 +45,7 @@ pub view Stage() {
   <svg
     class="stage"
     class.charted={@plot is not none}
-    viewBox="0 0 {@frame.width} {@frame.height}"
+    viewBox={@frame.view_box(@drawn.pose(@drawn.step_at(camera.progress)).at, camera.zoom)}
     role="img"
     aria-label={
       if @plot is none {

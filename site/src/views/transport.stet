@@ -1,7 +1,9 @@
 // The replay's controls.
 import icons { Icon }
 import ../rules/hundredths { show }
+import ../state/camera
 import ../state/playback
+import ../state/selection
 
 pub view Transport() {
   <div class="transport">
@@ -42,5 +44,13 @@ pub view Transport() {
         </button>
       }
     </div>
+    <button
+      class="ghost"
+      aria-pressed={camera.is_close}
+      disabled={selection.head_to_head is not none}
+      on.click={camera.toggle()}
+    >
+      <Icon name={icons.zoom_in}/>"Close-up"
+    </button>
   </div>
 }
