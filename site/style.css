@@ -13,7 +13,8 @@ main {
   display: grid;
   grid-template-columns: minmax(0, 1fr);
   gap: 1rem;
-  max-width: 92rem;
+  /* A short window gets a narrower page, so that the river and its controls fit on one screen. */
+  max-width: clamp(70rem, 187dvh - 7rem, 100rem);
   margin-inline: auto;
   padding: 1rem clamp(0.6rem, 2vw, 1.5rem) 4rem;
   font-variant-numeric: tabular-nums;
@@ -54,3 +55,13 @@ header { display: flex; flex-wrap: wrap; align-items: center; justify-content: s
 .paddler { display: inline-flex; align-items: center; gap: 0.5rem; font-weight: 600 }
 .penalty { color: var(--penalty) }
 .sheet :is(th, td):last-child { padding-inline-end: 0.75rem }
+
+@media (max-width: 639px) {
+  h2 { font-size: 1.15rem }
+  header .row { --gap: 0.3rem }
+  header .row > button { gap: 0.2rem; padding-inline: 0.5rem; font-size: 0.85rem }
+
+  /* A phone has no room for the Time and Behind columns. */
+  .results tr > :is(:nth-child(3), :nth-child(6)) { display: none }
+  .results :is(th, td) { padding-inline: 0.25rem }
+}

@@ -2,6 +2,7 @@ import widgets/dialog
 import widgets/toasts
 import widgets/tooltips
 import ./state/club
+import ./state/selection
 import ./views/caption { Caption }
 import ./views/ghost_table { GhostSections }
 import ./views/keys { KeysHelp }
@@ -13,6 +14,15 @@ import ./views/run_editor { RunEditor }
 import ./views/stage { Stage }
 import ./views/transport { Transport }
 
+live compared = selection.head_to_head.map(pair => (pair.first.crew, pair.second.crew))
+
+// On a phone the list of boats is below the river, which would otherwise bend out of sight.
+task reveal_chart {
+  restart on @compared
+
+  if @compared is not none { Window.scroll_into_view("replay") }
+}
+
 view Page() {
   <main class="dark" on.keydown={keys.press(event)}>
     <Masthead/>
@@ -22,7 +32,7 @@ view Page() {
       </p>
     }
     <div class="arena">
-      <section class="panel" aria-label="Replay">
+      <section id="replay" class="panel" aria-label="Replay">
         <Caption/>
         <div class="picture">
           <Stage/>

@@ -1,4 +1,4 @@
-import test_tabs { css, open_tab }
+import test_tabs { css, open_tab, wait }
 import ./helpers { column }
 
 with test_tabs
@@ -35,4 +35,22 @@ test "the ghost's table has everyone's sections, and marks the ones that it take
     == "6.64, 6.62, 8.92, 6.74, 7.22, 9.21, –, –, 8.65, 6.80, (2 s) 10.15, 7.93, 6.62"
   expect tab.texts(css("mark.paint-1")) == ["8.42", "6.17", "7.03", "5.86"]
   expect tab.count(css("mark")) == 13
+}
+
+test "the page fits a phone, and brings the chart into view" {
+  set_time_limit(120s)
+  tab = open_tab("/")
+  tab.resize(390, 800)
+  tab.click("Closest contest: 0.04 s")
+  wait(2s)
+  expect not tab.overflows_horizontally(css("html"))
+  expect tab.attribute(css(".stage"), "viewBox") == "0.0 0.0 600.0 840.0"
+  expect tab.bounding_box(css(".stage")).y >= 0.0
+}
+
+test "nothing that's done at random breaks the page" {
+  set_time_limit(120s)
+  tab = open_tab("/")
+  tab.set_frame_rate(4)
+  tab.run_random_steps(150)
 }

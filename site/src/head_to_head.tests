@@ -35,7 +35,11 @@ test "only the two picked boats race on the chart" {
   wait(2s)
   seek(tab, 2923)
   expect tab.count(css(".kayak")) == 2
-  expect place(tab, ".kayak.paint-3 .body").x == place(tab, ":nth-child(4 of .buoy)").x
+
+  // Maya is at gate 4, in a lane that's 0.3 of the river's 36 from its middle. The SVG has
+  // each coordinate to a tenth, which can put the distance out by 0.15.
+  bow = place(tab, ".kayak.paint-3 .body")
+  expect bow.distance_to(place(tab, ":nth-child(4 of .buoy)")).is_near(10.8, 0.15)
 }
 
 test "a third pick replaces the second, and a missing split is bridged by a dotted line" {
@@ -45,6 +49,7 @@ test "a third pick replaces the second, and a missing split is bridged by a dott
   wait(2s)
   expect figures(tab, ".verdict") == "3 Maya beats 4 Kofi by 3.73 s"
   expect tab.count(css(".buoy")) == 12 and tab.count(css(".guess")) == 1
+  expect figures(tab, ".note") == "Dotted where a split is missing"
   expect tab.texts(css(".gain"))[6] == "+0.87"
   tab.click("Compare the ghost")
   expect figures(tab, ".verdict") == "Ghost beats 3 Maya by 7.45 s"
@@ -59,4 +64,13 @@ test "the river goes back to its bed, even from halfway through bending" {
   tab.click(each("Back to the river", "Compare Tom, boat 1"))
   wait(2s)
   expect tab.attribute(css(".shallows"), "d") == bed and tab.count(css(".kayak")) == 7
+}
+
+test "a paddler's two runs are told apart on the chart" {
+  tab = open_tab("/")
+  tab.click("Edit Tom, boat 1")
+  tab.type("Paddler's name", "Maya")
+  tab.click("Save run")
+  tab.click("Closest contest: 0.04 s")
+  expect figures(tab, ".legend") == "↑ Maya (boat 3) ahead ↓ Maya (boat 1) ahead"
 }

@@ -72,10 +72,11 @@ fn rank(tab: BrowserTab, boat: Str) -> Text {
 
 test "the list follows the race, and Maya is home four hundredths before Tom" {
   tab = open_tab("/")
-  expect tab.texts(css(".doing")).all(it => it == "At the start")
+  expect tab.texts(css(".doing"))[1..].all(it => it == "At the start")
+  expect tab.texts(css(".doing"))[0] == "Everyone's best sections"
   seek(tab, 3500)
   expect tab.texts(css(".doing"))[..4]
-    == ["To gate 6", "In the eddy at gate 5", "To gate 5", "To gate 5"]
+    == ["As Maya, to gate 6", "In the eddy at gate 5", "To gate 5", "To gate 5"]
   expect ["ghost", "1", "6", "3", "4", "2", "5"].map(boat => rank(tab, boat)).join("") == "0123456"
   seek(tab, 9641)
   expect tab.texts(css(".entrant .total")) == ["88.97"]

@@ -9,9 +9,11 @@ import ./river { River, pool_steps }
 pub const boat_length = 52.0
 
 // The first boat has the middle of the river, and the rest fan out on each side in turn.
-pub fn lane(index: Size, boats: Size) -> F64 {
-  side = if index % 2 == 0 { 1.0 } else { -1.0 }
-  side * 0.36 * F64((index + 1) / 2) / F64(max(boats / 2, 2))
+pub fn lanes(boats: Size) -> List<F64> {
+  List.filled_by(boats, i => {
+    side = if i % 2 == 0 { 1.0 } else { -1.0 }
+    side * 0.36 * F64((i + 1) / 2) / F64(max(boats / 2, 2))
+  })
 }
 
 pub fn bow(boat: Boat, clock: Int, river: River, across: F64) -> Pose {

@@ -5,7 +5,7 @@ import ./point { Point, Pose, unit }
 // The picture is wide on most screens. On a phone it's tall, and the river runs down it.
 pub table Frame | width: F64 | height: F64 | bends: F64 {
   wide          | 1200.0     | 640.0       | 5.0
-  tall          | 600.0      | 840.0       | 4.0
+  tall          | 600.0      | 840.0       | 3.0
 }
 
 // The part of the picture that's seen when zoomed in on a place. It never goes past an edge.
@@ -58,7 +58,7 @@ fn fitted(curve: [Point], length: F64, breadth: F64) -> List<Point> {
   (top, bottom) = (heights.min() else 0.0, heights.max() else 0.0)
   end = curve[curve.size - 1].x
   curve.map(it => Point {
-    x: it.x / end * (length + 20.0) - 10.0,
+    x: it.x / end * (length + 10.0) - 20.0,
     y: margin + (it.y - top) / (bottom - top) * (breadth - 2.0 * margin),
   })
 }

@@ -4,7 +4,7 @@ import ./club
 import ./playback
 import ./selection
 
-const close_up_zoom = 2.6
+const close_up_zoom = 2.2
 
 pub var is_close = false
 pub var zoom = 1.0

@@ -9,16 +9,28 @@ import ../state/club
 import ../state/playback
 import ./paint { paint_of }
 
-pub view Boats(boats: [Boat], river: River) {
+// All the eddies are drawn first, so that none hides a boat that's going past.
+pub view Boats(boats: [Boat], lanes: [F64], river: River) {
   for i, boat in boats {
-    <Kayak boat={boat} river={river} lane={motion.lane(i, boats.size)}/>
+    if position_at(boat.legs, playback.clock) is :in_eddy(section, elapsed) {
+      <g class={paint_of(boat.crew)}>
+        <Eddy
+          at={motion.eddy_at(river, section + 1, lanes[i])}
+          elapsed={elapsed}
+          penalty={boat.legs[section].eddy}
+        />
+      </g>
+    }
+  }
+  for i, boat in boats {
+    <Kayak boat={boat} river={river} lane={lanes[i]}/>
   }
 }
 
 view Kayak(boat: Boat, river: River, lane: F64) {
-  live position = position_at(boat.legs, playback.clock)
   live bow = motion.bow(boat, playback.clock, river, lane)
-  live is_paddling = playback.clock > 0 and @position is :paddling(_, _)
+  live is_paddling =
+    playback.clock > 0 and position_at(boat.legs, playback.clock) is :paddling(_, _)
 
   // Adding the lane keeps the paddlers out of step with each other.
   live stroke = if @is_paddling {
@@ -28,13 +40,6 @@ view Kayak(boat: Boat, river: River, lane: F64) {
   }
 
   <g class="kayak {paint_of(boat.crew)}" class.ghostly={boat.crew is :ghost}>
-    if @position is :in_eddy(section, elapsed) {
-      <Eddy
-        at={motion.eddy_at(river, section + 1, lane)}
-        elapsed={elapsed}
-        penalty={boat.legs[section].eddy}
-      />
-    }
     <g class="body" transform={@bow.transform()}>
       if @is_paddling { <path class="wake" d="M-4 0L-78-11L-58 0L-78 11Z"/> }
       <path class="hull" d="M0 0C-14-9-38-9-52 0C-38 9-14 9 0 0Z"/>

@@ -5,6 +5,7 @@ text { fill: #a9c2c8; font-size: 16px; dominant-baseline: central }
 .legend { fill: var(--paint); font-size: 19px; font-weight: 700 }
 .rule { stroke: var(--mist); stroke-opacity: 0.08 }
 .zero { stroke-opacity: 0.5 }
+.note { text-anchor: end }
 .gate-number { text-anchor: middle }
 
 .trace { fill: none; stroke: var(--mist); stroke-width: 2; stroke-linecap: round }

@@ -3,6 +3,7 @@ import ../geometry/chart { Chart, top }
 import ../geometry/point { path_through }
 import ../geometry/river { River }
 import ../rules/duel { Stretch }
+import ../rules/fleet { Boat }
 import ../rules/hundredths { show_short, show_signed }
 import ../state/selection { HeadToHead }
 import ./paint { paint_of }
@@ -13,6 +14,14 @@ fn favored(pair: HeadToHead, difference: Int) -> HtmlName {
   paint_of(if difference > 0 { pair.first.crew } else { pair.second.crew })
 }
 
+// Two runs by one paddler are told apart by their boats' numbers.
+fn name_in(pair: HeadToHead, boat: Boat) -> Text {
+  match boat.crew {
+    :paddler(number) if pair.first.name == pair.second.name => "{boat.name} (boat {number})"
+    else => boat.name
+  }
+}
+
 // This goes under the water.
 pub view Grid(chart: Chart, pair: HeadToHead) {
   live level = chart.y(0)
@@ -21,11 +30,11 @@ pub view Grid(chart: Chart, pair: HeadToHead) {
   <g class="grid">
     <g class={paint_of(pair.first.crew)}>
       <rect class="side" width={chart.frame.width} height={@level}/>
-      <text class="legend" x="16" y="24">"↑ {pair.first.name} ahead"</text>
+      <text class="legend" x="16" y="24">"↑ {name_in(pair, pair.first)} ahead"</text>
     </g>
     <g class={paint_of(pair.second.crew)}>
       <rect class="side" y={@level} width={chart.frame.width} height={@floor - @level}/>
-      <text class="legend" x="16" y={@floor - 18.0}>"↓ {pair.second.name} ahead"</text>
+      <text class="legend" x="16" y={@floor - 18.0}>"↓ {name_in(pair, pair.second)} ahead"</text>
     </g>
     for lead in chart.ticks() {
       <path class="rule" class.zero={lead == 0} d="M0 {chart.y(lead)}H{chart.frame.width}"/>
@@ -56,6 +65,11 @@ fn axis_label(chart: Chart, gate: Int) -> Text {
 // This goes over the water: the exact line, and the lead at each gate where both boats were timed.
 pub view Leads(chart: Chart, pair: HeadToHead, river: River) {
   <g class="leads">
+    if chart.stretches.size < chart.sections {
+      <text class="note" x={chart.frame.width - 16.0} y="24">
+        "Dotted where a split is missing"
+      </text>
+    }
     for stretch in chart.stretches {
       <Trace
         river={river}
@@ -94,7 +108,9 @@ pub view Gains(chart: Chart, pair: HeadToHead) {
   live largest = max(chart.stretches.map(it => it.gained.abs()).max() else 0, 1)
 
   <g class="gains" transform="translate(0 {chart.frame.height - 66.0})">
-    <text class="caption" x="16" y="-72">"Seconds gained and lost by {pair.first.name}"</text>
+    <text class="caption" x="16" y="-72">
+      "Seconds gained and lost by {name_in(pair, pair.first)}"
+    </text>
     <path class="rule zero" d="M{chart.x(0)} 0H{chart.x(chart.sections)}"/>
     for stretch in chart.stretches {
       <g class="bar {favored(pair, stretch.gained)}">

@@ -1,7 +1,9 @@
 // The boats in their running order, beside the river.
 import icons { Icon }
 import ../rules/fleet { Boat, running_order }
+import ../rules/ghost { Ghost }
 import ../rules/hundredths { show }
+import ../rules/race { Race }
 import ../rules/voyage { position_at }
 import ../state/club
 import ../state/playback
@@ -56,7 +58,7 @@ view Entrant(boat: Boat) {
     <Bib crew={boat.crew}/>
     <span class="who">
       <strong>{boat.name}</strong>
-      <small class="doing">{doing(boat, playback.clock, club.race.gates)}</small>
+      <small class="doing">{doing(boat, playback.clock, club.race, club.ideal)}</small>
     </span>
     if boat.is_home(playback.clock) and boat.total is some(total) {
       <span class="total">{show(total)}</span>
@@ -64,9 +66,14 @@ view Entrant(boat: Boat) {
   </button>
 }
 
-fn doing(boat: Boat, clock: Int, gates: Int) -> Text {
+fn doing(boat: Boat, clock: Int, race: Race, ideal: Ghost) -> Text {
+  gates = race.gates
   match position_at(boat.legs, clock) {
+    :paddling(_, _) if clock == 0 and boat.crew is :ghost => "Everyone's best sections"
     :paddling(_, _) if clock == 0 => "At the start"
+    :paddling(section, _) if boat.crew is :ghost and ideal.stitches[section] is some(stitch) => {
+      "As {race.runs[stitch.supplier].name}, to {mark_name(section, gates)}"
+    }
     :paddling(section, _) => "To {mark_name(section, gates)}"
     :in_eddy(section, _) => "In the eddy at {mark_name(section, gates)}"
     :at_rest => match (boat.crew, boat.place, boat.total) {

@@ -15,7 +15,7 @@ pub view Masthead() {
       <p>"They paddled alone against the clock. Now watch them race."</p>
     </hgroup>
     <div class="row">
-      <button on.click={run_editor.add_run()}><Icon name={icons.plus}/>"Add a run"</button>
+      <button on.click={run_editor.add_run()}>"Add a run"</button>
       <Menu>
         view label() { "This race" <Icon name={icons.chevron_down}/> }
         <MenuItem on.click={race_editor.edit_race()}>"Title and gates…"</MenuItem>

@@ -39,7 +39,7 @@ pub view Results() {
   live rows = rows_for(results.standings(club.race.runs))
   live columns = [
     column("place", "Place"),
-    column("name", "Paddler", cell_class: "card-top"),
+    column("name", "Paddler"),
     column("time", "Time"),
     column("penalties", "Penalties"),
     column("total", "Total"),
@@ -53,7 +53,12 @@ pub view Results() {
       <h2>"Results"</h2>
       <p>"Time plus penalties, in seconds."</p>
     </hgroup>
-    <data_table.Table table={@table} label="Results" empty="No runs have been timed yet.">
+    <data_table.Table
+      table={@table}
+      label="Results"
+      cards={false}
+      empty="No runs have been timed yet."
+    >
       view cell(row, field) { <Cell row={row} field={field}/> }
     </data_table.Table>
     if @table.page_count > 1 { <data_table.Footer table={@table}/> }

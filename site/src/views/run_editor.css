@@ -4,13 +4,14 @@ form { max-width: none }
 
 .mark {
   display: grid;
-  grid-template-columns: 3.6rem 3fr 2fr;
+  grid-template-columns: 4.2rem 3fr 2fr;
   align-items: center;
   gap: 0.15rem 0.4rem;
   padding-block: 0.2rem;
   break-inside: avoid;
 }
 
+.mark label { white-space: nowrap }
 .mark input { width: 100%; min-width: 0; text-align: right }
 .mark input::placeholder { opacity: 0.55 }
 .advice { grid-column: 1 / -1 }

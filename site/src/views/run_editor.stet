@@ -99,7 +99,7 @@ view Form(subject: Subject, on.done) {
       </label>
       <Advice mistake={@mistake} field={:name}/>
       <p class="muted">
-        "Give the stopwatch's time at each gate, without penalties, and leave a gate blank if you missed it. You can paste a column of times."
+        "Give the stopwatch's time at each gate, without penalties, and leave it blank if you didn't catch it. You can paste a column of times."
       </p>
       <div class="marks">
         for mark in 0..=@gates {

@@ -1,5 +1,6 @@
 // The big picture, which is the river or the chart that it bends into.
 import ../geometry/chart { Chart }
+import ../geometry/motion
 import ../geometry/river { Frame, River }
 import ../state/animation
 import ../state/camera
@@ -64,10 +65,10 @@ pub view Stage() {
     <g class="land"><Rocks river={@meander}/><Course river={@meander}/></g>
     if @plot is some(plot) and selection.head_to_head is some(pair) {
       <Leads chart={plot} pair={pair} river={@drawn}/>
-      <Boats boats={selection.picked} river={@drawn}/>
+      <Boats boats={selection.picked} lanes={[-0.3, 0.3]} river={@drawn}/>
     } else if club.boats.first() is some(ghost) {
       <Thread ghost={ghost} river={@drawn}/>
-      <Boats boats={club.boats} river={@drawn}/>
+      <Boats boats={club.boats} lanes={motion.lanes(club.boats.size)} river={@drawn}/>
     }
   </svg>
 }

@@ -46,11 +46,12 @@ pub view Transport() {
     </div>
     <button
       class="ghost"
+      aria-label="Close-up"
       aria-pressed={camera.is_close}
       disabled={selection.head_to_head is not none}
       on.click={camera.toggle()}
     >
-      <Icon name={icons.zoom_in}/>"Close-up"
+      <Icon name={icons.zoom_in}/><span class="wide-only">"Close-up"</span>
     </button>
   </div>
 }
