@@ -21,10 +21,13 @@ test "picking two paddlers charts the lead at each gate, and what each section d
 
   // The scale runs from 2 s up at y = 84 to 3 s down at y = 390.
   expect figures(tab, ".tick") == "3 s 2 s 1 s 1 s 2 s"
+  expect tab.attribute(css(":nth-child(1 of .tick)"), "y")?.to_float() == 380.0
+  expect tab.attribute(css(".grid > :nth-child(1 of .rule)"), "d") == "M0 390H1200"
   expect place(tab, ":nth-child(4 of .buoy)").y == 123.8
   expect place(tab, ":nth-child(9 of .buoy)").y == 371.6
 
-  // The biggest loss hangs from the line, at the bars' full height.
+  // The biggest loss hangs from the line just after gate 4, at the bars' full height.
+  expect tab.attribute(css(":nth-child(5 of .bar) rect"), "x")?.to_float() == 419.0
   expect tab.attribute(css(":nth-child(5 of .bar) rect"), "y")?.to_float() == 0.0
   expect tab.attribute(css(":nth-child(5 of .bar) rect"), "height")?.to_float() == 38.0
 }

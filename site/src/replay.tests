@@ -55,6 +55,23 @@ test "Tom spins at gate 5 for his two seconds, and Jun at gate 9 for fifty" {
   expect place(tab, ".kayak.paint-1 .body") == entered
 }
 
+test "an eddy's ring shows how much of the penalty is left" {
+  tab = open_tab("/")
+  seek(tab, 3517)
+  expect tab.attribute(css(".countdown"), "stroke-dasharray") == "150 200"
+}
+
+test "a bow is on the finish line at the run's total, and then drifts on" {
+  tab = open_tab("/")
+  line = place(tab, ":nth-child(2 of .checkers)")
+  seek(tab, 8897)
+  expect place(tab, ".ghostly .body") == line
+
+  // The river is running down the picture there.
+  seek(tab, 9000)
+  expect place(tab, ".ghostly .body").y > line.y + 10.0
+}
+
 test "the ghost's thread has the color of each section's supplier, as far as it has paddled" {
   tab = open_tab("/")
   seek(tab, 574)
@@ -80,7 +97,7 @@ test "the list follows the race, and Maya is home four hundredths before Tom" {
   expect ["ghost", "1", "6", "3", "4", "2", "5"].map(boat => rank(tab, boat)).join("") == "0123456"
   seek(tab, 9641)
   expect tab.texts(css(".entrant .total")) == ["88.97"]
-  seek(tab, 9645)
+  seek(tab, each(9642, 9645))
   expect tab.texts(css(".entrant .total")) == ["88.97", "96.42"]
   seek(tab, 14_708)
   expect ["ghost", "3", "1", "2", "4", "5", "6"].map(boat => rank(tab, boat)).join("") == "0123456"
