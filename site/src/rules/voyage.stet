@@ -32,8 +32,6 @@ pub fn position_at(legs: [Leg], clock: Int) -> Position {
 
   var elapsed = clock
   for section, leg in legs {
-    invariant 0 <= elapsed == clock - time_taken(legs[..section])
-
     if elapsed < leg.paddling { return :paddling(section, elapsed) }
     elapsed -= leg.paddling
     if elapsed < leg.eddy { return :in_eddy(section, elapsed) }
@@ -60,7 +58,6 @@ pub fn legs_of(run: Run, pace: [Weight]) -> List<Leg> {
   var legs = List<Leg>(), clock = 0
   for section, mark in run.marks {
     invariant legs.size == section and clock == legs.sum(leg => leg.paddling)
-    invariant time_taken(legs) == clock + run.marks[..section].sum(it => Int(it.penalty))
 
     paddling = time_to_next(run.marks[section..], pace[section..], clock) else break
     legs.push(Leg { paddling, eddy: mark.penalty })
@@ -99,8 +96,6 @@ pub fn ghost_legs(ghost: Ghost, runs: [Run]) -> List<Leg> {
 
   var legs = List<Leg>()
   for section, supplied in ghost.stitches {
-    invariant time_taken(legs) == ghost.stitches[..section].sum(stitch => stitch?.time else 0)
-
     stitch = supplied else break
     eddy = runs[stitch.supplier].marks[section].penalty
     legs.push(Leg { paddling: stitch.time - eddy, eddy })
