@@ -5,4 +5,16 @@
 }
 
 .picture { position: relative }
-.invitation { position: absolute; inset: 0; display: grid; place-content: center; justify-items: center; gap: 1rem; background: #0a1c22b0; font-size: 1.2rem }
+
+.invitation {
+  position: absolute;
+  top: 50%;
+  left: 50%;
+  translate: -50% -50%;
+  display: grid;
+  justify-items: center;
+  gap: 1rem;
+  width: min(24rem, 90%);
+  padding: 1.5rem;
+  text-align: center;
+}

@@ -57,7 +57,7 @@ view Page() {
 }
 
 view Invitation() {
-  <div class="invitation">
+  <div class="panel invitation">
     <p>"The gates are hung, and the river is empty."</p>
     <button class="primary" on.click={run_editor.add_run()}>"Add the first run"</button>
   </div>

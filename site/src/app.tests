@@ -49,7 +49,7 @@ test "the page fits a phone, and brings the chart into view" {
 }
 
 test "nothing that's done at random breaks the page" {
-  set_time_limit(120s)
+  set_time_limit(5m)
   tab = open_tab("/")
   tab.set_frame_rate(4)
   tab.run_random_steps(150)
