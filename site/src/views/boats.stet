@@ -36,7 +36,7 @@ view Kayak(boat: Boat, river: River, lane: F64) {
   live stroke = if @is_paddling {
     42.0 * (F64(playback.clock) / 32.0 + lane * 20.0).sin()
   } else {
-    55.0
+    80.0
   }
 
   <g class="kayak {paint_of(boat.crew)}" class.ghostly={boat.crew is :ghost}>
