@@ -24,7 +24,7 @@ path { stroke-linejoin: round; stroke-linecap: round }
 .current-2 { stroke-dasharray: 14 170 40 76; --lap: 7s }
 
 @media (prefers-reduced-motion: no-preference) {
-  .current { animation: flow var(--lap, 9s) linear infinite }
+  .current { animation: flow var(--lap, 9s) linear infinite var(--flow, paused) }
 }
 
 @keyframes flow { to { stroke-dashoffset: -300 } }

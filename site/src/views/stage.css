@@ -6,3 +6,6 @@
   .land { transition: opacity 0.5s 0.8s }
   .charted .land { transition: opacity 0.3s }
 }
+
+/* The water only moves during the replay, so that an idle page draws no frames. */
+.flowing { --flow: running }

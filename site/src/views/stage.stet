@@ -5,6 +5,7 @@ import ../geometry/river { Frame, River }
 import ../state/animation
 import ../state/camera
 import ../state/club
+import ../state/playback
 import ../state/selection
 import ./boats { Boats, Thread }
 import ./gap_chart { Gains, Grid, Leads }
@@ -45,6 +46,7 @@ task bend {
 pub view Stage() {
   <svg
     class="stage"
+    class.flowing={playback.is_playing}
     class.charted={@plot is not none}
     viewBox={@frame.view_box(@drawn.pose(@drawn.step_at(camera.progress)).at, camera.zoom)}
     role="img"
