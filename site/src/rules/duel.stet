@@ -20,6 +20,20 @@ pub fn stretches(first: [Int?], second: [Int?]) -> List<Stretch> {
     lead_at(first, second, gate) is none or any stretch in result { stretch.to == gate }
   }
 
+  // They run downstream from the start, and each begins where the one before it ended.
+  claim every i, stretch in result {
+    stretch.from < stretch.to and stretch.from == if i == 0 { 0 } else { result[i - 1].to }
+  }
+
+  // A gain is how much less time the first boat took over that water, whatever came before.
+  claim if first.size > 0 and lead_at(first, second, 0) == 0 {
+    every stretch in result {
+      time_through(first, stretch) is some(ours)
+        and time_through(second, stretch) is some(theirs)
+        and stretch.gained == theirs - ours
+    }
+  }
+
   // No time goes astray: the gains and losses so far always add up to the lead.
   claim every i, stretch in result { result[..i + 1].sum(it => it.gained) == stretch.lead }
 
@@ -38,4 +52,8 @@ pub fn stretches(first: [Int?], second: [Int?]) -> List<Stretch> {
 
 spec fn lead_at(first: [Int?], second: [Int?], gate: Int) -> Int? {
   try second[gate] - try first[gate]
+}
+
+spec fn time_through(times: [Int?], stretch: Stretch) -> Int? {
+  try times[stretch.to] - try times[stretch.from]
 }

@@ -45,6 +45,17 @@ pub fn Ghost.total(self) -> Int? {
 }
 
 pub fn Ghost.checkpoints(self) -> Checkpoints {
+  claim result.size == @stitches.size + 1 and result[@stitches.size] == @total()
+
+  // Each adds up the sections so far, and there's none from the first missing section on.
+  claim every gate, checkpoint in result {
+    if every stitch in @stitches[..gate] { stitch is not none } {
+      checkpoint == @stitches[..gate].sum(stitch => stitch?.time else 0)
+    } else {
+      checkpoint is none
+    }
+  }
+
   List.filled_by(@stitches.size + 1, gate => @time_leaving(gate))
 }
 

@@ -27,6 +27,10 @@ test "the ghost has no total if nobody can supply a section" {
   expect Ghost.of(Race("Empty", 3)).total() is none
 }
 
+test "the ghost's checkpoints add up its sections, and don't start again after a gap" {
+  expect Ghost.of(race_of(["7+2 18 ? 40 50"])).checkpoints() == [0, 900, 2000, none, none, none]
+}
+
 test "the ghost's sections are the least of the efforts that were timed" (
   field: List<[Effort; 4]>,
 ) {

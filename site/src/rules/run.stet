@@ -56,7 +56,15 @@ pub fn Run.section_time(self, section: Size) -> Int? {
 }
 
 pub fn Run.checkpoints(self) -> Checkpoints {
-  claim result.size == @marks.size + 1 and result[@marks.size] == @total()
+  claim result.size == @marks.size + 1 and result[0] == 0 and result[@marks.size] == @total()
+
+  // Each is its mark's split, plus the penalty there and all those upstream, timed or not.
+  claim every at, mark in @marks {
+    match mark.split {
+      some(split) => result[at + 1] == split + @marks[..at + 1].sum(it => Int(it.penalty))
+      none => result[at + 1] is none
+    }
+  }
 
   List.filled_by(@marks.size + 1, gate => @time_leaving(gate))
 }

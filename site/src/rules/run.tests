@@ -21,3 +21,7 @@ test "splits have to rise, even across a missing one" {
   expect not is_in_order([Mark { split: 2 }, Mark {}, Mark { split: 2 }])
   expect not is_in_order([Mark { split: 0 }])
 }
+
+test "a checkpoint has the penalties so far, even one at a gate whose split was missed" {
+  expect timed(1, "10+2 ?+50 30+2 40").checkpoints() == [0, 1200, none, 8400, 9400]
+}
