@@ -34,6 +34,15 @@ pub fn is_in_order(marks: [Mark]) -> Bool {
 // The stopwatch's time at the finish, without penalties.
 pub fn Run.time(self) -> Hundredths? { @marks[@marks.size - 1].split }
 
+// How far down the course the run is known to have got, which is as far as its last split.
+pub fn Run.marks_reached(self) -> Size {
+  claim result <= @marks.size and every mark in @marks[result..] { mark.split is none }
+  claim result == 0 or @marks[result - 1].split is not none
+
+  last = @marks.find_last_where(mark => mark.split is not none) else return 0
+  last + 1
+}
+
 // The penalties of all the gates upstream of a mark.
 fn Run.penalties_before(self, mark: Size) -> Int { @marks[..mark].sum(it => Int(it.penalty)) }
 

@@ -30,6 +30,23 @@ pub fn position_at(legs: [Leg], clock: Int) -> Position {
     (result is :in_eddy(at, _) and at == section) == (0 <= since < leg.eddy)
   }
 
+  // It's paddling down a section from when it leaves one gate until it gets to the next.
+  claim every section, leg in legs {
+    since = clock - time_taken(legs[..section])
+    (result is :paddling(at, _) and at == section) == (0 <= since < leg.paddling)
+  }
+
+  // The time that it has spent there is what's left of the clock after all that came before.
+  claim match result {
+    :paddling(section, elapsed) => section < legs.size
+      and 0 <= elapsed < legs[section].paddling
+      and clock == time_taken(legs[..section]) + elapsed
+    :in_eddy(section, elapsed) => section < legs.size
+      and 0 <= elapsed < legs[section].eddy
+      and clock == time_taken(legs[..section]) + legs[section].paddling + elapsed
+    :at_rest => true
+  }
+
   var elapsed = clock
   for section, leg in legs {
     if elapsed < leg.paddling { return :paddling(section, elapsed) }
@@ -45,7 +62,7 @@ pub fn position_at(legs: [Leg], clock: Int) -> Position {
 // split is missing, and never changes a result.
 pub fn legs_of(run: Run, pace: [Weight]) -> List<Leg> {
   require pace.size == run.marks.size
-  claim result.size <= run.marks.size
+  claim result.size == run.marks_reached()
   claim every section, leg in result { leg.eddy == run.marks[section].penalty }
   claim every section, mark in run.marks {
     if mark.split is some(split) {
@@ -92,7 +109,17 @@ pub fn pace_of(race: Race) -> List<Weight> {
 
 // The ghost stops short of the first section that nobody can supply.
 pub fn ghost_legs(ghost: Ghost, runs: [Run]) -> List<Leg> {
+  claim result.size == (ghost.stitches.find_where(it => it is none) else ghost.stitches.size)
   claim if ghost.total() is some(total) { time_taken(result) == total }
+
+  // It spins for just its supplier's penalty, and paddles for the rest of the section's time.
+  claim every section, leg in result {
+    ghost.stitches[section] is some(stitch)
+      and stitch.supplier < runs.size
+      and section < runs[stitch.supplier].marks.size
+      and leg.eddy == runs[stitch.supplier].marks[section].penalty
+      and leg.paddling == stitch.time - leg.eddy
+  }
 
   var legs = List<Leg>()
   for section, supplied in ghost.stitches {
@@ -102,6 +129,27 @@ pub fn ghost_legs(ghost: Ghost, runs: [Run]) -> List<Leg> {
   }
 
   legs
+}
+
+// A coach who stops the replay at a gate's split, plus the penalties upstream, sees the boat get
+// there at that very hundredth. It then spins there for exactly its penalty.
+pub proof fn boats_keep_to_their_splits(run: Run, pace: [Weight], mark: Size, clock: Int) {
+  require pace.size == run.marks.size and mark < run.marks.size and clock >= 0
+  claim if run.marks[mark].split is some(split) and legs_of(run, pace) returns legs {
+    due = split + run.marks[..mark].sum(it => Int(it.penalty))
+    position = position_at(legs, clock)
+    (marks_behind(legs, position) > mark) == (clock >= due)
+      and (position is :in_eddy(at, _) and at == mark)
+        == (due <= clock < due + run.marks[mark].penalty)
+  }
+}
+
+pub spec fn marks_behind(legs: [Leg], position: Position) -> Int {
+  match position {
+    :paddling(section, _) => section
+    :in_eddy(section, _) => section + 1
+    :at_rest => legs.size
+  }
 }
 
 // Someone who watches the replay never sees a boat get home while one that beat it is still racing.
