@@ -17,7 +17,6 @@ pub fn Ghost.of(race: Race) -> Ghost {
   Ghost { stitches: List.filled_by(race.sections(), section => best_in(race.runs, section)) }
 }
 
-// If several runs are equally quick, the one that was entered first supplies the section.
 pub fn best_in(runs: [Run], section: Size) -> Stitch? {
   require every run in runs { section < run.marks.size }
   claim (result is none) == every run in runs { not has_both_splits(run, section) }
@@ -28,6 +27,13 @@ pub fn best_in(runs: [Run], section: Size) -> Stitch? {
       and every run in runs {
         if has_both_splits(run, section) { best.time <= with_penalty(run, section) }
       }
+  }
+
+  // If several runs are equally quick, the one that was entered first supplies the section.
+  claim if result is some(best) {
+    every earlier in runs[..best.supplier] {
+      if has_both_splits(earlier, section) { best.time < with_penalty(earlier, section) }
+    }
   }
 
   supplier = try runs.find_min_by(

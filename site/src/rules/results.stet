@@ -29,9 +29,47 @@ pub fn place_of(run: Run, runs: [Run]) -> Int? {
 // Two boats that finished next to each other, and the time between them.
 pub data Contest { ahead: Int, behind: Int, margin: Int }
 
-// If several are equally close, this is the one that's highest up the results.
 pub fn closest_contest(runs: [Run]) -> Contest? {
+  claim (result is none) == (runs.count(run => run.total() is not none) < 2)
+  claim if result is some(contest) { contest.margin >= 0 }
+
+  // It's between two of the runs, and its margin is theirs.
+  claim if result is some(contest) {
+    any i, ahead in runs {
+      any j, behind in runs {
+        i != j
+          and (ahead.boat, behind.boat) == (contest.ahead, contest.behind)
+          and margin_over(ahead, behind) == contest.margin
+      }
+    }
+  }
+
+  // No two runs finished closer together, whether or not they're next to each other in the results.
+  claim if result is some(contest) {
+    every later in 0..runs.size {
+      every earlier in 0..later { are_apart(runs[earlier], runs[later], contest.margin) }
+    }
+  }
+
   in_order = standings(runs).map(it => it.run)
+
+  // If several are equally close, this is the one that's highest up the results.
+  closest = try contests_in(in_order).min_by(contest => contest.margin)
+  proof neighbors_are_closest(runs, in_order, closest.margin)
+  closest
+}
+
+// The contest between each finisher and the next.
+fn contests_in(in_order: [Run]) -> List<Contest> {
+  claim every i, contest in result {
+    i + 1 < in_order.size
+      and (in_order[i].boat, in_order[i + 1].boat) == (contest.ahead, contest.behind)
+      and margin_over(in_order[i], in_order[i + 1]) == contest.margin
+  }
+
+  claim result.size + 1 >= in_order.size
+    or margin_over(in_order[result.size], in_order[result.size + 1]) is none
+
   var contests = List<Contest>()
   for i in 1..in_order.size {
     (ahead, behind) = (in_order[i - 1], in_order[i])
@@ -39,7 +77,7 @@ pub fn closest_contest(runs: [Run]) -> Contest? {
     contests.push(Contest { ahead: ahead.boat, behind: behind.boat, margin: slower - quicker })
   }
 
-  contests.min_by(contest => contest.margin)
+  contests
 }
 
 spec fn beats(run: Run, other: Run) -> Bool {
@@ -48,4 +86,28 @@ spec fn beats(run: Run, other: Run) -> Bool {
     (some(_), none) => true
     (none, _) => false
   }
+}
+
+spec fn margin_over(ahead: Run, behind: Run) -> Int? { try behind.total() - try ahead.total() }
+
+spec fn are_apart(one: Run, other: Run, least: Int) -> Bool {
+  if margin_over(one, other) is some(margin) { margin.abs() >= least } else { true }
+}
+
+proof fn neighbors_are_closest(runs: [Run], in_order: [Run], least: Int) {
+  require is_permutation(in_order, runs)
+  require every below in 0..in_order.size {
+    every above in 0..below { not beats(in_order[below], in_order[above]) }
+  }
+
+  require every i in 1..in_order.size { are_apart(in_order[i - 1], in_order[i], least) }
+  claim every later in 0..runs.size {
+    every earlier in 0..later { are_apart(runs[earlier], runs[later], least) }
+  }
+
+  prove every below in 0..in_order.size {
+    every above in 0..below { are_apart(in_order[above], in_order[below], least) }
+  }
+
+  permutation_all_pairs(in_order, runs, (one, other) => are_apart(one, other, least))
 }

@@ -18,3 +18,8 @@ test "the closest contest needn't be for first place, and needs two finishers" {
   expect closest_contest(runs) == Contest { ahead: 4, behind: 1, margin: 5 }
   expect closest_contest(runs[1..3]) is none
 }
+
+test "of two contests that are equally close, the closest is the one that's higher up" {
+  runs = [timed(1, "10 41"), timed(2, "10 40"), timed(3, "10 21"), timed(4, "10 20")]
+  expect closest_contest(runs) == Contest { ahead: 4, behind: 3, margin: 100 }
+}
