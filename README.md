@@ -50,8 +50,8 @@ running order, handing each run to its boat, and all that the page draws and doe
 ## Where the brief is silent
 
 - Runs that tie share a place. A section that's tied goes to the run that was entered first.
-- A run with no finish time has no place, and its boat stops at its last split. Its timed sections
-  can still supply the ghost.
+- A run with no finish time has no place, and its boat stops at its last split. Such runs come last
+  in the results, with the one that got furthest first. Their timed sections can supply the ghost.
 - A penalty counts even if its gate's split is missing. The finish can't have one.
 - If nobody can supply a section, the ghost stops before it and has no total. And a run with missing
   splits can beat the ghost, by being quickest where it can't supply it. The page says so in each case.

@@ -13,7 +13,13 @@ pub fn standings(runs: [Run]) -> List<Standing> {
 
   claim every standing in result { standing.place == place_of(standing.run, runs) }
 
-  in_order = runs.sorted_by(run => (run.total() is none, run.total() else 0))
+  // That leaves ties, and runs with no finish time, to be put in order.
+  claim every below in 0..result.size {
+    every above in 0..below { not goes_above(result[below].run, result[above].run) }
+  }
+
+  in_order =
+    runs.sorted_by(run => (run.total() is none, run.total() else 0, -run.marks_reached(), run.boat))
   in_order.map(run => Standing { run, place: place_of(run, runs) })
 }
 
@@ -52,6 +58,7 @@ pub fn closest_contest(runs: [Run]) -> Contest? {
   }
 
   in_order = standings(runs).map(it => it.run)
+  proof finishers_come_first(runs, in_order)
 
   // If several are equally close, this is the one that's highest up the results.
   closest = try contests_in(in_order).min_by(contest => contest.margin)
@@ -88,18 +95,41 @@ spec fn beats(run: Run, other: Run) -> Bool {
   }
 }
 
+// If neither beat the other, the one that got further goes first, and then the first to be entered.
+pub spec fn goes_above(run: Run, other: Run) -> Bool {
+  if run.total() != other.total() { return beats(run, other) }
+  if run.marks_reached() != other.marks_reached() {
+    return run.marks_reached() > other.marks_reached()
+  }
+
+  run.boat < other.boat
+}
+
 spec fn margin_over(ahead: Run, behind: Run) -> Int? { try behind.total() - try ahead.total() }
 
 spec fn are_apart(one: Run, other: Run, least: Int) -> Bool {
   if margin_over(one, other) is some(margin) { margin.abs() >= least } else { true }
 }
 
-proof fn neighbors_are_closest(runs: [Run], in_order: [Run], least: Int) {
-  require is_permutation(in_order, runs)
-  require every below in 0..in_order.size {
-    every above in 0..below { not beats(in_order[below], in_order[above]) }
+spec fn is_ranked(runs: [Run]) -> Bool {
+  every below in 0..runs.size {
+    every above in 0..below { not beats(runs[below], runs[above]) }
   }
+}
 
+proof fn finishers_come_first(runs: [Run], in_order: [Run]) {
+  require is_permutation(in_order, runs) and is_ranked(in_order)
+  claim (runs.count(run => run.total() is not none) >= 2)
+    == (in_order.size >= 2 and margin_over(in_order[0], in_order[1]) is not none)
+
+  if in_order.size >= 2 and in_order[1].total() is none {
+    prove every run in in_order[1..] { run.total() is none }
+    prove in_order[1..].count(run => run.total() is not none) == 0
+  }
+}
+
+proof fn neighbors_are_closest(runs: [Run], in_order: [Run], least: Int) {
+  require is_permutation(in_order, runs) and is_ranked(in_order)
   require every i in 1..in_order.size { are_apart(in_order[i - 1], in_order[i], least) }
   claim every later in 0..runs.size {
     every earlier in 0..later { are_apart(runs[earlier], runs[later], least) }
