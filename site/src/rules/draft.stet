@@ -40,7 +40,12 @@ pub fn Draft.marks(self) -> List<Mark> {
     invariant every earlier in marks { (earlier.split else 0) <= latest }
 
     split = read_split(entry.split.trim(), mark, latest)
-    marks.push(Mark { split, penalty: read_penalty(entry.penalty.trim(), mark) })
+    penalty = read_penalty(entry.penalty.trim(), mark)
+    if penalty > 0 and mark == @entries.size - 1 {
+      fail Mistake { field: :penalty(mark), advice: "The finish can't have a penalty." }
+    }
+
+    marks.push(Mark { split, penalty })
     latest = split else latest
   }
 

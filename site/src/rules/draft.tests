@@ -25,6 +25,12 @@ test "a mistake names its field" {
   expect draft.to_run(1) fails Mistake { field: :penalty(0), .. }
 }
 
+test "the finish can't have a penalty" {
+  var draft = typed(["9", "10"])
+  draft.entries[1].penalty = "2"
+  expect draft.to_run(1) fails Mistake { field: :penalty(1), .. }
+}
+
 test "pasted times fill down and keep their gaps, unless there are too many" {
   var draft = typed(["1", "2", "3", "4"])
   expect draft.fill_from(1, pasted_cells(each("5\r\n\r\n7\r\n", "5\t\t7")))

@@ -16,7 +16,8 @@ pub fn timed(boat: Int, words: Str) -> Run {
   Run(boat, "Boat {boat}", marks)
 }
 
-// What happened in one section of a generated run.
+// What happened in one section of a generated run. The last leads to the finish, which isn't a
+// gate, so its penalty is ignored.
 pub data Effort { took: u8, penalty: u8, is_timed: Bool }
 
 pub fn paddled(boat: Int, efforts: [Effort]) -> Run {
@@ -26,6 +27,7 @@ pub fn paddled(boat: Int, efforts: [Effort]) -> Run {
     marks.push(Mark { split: if effort.is_timed { clock } else { none }, penalty: effort.penalty })
   }
 
+  marks[marks.size - 1].penalty = 0
   Run(boat, "Boat {boat}", marks)
 }
 

@@ -39,6 +39,8 @@ test "the ghost's sections are the least of the efforts that were timed" (
 
   for section, stitch in Ghost.of(race).stitches {
     seen = field.filter(it => it[section].is_timed and (section == 0 or it[section - 1].is_timed))
-    expect stitch?.time == seen.map(it => Int(it[section].took) + 1 + it[section].penalty).min()
+    times =
+      seen.map(it => Int(it[section].took) + 1 + if section < 3 { it[section].penalty } else { 0 })
+    expect stitch?.time == times.min()
   }
 }

@@ -5,7 +5,12 @@ test "a logbook reads back as it was saved" {
 }
 
 test "a saved logbook that breaks the rules isn't loaded" {
-  (good, bad) = each(("1296", "592"), (`"gates":12`, `"gates":11`), (`"boat":2`, `"boat":1`))
+  (good, bad) = each(
+    ("1296", "592"),
+    (`"gates":12`, `"gates":11`),
+    (`"boat":2`, `"boat":1`),
+    (`9446,"penalty":0`, `9446,"penalty":200`),
+  )
   expect json.try_decode<Logbook>(json.encode(Logbook()).replace(good, bad)) is none
 }
 

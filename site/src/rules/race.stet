@@ -1,9 +1,8 @@
 // A course, and the runs that were timed down it.
 import json { Json }
-import ./run { Run }
+import ./run { Run, max_gates }
 
-// An international course has up to 25 gates. The river has room to draw a few more.
-pub type GateCount = Int where 1 <= it <= 30, "A course has from 1 to 30 gates."
+pub type GateCount = Int where 1 <= it <= max_gates, "A course has from 1 to 30 gates."
 
 pub type Race {
   pub readonly title: Text,

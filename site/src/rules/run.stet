@@ -4,6 +4,9 @@ import json { Json }
 import ./duel { Checkpoints }
 import ./hundredths { Hundredths }
 
+// An international course has up to 25 gates. The river has room to draw a few more.
+pub const max_gates = 30
+
 // `split` is the stopwatch's time since the start, without penalties, or none if it was missed.
 pub data Mark { split: Hundredths? = none, penalty: Hundredths = 0 }
 pub Mark is Json
@@ -11,11 +14,14 @@ pub Mark is Json
 // `boat` is the number that the run wears, which tells apart two runs by the same paddler.
 pub type Run { pub readonly boat: Int, pub readonly name: Text, pub readonly marks: List<Mark> }
   claim @marks.size >= 1 and is_in_order(@marks)
+  // The finish isn't a gate, so it can't have a penalty. A sheet has no column for one.
+  claim @marks.size <= max_gates + 1 and @marks[@marks.size - 1].penalty == 0
 
 pub Run is Json
 
 pub fn Run.new(boat: Int, take name: Text, take marks: List<Mark>) -> Run {
   require marks.size >= 1 and is_in_order(marks)
+  require marks.size <= max_gates + 1 and marks[marks.size - 1].penalty == 0
 
   Run { boat, name, marks }
 }
@@ -51,6 +57,7 @@ pub fn Run.penalties(self) -> Int { @penalties_before(@marks.size) }
 // The time that the run is ranked by. A penalty counts even if its gate's split is missing.
 pub fn Run.total(self) -> Int? {
   spec finish = @marks[@marks.size - 1].split
+  claim never panics
   claim (result is none) == (finish is none)
   claim if finish is some(time) { result == time + @marks.sum(it => Int(it.penalty)) }
 

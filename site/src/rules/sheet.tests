@@ -8,9 +8,7 @@ expect to_csv(race_of(["?+2 20.5"])) == header + "Boat 1,,2,20.50\r\n"
 test "a race comes back from its sheet and from its link" (field: List<[Effort; 3]>) {
   var race = Race("Tête-à-tête", 2)
   for i, efforts in field {
-    // The finish isn't a gate, so there's nowhere to enter a penalty for it.
-    var marks = paddled(1, efforts).marks
-    marks[2].penalty = 0
+    marks = paddled(1, efforts).marks
     race.put(Run(i + 1, [`Inês "Ace", K1`, "=1+1", "a;b;c;d;e;f;g"][i % 3], marks))
   }
 
