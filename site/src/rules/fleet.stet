@@ -4,7 +4,7 @@ import ./ghost { Ghost }
 import ./race { Race }
 import ./results { place_of }
 import ./run { Run }
-import ./voyage { Leg, Weight, ghost_legs, legs_of, pace_of, position_at }
+import ./voyage { Leg, Weight, ghost_legs, legs_of, pace_of, position_at, time_taken }
 
 pub type Crew = ghost | paddler(boat: Int)
 
@@ -19,12 +19,47 @@ pub data Boat {
 
 // The ghost comes first. It stays ashore until there's a run to make it from.
 pub fn launch(race: Race) -> List<Boat> {
+  claim result.size == if race.runs.is_empty() { 0 } else { race.runs.size + 1 }
+  claim if result.first() is some(boat) {
+    ideal = Ghost.of(race)
+    boat.crew is :ghost
+      and boat.legs == ghost_legs(ideal, race.runs)
+      and boat.checkpoints == ideal.checkpoints()
+      and boat.total == ideal.total()
+      and boat.place is none
+  }
+
+  // Each run has a boat, which carries that run's times and nobody else's.
+  claim every i, run in race.runs {
+    boat = result[i + 1]
+    boat.crew == :paddler(run.boat)
+      and boat.name == run.name
+      and boat.legs == legs_of(run, pace_of(race))
+      and boat.checkpoints == run.checkpoints()
+      and boat.total == run.total()
+      and boat.place == place_of(run, race.runs)
+  }
+
+  // The chart never disagrees with the race that's watched.
+  claim every boat in result { keeps_to_checkpoints(boat) }
+
   if race.runs.is_empty() { return [] }
   pace = pace_of(race)
   [ghost_boat(Ghost.of(race), race.runs)] + race.runs.map(run => boat_for(run, race.runs, pace))
 }
 
+// The boat leaves each gate at just the time that the chart has for it there.
+spec fn keeps_to_checkpoints(boat: Boat) -> Bool {
+  every gate, checkpoint in boat.checkpoints {
+    if checkpoint is some(time) {
+      gate <= boat.legs.size and time_taken(boat.legs[..gate]) == time
+    }
+  }
+}
+
 fn ghost_boat(ghost: Ghost, runs: [Run]) -> Boat {
+  claim keeps_to_checkpoints(result)
+
   Boat {
     crew: :ghost,
     name: "Ghost",
@@ -35,6 +70,8 @@ fn ghost_boat(ghost: Ghost, runs: [Run]) -> Boat {
 }
 
 fn boat_for(run: Run, runs: [Run], pace: [Weight]) -> Boat {
+  claim keeps_to_checkpoints(result)
+
   Boat {
     crew: :paddler(run.boat),
     name: run.name,

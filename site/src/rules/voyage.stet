@@ -12,7 +12,7 @@ pub type Position =
   | in_eddy(section: Size, elapsed: Int)
   | at_rest
 
-spec fn time_taken(legs: [Leg]) -> Int { legs.sum(leg => Int(leg.paddling) + leg.eddy) }
+pub spec fn time_taken(legs: [Leg]) -> Int { legs.sum(leg => Int(leg.paddling) + leg.eddy) }
 
 pub fn duration(legs: [Leg]) -> Int {
   claim result == time_taken(legs)
