@@ -2,9 +2,11 @@
 import ./duel { Checkpoints }
 import ./ghost { Ghost }
 import ./race { Race }
-import ./results { place_of }
-import ./run { Run }
-import ./voyage { Leg, Weight, ghost_legs, legs_of, pace_of, position_at, time_taken }
+import ./results { goes_above, place_of, standings }
+import ./run { Run, max_gates }
+import ./voyage {
+  Leg, Weight, duration, ghost_legs, legs_of, marks_behind, pace_of, position_at, time_taken,
+}
 
 pub type Crew = ghost | paddler(boat: Int)
 
@@ -15,7 +17,7 @@ pub data Boat {
   checkpoints: Checkpoints,
   total: Int?,
   place: Int? = none,
-}
+} where legs.size <= max_gates + 1
 
 // The ghost comes first. It stays ashore until there's a run to make it from.
 pub fn launch(race: Race) -> List<Boat> {
@@ -84,6 +86,12 @@ fn boat_for(run: Run, runs: [Run], pace: [Weight]) -> Boat {
 
 // How many sections the boat has behind it, with a fraction for the one that it's in.
 pub fn Boat.progress(self, clock: Int) -> F64 {
+  require clock >= 0
+  spec position = position_at(@legs, clock)
+  spec behind = marks_behind(@legs, position)
+  claim F64(behind) <= result < F64(behind + 1)
+  claim if position is not :paddling(_, _) { result == F64(behind) }
+
   match position_at(@legs, clock) {
     :paddling(section, elapsed) => F64(section) + F64(elapsed) / F64(@legs[section].paddling)
     :in_eddy(section, _) => F64(section + 1)
@@ -93,8 +101,82 @@ pub fn Boat.progress(self, clock: Int) -> F64 {
 
 pub fn Boat.is_home(self, clock: Int) -> Bool { @total is some(total) and total <= clock }
 
+// The first moment at which every boat has stopped.
+pub fn replay_end(boats: [Boat]) -> Int {
+  claim result >= 0 and every boat in boats { time_taken(boat.legs) <= result }
+  claim result == 0 or any boat in boats { time_taken(boat.legs) == result }
+
+  boats.map(boat => duration(boat.legs)).max() else 0
+}
+
 // The boats by how far they've got, and those that are home by when they got there.
 pub fn running_order(boats: [Boat], clock: Int) -> List<Crew> {
+  require clock >= 0
+  claim is_permutation(result, boats.map(boat => boat.crew))
+
+  // Boats that are level stay in the order that they launched.
+  claim every later in 0..boats.size {
+    every earlier in 0..later {
+      if is_ahead(boats[later], boats[earlier], clock) {
+        appears_before(result, boats[later].crew, boats[earlier].crew)
+      } else {
+        appears_before(result, boats[earlier].crew, boats[later].crew)
+      }
+    }
+  }
+
   in_order = boats.sorted_by(boat => (-boat.progress(clock), min(boat.total else clock, clock)))
   in_order.map(boat => boat.crew)
+}
+
+spec fn is_ahead(boat: Boat, other: Boat, clock: Int) -> Bool {
+  require 0 <= clock <= Int.max_value()
+
+  if boat.progress(clock) != other.progress(clock) {
+    return boat.progress(clock) > other.progress(clock)
+  }
+
+  boat.total is some(total) and total < clock and total < (other.total else clock)
+}
+
+// Once every boat has stopped, the paddlers on the water are in the order of the results.
+pub proof fn the_replay_ends_as_the_results_do(race: Race, clock: Int, above: Size, below: Size) {
+  require above < below < race.runs.size
+  require launch(race) returns _ and standings(race.runs) returns _
+  require clock >= replay_end(launch(race))
+
+  spec upper = standings(race.runs)[above].run
+  spec lower = standings(race.runs)[below].run
+  claim appears_before(
+    running_order(launch(race), clock),
+    :paddler(upper.boat),
+    :paddler(lower.boat),
+  )
+
+  prove upper.boat != lower.boat
+  if race.runs.find(upper) is some(i) and race.runs.find(lower) is some(j) {
+    stopped_boats_keep_their_order(upper, lower, launch(race)[i + 1], launch(race)[j + 1], clock)
+  }
+}
+
+spec fn has_stopped(boat: Boat, run: Run, clock: Int) -> Bool {
+  boat.legs.size == run.marks_reached()
+    and boat.total == run.total()
+    and time_taken(boat.legs) <= clock
+    and (boat.total else 0) <= clock
+}
+
+proof fn stopped_boats_keep_their_order(
+  upper: Run,
+  lower: Run,
+  ahead: Boat,
+  behind: Boat,
+  clock: Int,
+) {
+  require 0 <= clock <= Int.max_value()
+    and upper.marks.size == lower.marks.size
+    and goes_above(upper, lower)
+  require has_stopped(ahead, upper, clock) and has_stopped(behind, lower, clock)
+  claim not is_ahead(behind, ahead, clock)
+  claim is_ahead(ahead, behind, clock) or upper.boat < lower.boat
 }

@@ -1,5 +1,5 @@
 // The replay's clock.
-import ../rules/voyage
+import ../rules/fleet
 import ./club
 
 pub const speeds = [1, 2, 4, 8]
@@ -10,7 +10,7 @@ pub var is_playing = false
 // This has the fractions of a hundredth that frames leave over. Everything else reads `clock`.
 var elapsed = 0.0
 
-pub live end = club.boats.map(boat => voyage.duration(boat.legs)).max() else 0
+pub live end = fleet.replay_end(club.boats)
 pub live clock = @elapsed.to_int_clamped(0, @end)
 
 task run_clock {
