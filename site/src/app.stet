@@ -1,6 +1,7 @@
 import widgets/dialog
 import widgets/toasts
 import widgets/tooltips
+import ./rules/logbook { Logbook }
 import ./state/club
 import ./state/selection
 import ./views/caption { Caption }
@@ -13,6 +14,10 @@ import ./views/results_table { Results }
 import ./views/run_editor { RunEditor }
 import ./views/stage { Stage }
 import ./views/transport { Transport }
+
+// Deleting a race can't be undone, so nothing on the page does it without asking.
+claim before club.remove_race(_) { dialog.confirm returned true }
+claim never uses Logbook.remove except [club.remove_race]
 
 live compared = selection.head_to_head.map(pair => (pair.first.crew, pair.second.crew))
 

@@ -9,6 +9,13 @@ pub Entry is Json
 pub type Logbook { pub readonly entries: List<Entry>, pub last_opened: Int, next_id: Int }
   // There's always a race to show.
   claim @entries.size >= 1
+  // No id is given out twice, so a change can't land in the wrong race.
+  claim every entry in @entries { entry.id < @next_id }
+  // allow(slow-guard): A logbook has a club's worth of races.
+  claim every later in 0..@entries.size {
+    every earlier in 0..later { @entries[earlier].id < @entries[later].id }
+  }
+  claim every method { @next_id >= old @next_id }
 
 pub Logbook is Json
 
@@ -18,11 +25,17 @@ pub fn Logbook.new() -> Logbook {
 
 // The newest race stands in for one that has been deleted.
 pub fn Logbook.entry(self, id: Int) -> Entry {
+  claim @entries.has(result)
+  claim (result.id == id) == any entry in @entries { entry.id == id }
+
   @entries[@entries.find_where(entry => entry.id == id) else (@entries.size - 1)]
 }
 
 // Returns the new race's id.
 pub fn Logbook.add(edit self, take race: Race) -> Int {
+  claim @entries == old @entries + [Entry { id: result, race }]
+  claim result == old @next_id
+
   @entries.push(Entry { id: @next_id, race })
   @next_id += 1
   @next_id - 1
@@ -30,6 +43,9 @@ pub fn Logbook.add(edit self, take race: Race) -> Int {
 
 // Deleting the only race brings back the sample.
 pub fn Logbook.remove(edit self, id: Int) {
+  claim every entry in old @entries { entry.id == id or @entries.has(entry) }
+  claim every entry in @entries { entry.id != id }
+
   at = @entries.find_where(entry => entry.id == id) else return
   if @entries.size == 1 { _ = @add(sample.race()) }
   _ = @entries.remove(at)
@@ -39,6 +55,11 @@ pub data RaceDeleted {}
 
 pub fn Logbook.change<R: Owned, E>(edit self, id: Int, make_change: fn(edit Race) -> R fails E) -> R
     fails E | RaceDeleted {
+  claim @entries.size == old @entries.size
+  claim every i, entry in old @entries {
+    @entries[i].id == entry.id and (entry.id == id or @entries[i] == entry)
+  }
+
   at = @entries.find_where(entry => entry.id == id) else fail RaceDeleted {}
   make_change(edit @entries[at].race)
 }

@@ -7,6 +7,7 @@ test "a logbook reads back as it was saved" {
 test "a saved logbook that breaks the rules isn't loaded" {
   (good, bad) = each(
     ("1296", "592"),
+    (`"next_id":2`, `"next_id":1`),
     (`"gates":12`, `"gates":11`),
     (`"boat":2`, `"boat":1`),
     (`9446,"penalty":0`, `9446,"penalty":200`),

@@ -17,6 +17,7 @@ pub type Race {
   claim every later in 0..@runs.size {
     every earlier in 0..later { @runs[earlier].boat < @runs[later].boat }
   }
+  claim every method { @next_boat >= old @next_boat }
 
 pub Race is Json
 
@@ -26,7 +27,12 @@ pub fn Race.new(take title: Text, gates: GateCount) -> Race {
 
 pub fn Race.sections(self) -> Size { @gates + 1 }
 
-pub fn Race.find(self, boat: Int) -> Run? { @runs.first_where(run => run.boat == boat) }
+pub fn Race.find(self, boat: Int) -> Run? {
+  claim every run in @runs { (result == run) == (run.boat == boat) }
+  claim if result is some(run) { @runs.has(run) }
+
+  @runs.first_where(run => run.boat == boat)
+}
 
 pub data WrongCourse {}
 
@@ -35,6 +41,8 @@ pub fn Race.put(edit self, take run: Run) {
   claim succeeds == (run.marks.size == @gates + 1)
   claim if succeeds { @runs.has(run) } else { identical(self, old self) }
   claim every other in old @runs { other.boat == run.boat or @runs.has(other) }
+  claim every other in @runs { other == run or (old @runs).has(other) }
+  claim @title == old @title and @gates == old @gates
 
   if run.marks.size != @sections() { fail WrongCourse {} }
   @next_boat = max(@next_boat, run.boat + 1)
@@ -46,6 +54,11 @@ pub fn Race.put(edit self, take run: Run) {
 }
 
 pub fn Race.remove(edit self, boat: Int) -> Run? {
+  claim result == (old self).find(boat)
+  claim identical(self, Race { ..old self, runs: @runs })
+  claim every run in old @runs { @runs.has(run) == (run.boat != boat) }
+  claim every run in @runs { (old @runs).has(run) }
+
   @runs.remove(try @runs.find_where(run => run.boat == boat))
 }
 
@@ -53,6 +66,14 @@ pub fn Race.remove(edit self, boat: Int) -> Run? {
 pub fn Race.set_course(edit self, take title: Text, gates: GateCount) {
   claim @runs.size == old @runs.size
   claim every i, run in old @runs { @runs[i].total() == run.total() }
+  claim succeeds == every run in old @runs { run.with_gates(gates) succeeds }
+  claim if fails {
+    identical(self, old self)
+  } else {
+    @title == title
+      and @gates == gates
+      and every i, run in old @runs { @runs[i] == run.with_gates(gates) }
+  }
 
   @runs = @runs.map(run => run.with_gates(gates))
   @gates = gates

@@ -93,8 +93,18 @@ pub data GateInUse { gate: Int, name: Text }
 
 // The same run with gates added or taken away just above the finish. Only blank ones can go.
 pub fn Run.with_gates(self, gates: Size) -> Run {
+  spec had = @marks.size - 1
+  claim fails
+    == any gate in gates..had { @marks[gate].split is not none or @marks[gate].penalty > 0 }
   claim if succeeds {
     result.boat == @boat and result.marks.size == gates + 1 and result.total() == @total()
+  }
+
+  // Every split and penalty stays at its own gate, and a new gate has neither.
+  claim if succeeds {
+    result.name == @name and result.marks[gates] == @marks[had] and every gate in 0..gates {
+      result.marks[gate] == if gate < had { @marks[gate] } else { Mark {} }
+    }
   }
 
   finish = @marks.size - 1

@@ -9,7 +9,7 @@ import ./run_editor
 
 type Action = play | nudge(Int) | close_up | back_to_river | add_run | help
 
-const commands: List<Command<Action>> = [
+live commands: List<Command<Action>> = [
   Command { id: :play, label: "Launch or pause", keys: "k" },
   Command { id: :nudge(-second), label: "Back a second", keys: "j" },
   Command { id: :nudge(second), label: "On a second", keys: "l" },
@@ -25,7 +25,7 @@ var listener = shortcuts.Listener()
 var shows_help = false
 
 pub fn press(event: KeyEvent) {
-  pressed = @listener.press(event, commands) else return
+  pressed = @listener.press(event, @commands) else return
   match pressed {
     :play => playback.play_or_pause()
     :nudge(time) => playback.seek(playback.clock + time)
@@ -41,7 +41,7 @@ pub view KeysHelp() {
   if @shows_help {
     <dialog.Dialog aria-labelledby="keys-title" on.close={@shows_help = false}>
       <h2 id="keys-title">"Keys"</h2>
-      <shortcuts.Sheet commands={commands}/>
+      <shortcuts.Sheet commands={@commands}/>
       <footer><button on.click={@shows_help = false}>"Close"</button></footer>
     </dialog.Dialog>
   }
