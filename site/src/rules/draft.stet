@@ -24,6 +24,11 @@ pub fn Draft.of(run: Run) -> Draft {
 
 // Fails with the first Mistake.
 pub fn Draft.to_run(self, boat: Int) -> Run {
+  claim succeeds == (not @name.is_blank() and @marks() succeeds)
+  claim if succeeds {
+    result.boat == boat and result.name == @name.trim() and result.marks == @marks()
+  }
+
   if @name.is_blank() {
     fail Mistake { field: :name, advice: "Give the paddler's name." }
   }
@@ -34,10 +39,21 @@ pub fn Draft.to_run(self, boat: Int) -> Run {
 pub fn Draft.marks(self) -> List<Mark> {
   claim if succeeds { result.size == @entries.size and run.is_in_order(result) }
 
+  // Each mark has just what was typed beside it.
+  claim if succeeds {
+    every at, entry in @entries { as_typed(entry) == result[at] }
+  }
+
+  // A draft is only refused for a real mistake.
+  claim succeeds == every at in 0..@entries.size { makes_sense(@entries, at) }
+
   var marks = List<Mark>(), latest = 0
   for mark, entry in @entries {
     invariant run.is_in_order(marks) and latest >= 0
     invariant every earlier in marks { (earlier.split else 0) <= latest }
+    invariant latest == 0 or any at in 0..mark { as_typed(@entries[at])?.split == latest }
+    invariant marks.size == mark and every at in 0..mark { as_typed(@entries[at]) == marks[at] }
+    invariant every at in 0..mark { makes_sense(@entries, at) }
 
     split = read_split(entry.split.trim(), mark, latest)
     penalty = read_penalty(entry.penalty.trim(), mark)
@@ -50,6 +66,26 @@ pub fn Draft.marks(self) -> List<Mark> {
   }
 
   marks
+}
+
+// A blank is a missing split, or no penalty. Anything else has to be a time.
+spec fn as_typed(entry: Entry) -> Mark? {
+  (split, penalty) = (entry.split.trim(), entry.penalty.trim())
+  Mark {
+    split: if split.is_empty() { none } else { some(try hundredths.parse(split)) },
+    penalty: if penalty.is_empty() {
+      0
+    } else {
+      try hundredths.parse(penalty.strip_prefix("+") else penalty)
+    },
+  }
+}
+
+spec fn makes_sense(entries: [Entry], at: Int) -> Bool {
+  mark = as_typed(entries[at]) else return false
+  if mark.penalty > 0 and at == entries.size - 1 { return false }
+  split = mark.split else return true
+  split > 0 and every earlier in 0..at { (as_typed(entries[earlier])?.split else 0) < split }
 }
 
 fn read_split(text: Str, mark: Size, latest: Int) -> Hundredths? {
@@ -83,6 +119,14 @@ pub fn pasted_cells(text: Str) -> List<Text> {
 
 // Returns false, and changes nothing, if the times would run past the finish.
 pub fn Draft.fill_from(edit self, mark: Size, splits: [Text]) -> Bool {
+  claim result == (mark + splits.size <= old @entries.size)
+  claim @name == old @name and @entries.size == old @entries.size
+  claim every at, entry in old @entries {
+    @entries[at].penalty == entry.penalty
+      and @entries[at].split
+        == if result and mark <= at < mark + splits.size { splits[at - mark] } else { entry.split }
+  }
+
   if mark + splits.size > @entries.size { return false }
   for i, split in splits { @entries[mark + i].split = split }
 
