@@ -132,3 +132,12 @@ pub fn Draft.fill_from(edit self, mark: Size, splits: [Text]) -> Bool {
 
   true
 }
+
+pub proof fn opening_a_run_changes_no_time(run: Run) {
+  claim Draft.of(run).marks() == run.marks
+
+  prove every at, mark in run.marks { as_typed(Draft.of(run).entries[at]) == mark } by {
+    hundredths.a_time_reads_back(mark.split else 0)
+    hundredths.a_time_reads_back(mark.penalty)
+  }
+}

@@ -8,6 +8,8 @@ pub type Hundredths = Int where 0 <= it < 60 * minute
 
 // Reads "83.45", "83,45" or "1:23.45". A time with thousandths is refused, and not rounded.
 pub fn parse(text: Str) -> Hundredths? {
+  claim never panics
+
   (clock, decimals) = text.cut(if text.has(',') { ',' } else { '.' })
   fraction = if decimals is some(digits) { try parse_fraction(digits) } else { 0 }
   Hundredths.of(try parse_seconds(clock) * second + fraction)
@@ -47,4 +49,35 @@ pub fn show_signed(difference: Int) -> Text {
 // Penalties are nearly always whole seconds, and are then written without decimals.
 pub fn show_short(time: Int) -> Text {
   if time % second == 0 { "{time / second}" } else { show(time) }
+}
+
+// Opening a run and saving it again, or sharing it, mustn't move a time by even a hundredth.
+pub proof fn a_time_reads_back(time: Hundredths) {
+  claim parse(show(time)) == time
+  claim parse(show_short(time)) == time
+}
+
+pub proof fn seconds_are_read_exactly(seconds: Size, rest: Size) {
+  require seconds < 3600 and rest < 100
+  claim parse("{seconds}.{rest.zero_pad(2)}") == seconds * 100 + rest
+  claim parse("{seconds},{rest.zero_pad(2)}") == seconds * 100 + rest
+  claim if rest < 10 { parse("{seconds}.{rest}") == seconds * 100 + rest * 10 }
+}
+
+pub proof fn minutes_are_read_exactly(minutes: Size, seconds: Size, rest: Size) {
+  require minutes < 60 and seconds < 60 and rest < 100
+  claim parse("{minutes}:{seconds.zero_pad(2)}.{rest.zero_pad(2)}")
+    == minutes * 6000 + seconds * 100 + rest
+
+  spec clock = "{minutes}:{seconds.zero_pad(2)}"
+  prove parse_seconds(clock) == minutes * 60 + seconds
+  prove not clock.has('.') and not clock.has(',')
+  prove parse_fraction(rest.zero_pad(2)) == rest
+  spec text = "{minutes}:{seconds.zero_pad(2)}.{rest.zero_pad(2)}"
+  prove not text.has(',')
+  prove text.cut('.').0 == clock and text.cut('.').1 == rest.zero_pad(2)
+}
+
+pub proof fn thousandths_are_refused(seconds: Size, rest: Size) {
+  claim parse("{seconds}.{rest.zero_pad(3)}") is none
 }
