@@ -21,6 +21,7 @@ pub data Boat {
 
 // The ghost comes first. It stays ashore until there's a run to make it from.
 pub fn launch(race: Race) -> List<Boat> {
+  claim never panics
   claim result.size == if race.runs.is_empty() { 0 } else { race.runs.size + 1 }
   claim if result.first() is some(boat) {
     ideal = Ghost.of(race)
@@ -112,6 +113,7 @@ pub fn replay_end(boats: [Boat]) -> Int {
 // The boats by how far they've got, and those that are home by when they got there.
 pub fn running_order(boats: [Boat], clock: Int) -> List<Crew> {
   require clock >= 0
+  claim never panics
   claim is_permutation(result, boats.map(boat => boat.crew))
 
   // Boats that are level stay in the order that they launched.
@@ -142,7 +144,6 @@ spec fn is_ahead(boat: Boat, other: Boat, clock: Int) -> Bool {
 // Once every boat has stopped, the paddlers on the water are in the order of the results.
 pub proof fn the_replay_ends_as_the_results_do(race: Race, clock: Int, above: Size, below: Size) {
   require above < below < race.runs.size
-  require launch(race) returns _ and standings(race.runs) returns _
   require clock >= replay_end(launch(race))
 
   spec upper = standings(race.runs)[above].run

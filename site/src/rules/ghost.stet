@@ -1,14 +1,15 @@
 // The ideal run, stitched together from everyone's best sections.
 import ./duel { Checkpoints }
+import ./hundredths { hour }
 import ./race { Race }
-import ./run { Run }
+import ./run { Run, max_gates }
 
 // One of the ghost's sections. `supplier` is a position among the race's runs, and `time` includes
-// that run's penalty.
-pub data Stitch { supplier: Size, time: Int }
+// that run's penalty. A split and a penalty are each under an hour.
+pub data Stitch { supplier: Size, time: Int } where 0 < time < 2 * hour
 
 // There's an item for each section, which is none if no run was timed through it.
-pub data Ghost { stitches: List<Stitch?> }
+pub data Ghost { stitches: List<Stitch?> } where stitches.size <= max_gates + 1
 
 pub fn Ghost.of(race: Race) -> Ghost {
   claim result.stitches.size == race.gates + 1

@@ -2,9 +2,10 @@
 
 pub const second = 100
 pub const minute = 60 * second
+pub const hour = 60 * minute
 
 // A stopwatch reading or a penalty. A slalom run takes a few minutes, so an hour is a typing slip.
-pub type Hundredths = Int where 0 <= it < 60 * minute
+pub type Hundredths = Int where 0 <= it < hour
 
 // Reads "83.45", "83,45" or "1:23.45". A time with thousandths is refused, and not rounded.
 pub fn parse(text: Str) -> Hundredths? {

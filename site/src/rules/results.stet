@@ -5,6 +5,8 @@ import ./run { Run }
 pub data Standing { run: Run, place: Int? }
 
 pub fn standings(runs: [Run]) -> List<Standing> {
+  claim never panics
+
   // Every run is listed exactly once, and nobody is listed below a run that they beat.
   claim is_permutation(result.map(it => it.run), runs)
   claim every below in 0..result.size {
@@ -36,6 +38,7 @@ pub fn place_of(run: Run, runs: [Run]) -> Int? {
 pub data Contest { ahead: Int, behind: Int, margin: Int }
 
 pub fn closest_contest(runs: [Run]) -> Contest? {
+  claim never panics
   claim (result is none) == (runs.count(run => run.total() is not none) < 2)
   claim if result is some(contest) { contest.margin >= 0 }
 

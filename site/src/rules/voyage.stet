@@ -1,8 +1,8 @@
 // The replay: where a boat is at each hundredth of a second after they all launch together.
 import ./ghost { Ghost }
-import ./hundredths { Hundredths, second }
+import ./hundredths { Hundredths, hour, second }
 import ./race { Race }
-import ./run { Mark, Run }
+import ./run { Mark, Run, is_in_order, max_gates }
 
 // A boat paddles down a section, and then spins in the eddy at its gate for as long as its penalty.
 pub data Leg { paddling: Hundredths, eddy: Hundredths }
@@ -62,6 +62,7 @@ pub fn position_at(legs: [Leg], clock: Int) -> Position {
 // split is missing, and never changes a result.
 pub fn legs_of(run: Run, pace: [Weight]) -> List<Leg> {
   require pace.size == run.marks.size
+  claim never panics
   claim result.size == run.marks_reached()
   claim every section, leg in result { leg.eddy == run.marks[section].penalty }
   claim every section, mark in run.marks {
@@ -75,6 +76,7 @@ pub fn legs_of(run: Run, pace: [Weight]) -> List<Leg> {
   var legs = List<Leg>(), clock = 0
   for section, mark in run.marks {
     invariant legs.size == section and clock == legs.sum(leg => leg.paddling)
+    invariant clock >= 0 and is_in_time(run.marks[section..], clock)
 
     paddling = time_to_next(run.marks[section..], pace[section..], clock) else break
     legs.push(Leg { paddling, eddy: mark.penalty })
@@ -87,14 +89,27 @@ pub fn legs_of(run: Run, pace: [Weight]) -> List<Leg> {
 // The time to the first of these marks. If its split is missing, that's its share of the time to
 // the next one that has a split.
 fn time_to_next(ahead: [Mark], pace: [Weight], clock: Int) -> Int? {
+  require pace.size == ahead.size <= max_gates + 1
+  proved require is_in_order(ahead) and clock >= 0 and is_in_time(ahead, clock)
+  claim never panics
+
+  // A guess never takes the boat backward, or makes it late for a split.
+  claim if result is some(time) { 0 <= time < hour and is_in_time(ahead, clock + time) }
+
   timed = try ahead.find_where(mark => mark.split is not none)
   remaining = try ahead[timed].split - clock
   if timed == 0 { return remaining }
   remaining * pace[0] / pace[..timed + 1].sum(it => Int(it))
 }
 
+spec fn is_in_time(ahead: [Mark], clock: Int) -> Bool {
+  every mark in ahead {
+    if mark.split is some(split) { clock <= split }
+  }
+}
+
 // How long a section usually takes, next to the others.
-pub type Weight = Int where it > 0
+pub type Weight = Hundredths where it > 0
 
 // Slalom gates tend to be about this far apart.
 const usual_section = 6 * second

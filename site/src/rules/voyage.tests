@@ -27,6 +27,11 @@ test "the ghost serves a penalty that comes with its section, and stops where no
   expect ghost_legs(Ghost.of(race), race.runs) == [Leg { paddling: 700, eddy: 200 }]
 }
 
+test "the longest course can be replayed, with the slowest times and the largest penalties" {
+  race = race_of(["?+3599.99 ".repeat(30) + "3599.99", "3599.98 " + "? ".repeat(29) + "3599.99"])
+  expect duration(legs_of(race.runs[0], pace_of(race))) == 31 * 359_999
+}
+
 test "any race can be replayed" (field: List<[Effort; 5]>) {
   var race = Race("Generated", 4)
   for boat, efforts in field { race.put(paddled(boat + 1, efforts)) }
