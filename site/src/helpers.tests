@@ -1,14 +1,29 @@
 // What the page tests share. The sample's boats are Tom 1, Inês 2, Maya 3, Kofi 4, Freya 5 and
 // Jun 6.
-import test_tabs { BrowserTab, css }
+import test_tabs { BrowserTab, css, open_tab }
 import ./geometry/point { Point }
+import ./rules/race { Race }
+import ./rules/sheet
+
+pub fn open_race(race: Race) -> BrowserTab { open_tab("/#race={sheet.to_link(race)}") }
 
 pub fn seek(tab: BrowserTab, clock: Int) { tab.type("Race clock", "{clock}") }
 
 // Reads the place from a transform that begins "translate(X Y)".
 pub fn place(tab: BrowserTab, selector: Str) -> Point {
   transform = tab.attribute(css(selector), "transform") else panic("it has no transform")
-  (x, y) = (transform.strip_prefix("translate(") else "").cut(')').0.cut(' ')
+  point_at((transform.strip_prefix("translate(") else "").cut(')').0)
+}
+
+// The first and last points of a path that's written "MX YLX Y…".
+pub fn ends(tab: BrowserTab, selector: Str) -> (Point, Point) {
+  path = tab.attribute(css(selector), "d") else panic("it isn't a path")
+  points = path.replace("M", "").split('L').list().map(it => point_at(it.trim()))
+  (points[0], points[points.size - 1])
+}
+
+fn point_at(pair: Str) -> Point {
+  (x, y) = pair.cut(' ')
   Point {
     x: x.to_float() else panic("x isn't a number"),
     y: y?.to_float() else panic("y isn't a number"),

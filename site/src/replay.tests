@@ -1,6 +1,6 @@
 import test_tabs { BrowserTab, css, open_tab, wait }
 import ./geometry/point { Point }
-import ./helpers { place, seek }
+import ./helpers { ends, place, seek }
 
 with test_tabs
 
@@ -23,6 +23,20 @@ test "the clock runs at the chosen speed, and stands still while it's paused" {
   tab.click("Back to the start")
   wait(1s)
   expect clock(tab) == 0.0 and tab.is_visible("Launch")
+}
+
+test "the race waits while its tab is hidden" {
+  tab = open_tab("/")
+  tab.click("Launch")
+  wait(1s)
+  tab.hide()
+  left_at = clock(tab)
+  wait(1m)
+  tab.show()
+  wait(100ms)
+
+  // At 4×, the first frame back is worth one second, and the rest of the 100 ms less than 0.4.
+  expect 1.0 <= clock(tab) - left_at <= 1.4
 }
 
 test "the replay ends as the last boat finishes, and can be run again" {
@@ -55,6 +69,16 @@ test "Tom spins at gate 5 for his two seconds, and Jun at gate 9 for fifty" {
   expect place(tab, ".kayak.paint-1 .body") == entered
 }
 
+test "an eddy is beside the gate that was touched, with its boat in the middle" {
+  tab = open_tab("/")
+  seek(tab, 3567)
+  eddy = place(tab, ".eddy")
+
+  // That's within a boat's length.
+  expect eddy.distance_to(place(tab, ":nth-child(5 of .gate)")) < 52.0
+  expect place(tab, ".kayak.paint-1 > :nth-child(2)") == eddy
+}
+
 test "an eddy's ring shows how much of the penalty is left" {
   tab = open_tab("/")
   seek(tab, 3517)
@@ -80,6 +104,21 @@ test "the ghost's thread has the color of each section's supplier, as far as it 
   for i, boat in [2, 4, 1, 2, 6, 3, 2, 5, 3, 1, 6, 1, 1] {
     expect tab.count(css(".paint-{boat}:nth-child({i + 1} of .seam)")) == 1
   }
+}
+
+test "the ghost's thread ends at its bow" {
+  tab = open_tab("/")
+  seek(tab, 900)
+  expect ends(tab, ":nth-child(2 of .seam)")
+    == (place(tab, ":nth-child(1 of .gate)"), place(tab, ".ghostly .body"))
+}
+
+test "a section keeps its supplier's color when an earlier run is deleted" {
+  tab = open_tab("/")
+  tab.click("Delete Tom, boat 1")
+  seek(tab, 100)
+  expect tab.count(css(".seam.paint-2")) == 1
+  expect tab.texts(css("mark.paint-5")) == ["6.38"]
 }
 
 fn rank(tab: BrowserTab, boat: Str) -> Text {

@@ -17,6 +17,10 @@ test "a boat keeps the field's pace past a missing split, and still serves its p
     == [Leg { paddling: 1000, eddy: 200 }, Leg { paddling: 3000, eddy: 0 }]
 }
 
+test "the field's pace is its middle time, which one slow run doesn't drag" {
+  expect pace_of(race_of(["90 ? 99", "4 ? 20", "5 ? 20"])) == [500, 600, 600]
+}
+
 test "a run with no finish time stops at its last split" {
   expect legs_of(timed(1, "? 10 ? ?"), [1, 1, 1, 1]).map(leg => leg.paddling) == [500, 500]
   expect legs_of(timed(1, "? ?"), [1, 1]).is_empty()
