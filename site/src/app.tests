@@ -1,5 +1,6 @@
 import test_tabs { css, open_tab, wait }
-import ./helpers { column }
+import ./helpers { column, open_race }
+import ./rules/fixtures { race_of, timed }
 
 with test_tabs
 
@@ -35,6 +36,20 @@ test "the ghost's table has everyone's sections, and marks the ones that it take
     == "6.64, 6.62, 8.92, 6.74, 7.22, 9.21, –, –, 8.65, 6.80, (2 s) 10.15, 7.93, 6.62"
   expect tab.texts(css("mark.paint-1")) == ["8.42", "6.17", "7.03", "5.86"]
   expect tab.count(css("mark")) == 13
+}
+
+test "the longest course shows all of its sections" {
+  tab = open_race(race_of(["? ".repeat(29) + "90 97.5"]))
+  expect tab.count(css(".sections tbody tr")) == 31 and tab.texts(css("mark")) == ["7.50"]
+}
+
+test "the last of a large field is on the results' second page" {
+  var race = race_of(["10 20"])
+  for boat in 2..=26 { race.put(timed(boat, "10 {20 + boat}")) }
+
+  tab = open_race(race)
+  tab.click("Next page")
+  expect column(tab, "results", 1).ends_with("26th")
 }
 
 test "the page fits a phone, and brings the chart into view" {

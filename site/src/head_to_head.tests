@@ -1,5 +1,6 @@
 import test_tabs { BrowserTab, css, open_tab, wait }
-import ./helpers { place, seek }
+import ./helpers { ends, open_race, place, seek }
+import ./rules/fixtures { race_of }
 
 with test_tabs
 
@@ -56,6 +57,32 @@ test "a third pick replaces the second, and a missing split is bridged by a dott
   expect tab.texts(css(".gain"))[6] == "+0.87"
   tab.click("Compare the ghost")
   expect figures(tab, ".verdict") == "Ghost beats 3 Maya by 7.45 s"
+}
+
+fn bars(tab: BrowserTab, name: Str) -> List<F64?> {
+  List.filled_by(
+    tab.count(css(".bar")),
+    i => tab.attribute(css(":nth-child({i + 1} of .bar) rect"), name)?.to_float(),
+  )
+}
+
+test "a bar and a dotted line span a missing split, and the line is dotted on from the last one" {
+  tab = open_race(race_of(["10 ? 30 41 ?", "10 20 32 42 50"]))
+  tab.click("Compare Boat 1, boat 1")
+  tab.click("Compare Boat 2, boat 2")
+  wait(2s)
+  expect figures(tab, ".gate-number") == "Start 1 2 3 4 Finish"
+  expect figures(tab, ".paint-1 > .legend") == "↑ Boat 1 ahead"
+  expect ["level", "paint-1", "paint-2"].map(it => figures(tab, ".bar.{it}"))
+    == ["0.00", "+2.00", "−1.00"]
+
+  // The start is at x = 96, and each section is 208 wide.
+  expect bars(tab, "x") == [99.0, 307.0, 723.0]
+  expect bars(tab, "width") == [202.0, 410.0, 202.0]
+  expect bars(tab, "height") == [0.0, 38.0, 19.0]
+  guesses = [1, 2].map(number => ends(tab, ":nth-child({number} of .guess)"))
+  expect guesses.map(it => (it.0.x, it.1.x)) == [(304.0, 720.0), (928.0, 1136.0)]
+  expect tab.count(css(".guess")) == 2
 }
 
 test "the river goes back to its bed, even from halfway through bending" {
