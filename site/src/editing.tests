@@ -108,3 +108,11 @@ test "the page says so if what was saved can't be read" {
   tab.reload()
   expect tab.is_visible("The races saved in this browser couldn't be read, so this is the sample.")
 }
+
+test "the page says so if the browser has no room for a run" {
+  tab = open_tab("/")
+  tab.set_storage_full(true)
+  begin_run(tab, "Ana", "99")
+  tab.click("Save run")
+  expect tab.screen().contains("Your changes couldn't be saved on this device.")
+}

@@ -34,3 +34,9 @@ fn point_at(pair: Str) -> Point {
 pub fn column(tab: BrowserTab, section: Str, number: Int) -> Text {
   tab.texts(css(".{section} tbody tr > :nth-child({number})")).join(", ")
 }
+
+// How far down the list beside the river a boat is, counting from 0.
+pub fn rank(tab: BrowserTab, boat: Str) -> Text {
+  style = tab.attribute(css(".entrant.paint-{boat}"), "style") else ""
+  style.replace("--rank:", "").replace(";", "").trim()
+}

@@ -82,3 +82,32 @@ test "a run isn't saved into the wrong race when another tab deletes its own" {
   expect tab.has_text(css(".toast"), "can't be saved") and tab.value("Paddler's name") == "Ana"
   expect open_tab("/").is_visible("6 runs · 12 gates")
 }
+
+test "an older race that was opened last comes back after a reload" {
+  tab = open_tab("/")
+  new_race(tab, "Sprint", 2)
+  tab.click("Races")
+  tab.click(sample)
+  tab.reload()
+  expect tab.is_visible("6 runs · 12 gates")
+}
+
+test "Undo puts a run back in its own race, even if another is open by then" {
+  tab = open_tab("/")
+  tab.click("Delete Maya, boat 3")
+  new_race(tab, "Same course", 12)
+  tab.click("Undo")
+  expect tab.is_visible("0 runs · 12 gates")
+  tab.click("Races")
+  tab.click(sample)
+  expect tab.is_visible("6 runs · 12 gates")
+}
+
+test "Undo puts a run back on a course that has gained a gate" {
+  tab = open_tab("/")
+  totals = column(tab, "results", 5)
+  tab.click("Delete Maya, boat 3")
+  set_gates(tab, 13)
+  tab.click("Undo")
+  expect tab.is_visible("6 runs · 13 gates") and column(tab, "results", 5) == totals
+}

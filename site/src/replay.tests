@@ -1,6 +1,6 @@
 import test_tabs { BrowserTab, css, open_tab, wait }
 import ./geometry/point { Point }
-import ./helpers { ends, place, seek }
+import ./helpers { ends, place, rank, seek }
 
 with test_tabs
 
@@ -119,11 +119,6 @@ test "a section keeps its supplier's color when an earlier run is deleted" {
   seek(tab, 100)
   expect tab.count(css(".seam.paint-2")) == 1
   expect tab.texts(css("mark.paint-5")) == ["6.38"]
-}
-
-fn rank(tab: BrowserTab, boat: Str) -> Text {
-  style = tab.attribute(css(".entrant.paint-{boat}"), "style") else ""
-  style.replace("--rank:", "").replace(";", "").trim()
 }
 
 test "the list follows the race, and Maya is home four hundredths before Tom" {

@@ -40,3 +40,11 @@ test "a link that's cut short never gives other times" {
     if from_link(link.first_bytes(size)) is some(found) { expect found.runs == race.runs }
   }
 }
+
+test "any name and title come back from a link" (name: Text, title: Text, awkward: List<u8>) {
+  signs = ["'", `"`, ",", ";", "\t", "\n", "|", "=", "+", "-", "@", " ", "1", "a"]
+  typed = awkward.map(it => signs[it % signs.size]).join("") + name
+  var race = Race(title, 1)
+  race.put(Draft { ..Draft.blank(2), name: if typed.is_blank() { "Ana" } else { typed } }.to_run(1))
+  expect from_link(to_link(race)) == race
+}
