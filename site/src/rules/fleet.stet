@@ -37,10 +37,17 @@ pub fn launch(race: Race) -> List<Boat> {
     boat = result[i + 1]
     boat.crew == :paddler(run.boat)
       and boat.name == run.name
-      and boat.legs == legs_of(run, pace_of(race))
       and boat.checkpoints == run.checkpoints()
       and boat.total == run.total()
       and boat.place == place_of(run, race.runs)
+  }
+
+  claim every i, run in race.runs { result[i + 1].legs == legs_of(run, pace_of(race)) }
+
+  // A boat gets as far as its run's last split, and if that's the finish it stops at its total.
+  claim every i, run in race.runs { result[i + 1].legs.size == run.marks_reached() }
+  claim every boat in result {
+    if boat.total is some(total) { time_taken(boat.legs) == total }
   }
 
   // The chart never disagrees with the race that's watched.
