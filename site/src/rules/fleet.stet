@@ -161,7 +161,6 @@ pub proof fn the_replay_ends_as_the_results_do(race: Race, clock: Int, above: Si
     :paddler(lower.boat),
   )
 
-  prove upper.boat != lower.boat
   if race.runs.find(upper) is some(i) and race.runs.find(lower) is some(j) {
     stopped_boats_keep_their_order(upper, lower, launch(race)[i + 1], launch(race)[j + 1], clock)
   }

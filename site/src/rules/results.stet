@@ -127,7 +127,6 @@ proof fn finishers_come_first(runs: [Run], in_order: [Run]) {
 
   if in_order.size >= 2 and in_order[1].total() is none {
     prove every run in in_order[1..] { run.total() is none }
-    prove in_order[1..].count(run => run.total() is not none) == 0
   }
 }
 
@@ -141,6 +140,4 @@ proof fn neighbors_are_closest(runs: [Run], in_order: [Run], least: Int) {
   prove every below in 0..in_order.size {
     every above in 0..below { are_apart(in_order[above], in_order[below], least) }
   }
-
-  permutation_all_pairs(in_order, runs, (one, other) => are_apart(one, other, least))
 }

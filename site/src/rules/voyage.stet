@@ -76,6 +76,8 @@ pub fn legs_of(run: Run, pace: [Weight]) -> List<Leg> {
   var legs = List<Leg>(), clock = 0
   for section, mark in run.marks {
     invariant legs.size == section and clock == legs.sum(leg => leg.paddling)
+
+    // The guesses so far have left time to make every split that's still ahead.
     invariant clock >= 0 and is_in_time(run.marks[section..], clock)
 
     paddling = time_to_next(run.marks[section..], pace[section..], clock) else break
