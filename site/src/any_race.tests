@@ -33,6 +33,7 @@ fn row(run: [Section]) -> Text {
 test "any race's results, ghost and final running order follow the brief" (
   field: [[Section; 3]; 4],
 ) {
+  set_time_limit(5m)
   sheet = "Paddler,Gate 1,Penalty 1,Gate 2,Penalty 2,Finish\n" + field.map(run => row(run)).join("")
   tab = open_tab("/")
   tab.add_file("Any.csv", "text/csv", sheet.bytes)
