@@ -27,29 +27,78 @@ It's written in Stet, whose pages are experimental. It has only been tried in Ch
 A section is the water from one gate to the next, with the penalty of the gate that ends it. The
 start and the finish close off the first and the last. All times are whole hundredths of a second.
 
-These are proved, in site/src/rules, of every call that returns. It isn't proved that none panics.
+### Proved
+
+These are claims in site/src/rules. They hold for every call that returns.
+
+**The results**
 
 - A run's total is its finish time plus all of its penalties.
 - The results list every run once, and never below a run that it beat. A run's place is one more
-  than the number of runs that beat it.
-- The ghost takes each section from the run that was fastest there, with penalties included. A run
-  can't supply a section if the split at either end is missing, and the ghost only lacks a section
-  if no run can supply it.
-- No run that has all of its splits beats the ghost.
-- In the replay, a boat reaches each timed gate at its split plus its earlier penalties, is in the
-  eddy for exactly that gate's penalty, and is home at exactly its total. So no boat gets home while
-  one that beat it is still racing. A ghost that has every section is home at its total too.
-- The chart has a lead at every gate where both boats have a time, and the gains and losses up to
-  there add up to it. Adding the penalties to those times is only tested, except at a run's finish.
-- A run's splits always rise. Putting a run into a race keeps the other runs, and changing the
-  number of gates changes nobody's total.
+  than the number of runs that beat it. Ties and unfinished runs are in the order given below.
+- There's a closest contest whenever two runs have finished, and no two finished closer together.
 
-The rest is only tested: reading and showing times, CSV and links, saving, the closest contest, the
-running order, handing each run to its boat, and all that the page draws and does.
+**The ghost**
+
+- It takes each section from the run that was fastest there, with penalties included, and a tied
+  one from the run that was entered first. A run can't supply a section if the split at either end
+  is missing, and the ghost only lacks a section if no run can supply it.
+- No run that has all of its splits beats the ghost.
+
+**The replay**
+
+- Each run launches one boat, which has that run's name, times and place.
+- A boat reaches each timed gate at its split plus its earlier penalties, is in the eddy for exactly
+  that gate's penalty, and is home at exactly its total. So no boat gets home while one that beat it
+  is still racing.
+- The ghost spins for just its supplier's penalty, and paddles for the rest of the section's time.
+- The replay ends as the last boat stops. The paddlers on the water are then in the order of the
+  results.
+
+**The chart**
+
+- A run's time at a gate is its split plus its penalties so far, and the ghost's is the sum of its
+  sections so far. That's just when each leaves the gate in the replay.
+- There's a lead at every gate where both boats have a time. Each stretch begins where the last one
+  ended, its gain is the difference between their times over it, and the gains add up to the lead.
+
+**Entering and changing**
+
+- `83.45`, `83,45`, `83.4`, `83` and `1:23.45` are forms that are read exactly, and `83.456` is one
+  that's refused. A time under an hour reads back as it's shown, so the form that opens for a run
+  gives the same times again.
+- A run has each time at the gate where it was typed. It's only refused for a blank name, a time
+  that can't be read, splits that don't rise, or a penalty at the finish.
+- Putting a run into a race, or deleting one, keeps the other runs. Adding, changing or deleting a
+  race keeps the other races.
+- Changing the number of gates keeps each split and penalty at its own gate, and so every total.
+  It's refused, and changes nothing, just when a gate that's in use would go.
+
+It's also proved that no race makes the results, the closest contest, launching the boats or the
+running order panic. That isn't proved of the chart, of CSV and links, of changes, or of drawing.
+
+One claim, in app.stet, covers every handler: a race is only deleted after a yes to a confirmation.
+It rests on Stet's experimental model of a page. That it's the race that was named is only tested.
+
+### Checked at run time
+
+Saved races are checked as they're loaded: splits rise, the finish has no penalty, each run fits its
+course, and no two boats or races share a number. If that fails, the page says so and shows the sample.
+
+### Only tested
+
+- All that state/, geometry/ and views/ do, which includes handing the open race and the picked boats
+  to the rules, saving, and drawing the answers. One test opens generated sheets on the page, and
+  compares the results, the ghost and the final running order with a plain model.
+- How far along a section a boat is, and so the order of two that are in the same one. The pace that's
+  guessed past a missing split, and the moment when a boat's total appears beside it.
+- Which contest is the closest when several are equally close.
+- CSV and links, splitting up pasted times, and what becomes of a time in any other form.
 
 ## Where the brief is silent
 
-- Runs that tie share a place. A section that's tied goes to the run that was entered first.
+- Runs that tie share a place, and are listed in the order that they were entered. A section that's
+  tied goes to the run that was entered first.
 - A run with no finish time has no place, and its boat stops at its last split. Such runs come last
   in the results, with the one that got furthest first. Their timed sections can supply the ghost.
 - A penalty counts even if its gate's split is missing. The finish can't have one.
