@@ -9,6 +9,13 @@ pub fn open_race(race: Race) -> BrowserTab { open_tab("/#race={sheet.to_link(rac
 
 pub fn seek(tab: BrowserTab, clock: Int) { tab.type("Race clock", "{clock}") }
 
+pub fn set_gates(tab: BrowserTab, gates: Int) {
+  tab.click("This race")
+  tab.click("Title and gates…")
+  tab.type("Gates", "{gates}")
+  tab.click("Save race")
+}
+
 // Reads the place from a transform that begins "translate(X Y)".
 pub fn place(tab: BrowserTab, selector: Str) -> Point {
   transform = tab.attribute(css(selector), "transform") else panic("it has no transform")

@@ -1,5 +1,5 @@
 import test_tabs { BrowserTab, css, open_tab }
-import ./helpers { column, seek }
+import ./helpers { column, seek, set_gates }
 
 with test_tabs
 
@@ -9,13 +9,6 @@ fn new_race(tab: BrowserTab, title: Str, gates: Int) {
   tab.click("Races")
   tab.click("New race…")
   tab.type("Title", title)
-  tab.type("Gates", "{gates}")
-  tab.click("Save race")
-}
-
-fn set_gates(tab: BrowserTab, gates: Int) {
-  tab.click("This race")
-  tab.click("Title and gates…")
   tab.type("Gates", "{gates}")
   tab.click("Save race")
 }

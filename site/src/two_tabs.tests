@@ -1,0 +1,46 @@
+// A form or an Undo holds a copy of what was saved, which another tab may change meanwhile.
+import test_tabs { BrowserTab, css, open_tab }
+import ./helpers { set_gates }
+
+with test_tabs
+
+fn mayas_total(tab: BrowserTab) -> Text {
+  tab.texts(css(".results tr:has(.paint-3) strong")).join("")
+}
+
+test "a form that was left open asks before it replaces another tab's penalty" {
+  (tab, other) = (open_tab("/"), open_tab("/"))
+  tab.click("Edit Maya, boat 3")
+  other.click("Edit Maya, boat 3")
+  other.type("Penalty at gate 2", "50")
+  other.click("Save run")
+  tab.type("Time at the finish", "96.40")
+  tab.click("Save run")
+  expect mayas_total(other) == "146.42"
+  tab.click("Keep editing")
+  expect mayas_total(other) == "146.42" and tab.value("Time at the finish") == "96.40"
+  tab.click("Save run")
+  tab.click("Replace")
+  expect mayas_total(other) == "96.40" and tab.count(css("dialog")) == 0
+}
+
+test "Undo doesn't replace a run that another tab has saved since" {
+  (tab, other) = (open_tab("/"), open_tab("/"))
+  other.click("Edit Maya, boat 3")
+  tab.click("Delete Maya, boat 3")
+  other.type("Penalty at gate 2", "50")
+  other.click("Save run")
+  tab.click("Undo")
+  expect mayas_total(tab) == "146.42"
+  expect tab.is_visible("Maya's run is already back, since another tab saved it.")
+}
+
+test "a new title keeps the gates that another tab has added" {
+  (tab, other) = (open_tab("/"), open_tab("/"))
+  tab.click("This race")
+  tab.click("Title and gates…")
+  set_gates(other, 14)
+  tab.type("Title", "Final")
+  tab.click("Save race")
+  expect other.texts(css(".strip")) == ["Final 6 runs · 14 gates"]
+}
