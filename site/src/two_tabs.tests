@@ -44,3 +44,50 @@ test "a new title keeps the gates that another tab has added" {
   tab.click("Save race")
   expect other.texts(css(".strip")) == ["Final 6 runs · 14 gates"]
 }
+
+type Change = new_run | penalty | title | gates
+
+// Fills in a form, and returns its button. Each `turn` makes the change differently.
+fn begin(tab: BrowserTab, change: Change, turn: Int) -> Text {
+  match change {
+    :new_run => {
+      tab.click("Add a run")
+      tab.type("Paddler's name", "Guest {turn}")
+    }
+    :penalty => {
+      tab.click("Edit Maya, boat 3")
+      tab.type("Penalty at gate {turn}", "{10 + turn}")
+    }
+    :title | :gates => {
+      tab.click("This race")
+      tab.click("Title and gates…")
+      if change is :title {
+        tab.type("Title", "Heat {turn}")
+      } else {
+        tab.type("Gates", "{12 + turn}")
+      }
+    }
+  }
+
+  if change is :title | :gates { "Save race" } else { "Save run" }
+}
+
+fn shows(tab: BrowserTab, change: Change, turn: Int) -> Bool {
+  match change {
+    :new_run => tab.has_text(css(".results"), "Guest {turn}")
+    :penalty => tab.has_text(css(".sections"), "({10 + turn} s)")
+    :title => tab.has_text(css(".strip"), "Heat {turn}")
+    :gates => tab.has_text(css(".strip"), "{12 + turn} gates")
+  }
+}
+
+test "any form keeps what another tab saved while it was open" {
+  (ours, theirs) = (each(Change.all), each(Change.all))
+  (tab, other) = (open_tab("/"), open_tab("/"))
+  save = begin(tab, ours, 1)
+  other.click(begin(other, theirs, 2))
+  tab.click(save)
+
+  is_same_field = ours == theirs and ours is :title | :gates
+  expect shows(other, theirs, 2) == not is_same_field
+}

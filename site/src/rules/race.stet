@@ -36,8 +36,11 @@ pub fn Race.find(self, boat: Int) -> Run? {
 
 pub data WrongCourse {}
 
-// Adds a run, or replaces the one that has its number.
-pub fn Race.put(edit self, take run: Run) {
+// Adds a run, or replaces the one that has its number. `replacing` is that run as the caller saw it.
+pub fn Race.put(edit self, take run: Run, replacing: Run? = none) {
+  // Nothing is overwritten unseen, however long ago the caller looked.
+  claim every other in old @runs { other == replacing or @runs.has(other) }
+
   claim succeeds == (run.marks.size == @gates + 1)
   claim if succeeds { @runs.has(run) } else { identical(self, old self) }
   claim every other in old @runs { other.boat == run.boat or @runs.has(other) }

@@ -2,7 +2,7 @@ import ./fixtures { race_of, timed }
 
 test "a run replaces the one with its number, in the same place" {
   var race = race_of(["10 20", "11 21"])
-  race.put(timed(1, "9 19"))
+  race.put(timed(1, "9 19"), replacing: timed(1, "10 20"))
   expect race.runs.map(run => run.total()) == [1900, 2100]
 }
 

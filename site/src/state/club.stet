@@ -36,9 +36,11 @@ pub fn set_course(id: Int, title: Str, gates: GateCount) {
   @store.change(book => book.change(id, it => it.set_course(title, gates)))
 }
 
-// A draft with no boat is a new run.
-pub fn save_run(id: Int, boat: Int?, draft: Draft) {
-  @store.change(book => book.change(id, it => it.put(draft.to_run(boat else it.next_boat))))
+// A draft that replaces nothing is a new run.
+pub fn save_run(id: Int, draft: Draft, replacing: Run?) {
+  @store.change(book => book.change(id, it => {
+    it.put(draft.to_run(replacing?.boat else it.next_boat), replacing: replacing)
+  }))
 }
 
 pub fn remove_run(id: Int, boat: Int) -> Run? {

@@ -7,22 +7,22 @@ import ../rules/run { Run }
 import ../state/club
 import ./words { mark_name }
 
-// `boat` is none for a new run.
-data Subject { race_id: Int, boat: Int?, original: Draft }
+// `run` is none for a new run.
+data Subject { race_id: Int, run: Run?, original: Draft }
 
 var subject: Subject? = none
 
 pub fn add_run() {
   @subject = Subject {
     race_id: club.race_id,
-    boat: none,
+    run: none,
     original: Draft.blank(club.race.sections()),
   }
 }
 
 pub fn edit_run(boat: Int) {
   found = club.race.find(boat) else return
-  @subject = Subject { race_id: club.race_id, boat, original: Draft.of(found) }
+  @subject = Subject { race_id: club.race_id, run: found, original: Draft.of(found) }
 }
 
 pub view RunEditor() {
@@ -43,7 +43,7 @@ view Form(subject: Subject, on.done) {
   live gates = @typed.entries.size - 1
 
   fn save() {
-    club.save_run(subject.race_id, subject.boat, @typed) catch e {
+    club.save_run(subject.race_id, @typed, subject.run) catch e {
       match e {
         Mistake(found) => {
           Window.focus(id_of(found.field))
@@ -85,7 +85,7 @@ view Form(subject: Subject, on.done) {
   <dialog.AlertDialog class="editor" aria-labelledby="editor-title" on.close={cancel()}>
     <form on.submit={save()} on.input={@mistake = none}>
       <h2 id="editor-title">
-        if subject.boat is none { "A new run" } else { "Edit this run" }
+        if subject.run is none { "A new run" } else { "Edit this run" }
       </h2>
       <label>
         "Paddler's name"
