@@ -35,19 +35,24 @@ pub fn Race.find(self, boat: Int) -> Run? {
 }
 
 pub data WrongCourse {}
+pub data RunChanged { now: Run }
 
-// Adds a run, or replaces the one that has its number. `replacing` is that run as the caller saw it.
+// Adds a run, or replaces the one that has its number. `replacing` is that run as the caller saw
+// it.
 pub fn Race.put(edit self, take run: Run, replacing: Run? = none) {
   // Nothing is overwritten unseen, however long ago the caller looked.
   claim every other in old @runs { other == replacing or @runs.has(other) }
 
-  claim succeeds == (run.marks.size == @gates + 1)
+  claim succeeds
+    == (run.marks.size == @gates + 1
+      and every other in old @runs { other.boat != run.boat or other == replacing })
   claim if succeeds { @runs.has(run) } else { identical(self, old self) }
   claim every other in old @runs { other.boat == run.boat or @runs.has(other) }
   claim every other in @runs { other == run or (old @runs).has(other) }
   claim @title == old @title and @gates == old @gates
 
   if run.marks.size != @sections() { fail WrongCourse {} }
+  if @find(run.boat) is some(now) and now != replacing { fail RunChanged { now } }
   @next_boat = max(@next_boat, run.boat + 1)
   match @runs.find_where(other => other.boat >= run.boat) {
     some(at) if @runs[at].boat == run.boat => @runs[at] = run

@@ -1,4 +1,5 @@
-// The club's races, which are saved in the browser, and the one that this tab has open.
+// The club's races, which are saved in the browser, and the one that this tab has open. Each
+// change names its race, since another may be open by the time that it's made.
 import storage
 import ../rules/draft { Draft }
 import ../rules/fleet
@@ -31,9 +32,9 @@ pub fn remove_race(id: Int) {
   open(@race_id)
 }
 
-// Each change names its race, since another may be open by the time that it's made.
-pub fn set_course(id: Int, title: Str, gates: GateCount) {
-  @store.change(book => book.change(id, it => it.set_course(title, gates)))
+// What's none here is left as it is, since another tab may have changed it.
+pub fn set_course(id: Int, title: Str?, gates: GateCount?) {
+  @store.change(book => book.change(id, it => it.set_course(title else it.title, gates else it.gates)))
 }
 
 // A draft that replaces nothing is a new run.

@@ -29,9 +29,11 @@ view Form(subject: Subject, on.done) {
   fn save() {
     count = @gates else return
     name = if @title.is_blank() { "Untitled race" } else { @title.trim() }
+    new_name = if name == subject.title { none } else { some(name) }
+    new_count = if count == subject.gates { none } else { some(count) }
     match subject.race_id {
       none => club.add_race(Race(name, count))
-      some(id) => club.set_course(id, name, count) catch e {
+      some(id) => club.set_course(id, new_name, new_count) catch e {
         @problem = match e {
           GateInUse(used) =>
             "{used.name} has a time or a penalty at gate {used.gate}, so it can't be taken away."

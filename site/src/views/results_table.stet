@@ -4,6 +4,7 @@ import icons { Icon }
 import extra/data_table { column }
 import widgets/toasts
 import ../rules/hundredths { show, show_short, show_signed }
+import ../rules/race { RunChanged }
 import ../rules/results { Standing }
 import ../state/club
 import ./paint { Bib }
@@ -103,7 +104,9 @@ action delete_run(race_id: Int, boat: Int) {
   {
     run = club.remove_run(race_id, boat) else return
     if await toasts.show_with_button("Deleted {run.name}'s run.", "Undo") {
-      club.restore_run(race_id, run)
+      club.restore_run(race_id, run) catch RunChanged(_) {
+        toasts.show("{run.name}'s run is already back, since another tab saved it.")
+      }
     }
   } catch _ {
     toasts.show("That run's race has since been changed or deleted.", kind: :error)

@@ -3,6 +3,7 @@ import widgets/dialog
 import widgets/toasts
 import ../rules/draft { Draft, Entry, Field, Mistake, pasted_cells }
 import ../rules/hundredths { show, show_short }
+import ../rules/race { RunChanged }
 import ../rules/run { Run }
 import ../state/club
 import ./words { mark_name }
@@ -42,23 +43,34 @@ view Form(subject: Subject, on.done) {
   var mistake: Mistake? = none
   live gates = @typed.entries.size - 1
 
-  fn save() {
-    club.save_run(subject.race_id, @typed, subject.run) catch e {
-      match e {
-        Mistake(found) => {
-          Window.focus(id_of(found.field))
-          @mistake = found
+  action save() {
+    skip if running
+
+    var replacing = subject.run
+    loop {
+      club.save_run(subject.race_id, @typed, replacing) catch e {
+        match e {
+          Mistake(found) => {
+            Window.focus(id_of(found.field))
+            @mistake = found
+          }
+          RunChanged(changed) => if await may_replace(changed.now) {
+            replacing = changed.now
+            continue
+          }
+          else => toasts.show(
+            "This run can't be saved, since its race was changed or deleted in another tab.",
+            kind: :error,
+          )
         }
-        else => toasts.show(
-          "This run can't be saved, since its race was changed or deleted in another tab.",
-          kind: :error,
-        )
+
+        return
       }
 
-      return
+      break
     }
 
-    on.done()
+    await on.done()
   }
 
   action cancel() {
@@ -119,6 +131,16 @@ view Form(subject: Subject, on.done) {
       </footer>
     </form>
   </dialog.AlertDialog>
+}
+
+fn may_replace(run: Run) -> Bool {
+  await dialog.confirm(
+    "Replace {run.name}'s run?",
+    detail: "It was changed in another tab while this form was open, and those changes would be lost.",
+    accept: "Replace",
+    decline: "Keep editing",
+    is_destructive: true,
+  )
 }
 
 view MarkFields(edit entry: Entry, mark: Size, gates: Int, mistake: Mistake?, on.fill: List<Text>) {
