@@ -1,5 +1,6 @@
-import test_tabs { BrowserTab, css, open_tab }
-import ./helpers { column, seek, set_gates }
+import test_tabs { BrowserTab, css, open_tab, wait }
+import ./helpers { column, open_race, seek, set_gates }
+import ./rules/fixtures { race_of }
 
 with test_tabs
 
@@ -103,4 +104,16 @@ test "Undo puts a run back on a course that has gained a gate" {
   set_gates(tab, 13)
   tab.click("Undo")
   expect tab.is_visible("6 runs · 13 gates") and column(tab, "results", 5) == totals
+}
+
+test "Undo keeps a run until the gate that it needs is put back" {
+  tab = open_race(race_of(["10 20 30", "10 ? 31"]))
+  tab.click("Delete Boat 1, boat 1")
+  set_gates(tab, 1)
+  tab.click("Undo")
+  wait(1m)
+  set_gates(tab, 2)
+  expect tab.is_visible("Boat 1's run needs gate 2. Put that back, and then undo.")
+  tab.click("Undo")
+  expect column(tab, "results", 5) == "30.00, 31.00"
 }

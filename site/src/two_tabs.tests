@@ -45,6 +45,28 @@ test "a new title keeps the gates that another tab has added" {
   expect other.texts(css(".strip")) == ["Final 6 runs · 14 gates"]
 }
 
+test "a run that's being typed can still be saved once another tab has added a gate" {
+  (tab, other) = (open_tab("/"), open_tab("/"))
+  tab.click("Edit Maya, boat 3")
+  tab.type("Time at the finish", "96.40")
+  set_gates(other, 13)
+  tab.click("Save run")
+  expect mayas_total(other) == "96.40"
+}
+
+test "a form says which of its gates another tab has taken away" {
+  (tab, other) = (open_tab("/"), open_tab("/"))
+  set_gates(other, 13)
+  tab.click("Edit Maya, boat 3")
+  tab.type("Penalty at gate 13", "2")
+  set_gates(other, 12)
+  tab.click("Save run")
+  expect tab.has_text(css(".toast"), "Gate 13 was taken away in another tab.")
+  set_gates(other, 13)
+  tab.click("Save run")
+  expect mayas_total(other) == "98.42"
+}
+
 type Change = new_run | penalty | title | gates
 
 // Fills in a form, and returns its button. Each `turn` makes the change differently.
