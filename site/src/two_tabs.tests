@@ -103,7 +103,7 @@ fn shows(tab: BrowserTab, change: Change, turn: Int) -> Bool {
   }
 }
 
-test "any form keeps what another tab saved while it was open" {
+test "any form can be saved, and keeps what another tab saved while it was open" {
   (ours, theirs) = (each(Change.all), each(Change.all))
   (tab, other) = (open_tab("/"), open_tab("/"))
   save = begin(tab, ours, 1)
@@ -112,4 +112,6 @@ test "any form keeps what another tab saved while it was open" {
 
   is_same_field = ours == theirs and ours is :title | :gates
   expect shows(other, theirs, 2) == not is_same_field
+  if ours == theirs and ours is :penalty { tab.click("Replace") }
+  expect shows(other, ours, 1)
 }
