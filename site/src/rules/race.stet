@@ -61,6 +61,15 @@ pub fn Race.put(edit self, take run: Run, replacing: Run? = none) {
   }
 }
 
+// Puts in a run that was typed, or deleted, when the course may have had other gates.
+pub fn Race.fit_in(edit self, run: Run, replacing: Run? = none) {
+  claim if succeeds { @runs.has(run.with_gates(@gates)) } else { identical(self, old self) }
+
+  // If the run that was seen no longer fits the course, it can't be the one that's there now.
+  seen = replacing?.with_gates(@gates) catch _ { none }
+  @put(run.with_gates(@gates), replacing: seen)
+}
+
 pub fn Race.remove(edit self, boat: Int) -> Run? {
   claim result == (old self).find(boat)
   claim identical(self, Race { ..old self, runs: @runs })

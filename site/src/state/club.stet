@@ -40,7 +40,7 @@ pub fn set_course(id: Int, title: Str?, gates: GateCount?) {
 // A draft that replaces nothing is a new run.
 pub fn save_run(id: Int, draft: Draft, replacing: Run?) {
   @store.change(book => book.change(id, it => {
-    it.put(draft.to_run(replacing?.boat else it.next_boat), replacing: replacing)
+    it.fit_in(draft.to_run(replacing?.boat else it.next_boat), replacing: replacing)
   }))
 }
 
@@ -49,5 +49,5 @@ pub fn remove_run(id: Int, boat: Int) -> Run? {
 }
 
 pub fn restore_run(id: Int, run: Run) {
-  @store.change(book => book.change(id, it => it.put(run.with_gates(it.gates))))
+  @store.change(book => book.change(id, it => it.fit_in(run)))
 }

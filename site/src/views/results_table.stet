@@ -6,6 +6,7 @@ import widgets/toasts
 import ../rules/hundredths { show, show_short, show_signed }
 import ../rules/race { RunChanged }
 import ../rules/results { Standing }
+import ../rules/run { GateInUse, Run }
 import ../state/club
 import ./paint { Bib }
 import ./run_editor
@@ -104,11 +105,24 @@ action delete_run(race_id: Int, boat: Int) {
   {
     run = club.remove_run(race_id, boat) else return
     if await toasts.show_with_button("Deleted {run.name}'s run.", "Undo") {
-      club.restore_run(race_id, run) catch RunChanged(_) {
-        toasts.show("{run.name}'s run is already back, since another tab saved it.")
-      }
+      await restore(race_id, run)
     }
-  } catch _ {
-    toasts.show("That run's race has since been changed or deleted.", kind: :error)
+  } catch e {
+    match e {
+      RunChanged(changed) => toasts.show("{changed.now.name}'s run is already back, since another tab saved it.")
+      else => toasts.show("That run's race has since been deleted.", kind: :error)
+    }
+  }
+}
+
+// This has the only copy of the run, so it holds on to it for as long as it's wanted.
+fn restore(race_id: Int, run: Run) {
+  loop {
+    club.restore_run(race_id, run) catch GateInUse(used) {
+      advice = "{run.name}'s run needs gate {used.gate}. Put that back, and then undo."
+      if await toasts.show_with_button(advice, "Undo", kind: :warning, duration: 0s) { continue }
+    }
+
+    return
   }
 }

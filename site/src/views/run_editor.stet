@@ -4,7 +4,7 @@ import widgets/toasts
 import ../rules/draft { Draft, Entry, Field, Mistake, pasted_cells }
 import ../rules/hundredths { show, show_short }
 import ../rules/race { RunChanged }
-import ../rules/run { Run }
+import ../rules/run { GateInUse, Run }
 import ../state/club
 import ./words { mark_name }
 
@@ -58,8 +58,12 @@ view Form(subject: Subject, on.done) {
             replacing = changed.now
             continue
           }
+          GateInUse(used) => toasts.show(
+            "Gate {used.gate} was taken away in another tab. Put it back, or leave it blank here.",
+            kind: :error,
+          )
           else => toasts.show(
-            "This run can't be saved, since its race was changed or deleted in another tab.",
+            "This run can't be saved, since its race was deleted in another tab.",
             kind: :error,
           )
         }
