@@ -1,5 +1,6 @@
 // The club's races, which are saved in the browser, and the one that this tab has open. Each
 // change names its race, since another may be open by the time that it's made.
+import router
 import storage
 import ../rules/draft { Draft }
 import ../rules/fleet
@@ -19,6 +20,13 @@ pub live race = @entry.race
 pub live ideal = Ghost.of(@race)
 pub live boats = fleet.launch(@race)
 pub live is_unreadable = @store.is_unreadable
+
+// Changes that the browser had no room for are only in this tab.
+task guard_unstored_changes {
+  run while @store.has_failed
+
+  await router.ask_before_leaving("Leave, and lose the changes that couldn't be saved?")
+}
 
 pub fn open(id: Int) {
   @opened = id

@@ -1,4 +1,5 @@
 // The form for a race's title and gates.
+import router
 import widgets/dialog
 import ../rules/race { GateCount, Race }
 import ../rules/run { GateInUse }
@@ -25,6 +26,12 @@ view Form(subject: Subject, on.done) {
   var title = subject.title
   var gates: GateCount? = subject.gates
   var problem = ""
+
+  task guard_typing {
+    run while @title != subject.title or @gates != subject.gates
+
+    await router.ask_before_leaving("Leave without saving this race?")
+  }
 
   fn save() {
     count = @gates else return

@@ -1,4 +1,5 @@
 // The form in which a coach enters a run. Nothing is saved until all of it makes sense.
+import router
 import widgets/dialog
 import widgets/toasts
 import ../rules/draft { Draft, Entry, Field, Mistake, pasted_cells }
@@ -42,6 +43,13 @@ view Form(subject: Subject, on.done) {
   var typed = subject.original
   var mistake: Mistake? = none
   live gates = @typed.entries.size - 1
+  live is_changed = @typed != subject.original
+
+  task guard_typing {
+    run while @is_changed
+
+    await router.ask_before_leaving("Leave without saving this run?")
+  }
 
   action save() {
     skip if running
@@ -80,7 +88,7 @@ view Form(subject: Subject, on.done) {
   action cancel() {
     skip if running
 
-    if @typed == subject.original
+    if not @is_changed
         or await dialog.confirm(
           "Discard what you've entered?",
           accept: "Discard",
