@@ -71,6 +71,22 @@ test "Enter goes down the gates, and a pasted column fills them" {
     == ["80", "", "95.5"]
 }
 
+test "times that are pasted with their penalties beside them aren't taken for one column" {
+  tab = open_tab("/")
+  tab.click("Add a run")
+  tab.paste("Time at gate 1", "5.92\t\n12.96\t\n21.38\t50\n")
+  expect [1, 2, 3, 4, 5, 6].map(gate => tab.value("Time at gate {gate}")).join(",") == ",,,,,"
+  expect tab.is_visible("Paste just the column of times, with nothing beside it.")
+}
+
+test "a pasted column of penalties doesn't move gate 3's to gate 1" {
+  tab = open_tab("/")
+  tab.click("Add a run")
+  tab.paste("Penalty at gate 1", "\n\n2\n\n")
+  expect tab.value("Penalty at gate 1") == ""
+  expect tab.is_visible("Enter each penalty by itself, at its own gate.")
+}
+
 test "a run with no finish time has no place, and stops on the river" {
   tab = open_tab("/")
   tab.click("Edit Maya, boat 3")
