@@ -87,6 +87,20 @@ test "a pasted column of penalties doesn't move gate 3's to gate 1" {
   expect tab.is_visible("Enter each penalty by itself, at its own gate.")
 }
 
+test "cells that are pasted in any shape each go to their own gate, or else none goes in" {
+  (rows, columns) = (each(1..=3), each(1..=2))
+  cells = List.filled_by(rows * columns, i => "{i + 1}")
+  text = cells.chunks(columns).list().map(row => row.join("\t") + "\r\n").join("")
+  tab = open_tab("/")
+  tab.click("Add a run")
+  for (field, is_taken) in [("Time", rows == 1 or columns == 1), ("Penalty", cells.size == 1)] {
+    tab.paste("{field} at gate 1", text)
+    for i, cell in cells {
+      expect tab.value("{field} at gate {i + 1}").trim() == if is_taken { cell } else { "" }
+    }
+  }
+}
+
 test "a run with no finish time has no place, and stops on the river" {
   tab = open_tab("/")
   tab.click("Edit Maya, boat 3")
