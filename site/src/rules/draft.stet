@@ -112,8 +112,9 @@ fn read_penalty(text: Str, mark: Size) -> Hundredths {
 }
 
 // The cells of a column or a row that was copied from a spreadsheet. A blank one is a missing
-// split.
-pub fn pasted_cells(text: Str) -> List<Text> {
+// split. It's none for a block of cells, where there's no telling which gate each is for.
+pub fn pasted_cells(text: Str) -> List<Text>? {
+  if text.has('\t') and text.lines().size > 1 { return none }
   text.replace("\t", "\n").lines().map(cell => Text(cell.trim()))
 }
 

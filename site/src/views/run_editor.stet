@@ -176,10 +176,11 @@ view MarkFields(edit entry: Entry, mark: Size, gates: Int, mistake: Mistake?, on
         }
       }
       on.paste={
-        cells = pasted_cells(event.text)
-        if cells.size > 1 {
-          event.prevent_default()
-          on.fill(cells)
+        if is_one_cell(event.text) { return }
+        event.prevent_default()
+        match pasted_cells(event.text) {
+          some(cells) => on.fill(cells)
+          none => toasts.show("Paste just the column of times, with nothing beside it.", kind: :warning)
         }
       }
     />
@@ -194,12 +195,20 @@ view MarkFields(edit entry: Entry, mark: Size, gates: Int, mistake: Mistake?, on
         autocomplete="off"
         value={edit @entry.penalty}
         on.keydown.enter.prevent={Window.focus(id_of(:split(mark + 1)))}
+        on.paste={
+          if is_one_cell(event.text) { return }
+          event.prevent_default()
+          toasts.show("Enter each penalty by itself, at its own gate.", kind: :warning)
+        }
       />
     }
     <Advice mistake={mistake} field={:split(mark)}/>
     <Advice mistake={mistake} field={:penalty(mark)}/>
   </div>
 }
+
+// A browser would run several cells together in one field.
+fn is_one_cell(pasted: Str) -> Bool { pasted_cells(pasted) is some(cells) and cells.size <= 1 }
 
 view Advice(mistake: Mistake?, field: Field) {
   if mistake is some(it) and it.field == field {
