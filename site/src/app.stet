@@ -2,6 +2,7 @@ import widgets/dialog
 import widgets/toasts
 import widgets/tooltips
 import ./rules/logbook { Logbook }
+import ./rules/race { Race }
 import ./state/club
 import ./state/selection
 import ./views/caption { Caption }
@@ -18,6 +19,10 @@ import ./views/transport { Transport }
 // Deleting a race can't be undone, so nothing on the page does it without asking.
 claim before club.remove_race(_) { dialog.confirm returned true }
 claim never uses Logbook.remove except [club.remove_race]
+claim never uses Storage.set except [club.update, club.remove_race]
+
+// A run is deleted without asking, so that's only done where Undo is offered.
+claim never uses Race.remove except [results_table.delete_run]
 
 live compared = selection.head_to_head.map(pair => (pair.first.crew, pair.second.crew))
 

@@ -66,6 +66,19 @@ test "a race is only deleted once that's confirmed" {
   expect tab.is_visible(sample) and not tab.is_visible("Sprint")
 }
 
+test "the race that's deleted is the one that was named, even if another opens meanwhile" {
+  tab = open_tab("/")
+  new_race(tab, "Sprint", 2)
+  new_race(tab, "Final", 3)
+  tab.click("This race")
+  tab.click("Delete…")
+  delete_race(open_tab("/"), "Delete")
+  expect tab.is_visible("Delete “Final”?")
+  tab.click("Delete")
+  tab.click("Races")
+  expect tab.texts(css("[role=menuitemradio]")) == [sample, "Sprint"]
+}
+
 test "a run isn't saved into the wrong race when another tab deletes its own" {
   tab = open_tab("/")
   new_race(tab, "Same course", 12)

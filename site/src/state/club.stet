@@ -28,12 +28,28 @@ task guard_unstored_changes {
   await router.ask_before_leaving("Leave, and lose the changes that couldn't be saved?")
 }
 
-pub fn open(id: Int) {
-  @opened = id
-  @store.change(book => book.last_opened = id)
+// Every change but deleting a race goes through here.
+fn update<R: Owned, E>(make_change: pure fn(edit Logbook) -> R fails E) -> R fails E {
+  @store.change(book => keeping_races(edit book, make_change))
 }
 
-pub fn add_race(added: Race) { open(@store.change(book => book.add(added))) }
+fn keeping_races<R: Owned, E>(
+  edit book: Logbook,
+  make_change: pure fn(edit Logbook) -> R fails E,
+) -> R fails E {
+  claim every was in old book.entries {
+    any now in book.entries { now.id == was.id }
+  }
+
+  make_change(edit book)
+}
+
+pub fn open(id: Int) {
+  @opened = id
+  update(book => book.last_opened = id)
+}
+
+pub fn add_race(added: Race) { open(update(book => book.add(added))) }
 
 pub fn remove_race(id: Int) {
   @store.change(book => book.remove(id))
@@ -42,20 +58,18 @@ pub fn remove_race(id: Int) {
 
 // What's none here is left as it is, since another tab may have changed it.
 pub fn set_course(id: Int, title: Str?, gates: GateCount?) {
-  @store.change(book => book.change(id, it => it.set_course(title else it.title, gates else it.gates)))
+  update(book => book.change(id, it => it.set_course(title else it.title, gates else it.gates)))
 }
 
 // A draft that replaces nothing is a new run.
 pub fn save_run(id: Int, draft: Draft, replacing: Run?) {
-  @store.change(book => book.change(id, it => {
+  update(book => book.change(id, it => {
     it.fit_in(draft.to_run(replacing?.boat else it.next_boat), replacing: replacing)
   }))
 }
 
 pub fn remove_run(id: Int, boat: Int) -> Run? {
-  @store.change(book => book.change(id, it => it.remove(boat)))
+  update(book => book.change(id, it => it.remove(boat)))
 }
 
-pub fn restore_run(id: Int, run: Run) {
-  @store.change(book => book.change(id, it => it.fit_in(run)))
-}
+pub fn restore_run(id: Int, run: Run) { update(book => book.change(id, it => it.fit_in(run))) }

@@ -109,7 +109,8 @@ action delete_run(race_id: Int, boat: Int) {
     }
   } catch e {
     match e {
-      RunChanged(changed) => toasts.show("{changed.now.name}'s run is already back, since another tab saved it.")
+      RunChanged(changed) =>
+        toasts.show("{changed.now.name}'s run is already back, since another tab saved it.")
       else => toasts.show("That run's race has since been deleted.", kind: :error)
     }
   }

@@ -180,7 +180,8 @@ view MarkFields(edit entry: Entry, mark: Size, gates: Int, mistake: Mistake?, on
         event.prevent_default()
         match pasted_cells(event.text) {
           some(cells) => on.fill(cells)
-          none => toasts.show("Paste just the column of times, with nothing beside it.", kind: :warning)
+          none =>
+            toasts.show("Paste just the column of times, with nothing beside it.", kind: :warning)
         }
       }
     />
