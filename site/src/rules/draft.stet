@@ -14,6 +14,8 @@ pub fn Draft.blank(sections: Size) -> Draft {
 }
 
 pub fn Draft.of(run: Run) -> Draft {
+  claim result.name == run.name
+
   entries = run.marks.map(mark => Entry {
     split: mark.split.map(it => show(it)) else "",
     penalty: if mark.penalty == 0 { "" } else { show_short(mark.penalty) },

@@ -109,6 +109,13 @@ pub fn Boat.progress(self, clock: Int) -> F64 {
 
 pub fn Boat.is_home(self, clock: Int) -> Bool { @total is some(total) and total <= clock }
 
+// A total appears beside a boat just as it crosses the line, and so never gives the result away.
+pub proof fn a_boat_is_home_as_it_stops(race: Race, boat: Boat, clock: Int) {
+  require launch(race).has(boat) and clock >= 0
+  claim boat.is_home(clock)
+    == (boat.total is not none and position_at(boat.legs, clock) is :at_rest)
+}
+
 // The first moment at which every boat has stopped.
 pub fn replay_end(boats: [Boat]) -> Int {
   claim result >= 0 and every boat in boats { time_taken(boat.legs) <= result }

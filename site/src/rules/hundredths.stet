@@ -58,8 +58,14 @@ pub proof fn a_time_reads_back(time: Hundredths) {
   claim parse(show_short(time)) == time
 }
 
+pub proof fn a_gain_is_never_shown_as_a_loss(time: Hundredths) {
+  require time > 0
+  claim show_signed(time) == "+{show(time)}" and show_signed(-time) == "−{show(time)}"
+}
+
 pub proof fn seconds_are_read_exactly(seconds: Size, rest: Size) {
   require seconds < 3600 and rest < 100
+  claim parse("{seconds}") == seconds * 100
   claim parse("{seconds}.{rest.zero_pad(2)}") == seconds * 100 + rest
   claim parse("{seconds},{rest.zero_pad(2)}") == seconds * 100 + rest
   claim if rest < 10 { parse("{seconds}.{rest}") == seconds * 100 + rest * 10 }

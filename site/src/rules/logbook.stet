@@ -45,6 +45,7 @@ pub fn Logbook.add(edit self, take race: Race) -> Int {
 pub fn Logbook.remove(edit self, id: Int) {
   claim every entry in old @entries { entry.id == id or @entries.has(entry) }
   claim every entry in @entries { entry.id != id }
+  claim old @entries.size == 1 or every entry in @entries { (old @entries).has(entry) }
 
   at = @entries.find_where(entry => entry.id == id) else return
   if @entries.size == 1 { _ = @add(sample.race()) }

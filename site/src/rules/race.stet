@@ -64,6 +64,10 @@ pub fn Race.put(edit self, take run: Run, replacing: Run? = none) {
 // Puts in a run that was typed, or deleted, when the course may have had other gates.
 pub fn Race.fit_in(edit self, run: Run, replacing: Run? = none) {
   claim if succeeds { @runs.has(run.with_gates(@gates)) } else { identical(self, old self) }
+  claim every other in old @runs {
+    @runs.has(other)
+      or (replacing is some(was) and was.with_gates(@gates) returns fitted and other == fitted)
+  }
 
   // If the run that was seen no longer fits the course, it can't be the one that's there now.
   seen = replacing?.with_gates(@gates) catch _ { none }
