@@ -1,5 +1,6 @@
 import ./fixtures { Effort, paddled, race_of }
 import ./run { Run }
+import ./sample
 
 const header = "Paddler,Gate 1,Penalty 1,Finish\r\n"
 
@@ -47,4 +48,20 @@ test "any name and title come back from a link" (name: Text, title: Text, awkwar
   var race = Race(title, 1)
   race.put(Draft { ..Draft.blank(2), name: if typed.is_blank() { "Ana" } else { typed } }.to_run(1))
   expect from_link(to_link(race)) == race
+}
+
+test "a sheet with a slip in it is refused, or gives a race that reads back" (
+  place: u16,
+  sign: u8,
+) {
+  slips = ["", ",", ";", `"`, "\n", "\t", ":", ".", "+", "-", "0", "9", "99999999999999999999"]
+  good = to_csv(sample.race()).replace("ê", "e")
+  at = Int(place) % good.size
+  damaged = "{good[..at]}{slips[sign % slips.size]}{good[at + 1..]}"
+  race = from_csv("Damaged", damaged) catch e {
+    expect not e.why.is_blank()
+    return
+  }
+
+  expect from_csv("Damaged", to_csv(race)) == race
 }
