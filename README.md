@@ -11,6 +11,28 @@ It's written in Stet, whose pages are experimental. It has only been tried in Ch
     stet prove          # proves the claims
     stet release        # writes the site to site/dist
 
+## Questions for the owner
+
+1. **Should the ghost carry on past a section that nobody can supply?** It stops there, so if nobody
+   timed gate 1 it never leaves the start, and its chart is empty. It could cross at a guessed pace,
+   and still have no total.
+2. **May a run with missing splits beat the ghost?** It can, by the brief's rule. The ghost could
+   take a whole stretch from such a run instead.
+3. **How safe must the races be?** Each of these loses work, and would need more to be stored:
+   - A browser that's killed can lose its last minute of saves. Stet's `:unsent` area wouldn't, but
+     the races that are already saved would have to be moved there.
+   - A phone that discards the tab loses a half-typed run without asking. The form could keep a draft.
+   - One damaged race makes them all unreadable. The next save puts the old text under
+     `logbook.unread`, and the warning goes. The page could keep the good races, or offer that text.
+   - If two tabs save within a few milliseconds, one change can be lost.
+4. **Should a link or a sheet keep the boats' numbers?** They're numbered from 1 again, so once a run
+   has been deleted, a friend sees other numbers and colors. Keeping them needs another column. A link
+   that's cut short in its title also opens, with the right times and what's left of the title.
+5. **Should an unfinished run spin for a penalty beyond its last split?** The results list the
+   penalty, but the boat stops before it.
+6. **Do races have more than ten runs?** Boats 1 and 11 share a color, even on the chart and in the
+   ghost's thread, and twenty close boats hide each other's numbers.
+
 ## Using it
 
 - **Launch** plays the race. You can scrub it, change its speed, or follow it in **Close-up**.
@@ -50,7 +72,7 @@ These are claims in site/src/rules. They hold for every call that returns.
 - Each run launches one boat, which has that run's name, times and place.
 - A boat reaches each timed gate at its split plus its earlier penalties, is in the eddy for exactly
   that gate's penalty, and is home at exactly its total. So no boat gets home while one that beat it
-  is still racing.
+  is still racing. A boat that finishes counts as home from the moment that it stops.
 - The ghost spins for just its supplier's penalty, and paddles for the rest of the section's time.
 - The replay ends as the last boat stops. The paddlers on the water are then in the order of the
   results.
@@ -61,24 +83,27 @@ These are claims in site/src/rules. They hold for every call that returns.
   sections so far. That's just when each leaves the gate in the replay.
 - There's a lead at every gate where both boats have a time. Each stretch begins where the last one
   ended, its gain is the difference between their times over it, and the gains add up to the lead.
+- A gain of under an hour is written with a plus, and such a loss with a minus.
 
 **Entering and changing**
 
 - `83.45`, `83,45`, `83.4`, `83` and `1:23.45` are forms that are read exactly, and `83.456` is one
   that's refused. A time under an hour reads back as it's shown, so the form that opens for a run
-  gives the same times again.
+  gives the same times again, and it opens with the run's name.
 - A run has each time at the gate where it was typed. It's only refused for a blank name, a time
   that can't be read, splits that don't rise, or a penalty at the finish.
 - Putting a run into a race, or deleting one, keeps the other runs. Adding, changing or deleting a
   race keeps the other races.
+- A run is only overwritten by a change that names it exactly as it now is, blank gates aside.
 - Changing the number of gates keeps each split and penalty at its own gate, and so every total.
   It's refused, and changes nothing, just when a gate that's in use would go.
 
 It's also proved that no race makes the results, the closest contest, launching the boats or the
 running order panic. That isn't proved of the chart, of CSV and links, of changes, or of drawing.
 
-One claim, in app.stet, covers every handler: a race is only deleted after a yes to a confirmation.
-It rests on Stet's experimental model of a page. That it's the race that was named is only tested.
+The claims in app.stet and state/club.stet cover every handler: a race is only deleted after a yes to
+a confirmation, and every other save keeps all the races. They rest on Stet's experimental model of a
+page. That the yes was about that race is only tested, and so is Undo for a run.
 
 ### Checked at run time
 
@@ -90,8 +115,10 @@ course, and no two boats or races share a number. If that fails, the page says s
 - All that state/, geometry/ and views/ do, which includes handing the open race and the picked boats
   to the rules, saving, and drawing the answers. One test opens generated sheets on the page, and
   compares the results, the ghost and the final running order with a plain model.
+- That a change to a race is the one that was asked for, and is kept. That a form names the run as it
+  was when it opened, which is tried for every pair of changes in two tabs.
 - How far along a section a boat is, and so the order of two that are in the same one. The pace that's
-  guessed past a missing split, and the moment when a boat's total appears beside it.
+  guessed past a missing split.
 - Which contest is the closest when several are equally close.
 - CSV and links, splitting up pasted times, and what becomes of a time in any other form.
 
@@ -107,6 +134,15 @@ course, and no two boats or races share a number. If that fails, the page says s
 - Past a missing split, a boat is drawn at the field's usual pace, and the chart's line is dotted.
   That guess never changes a time, a final place or the ghost.
 - A time with thousandths is refused, and not rounded. So is one of an hour or more.
+- One column or one row of times can be pasted, with a cell for each gate. A block of cells is
+  refused, and so are several penalties at once.
+- The browser is told to ask before a form with changes in it is left, or a change that it had no room
+  to store.
+- If another tab changes a run while its form is open, saving asks before replacing it. If that tab
+  deletes the run, saving brings it back, and Undo then leaves it be. For a race's title, or its number
+  of gates, the later change wins.
+- A run that's saved, or put back by Undo, is fitted to the gates as they now are. If it uses one that
+  has gone, it waits for that to be put back.
 - A course has from 1 to 30 gates. The river isn't a map: its gates are evenly spaced, and none is
   drawn as an upstream gate. The boats' colors repeat after ten.
 
