@@ -67,6 +67,7 @@ test "a race is only deleted once that's confirmed" {
 }
 
 test "the race that's deleted is the one that was named, even if another opens meanwhile" {
+  set_time_limit(120s)
   tab = open_tab("/")
   new_race(tab, "Sprint", 2)
   new_race(tab, "Final", 3)

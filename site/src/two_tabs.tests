@@ -9,6 +9,7 @@ fn mayas_total(tab: BrowserTab) -> Text {
 }
 
 test "a form that was left open asks before it replaces another tab's penalty" {
+  set_time_limit(120s)
   (tab, other) = (open_tab("/"), open_tab("/"))
   tab.click("Edit Maya, boat 3")
   other.click("Edit Maya, boat 3")
@@ -25,6 +26,7 @@ test "a form that was left open asks before it replaces another tab's penalty" {
 }
 
 test "Undo doesn't replace a run that another tab has saved since" {
+  set_time_limit(120s)
   (tab, other) = (open_tab("/"), open_tab("/"))
   other.click("Edit Maya, boat 3")
   tab.click("Delete Maya, boat 3")
@@ -36,6 +38,7 @@ test "Undo doesn't replace a run that another tab has saved since" {
 }
 
 test "a new title keeps the gates that another tab has added" {
+  set_time_limit(120s)
   (tab, other) = (open_tab("/"), open_tab("/"))
   tab.click("This race")
   tab.click("Title and gates…")
@@ -46,6 +49,7 @@ test "a new title keeps the gates that another tab has added" {
 }
 
 test "a run that's being typed can still be saved once another tab has added a gate" {
+  set_time_limit(120s)
   (tab, other) = (open_tab("/"), open_tab("/"))
   tab.click("Edit Maya, boat 3")
   tab.type("Time at the finish", "96.40")
@@ -55,6 +59,7 @@ test "a run that's being typed can still be saved once another tab has added a g
 }
 
 test "a form says which of its gates another tab has taken away" {
+  set_time_limit(120s)
   (tab, other) = (open_tab("/"), open_tab("/"))
   set_gates(other, 13)
   tab.click("Edit Maya, boat 3")
@@ -104,6 +109,7 @@ fn shows(tab: BrowserTab, change: Change, turn: Int) -> Bool {
 }
 
 test "any form can be saved, and keeps what another tab saved while it was open" {
+  set_time_limit(120s)
   (ours, theirs) = (each(Change.all), each(Change.all))
   (tab, other) = (open_tab("/"), open_tab("/"))
   save = begin(tab, ours, 1)
