@@ -94,7 +94,7 @@ These are claims in site/src/rules. They hold for every call that returns.
   that can't be read, splits that don't rise, or a penalty at the finish.
 - Putting a run into a race, or deleting one, keeps the other runs. Adding, changing or deleting a
   race keeps the other races.
-- A run is only overwritten by a change that names it exactly as it now is, blank gates aside.
+- Putting a run in only overwrites one that's named exactly as it now is, blank gates aside.
 - Changing the number of gates keeps each split and penalty at its own gate, and so every total.
   It's refused, and changes nothing, just when a gate that's in use would go.
 
@@ -103,7 +103,7 @@ running order panic. That isn't proved of the chart, of CSV and links, of change
 
 The claims in app.stet and state/club.stet cover every handler: a race is only deleted after a yes to
 a confirmation, and every other save keeps all the races. They rest on Stet's experimental model of a
-page. That the yes was about that race is only tested, and so is Undo for a run.
+page. That the yes was about that race is only tested. So is Undo, and that a save doesn't empty a race.
 
 ### Checked at run time
 
