@@ -11,28 +11,6 @@ It's written in Stet, whose pages are experimental. It has only been tried in Ch
     stet prove          # proves the claims
     stet release        # writes the site to site/dist
 
-## Questions for the owner
-
-1. **Should the ghost carry on past a section that nobody can supply?** It stops there, so if nobody
-   timed gate 1 it never leaves the start, and its chart is empty. It could cross at a guessed pace,
-   and still have no total.
-2. **May a run with missing splits beat the ghost?** It can, by the brief's rule. The ghost could
-   take a whole stretch from such a run instead.
-3. **How safe must the races be?** Each of these loses work, and would need more to be stored:
-   - A browser that's killed can lose its last minute of saves. Stet's `:unsent` area wouldn't, but
-     the races that are already saved would have to be moved there.
-   - A phone that discards the tab loses a half-typed run without asking. The form could keep a draft.
-   - One damaged race makes them all unreadable. The next save puts the old text under
-     `logbook.unread`, and the warning goes. The page could keep the good races, or offer that text.
-   - If two tabs save within a few milliseconds, one change can be lost.
-4. **Should a link or a sheet keep the boats' numbers?** They're numbered from 1 again, so once a run
-   has been deleted, a friend sees other numbers and colors. Keeping them needs another column. A link
-   that's cut short in its title also opens, with the right times and what's left of the title.
-5. **Should an unfinished run spin for a penalty beyond its last split?** The results list the
-   penalty, but the boat stops before it.
-6. **Do races have more than ten runs?** Boats 1 and 11 share a color, even on the chart and in the
-   ghost's thread, and twenty close boats hide each other's numbers.
-
 ## Using it
 
 - **Launch** plays the race. You can scrub it, change its speed, or follow it in **Close-up**.
@@ -46,8 +24,47 @@ It's written in Stet, whose pages are experimental. It has only been tried in Ch
 
 ## The rules
 
-A section is the water from one gate to the next, with the penalty of the gate that ends it. The
-start and the finish close off the first and the last. All times are whole hundredths of a second.
+A section is the water from one timed gate to the next, with every penalty after its first gate, up
+to and including its last. The start and the finish close off the first and the last. All times are
+whole hundredths of a second.
+
+These must always hold:
+
+- The finishing order is by time plus penalties.
+- The ghost takes each section from the run that was fastest there with all of that section's
+  penalties included, and never from a run that lacks the split at either end.
+- Choosing which gates are timed never changes a split, a penalty, a total or a place.
+- Nothing that was saved, readable or not, is thrown away unless the coach asks for it.
+
+### Untimed gates
+
+- The coach chooses which gates are timed, possibly none. The finish always is, and so are a gate
+  that's added and the gates of older races, sheets and links.
+- An untimed gate takes a penalty but no time. Pasted times go to the timed gates and the finish.
+- A boat spins at the gate where its penalty was given, and the ghost does so for each of its
+  supplier's. Only the moment of reaching an untimed gate is guessed, and the chart's line stays solid.
+- When the ghost is stopped and some timed gates have no time in any run, the page offers to make them
+  untimed. It never does so unasked.
+- Making a gate untimed is refused while a run has a time there, and the page names that run.
+
+### Keeping work
+
+- Every saved race that can be read opens. The page warns of any text that can't, and offers it as a
+  download. Both outlast saves, reloads and later damage, until they're dismissed, which asks first.
+- A half-typed run comes back, for the same race, after the tab is reloaded or discarded. Saving or
+  cancelling ends that.
+- A saved run outlasts a killed browser.
+
+### Limits
+
+- If two tabs save within a few milliseconds, one change can be lost.
+- A run with missing splits can beat the ghost, by being quickest where it can't supply it. The page
+  says so.
+- Links and sheets number the boats from 1 again, so once a run has been deleted, a friend sees other
+  numbers and colors. A link that's cut short in its title opens, with the right times.
+- An unfinished run stops at its last split, so it doesn't spin for a penalty beyond that.
+- The boats' colors repeat after ten, and twenty close boats hide each other's numbers. That's left
+  for a later ticket.
 
 ### Proved
 
@@ -129,8 +146,7 @@ course, and no two boats or races share a number. If that fails, the page says s
 - A run with no finish time has no place, and its boat stops at its last split. Such runs come last
   in the results, with the one that got furthest first. Their timed sections can supply the ghost.
 - A penalty counts even if its gate's split is missing. The finish can't have one.
-- If nobody can supply a section, the ghost stops before it and has no total. And a run with missing
-  splits can beat the ghost, by being quickest where it can't supply it. The page says so in each case.
+- If nobody can supply a section, the ghost stops before it and has no total. The page says so.
 - Past a missing split, a boat is drawn at the field's usual pace, and the chart's line is dotted.
   That guess never changes a time, a final place or the ghost.
 - A time with thousandths is refused, and not rounded. So is one of an hour or more.
@@ -144,7 +160,7 @@ course, and no two boats or races share a number. If that fails, the page says s
 - A run that's saved, or put back by Undo, is fitted to the gates as they now are. If it uses one that
   has gone, it waits for that to be put back.
 - A course has from 1 to 30 gates. The river isn't a map: its gates are evenly spaced, and none is
-  drawn as an upstream gate. The boats' colors repeat after ten.
+  drawn as an upstream gate.
 
 ## The code
 
