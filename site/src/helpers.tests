@@ -9,6 +9,21 @@ pub fn open_race(race: Race) -> BrowserTab { open_tab("/#race={sheet.to_link(rac
 
 pub fn seek(tab: BrowserTab, clock: Int) { tab.type("Race clock", "{clock}") }
 
+pub fn new_race(tab: BrowserTab, title: Str, gates: Int) {
+  tab.click("Races")
+  tab.click("New race…")
+  tab.type("Title", title)
+  tab.type("Gates", "{gates}")
+  tab.click("Save race")
+}
+
+pub fn race_titles(tab: BrowserTab) -> List<Text> {
+  tab.click("Races")
+  titles = tab.texts(css("[role=menuitemradio]"))
+  tab.press("escape")
+  titles
+}
+
 pub fn set_gates(tab: BrowserTab, gates: Int) {
   tab.click("This race")
   tab.click("Title and gates…")

@@ -1,18 +1,10 @@
 import test_tabs { BrowserTab, css, open_tab, wait }
-import ./helpers { column, open_race, seek, set_gates }
+import ./helpers { column, new_race, open_race, seek, set_gates }
 import ./rules/fixtures { race_of }
 
 with test_tabs
 
 const sample = "Sample: Thursday at the weir"
-
-fn new_race(tab: BrowserTab, title: Str, gates: Int) {
-  tab.click("Races")
-  tab.click("New race…")
-  tab.type("Title", title)
-  tab.type("Gates", "{gates}")
-  tab.click("Save race")
-}
 
 fn delete_race(tab: BrowserTab, answer: Str) {
   tab.click("This race")
