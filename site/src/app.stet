@@ -15,11 +15,17 @@ import ./views/results_table { Results }
 import ./views/run_editor { RunEditor }
 import ./views/stage { Stage }
 import ./views/transport { Transport }
+import ./views/unread_warning { UnreadWarning }
 
 // Deleting a race can't be undone, so nothing on the page does it without asking.
 claim before club.remove_race(_) { dialog.confirm returned true }
 claim never uses Logbook.remove except [club.remove_race]
-claim never uses Storage.set except [club.update, club.remove_race]
+
+// Nor can dismissing the text that couldn't be read.
+claim before club.dismiss_unread(_) { dialog.confirm returned true }
+claim never uses Logbook.dismiss except [club.dismiss_unread]
+
+claim never uses Storage.set except [club.update, club.remove_race, club.keep_spare, club.dismiss_unread]
 
 // A run is deleted without asking, so that's only done where Undo is offered.
 claim never uses Race.remove except [results_table.delete_run]
@@ -36,11 +42,7 @@ task reveal_chart {
 view Page() {
   <main class="dark" on.keydown={keys.press(event)}>
     <Masthead/>
-    if club.is_unreadable {
-      <p class="alert warning">
-        "The races saved in this browser couldn't be read, so this is the sample."
-      </p>
-    }
+    if not club.unread.is_empty() { <UnreadWarning/> }
     <div class="arena">
       <section id="replay" class="panel" aria-label="Replay">
         <Caption/>

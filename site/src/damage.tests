@@ -1,6 +1,6 @@
 // Saved text that can't be read mustn't hide the races that can, or be thrown away.
 import json
-import test_tabs { BrowserTab, css, open_blank_tab }
+import test_tabs { BrowserTab, css, open_blank_tab, open_tab }
 import ./helpers { new_race, race_titles }
 import ./rules/logbook { Entry, Logbook }
 import ./rules/race { Race }
@@ -28,10 +28,64 @@ fn download_unread(tab: BrowserTab) -> Text {
   tab.downloads().last()?.text() else panic("nothing was downloaded")
 }
 
-test "a damaged race doesn't hide the others" {
+fn is_warned(tab: BrowserTab) -> Bool {
+  tab.screen().contains("Something saved in this browser couldn't be read.")
+}
+
+test "a damaged race doesn't hide the others, and its text outlasts a new race" {
   tab = open_saved(monday_and_friday().replace("4444", "1"))
   expect tab.texts(css(".strip h2")) == ["Monday"]
   expect tab.texts(css(".results tbody strong")) == ["22.22"]
+  text = download_unread(tab)
+  expect is_warned(tab) and ["Friday", "Ben", "3333"].all(it => text.contains(it))
+  new_race(tab, "Sunday", 1)
+  tab.reload()
+  expect race_titles(tab)[1..] == ["Monday", "Sunday"]
+  expect is_warned(tab) and download_unread(tab) == text
+}
+
+test "if nothing can be read the sample opens, and the warning stays until a yes dismisses it" {
+  tab = open_saved("damaged")
+  expect tab.is_visible("6 runs · 12 gates") and download_unread(tab) == "damaged"
+  for (answer, stays) in [("Cancel", true), ("Delete", false)] {
+    tab.click("Dismiss…")
+    tab.click(answer)
+    expect is_warned(tab) == stays
+    tab.reload()
+    expect is_warned(tab) == stays
+  }
+}
+
+test "the text outlasts later damage to either of its copies" {
+  set_time_limit(120s)
+  tab = open_saved("first damage")
+  if each(false, true) { new_race(tab, "Sunday", 1) }
+  tab.store(:local, each("logbook", "unread"), "second damage", is_heard: false)
+  tab.reload()
+  new_race(tab, "Final", 1)
+  tab.reload()
+  expect download_unread(tab).split_text("\n\n").sorted() == ["first damage", "second damage"]
+}
+
+test "a yes dismisses just the text that it was asked about, in every tab" {
+  set_time_limit(120s)
+  tab = open_saved("first damage")
+  other = open_tab("/")
+  tab.click("Dismiss…")
+  other.store(:local, "logbook", "second damage")
+  tab.click("Delete")
+  expect download_unread(tab) == "second damage" and download_unread(other) == "second damage"
+}
+
+test "the text isn't lost if there was no room for its second copy" {
+  tab = open_blank_tab()
+  tab.store(:local, "logbook", "damaged")
+  tab.set_storage_full(true)
+  tab.visit("/")
+  tab.set_storage_full(false)
+  new_race(tab, "Sunday", 1)
+  tab.reload()
+  expect download_unread(tab) == "damaged"
 }
 
 type Harm = overwritten | stray_quote | stray_letter | cut_short

@@ -132,13 +132,6 @@ test "two tabs that each add a run at once keep both" {
   expect column(one, "results", 2).starts_with("7 Ana, 8 Bo")
 }
 
-test "the page says so if what was saved can't be read" {
-  tab = open_tab("/")
-  tab.store(:local, "logbook", "damaged")
-  tab.reload()
-  expect tab.is_visible("The races saved in this browser couldn't be read, so this is the sample.")
-}
-
 test "the page says so if the browser has no room for a run" {
   tab = open_tab("/")
   tab.set_storage_full(true)

@@ -6,7 +6,13 @@ import ./sample
 pub data Entry { key id: Int, race: Race }
 pub Entry is Json
 
-pub type Logbook { pub readonly entries: List<Entry>, pub last_opened: Int, next_id: Int }
+pub type Logbook {
+  pub readonly entries: List<Entry>,
+  pub last_opened: Int,
+  next_id: Int,
+  // Saved text that couldn't be read. It's here so that the save that overwrites it also keeps it.
+  pub readonly unread: List<Text> = [],
+}
   // There's always a race to show.
   claim @entries.size >= 1
   // No id is given out twice, so a change can't land in the wrong race.
@@ -21,6 +27,47 @@ pub Logbook is Json
 
 pub fn Logbook.new() -> Logbook {
   Logbook { entries: [Entry { id: 1, race: sample.race() }], last_opened: 1, next_id: 2 }
+}
+
+// A logbook of what's left of a damaged one, or of the sample if that's nothing. A race whose id is
+// out of line gets a new one.
+pub fn Logbook.rebuilt(
+  found: [Entry],
+  last_opened: Int,
+  next_id: Int,
+  take unread: Text,
+) -> Logbook {
+  claim every was in found {
+    any now in result.entries { now.race == was.race }
+  }
+
+  claim result.unread == [unread]
+
+  var entries = List<Entry>(), strays = List<Race>()
+  for at, entry in found {
+    invariant every was in found[..at] { entries.has(was) or strays.has(was.race) }
+
+    if (entries.last()?.id else 0) < entry.id < next_id {
+      entries.push(entry)
+    } else {
+      strays.push(entry.race)
+    }
+  }
+
+  if found.is_empty() { strays.push(sample.race()) }
+  Logbook {
+    entries: entries + List.filled_by(strays.size, i => Entry { id: next_id + i, race: strays[i] }),
+    last_opened,
+    next_id: next_id + strays.size,
+    unread: [unread],
+  }
+}
+
+pub fn Logbook.dismiss(edit self, texts: [Text]) {
+  claim identical(self, Logbook { ..old self, unread: @unread })
+  claim every text in old @unread { @unread.has(text) == not texts.has(text) }
+
+  @unread.retain(text => not texts.has(text))
 }
 
 // The newest race stands in for one that has been deleted.
@@ -45,6 +92,7 @@ pub fn Logbook.add(edit self, take race: Race) -> Int {
 pub fn Logbook.remove(edit self, id: Int) {
   claim every entry in old @entries { entry.id == id or @entries.has(entry) }
   claim every entry in @entries { entry.id != id }
+  claim @unread == old @unread
   claim old @entries.size == 1 or every entry in @entries { (old @entries).has(entry) }
 
   at = @entries.find_where(entry => entry.id == id) else return

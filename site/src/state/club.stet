@@ -1,5 +1,6 @@
 // The club's races, which are saved in the browser, and the one that this tab has open. Each
 // change names its race, since another may be open by the time that it's made.
+import json { Json }
 import router
 import storage
 import ../rules/draft { Draft }
@@ -8,8 +9,20 @@ import ../rules/ghost { Ghost }
 import ../rules/logbook { Logbook }
 import ../rules/race { GateCount, Race }
 import ../rules/run { Run }
+import ../rules/salvage
 
-live store = storage.slot("logbook", Logbook())
+live store = storage.slot("logbook", Logbook(), from_text: read_logbook)
+
+// A second copy of the unread text, which later damage to the logbook doesn't reach.
+data Spare { unread: List<Text> = [] }
+Spare is Json
+
+live spare = storage.slot("unread", Spare {}, from_text: read_spare, shows_notice: false)
+
+fn read_logbook(text: Str) -> Logbook? { salvage.read_logbook(text) }
+fn read_spare(text: Str) -> Spare? {
+  json.decode_strict<Spare>(text) catch _ { Spare { unread: [text] } }
+}
 
 var opened = @store.value.last_opened
 
@@ -19,7 +32,27 @@ pub live race_id = @entry.id
 pub live race = @entry.race
 pub live ideal = Ghost.of(@race)
 pub live boats = fleet.launch(@race)
-pub live is_unreadable = @store.is_unreadable
+pub live unread = merged(@spare.value.unread, @store.value.unread)
+
+fn merged(texts: [Text], more: [Text]) -> List<Text> {
+  texts.list() + more.filter(text => not texts.has(text))
+}
+
+task copy_unread {
+  restart on @store.value.unread
+
+  keep_spare(@store.value.unread)
+}
+
+fn keep_spare(texts: [Text]) {
+  if not texts.is_empty() { @spare.change(it => it.unread = merged(it.unread, texts)) }
+}
+
+// This names the texts that the coach was asked about, since more may have come meanwhile.
+pub fn dismiss_unread(texts: [Text]) {
+  @store.change(book => book.dismiss(texts))
+  @spare.change(it => it.unread.retain(text => not texts.has(text)))
+}
 
 // Changes that the browser had no room for are only in this tab.
 task guard_unstored_changes {
@@ -28,7 +61,7 @@ task guard_unstored_changes {
   await router.ask_before_leaving("Leave, and lose the changes that couldn't be saved?")
 }
 
-// Every change but deleting a race goes through here.
+// Every change but deleting a race or dismissing unread text goes through here.
 fn update<R: Owned, E>(make_change: pure fn(edit Logbook) -> R fails E) -> R fails E {
   @store.change(book => keeping_races(edit book, make_change))
 }
@@ -40,6 +73,8 @@ fn keeping_races<R: Owned, E>(
   claim every was in old book.entries {
     any now in book.entries { now.id == was.id }
   }
+
+  claim book.unread == old book.unread
 
   make_change(edit book)
 }
