@@ -88,6 +88,20 @@ test "the text isn't lost if there was no room for its second copy" {
   expect download_unread(tab) == "damaged"
 }
 
+test "what an older page set aside as damaged is recovered, once" {
+  set_time_limit(120s)
+  tab = open_saved(json.encode(Logbook()))
+  tab.store(:local, "logbook.unread", monday_and_friday().replace("4444", "1"))
+  tab.reload()
+  expect race_titles(tab)[1..] == ["Monday"] and download_unread(tab).contains("Friday")
+  for step in ["Races", "Monday", "This race", "Delete…", "Delete", "Dismiss…", "Delete"] {
+    tab.click(step)
+  }
+
+  tab.reload()
+  expect race_titles(tab).size == 1 and not is_warned(tab)
+}
+
 type Harm = overwritten | stray_quote | stray_letter | cut_short
 
 test "whatever is damaged, the other races open, and its text outlasts a save" {

@@ -12,6 +12,8 @@ pub type Logbook {
   next_id: Int,
   // Saved text that couldn't be read. It's here so that the save that overwrites it also keeps it.
   pub readonly unread: List<Text> = [],
+  // The fingerprints of the leftovers that it has had, so that one that's deleted doesn't come back.
+  pub taken_in: List<Text> = [],
 }
   // There's always a race to show.
   claim @entries.size >= 1
@@ -60,6 +62,25 @@ pub fn Logbook.rebuilt(
     last_opened,
     next_id: next_id + strays.size,
     unread: [unread],
+  }
+}
+
+// Something that an older page saved under a key of its own.
+pub type Leftover = race(Race) | unread(Text)
+
+pub fn Logbook.take_in(edit self, fingerprint: Str, leftover: Leftover) {
+  claim every entry in old @entries { @entries.has(entry) }
+  claim every text in old @unread { @unread.has(text) }
+  claim (old @taken_in).has(fingerprint) or match leftover {
+    :race(race) => any entry in @entries { entry.race == race }
+    :unread(text) => @unread.has(text)
+  }
+
+  if @taken_in.has(fingerprint) { return }
+  @taken_in.push(fingerprint)
+  match leftover {
+    :race(race) => if not @entries.any(entry => entry.race == race) { _ = @add(race) }
+    :unread(text) => if not @unread.has(text) { @unread.push(text) }
   }
 }
 

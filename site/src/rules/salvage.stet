@@ -1,6 +1,8 @@
 // Reading what the browser has saved, however damaged it is.
-import json
-import ./logbook { Entry, Logbook }
+import codec
+import json { Json }
+import sha256
+import ./logbook { Entry, Leftover, Logbook }
 import ./race { Race }
 
 pub fn read_logbook(text: Str) -> Logbook {
@@ -10,40 +12,59 @@ pub fn read_logbook(text: Str) -> Logbook {
     not result.unread.is_empty()
   }
 
-  // A reader that wasn't strict would skip a time whose name is damaged, and the next save lose it.
-  json.decode_strict<Logbook>(text) catch _ {
-    (found, rest) = take_races(text)
+  if read_whole<Logbook>(text) is some(saved) { return saved }
+  (found, rest) = take_races(text)
 
-    // A damaged race's id isn't given out again, since a form may be waiting to save into it.
-    ids = rest.split_text(`"id":`).map(it => leading_number(it))
-    next_id = max(number_after(`"next_id":`, rest), (ids.max() else 0) + 1)
-    Logbook.rebuilt(found, number_after(`"last_opened":`, rest), next_id, rest)
-  }
+  // A damaged race's id isn't given out again, since a form may be waiting to save into it.
+  ids = rest.split_text(`"id":`).map(it => leading_number(it))
+  next_id = max(number_after(`"next_id":`, rest), (ids.max() else 0) + 1)
+  last_opened = number_after(`"last_opened":`, rest)
+  var book = Logbook.rebuilt(found.map(it => it.entry), last_opened, next_id, rest)
+  book.taken_in = list_after(`"taken_in":`, rest)
+  book
 }
+
+// What an older page saved, by the fingerprint of each part's text.
+pub fn leftovers_in(text: Str) -> List<(Text, Leftover)> {
+  (found, rest) = take_races(text)
+  var leftovers = found.map(it => (fingerprint(it.written), Leftover.race(it.entry.race)))
+  if read_whole<Logbook>(text) is none { leftovers.push((fingerprint(rest), :unread(rest))) }
+
+  leftovers
+}
+
+fn fingerprint(text: Str) -> Text { codec.hex(sha256.sha256(text)[..8]) }
+
+// A reader that wasn't strict would skip a time whose name is damaged, and the next save lose it.
+fn read_whole<T: Json + Owned>(text: Str) -> T? {
+  json.decode_strict<T>(text) catch _ { return none }
+}
+
+data Find { entry: Entry, written: Text }
 
 // The races that can be read, and the text with "…" in place of each that was read in full. One
 // stray quote stops a whole text being JSON, so each race is found by the label before it. A title
 // can't pass for a label, since its quotes are escaped.
-fn take_races(text: Str) -> (List<Entry>, Text) {
+fn take_races(text: Str) -> (List<Find>, Text) {
   label = `"race":`
   pieces = text.split_text(label)
-  var found = List<Entry>(), rest = Text(pieces[0])
+  var found = List<Find>(), rest = Text(pieces[0])
   for i in 1..pieces.size {
     written = through_closing_bracket(pieces[i])
-    if json.try_decode<Race>(written) is some(race) {
-      found.push(Entry { id: number_after(`"id":`, pieces[i - 1]), race })
+    whole = read_whole<Race>(written)
+    if (whole else json.try_decode<Race>(written)) is some(race) {
+      found.push(Find { entry: Entry { id: number_after(`"id":`, pieces[i - 1]), race }, written })
     }
 
     rest.add(label)
-    rest.add(if is_whole_race(written) { "…{pieces[i][written.size..]}" } else { pieces[i] })
+    rest.add(if whole is none { pieces[i] } else { "…{pieces[i][written.size..]}" })
   }
 
   (found, rest)
 }
 
-fn is_whole_race(text: Str) -> Bool {
-  _ = json.decode_strict<Race>(text) catch _ { return false }
-  true
+fn list_after(label: Str, text: Str) -> List<Text> {
+  json.try_decode<List<Text>>(through_closing_bracket(text.cut_text(label).1 else "")) else []
 }
 
 // The object or list that the text begins with, or all of the text if that's never closed.

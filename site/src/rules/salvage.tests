@@ -12,7 +12,9 @@ fn three_races() -> Logbook {
 
 expect read_logbook(json.encode(three_races())) == three_races()
 
-fn without_empty_lists(text: Str) -> Text { text.replace(`,"unread":[]`, "") }
+fn without_empty_lists(text: Str) -> Text {
+  text.replace(`,"unread":[]`, "").replace(`,"taken_in":[]`, "")
+}
 
 test "wherever a slip is, the other races open, and all of the text is accounted for" {
   book = three_races()

@@ -6,7 +6,7 @@ import storage
 import ../rules/draft { Draft }
 import ../rules/fleet
 import ../rules/ghost { Ghost }
-import ../rules/logbook { Logbook }
+import ../rules/logbook { Leftover, Logbook }
 import ../rules/race { GateCount, Race }
 import ../rules/run { Run }
 import ../rules/salvage
@@ -19,6 +19,28 @@ Spare is Json
 
 live spare = storage.slot("unread", Spare {}, from_text: read_spare, shows_notice: false)
 
+// An older page put all of a damaged logbook under this key at its next save.
+var leftovers = Storage.get(:local, "logbook.unread").map(it => salvage.leftovers_in(it)) else []
+
+live saved = with_leftovers(@store.value, @leftovers)
+
+fn with_leftovers(take book: Logbook, found: [(Text, Leftover)]) -> Logbook {
+  claim every entry in old book.entries { result.entries.has(entry) }
+  claim every text in old book.unread { result.unread.has(text) }
+
+  for (fingerprint, leftover) in found { book.take_in(fingerprint, leftover) }
+
+  book
+}
+
+fn save<R: Owned, E>(make_change: pure fn(edit Logbook) -> R fails E) -> R fails E {
+  found = @leftovers
+  @store.change(book => {
+    book = with_leftovers(book, found)
+    make_change(edit book)
+  })
+}
+
 fn read_logbook(text: Str) -> Logbook? { salvage.read_logbook(text) }
 fn read_spare(text: Str) -> Spare? {
   json.decode_strict<Spare>(text) catch _ { Spare { unread: [text] } }
@@ -26,22 +48,22 @@ fn read_spare(text: Str) -> Spare? {
 
 var opened = @store.value.last_opened
 
-pub live entries = @store.value.entries
-live entry = @store.value.entry(@opened)
+pub live entries = @saved.entries
+live entry = @saved.entry(@opened)
 pub live race_id = @entry.id
 pub live race = @entry.race
 pub live ideal = Ghost.of(@race)
 pub live boats = fleet.launch(@race)
-pub live unread = merged(@spare.value.unread, @store.value.unread)
+pub live unread = merged(@spare.value.unread, @saved.unread)
 
 fn merged(texts: [Text], more: [Text]) -> List<Text> {
   texts.list() + more.filter(text => not texts.has(text))
 }
 
 task copy_unread {
-  restart on @store.value.unread
+  restart on @saved.unread
 
-  keep_spare(@store.value.unread)
+  keep_spare(@saved.unread)
 }
 
 fn keep_spare(texts: [Text]) {
@@ -50,7 +72,7 @@ fn keep_spare(texts: [Text]) {
 
 // This names the texts that the coach was asked about, since more may have come meanwhile.
 pub fn dismiss_unread(texts: [Text]) {
-  @store.change(book => book.dismiss(texts))
+  save(book => book.dismiss(texts))
   @spare.change(it => it.unread.retain(text => not texts.has(text)))
 }
 
@@ -63,7 +85,7 @@ task guard_unstored_changes {
 
 // Every change but deleting a race or dismissing unread text goes through here.
 fn update<R: Owned, E>(make_change: pure fn(edit Logbook) -> R fails E) -> R fails E {
-  @store.change(book => keeping_races(edit book, make_change))
+  save(book => keeping_races(edit book, make_change))
 }
 
 fn keeping_races<R: Owned, E>(
@@ -87,7 +109,7 @@ pub fn open(id: Int) {
 pub fn add_race(added: Race) { open(update(book => book.add(added))) }
 
 pub fn remove_race(id: Int) {
-  @store.change(book => book.remove(id))
+  save(book => book.remove(id))
   open(@race_id)
 }
 
