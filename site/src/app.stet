@@ -5,6 +5,7 @@ import ./rules/logbook { Logbook }
 import ./rules/race { Race }
 import ./state/club
 import ./state/selection
+import ./state/vault
 import ./views/caption { Caption }
 import ./views/ghost_table { GhostSections }
 import ./views/keys { KeysHelp }
@@ -22,10 +23,15 @@ claim before club.remove_race(_) { dialog.confirm returned true }
 claim never uses Logbook.remove except [club.remove_race]
 
 // Nor can dismissing the text that couldn't be read.
-claim before club.dismiss_unread(_) { dialog.confirm returned true }
-claim never uses Logbook.dismiss except [club.dismiss_unread]
+claim before vault.dismiss_unread(_) { dialog.confirm returned true }
+claim never uses Logbook.dismiss except [vault.dismiss_unread]
 
-claim never uses Storage.set except [club.update, club.remove_race, club.keep_spare, club.dismiss_unread]
+claim never uses Storage.set except [
+  club.update,
+  club.remove_race,
+  vault.keep_spare,
+  vault.dismiss_unread,
+]
 
 // A run is deleted without asking, so that's only done where Undo is offered.
 claim never uses Race.remove except [results_table.delete_run]
@@ -42,7 +48,7 @@ task reveal_chart {
 view Page() {
   <main class="dark" on.keydown={keys.press(event)}>
     <Masthead/>
-    if not club.unread.is_empty() { <UnreadWarning/> }
+    if not vault.unread.is_empty() { <UnreadWarning/> }
     <div class="arena">
       <section id="replay" class="panel" aria-label="Replay">
         <Caption/>

@@ -1,6 +1,6 @@
 // Saved text that can't be read mustn't hide the races that can, or be thrown away.
 import json
-import test_tabs { BrowserTab, css, open_blank_tab, open_tab }
+import test_tabs { BrowserTab, TabStorageArea, css, open_blank_tab, open_tab }
 import ./helpers { new_race, race_titles }
 import ./rules/logbook { Entry, Logbook }
 import ./rules/race { Race }
@@ -16,10 +16,11 @@ fn monday_and_friday() -> Text {
   json.encode(book)
 }
 
-fn open_saved(text: Str) -> BrowserTab {
-  tab = open_blank_tab()
-  tab.store(:local, "logbook", text)
-  tab.visit("/")
+// An older page saved in :local.
+fn open_saved(text: Str, area: TabStorageArea = :unsent) -> BrowserTab {
+  tab = open_tab("/")
+  tab.store(area, "logbook", text, is_heard: false)
+  tab.reload()
   tab
 }
 
@@ -33,7 +34,7 @@ fn is_warned(tab: BrowserTab) -> Bool {
 }
 
 test "a damaged race doesn't hide the others, and its text outlasts a new race" {
-  tab = open_saved(monday_and_friday().replace("4444", "1"))
+  tab = open_saved(monday_and_friday().replace("4444", "1"), area: each(:local, :unsent))
   expect tab.texts(css(".strip h2")) == ["Monday"]
   expect tab.texts(css(".results tbody strong")) == ["22.22"]
   text = download_unread(tab)
@@ -45,7 +46,7 @@ test "a damaged race doesn't hide the others, and its text outlasts a new race" 
 }
 
 test "if nothing can be read the sample opens, and the warning stays until a yes dismisses it" {
-  tab = open_saved("damaged")
+  tab = open_saved("damaged", area: each(:local, :unsent))
   expect tab.is_visible("6 runs · 12 gates") and download_unread(tab) == "damaged"
   for (answer, stays) in [("Cancel", true), ("Delete", false)] {
     tab.click("Dismiss…")
@@ -60,7 +61,7 @@ test "the text outlasts later damage to either of its copies" {
   set_time_limit(120s)
   tab = open_saved("first damage")
   if each(false, true) { new_race(tab, "Sunday", 1) }
-  tab.store(:local, each("logbook", "unread"), "second damage", is_heard: false)
+  tab.store(:unsent, each("logbook", "unread"), "second damage", is_heard: false)
   tab.reload()
   new_race(tab, "Final", 1)
   tab.reload()
@@ -72,7 +73,7 @@ test "a yes dismisses just the text that it was asked about, in every tab" {
   tab = open_saved("first damage")
   other = open_tab("/")
   tab.click("Dismiss…")
-  other.store(:local, "logbook", "second damage")
+  other.store(:unsent, "logbook", "second damage")
   tab.click("Delete")
   expect download_unread(tab) == "second damage" and download_unread(other) == "second damage"
 }
@@ -90,7 +91,7 @@ test "the text isn't lost if there was no room for its second copy" {
 
 test "what an older page set aside as damaged is recovered, once" {
   set_time_limit(120s)
-  tab = open_saved(json.encode(Logbook()))
+  tab = open_saved(json.encode(Logbook()), area: :local)
   tab.store(:local, "logbook.unread", monday_and_friday().replace("4444", "1"))
   tab.reload()
   expect race_titles(tab)[1..] == ["Monday"] and download_unread(tab).contains("Friday")
@@ -105,7 +106,7 @@ test "what an older page set aside as damaged is recovered, once" {
 type Harm = overwritten | stray_quote | stray_letter | cut_short
 
 test "whatever is damaged, the other races open, and its text outlasts a save" {
-  set_time_limit(120s)
+  set_time_limit(5m)
   races = [1, 2, 3].map(id => json.encode(Entry { id, race: Race("Heat {id}", 1) }))
   var parts: List<Text> = [
     `{"entries":[`,

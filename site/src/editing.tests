@@ -40,7 +40,7 @@ test "a time that's out of order is pointed out, and nothing is saved" {
   tab.type("Time at gate 3", "8.42")
   tab.click("Save run")
   expect tab.texts(css(".advice")) == ["Times count from the start, so this must be after 12.96."]
-  expect tab.is_focused("Time at gate 3") and tab.stored(:local, "logbook") is none
+  expect tab.is_focused("Time at gate 3") and tab.stored(:unsent, "logbook") is none
   tab.type("Time at gate 3", "21")
   expect tab.count(css(".advice")) == 0
 }

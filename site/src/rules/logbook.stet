@@ -12,7 +12,8 @@ pub type Logbook {
   next_id: Int,
   // Saved text that couldn't be read. It's here so that the save that overwrites it also keeps it.
   pub readonly unread: List<Text> = [],
-  // The fingerprints of the leftovers that it has had, so that one that's deleted doesn't come back.
+  // The fingerprints of the leftovers that it has had, so that one that's deleted doesn't come
+  // back.
   pub taken_in: List<Text> = [],
 }
   // There's always a race to show.

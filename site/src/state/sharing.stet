@@ -4,6 +4,7 @@ import router
 import widgets/toasts
 import ../rules/sheet
 import ./club
+import ./vault
 
 // Excel needs the byte-order mark to read the accents in names.
 pub fn download() {
@@ -35,6 +36,7 @@ pub action copy_link() {
 }
 
 task follow_link {
+  run while vault.is_recovered
   restart on router.url
 
   fragment = router.fragment()

@@ -1,17 +1,19 @@
 // The warning that something saved couldn't be read, and the way to get its text.
 import browser
 import widgets/dialog
-import ../state/club
+import ../state/vault
 
 pub view UnreadWarning() {
   <div class="alert warning unread" role="alert">
     <p>"Something saved in this browser couldn't be read. Any races that could are under Races."</p>
     <button class="small" on.click={download()}>"Download the text"</button>
-    <button class="small" on.click={dismiss(club.unread)}>"Dismiss…"</button>
+    <button class="small" on.click={dismiss(vault.unread)}>"Dismiss…"</button>
   </div>
 }
 
-fn download() { Files.download(File([club.unread.join("\n\n")], "Unread races.txt")) }
+fn download() {
+  Files.download(File([vault.unread.join("\n\n")], "Unread races.txt"))
+}
 
 action dismiss(texts: List<Text>) {
   skip if running
@@ -22,6 +24,6 @@ action dismiss(texts: List<Text>) {
     accept: "Delete",
     is_destructive: true,
   ) {
-    club.dismiss_unread(texts)
+    vault.dismiss_unread(texts)
   }
 }

@@ -1,0 +1,95 @@
+// How the browser keeps the logbook, through crashes, damage and older versions of the page.
+import json { Json }
+import router
+import storage
+import ../rules/logbook { Leftover, Logbook }
+import ../rules/salvage
+
+// An older page saved in an area that a crash can undo, and moved a damaged logbook to a second
+// key. Both are only read, since a tab may still have that page open.
+data Older { logbook: Text?, damaged: Text? }
+
+fn read_older() -> Older {
+  Older { logbook: Storage.get(:local, "logbook"), damaged: Storage.get(:local, "logbook.unread") }
+}
+
+var older = read_older()
+live older_tabs = storage.watch("logbook", on.outside_change: @older = read_older())
+live first_logbook = @older.logbook.map(it => salvage.read_logbook(it)) else Logbook()
+
+live leftovers = [@older.logbook, @older.damaged].flat_map(
+  text => text.map(it => salvage.leftovers_in(it)) else []
+)
+
+live store = storage.slot("logbook", @first_logbook, from_text: read_logbook, area: :unsent)
+
+pub live book = with_leftovers(@store.value, @leftovers)
+
+fn read_logbook(text: Str) -> Logbook? { salvage.read_logbook(text) }
+
+fn with_leftovers(take book: Logbook, found: [(Text, Leftover)]) -> Logbook {
+  claim every entry in old book.entries { result.entries.has(entry) }
+  claim every text in old book.unread { result.unread.has(text) }
+
+  for (fingerprint, leftover) in found { book.take_in(fingerprint, leftover) }
+
+  book
+}
+
+pub fn save<R: Owned, E>(make_change: pure fn(edit Logbook) -> R fails E) -> R fails E {
+  found = @leftovers
+  @store.change(newest => {
+    newest = with_leftovers(newest, found)
+    make_change(edit newest)
+  })
+}
+
+// Changes that the browser had no room for are only in this tab.
+task guard_unstored_changes {
+  run while @store.has_failed
+
+  await router.ask_before_leaving("Leave, and lose the changes that couldn't be saved?")
+}
+
+// What a crash took is put back a moment after the page opens, over anything saved before then.
+pub var is_recovered = false
+
+task await_recovery {
+  // Recovery reads from where files are kept, so a later read of a file waits behind it.
+  _ = await Storage.get_file("none")
+  @is_recovered = true
+}
+
+// A second copy of the unread text, which later damage to the logbook doesn't reach.
+data Spare { unread: List<Text> = [] }
+Spare is Json
+
+live spare =
+  storage.slot("unread", Spare {}, from_text: read_spare, area: :unsent, shows_notice: false)
+
+pub live unread = merged(@spare.value.unread, @book.unread)
+
+fn read_spare(text: Str) -> Spare? {
+  json.decode_strict<Spare>(text) catch _ { Spare { unread: [text] } }
+}
+
+fn merged(texts: [Text], more: [Text]) -> List<Text> {
+  texts.list() + more.filter(text => not texts.has(text))
+}
+
+task copy_unread {
+  run while @is_recovered
+  restart on @book.unread
+
+  keep_spare(@book.unread)
+}
+
+fn keep_spare(texts: [Text]) {
+  if not texts.is_empty() { @spare.change(it => it.unread = merged(it.unread, texts)) }
+}
+
+// This names the texts that the coach was asked about, since more may have come meanwhile.
+pub fn dismiss_unread(texts: [Text]) {
+  save(it => it.dismiss(texts))
+  @spare.change(it => it.unread.retain(text => not texts.has(text)))
+}
