@@ -1,10 +1,13 @@
 // A run as it's typed, which may not make sense yet. Reading one is the only way that a person's
 // text becomes a Run.
+import json { Json }
 import ./hundredths { Hundredths, show, show_short }
 import ./run { Mark, Run }
 
 pub data Entry { split: Text = "", penalty: Text = "" }
 pub data Draft { name: Text, entries: List<Entry> }
+pub Entry is Json
+pub Draft is Json
 
 pub type Field = name | split(mark: Size) | penalty(mark: Size)
 pub data Mistake { field: Field, advice: Text }

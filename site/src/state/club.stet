@@ -42,8 +42,10 @@ fn keeping_races<R: Owned, E>(
   make_change(edit book)
 }
 
+pub fn show(id: Int) { @opened = id }
+
 pub fn open(id: Int) {
-  @opened = id
+  show(id)
   update(book => book.last_opened = id)
 }
 

@@ -1,18 +1,41 @@
 // The form in which a coach enters a run. Nothing is saved until all of it makes sense.
+import json { Json }
 import router
+import storage
 import widgets/dialog
 import widgets/toasts
 import ../rules/draft { Draft, Entry, Field, Mistake, pasted_cells }
 import ../rules/hundredths { show, show_short }
 import ../rules/race { RunChanged }
-import ../rules/run { GateInUse, Run }
+import ../rules/run { GateInUse, Run, max_gates }
 import ../state/club
 import ./words { mark_name }
 
 // `run` is none for a new run.
 data Subject { race_id: Int, run: Run?, original: Draft }
+Subject is Json
 
-var subject: Subject? = none
+data Typing { subject: Subject, typed: Draft } where 1 <= typed.entries.size <= max_gates + 1
+Typing is Json
+
+// What's half typed is kept for this tab alone, and outlasts its being reloaded or discarded.
+live typing = storage.slot<Typing?>("typing", none, area: :session)
+
+var subject: Subject? = @typing.value?.subject
+
+// Another tab may have opened a different race since.
+task return_to_race {
+  if @subject is some(subject) { club.show(subject.race_id) }
+}
+
+fn keep(now: Typing?) {
+  if now != @typing.value { @typing.set(now) }
+}
+
+fn close() {
+  @subject = none
+  keep(none)
+}
 
 pub fn add_run() {
   @subject = Subject {
@@ -28,7 +51,7 @@ pub fn edit_run(boat: Int) {
 }
 
 pub view RunEditor() {
-  if @subject is some(subject) { <Form subject={subject} on.done={@subject = none}/> }
+  if @subject is some(subject) { <Form subject={subject} on.done={close()}/> }
 }
 
 fn id_of(field: Field) -> HtmlName {
@@ -40,11 +63,18 @@ fn id_of(field: Field) -> HtmlName {
 }
 
 view Form(subject: Subject, on.done) {
-  var typed = subject.original
+  var typed = @typing.value?.typed else subject.original
   var mistake: Mistake? = none
   live gates = @typed.entries.size - 1
   live is_changed = @typed != subject.original
 
+  task keep_typing {
+    restart on @typed
+
+    keep(if @is_changed { Typing { subject, typed: @typed } } else { none })
+  }
+
+  // Closing the tab would still lose it.
   task guard_typing {
     run while @is_changed
 
