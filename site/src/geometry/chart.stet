@@ -2,12 +2,12 @@
 // lead over the second.
 import ../rules/duel { Stretch }
 import ./point { Point, ease }
-import ./river { Frame, River, pool_steps, steps_per_section }
+import ./river { Frame, River, pool_steps, steps_per_leg }
 
 // The scale runs from the lead `low` to the lead `high`, with a line at every `tick`.
 pub data Chart {
   frame: Frame,
-  sections: Size,
+  legs: Size,
   stretches: List<Stretch>,
   low: Int,
   high: Int,
@@ -17,13 +17,13 @@ pub data Chart {
 pub const left = 96.0
 pub const top = 84.0
 
-pub fn Chart.new(frame: Frame, sections: Size, take stretches: List<Stretch>) -> Chart {
+pub fn Chart.new(frame: Frame, legs: Size, take stretches: List<Stretch>) -> Chart {
   leads = stretches.map(stretch => stretch.lead)
   (least, most) = (min(leads.min() else 0, -1), max(leads.max() else 0, 1))
   tick = tick_for(most - least)
   Chart {
     frame,
-    sections,
+    legs,
     stretches,
     tick,
     low: least.floor_div(tick) * tick,
@@ -44,8 +44,8 @@ fn tick_for(range: Int) -> Int {
 }
 
 pub fn Chart.bottom(self) -> F64 { @frame.height - 250.0 }
-pub fn Chart.section_width(self) -> F64 { (@frame.width - left - 64.0) / F64(@sections) }
-pub fn Chart.x(self, gate: Int) -> F64 { left + F64(gate) * @section_width() }
+pub fn Chart.leg_width(self) -> F64 { (@frame.width - left - 64.0) / F64(@legs) }
+pub fn Chart.x(self, gate: Int) -> F64 { left + F64(gate) * @leg_width() }
 
 pub fn Chart.y(self, lead: Int) -> F64 {
   top + (@bottom() - top) * F64(@high - lead) / F64(@high - @low)
@@ -57,7 +57,7 @@ pub fn Chart.ticks(self) -> List<Int> {
 
 // The river passes through the lead at each gate, and runs level after the last one that's known.
 pub fn Chart.river(self) -> River {
-  steps = steps_per_section(@sections)
+  steps = steps_per_leg(@legs)
   var points: List<Point> = [Point { x: -30.0, y: @y(0) }]
   flow(edit points, @x(0), @y(0), pool_steps)
   for stretch in @stretches {
@@ -65,9 +65,9 @@ pub fn Chart.river(self) -> River {
   }
 
   level = points[points.size - 1].y
-  flow(edit points, @x(@sections), level, (@sections - @last_timed_gate()) * steps)
+  flow(edit points, @x(@legs), level, (@legs - @last_timed_gate()) * steps)
   flow(edit points, @frame.width + 10.0, level, pool_steps)
-  River { points, sections: @sections, width: (@section_width() * 0.5).clamp(20.0, 36.0) }
+  River { points, legs: @legs, width: (@leg_width() * 0.5).clamp(20.0, 36.0) }
 }
 
 pub fn Chart.last_timed_gate(self) -> Size { @stretches.last()?.to else 0 }

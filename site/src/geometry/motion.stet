@@ -20,9 +20,9 @@ pub fn bow(boat: Boat, clock: Int, river: River, across: F64) -> Pose {
   step = river.step_at(boat.progress(clock))
   match position_at(boat.legs, clock) {
     :paddling(_, _) => river.pose(step, across: across)
-    :in_eddy(section, elapsed) => {
-      eddy = eddy_at(river, section + 1, across)
-      spinning(river.pose(step, across: across), eddy, elapsed, boat.legs[section].eddy)
+    :in_eddy(leg, elapsed) => {
+      eddy = eddy_at(river, leg + 1, across)
+      spinning(river.pose(step, across: across), eddy, elapsed, boat.legs[leg].eddy)
     }
     :at_rest => river.pose(step + glide(clock - (boat.total else clock)), across: across)
   }

@@ -23,21 +23,21 @@ pub fn Frame.view_box(self, focus: Point, zoom: F64) -> Text {
 // the finish, and between those every gate falls exactly on one.
 pub const pool_steps = 26
 
-pub fn steps_per_section(sections: Size) -> Int { 300.ceil_div(sections) }
+pub fn steps_per_leg(legs: Size) -> Int { 300.ceil_div(legs) }
 
-pub data River { points: List<Point>, sections: Size, width: F64 }
+pub data River { points: List<Point>, legs: Size, width: F64 }
 
 // The room that's left between the outside of a bend and the edge of the picture.
 const margin = 108.0
 
-pub fn River.meandering(frame: Frame, sections: Size) -> River {
-  curve = wander(frame.bends, sections * steps_per_section(sections) + 2 * pool_steps)
+pub fn River.meandering(frame: Frame, legs: Size) -> River {
+  curve = wander(frame.bends, legs * steps_per_leg(legs) + 2 * pool_steps)
   points = match frame {
     :wide => fitted(curve, frame.width, frame.height)
     :tall => fitted(curve, frame.height, frame.width).map(it => Point { x: it.y, y: it.x })
   }
 
-  River { points, sections, width: 108.0 }
+  River { points, legs, width: 108.0 }
 }
 
 // A real river's heading swings like a sine wave. The second wave keeps the bends from matching.
@@ -63,10 +63,10 @@ fn fitted(curve: [Point], length: F64, breadth: F64) -> List<Point> {
   })
 }
 
-// How far along the line of points it is to a place on the course. `progress` counts sections, so
+// How far along the line of points it is to a place on the course. `progress` counts legs, so
 // 0 is the start and 1 is the first gate.
 pub fn River.step_at(self, progress: F64) -> F64 {
-  F64(pool_steps) + progress * F64(steps_per_section(@sections))
+  F64(pool_steps) + progress * F64(steps_per_leg(@legs))
 }
 
 // Faces downstream. `across` is in river widths from the middle, so the banks are at ±0.5.
@@ -101,10 +101,10 @@ pub fn River.line(self, from: F64, to: F64, across: F64 = 0.0) -> List<Point> {
 
 // The shape that's partway to another. The river of a different course has nothing to bend from.
 pub fn River.toward(self, other: River, share: F64) -> River {
-  if @sections != other.sections { return other }
+  if @legs != other.legs { return other }
   River {
     points: List.filled_by(@points.size, i => @points[i].toward(other.points[i], share)),
-    sections: @sections,
+    legs: @legs,
     width: @width + (other.width - @width) * share,
   }
 }

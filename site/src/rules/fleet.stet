@@ -92,7 +92,7 @@ fn boat_for(run: Run, runs: [Run], pace: [Weight]) -> Boat {
   }
 }
 
-// How many sections the boat has behind it, with a fraction for the one that it's in.
+// How many legs the boat has behind it, with a fraction for the one that it's in.
 pub fn Boat.progress(self, clock: Int) -> F64 {
   require clock >= 0
   spec position = position_at(@legs, clock)
@@ -101,8 +101,8 @@ pub fn Boat.progress(self, clock: Int) -> F64 {
   claim if position is not :paddling(_, _) { result == F64(behind) }
 
   match position_at(@legs, clock) {
-    :paddling(section, elapsed) => F64(section) + F64(elapsed) / F64(@legs[section].paddling)
-    :in_eddy(section, _) => F64(section + 1)
+    :paddling(leg, elapsed) => F64(leg) + F64(elapsed) / F64(@legs[leg].paddling)
+    :in_eddy(leg, _) => F64(leg + 1)
     :at_rest => F64(@legs.size)
   }
 }

@@ -15,7 +15,7 @@ pub fn Ghost.of(race: Race) -> Ghost {
   claim result.stitches.size == race.gates + 1
   claim every section, stitch in result.stitches { stitch == best_in(race.runs, section) }
 
-  Ghost { stitches: List.filled_by(race.sections(), section => best_in(race.runs, section)) }
+  Ghost { stitches: List.filled_by(race.legs(), section => best_in(race.runs, section)) }
 }
 
 pub fn best_in(runs: [Run], section: Size) -> Stitch? {
@@ -90,7 +90,7 @@ pub proof fn no_fully_timed_run_beats_the_ghost(race: Race, run: Run) {
   require race.runs.has(run) and every mark in run.marks { mark.split is not none }
   claim Ghost.of(race).total() is some(ideal) and run.total() is some(total) and ideal <= total
 
-  stays_ahead(Ghost.of(race), run, race.sections())
+  stays_ahead(Ghost.of(race), run, race.legs())
 }
 
 proof fn stays_ahead(ghost: Ghost, run: Run, sections: Int) {

@@ -25,7 +25,7 @@ pub fn Race.new(take title: Text, gates: GateCount) -> Race {
   Race { title, gates, runs: [], next_boat: 1 }
 }
 
-pub fn Race.sections(self) -> Size { @gates + 1 }
+pub fn Race.legs(self) -> Size { @gates + 1 }
 
 pub fn Race.find(self, boat: Int) -> Run? {
   claim every run in @runs { (result == run) == (run.boat == boat) }
@@ -51,7 +51,7 @@ pub fn Race.put(edit self, take run: Run, replacing: Run? = none) {
   claim every other in @runs { other == run or (old @runs).has(other) }
   claim @title == old @title and @gates == old @gates
 
-  if run.marks.size != @sections() { fail WrongCourse {} }
+  if run.marks.size != @legs() { fail WrongCourse {} }
   if @find(run.boat) is some(now) and now != replacing { fail RunChanged { now } }
   @next_boat = max(@next_boat, run.boat + 1)
   match @runs.find_where(other => other.boat >= run.boat) {

@@ -4,12 +4,12 @@ import ./hundredths { Hundredths, hour, second }
 import ./race { Race }
 import ./run { Mark, Run, is_in_order, max_gates }
 
-// A boat paddles down a section, and then spins in the eddy at its gate for as long as its penalty.
+// A boat paddles down a leg, and then spins in the eddy at its gate for as long as its penalty.
 pub data Leg { paddling: Hundredths, eddy: Hundredths }
 
 pub type Position =
-  | paddling(section: Size, elapsed: Int)
-  | in_eddy(section: Size, elapsed: Int)
+  | paddling(leg: Size, elapsed: Int)
+  | in_eddy(leg: Size, elapsed: Int)
   | at_rest
 
 pub spec fn time_taken(legs: [Leg]) -> Int { legs.sum(leg => Int(leg.paddling) + leg.eddy) }
@@ -25,33 +25,33 @@ pub fn position_at(legs: [Leg], clock: Int) -> Position {
   claim (result is :at_rest) == (clock >= time_taken(legs))
 
   // A boat is in a gate's eddy from when it gets there until its penalty is over, and only then.
-  claim every section, leg in legs {
-    since = clock - time_taken(legs[..section]) - leg.paddling
-    (result is :in_eddy(at, _) and at == section) == (0 <= since < leg.eddy)
+  claim every number, leg in legs {
+    since = clock - time_taken(legs[..number]) - leg.paddling
+    (result is :in_eddy(at, _) and at == number) == (0 <= since < leg.eddy)
   }
 
-  // It's paddling down a section from when it leaves one gate until it gets to the next.
-  claim every section, leg in legs {
-    since = clock - time_taken(legs[..section])
-    (result is :paddling(at, _) and at == section) == (0 <= since < leg.paddling)
+  // It's paddling down a leg from when it leaves one gate until it gets to the next.
+  claim every number, leg in legs {
+    since = clock - time_taken(legs[..number])
+    (result is :paddling(at, _) and at == number) == (0 <= since < leg.paddling)
   }
 
   // The time that it has spent there is what's left of the clock after all that came before.
   claim match result {
-    :paddling(section, elapsed) => section < legs.size
-      and 0 <= elapsed < legs[section].paddling
-      and clock == time_taken(legs[..section]) + elapsed
-    :in_eddy(section, elapsed) => section < legs.size
-      and 0 <= elapsed < legs[section].eddy
-      and clock == time_taken(legs[..section]) + legs[section].paddling + elapsed
+    :paddling(number, elapsed) => number < legs.size
+      and 0 <= elapsed < legs[number].paddling
+      and clock == time_taken(legs[..number]) + elapsed
+    :in_eddy(number, elapsed) => number < legs.size
+      and 0 <= elapsed < legs[number].eddy
+      and clock == time_taken(legs[..number]) + legs[number].paddling + elapsed
     :at_rest => true
   }
 
   var elapsed = clock
-  for section, leg in legs {
-    if elapsed < leg.paddling { return :paddling(section, elapsed) }
+  for number, leg in legs {
+    if elapsed < leg.paddling { return :paddling(number, elapsed) }
     elapsed -= leg.paddling
-    if elapsed < leg.eddy { return :in_eddy(section, elapsed) }
+    if elapsed < leg.eddy { return :in_eddy(number, elapsed) }
     elapsed -= leg.eddy
   }
 
@@ -64,23 +64,23 @@ pub fn legs_of(run: Run, pace: [Weight]) -> List<Leg> {
   require pace.size == run.marks.size
   claim never panics
   claim result.size == run.marks_reached()
-  claim every section, leg in result { leg.eddy == run.marks[section].penalty }
-  claim every section, mark in run.marks {
+  claim every number, leg in result { leg.eddy == run.marks[number].penalty }
+  claim every number, mark in run.marks {
     if mark.split is some(split) {
-      section < result.size and result[..section + 1].sum(leg => leg.paddling) == split
+      number < result.size and result[..number + 1].sum(leg => leg.paddling) == split
     }
   }
 
   claim if run.total() is some(total) { time_taken(result) == total }
 
   var legs = List<Leg>(), clock = 0
-  for section, mark in run.marks {
-    invariant legs.size == section and clock == legs.sum(leg => leg.paddling)
+  for number, mark in run.marks {
+    invariant legs.size == number and clock == legs.sum(leg => leg.paddling)
 
     // The guesses so far have left time to make every split that's still ahead.
-    invariant clock >= 0 and is_in_time(run.marks[section..], clock)
+    invariant clock >= 0 and is_in_time(run.marks[number..], clock)
 
-    paddling = time_to_next(run.marks[section..], pace[section..], clock) else break
+    paddling = time_to_next(run.marks[number..], pace[number..], clock) else break
     legs.push(Leg { paddling, eddy: mark.penalty })
     clock += paddling
   }
@@ -118,7 +118,7 @@ const usual_section = 6 * second
 
 // The field's middle time for each section, without penalties.
 pub fn pace_of(race: Race) -> List<Weight> {
-  List.filled_by(race.sections(), section => {
+  List.filled_by(race.legs(), section => {
     times = race.runs.filter_map(run => try run.section_time(section) - run.marks[section].penalty)
     if times.is_empty() { usual_section } else { times.sorted()[times.size / 2] }
   })
@@ -163,8 +163,8 @@ pub proof fn boats_keep_to_their_splits(run: Run, pace: [Weight], mark: Size, cl
 
 pub spec fn marks_behind(legs: [Leg], position: Position) -> Int {
   match position {
-    :paddling(section, _) => section
-    :in_eddy(section, _) => section + 1
+    :paddling(number, _) => number
+    :in_eddy(number, _) => number + 1
     :at_rest => legs.size
   }
 }

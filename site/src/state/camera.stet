@@ -12,7 +12,7 @@ pub var zoom = 1.0
 // The chart is always seen whole.
 live wanted_zoom = if @is_close and selection.head_to_head is none { close_up_zoom } else { 1.0 }
 
-// How far down the course the camera is looking, in sections.
+// How far down the course the camera is looking, in legs.
 pub live progress = match selection.picked {
   [boat] => boat.progress(playback.clock)
   else => club.boats

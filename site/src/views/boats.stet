@@ -12,12 +12,12 @@ import ./paint { paint_of }
 // All the eddies are drawn first, so that none hides a boat that's going past.
 pub view Boats(boats: [Boat], lanes: [F64], river: River) {
   for i, boat in boats {
-    if position_at(boat.legs, playback.clock) is :in_eddy(section, elapsed) {
+    if position_at(boat.legs, playback.clock) is :in_eddy(leg, elapsed) {
       <g class={paint_of(boat.crew)}>
         <Eddy
-          at={motion.eddy_at(river, section + 1, lanes[i])}
+          at={motion.eddy_at(river, leg + 1, lanes[i])}
           elapsed={elapsed}
-          penalty={boat.legs[section].eddy}
+          penalty={boat.legs[leg].eddy}
         />
       </g>
     }

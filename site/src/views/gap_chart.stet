@@ -42,7 +42,7 @@ pub view Grid(chart: Chart, pair: HeadToHead) {
         <text class="tick" x="16" y={chart.y(lead) - 10.0}>"{show_short(lead.abs())} s"</text>
       }
     }
-    for gate in 0..=chart.sections {
+    for gate in 0..=chart.legs {
       <path class="rule" d="M{chart.x(gate)} {top - 36.0}V{@floor}"/>
       <text class="gate-number" x={chart.x(gate)} y={@floor + 16.0}>{axis_label(chart, gate)}</text>
     }
@@ -50,12 +50,12 @@ pub view Grid(chart: Chart, pair: HeadToHead) {
 }
 
 fn axis_label(chart: Chart, gate: Int) -> Text {
-  room = chart.section_width()
+  room = chart.leg_width()
   if gate == 0 {
     return if room > 45.0 { "Start" } else { "S" }
   }
 
-  if gate == chart.sections {
+  if gate == chart.legs {
     return if room > 45.0 { "Finish" } else { "F" }
   }
 
@@ -65,7 +65,7 @@ fn axis_label(chart: Chart, gate: Int) -> Text {
 // This goes over the water: the exact line, and the lead at each gate where both boats were timed.
 pub view Leads(chart: Chart, pair: HeadToHead, river: River) {
   <g class="leads">
-    if chart.stretches.size < chart.sections {
+    if chart.stretches.size < chart.legs {
       <text class="note" x={chart.frame.width - 16.0} y="24">
         "Dotted where a split is missing"
       </text>
@@ -78,8 +78,8 @@ pub view Leads(chart: Chart, pair: HeadToHead, river: River) {
         is_guess={stretch.to - stretch.from > 1}
       />
     }
-    if chart.last_timed_gate() < chart.sections {
-      <Trace river={river} from={chart.last_timed_gate()} to={chart.sections} is_guess={true}/>
+    if chart.last_timed_gate() < chart.legs {
+      <Trace river={river} from={chart.last_timed_gate()} to={chart.legs} is_guess={true}/>
     }
     for stretch in chart.stretches {
       <g
@@ -87,7 +87,7 @@ pub view Leads(chart: Chart, pair: HeadToHead, river: River) {
         transform="translate({river.at_gate(stretch.to).at.pair()})"
       >
         <circle r="5"/>
-        if chart.section_width() > 50.0 or stretch.to == chart.last_timed_gate() {
+        if chart.leg_width() > 50.0 or stretch.to == chart.last_timed_gate() {
           <text class="lead" y={if stretch.lead < 0 { 33 } else { -33 }}>
             {show_signed(stretch.lead)}
           </text>
@@ -111,7 +111,7 @@ pub view Gains(chart: Chart, pair: HeadToHead) {
     <text class="caption" x="16" y="-72">
       "Seconds gained and lost by {name_in(pair, pair.first)}"
     </text>
-    <path class="rule zero" d="M{chart.x(0)} 0H{chart.x(chart.sections)}"/>
+    <path class="rule zero" d="M{chart.x(0)} 0H{chart.x(chart.legs)}"/>
     for stretch in chart.stretches {
       <g class="bar {favored(pair, stretch.gained)}">
         <Bar
@@ -130,7 +130,7 @@ view Bar(chart: Chart, stretch: Stretch, height: F64) {
   live way = if stretch.gained < 0 { 1.0 } else { -1.0 }
 
   // A figure that's wider than its bar stands on end, on the empty side of the line.
-  live placement = if chart.section_width() > 50.0 {
+  live placement = if chart.leg_width() > 50.0 {
     "translate({@middle} {@way * (height + 13.0)})"
   } else {
     "translate({@middle} {@way * -30.0}) rotate(-90)"

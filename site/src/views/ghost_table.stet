@@ -26,7 +26,7 @@ fn columns_for(race: Race) -> List<Column> {
 }
 
 pub view GhostSections() {
-  live rows = List.filled_by(club.race.sections(), section => Row { section })
+  live rows = List.filled_by(club.race.legs(), section => Row { section })
   live columns = columns_for(club.race)
   live table =
     data_table.table(@rows, row => "{row.section}", @columns, query: Query { page_size: 50 })

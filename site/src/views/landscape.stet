@@ -47,10 +47,10 @@ pub view Water(river: River) {
 
 pub view Course(river: River) {
   <Line river={river} gate={0} label="Start"/>
-  for gate in 1..river.sections {
+  for gate in 1..river.legs {
     <Gate river={river} gate={gate}/>
   }
-  <Line river={river} gate={river.sections} label="Finish"/>
+  <Line river={river} gate={river.legs} label="Finish"/>
 }
 
 view Gate(river: River, gate: Int) {

@@ -71,11 +71,11 @@ fn doing(boat: Boat, clock: Int, race: Race, ideal: Ghost) -> Text {
   match position_at(boat.legs, clock) {
     :paddling(_, _) if clock == 0 and boat.crew is :ghost => "Everyone's best sections"
     :paddling(_, _) if clock == 0 => "At the start"
-    :paddling(section, _) if boat.crew is :ghost and ideal.stitches[section] is some(stitch) => {
-      "As {race.runs[stitch.supplier].name}, to {mark_name(section, gates)}"
+    :paddling(leg, _) if boat.crew is :ghost and ideal.stitches[leg] is some(stitch) => {
+      "As {race.runs[stitch.supplier].name}, to {mark_name(leg, gates)}"
     }
-    :paddling(section, _) => "To {mark_name(section, gates)}"
-    :in_eddy(section, _) => "In the eddy at {mark_name(section, gates)}"
+    :paddling(leg, _) => "To {mark_name(leg, gates)}"
+    :in_eddy(leg, _) => "In the eddy at {mark_name(leg, gates)}"
     :at_rest => match (boat.crew, boat.place, boat.total) {
       (:ghost, _, some(_)) => "The ideal run"
       (:ghost, _, none) => "No section to {mark_name(boat.legs.size, gates)}"

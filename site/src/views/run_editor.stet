@@ -41,7 +41,7 @@ pub fn add_run() {
   @subject = Subject {
     race_id: club.race_id,
     run: none,
-    original: Draft.blank(club.race.sections()),
+    original: Draft.blank(club.race.legs()),
   }
 }
 

@@ -17,9 +17,9 @@ fn fitting_frame() -> Frame {
 
 var frame = fitting_frame()
 
-live sections = club.race.sections()
-live meander = River.meandering(@frame, @sections)
-live plot = selection.head_to_head.map(pair => Chart(@frame, @sections, pair.stretches))
+live legs = club.race.legs()
+live meander = River.meandering(@frame, @legs)
+live plot = selection.head_to_head.map(pair => Chart(@frame, @legs, pair.stretches))
 
 // The river as it's drawn now, which is on its way to the shape that's wanted.
 live wanted = @plot?.river() else @meander
