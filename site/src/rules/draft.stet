@@ -12,9 +12,7 @@ pub Draft is Json
 pub type Field = name | split(mark: Size) | penalty(mark: Size)
 pub data Mistake { field: Field, advice: Text }
 
-pub fn Draft.blank(legs: Size) -> Draft {
-  Draft { name: "", entries: List.filled(legs, Entry {}) }
-}
+pub fn Draft.blank(legs: Size) -> Draft { Draft { name: "", entries: List.filled(legs, Entry {}) } }
 
 pub fn Draft.of(run: Run) -> Draft {
   claim result.name == run.name

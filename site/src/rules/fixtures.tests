@@ -32,9 +32,19 @@ pub fn paddled(boat: Int, efforts: [Effort]) -> Run {
 }
 
 // The boats are numbered from 1.
-pub fn race_of(runs: [Str]) -> Race {
+pub fn race_of(runs: [Str], untimed: [Int] = []) -> Race {
   var race = Race("Test race", timed(1, runs[0]).marks.size - 1)
   for i, words in runs { race.put(timed(i + 1, words)) }
+  for gate in untimed { race.set_timed(gate, false) }
 
   race
 }
+
+// Four gates, of which only gate 2 is timed.
+pub const few_splits = """
+  Paddler,Penalty 1,Gate 2,Penalty 2,Penalty 3,Penalty 4,Finish
+  Ana,2,18.50,,,,50.00
+  Ben,,21.00,,2,,48.00
+  Cleo,,,,,,49.00
+  Dev,2,18.00,2,,,47.50
+  """

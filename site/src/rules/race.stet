@@ -10,12 +10,19 @@ pub type Race {
   pub readonly runs: List<Run>,
   // A number is never given out twice, so a deleted run can always be put back.
   pub readonly next_boat: Int,
+  // The numbers of the gates that take a penalty but no time.
+  pub readonly untimed: Set<Int> = Set(),
 }
   // Every run has a mark for each gate and the finish, and no two wear the same number.
   claim every run in @runs { run.marks.size == @gates + 1 and run.boat < @next_boat }
   // allow(slow-guard): A race has a club's worth of runs.
   claim every later in 0..@runs.size {
     every earlier in 0..later { @runs[earlier].boat < @runs[later].boat }
+  }
+  // The finish is always timed, and no run has a time at a gate that isn't.
+  // allow(slow-guard): A course has at most 30 gates.
+  claim every gate in @untimed {
+    1 <= gate <= @gates and every run in @runs { not run.has_time_at(gate) }
   }
   claim every method { @next_boat >= old @next_boat }
 
@@ -27,6 +34,9 @@ pub fn Race.new(take title: Text, gates: GateCount) -> Race {
 
 pub fn Race.legs(self) -> Size { @gates + 1 }
 
+// Gate 0 is the start, and the finish comes after the last gate.
+pub fn Race.is_timed(self, gate: Int) -> Bool { not @untimed.has(gate) }
+
 pub fn Race.find(self, boat: Int) -> Run? {
   claim every run in @runs { (result == run) == (run.boat == boat) }
   claim if result is some(run) { @runs.has(run) }
@@ -35,6 +45,7 @@ pub fn Race.find(self, boat: Int) -> Run? {
 }
 
 pub data WrongCourse {}
+pub data GateUntimed { gate: Int }
 pub data RunChanged { now: Run }
 
 // Adds a run, or replaces the one that has its number. `replacing` is that run as the caller saw
@@ -45,13 +56,18 @@ pub fn Race.put(edit self, take run: Run, replacing: Run? = none) {
 
   claim succeeds
     == (run.marks.size == @gates + 1
+      and (every gate in @untimed { run.marks[gate - 1].split is none })
       and every other in old @runs { other.boat != run.boat or other == replacing })
   claim if succeeds { @runs.has(run) } else { identical(self, old self) }
   claim every other in old @runs { other.boat == run.boat or @runs.has(other) }
   claim every other in @runs { other == run or (old @runs).has(other) }
-  claim @title == old @title and @gates == old @gates
+  claim @title == old @title and @gates == old @gates and @untimed == old @untimed
 
   if run.marks.size != @legs() { fail WrongCourse {} }
+  for gate in 1..=@gates {
+    if not @is_timed(gate) and run.has_time_at(gate) { fail GateUntimed { gate } }
+  }
+
   if @find(run.boat) is some(now) and now != replacing { fail RunChanged { now } }
   @next_boat = max(@next_boat, run.boat + 1)
   match @runs.find_where(other => other.boat >= run.boat) {
@@ -96,7 +112,37 @@ pub fn Race.set_course(edit self, take title: Text, gates: GateCount) {
       and every i, run in old @runs { @runs[i] == run.with_gates(gates) }
   }
 
+  // A gate that's added is timed, and the rest stay as they were.
+  claim if succeeds {
+    every gate in 1..=gates {
+      @is_timed(gate) == (gate > old @gates or old @is_timed(gate))
+    }
+  }
+
   @runs = @runs.map(run => run.with_gates(gates))
+  @untimed.retain(gate => gate <= gates)
   @gates = gates
   @title = title
+}
+
+pub data GateHasTime { gate: Int, name: Text }
+
+pub fn Race.set_timed(edit self, gate: Int, is_timed: Bool) {
+  require 1 <= gate <= @gates
+
+  // No split or penalty changes, and so no total or place does.
+  claim identical(self, Race { ..old self, untimed: @untimed })
+
+  claim fails == (not is_timed and any run in @runs { run.marks[gate - 1].split is not none })
+  claim every other: Int {
+    @is_timed(other) == if succeeds and other == gate { is_timed } else { old @is_timed(other) }
+  }
+
+  if is_timed {
+    _ = @untimed.swap_remove(gate)
+  } else if @runs.first_where(run => run.has_time_at(gate)) is some(run) {
+    fail GateHasTime { gate, name: run.name }
+  } else {
+    @untimed.add(gate)
+  }
 }

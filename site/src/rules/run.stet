@@ -40,6 +40,8 @@ pub fn is_in_order(marks: [Mark]) -> Bool {
 // The stopwatch's time at the finish, without penalties.
 pub fn Run.time(self) -> Hundredths? { @marks[@marks.size - 1].split }
 
+pub fn Run.has_time_at(self, gate: Int) -> Bool { @marks[gate - 1].split is not none }
+
 // How far down the course the run is known to have got, which is as far as its last split.
 pub fn Run.marks_reached(self) -> Size {
   claim result <= @marks.size and every mark in @marks[result..] { mark.split is none }

@@ -12,8 +12,10 @@ fn three_races() -> Logbook {
 
 expect read_logbook(json.encode(three_races())) == three_races()
 
-fn without_empty_lists(text: Str) -> Text {
-  text.replace(`,"unread":[]`, "").replace(`,"taken_in":[]`, "")
+fn without_empty_lists(take text: Text) -> Text {
+  for name in [`"unread"`, `"taken_in"`, `"untimed"`] { text = text.replace(",{name}:[]", "") }
+
+  text
 }
 
 test "wherever a slip is, the other races open, and all of the text is accounted for" {
@@ -29,12 +31,15 @@ test "wherever a slip is, the other races open, and all of the text is accounted
       if text.contains(json.encode(entry)) { expect races.has(entry.race) }
     }
 
+    // A race or a logbook that's closed off before its empty lists is whole, as an older page's is.
     var left_over = copy text
     for race in races {
-      left_over = left_over.replace(`"race":` + json.encode(race), `"race":…`)
+      written = `"race":` + json.encode(race)
+      for whole in [written, without_empty_lists(written)] {
+        left_over = left_over.replace(whole, `"race":…`)
+      }
     }
 
-    // A logbook that's closed off before its empty lists is whole, as an older page's is.
     is_whole = without_empty_lists(json.encode(found)) == without_empty_lists(text)
     expect found.unread == if is_whole { [] } else { [left_over] }
   }

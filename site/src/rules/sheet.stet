@@ -1,37 +1,44 @@
 // A race as a spreadsheet with a row for each run, and as a link that carries that sheet.
 import codec
 import csv
-import ./draft { Draft, Entry, Field }
+import ./draft { Draft, Field }
 import ./race { GateCount, Race }
 
 pub data Unreadable { why: Text }
 
-fn headings(gates: GateCount) -> List<Text> {
-  var names: List<Text> = ["Paddler"]
-  for gate in 1..=gates { names.extend(["Gate {gate}", "Penalty {gate}"]) }
+// A column is named by the field of a draft that it holds. An untimed gate has just a penalty.
+fn columns(race: Race) -> List<Field> {
+  var fields: List<Field> = [:name]
+  for mark in 0..race.gates {
+    if race.is_timed(mark + 1) { fields.push(:split(mark)) }
+    fields.push(:penalty(mark))
+  }
 
-  names + ["Finish"]
+  fields + [:split(race.gates)]
 }
 
-fn column_of(field: Field) -> Int {
+fn heading(field: Field, race: Race) -> Text {
   match field {
-    :name => 0
-    :split(mark) => 2 * mark + 1
-    :penalty(mark) => 2 * mark + 2
+    :name => "Paddler"
+    :split(mark) if mark == race.gates => "Finish"
+    :split(mark) => "Gate {mark + 1}"
+    :penalty(mark) => "Penalty {mark + 1}"
   }
 }
 
-pub fn to_csv(race: Race) -> Text {
-  var out = csv.Writer.for_people(',')
-  out.write_row(headings(race.gates))
-  for run in race.runs {
-    out.write_cell(run.name)
-    for mark, entry in Draft.of(run).entries {
-      out.write_cell(entry.split)
-      if mark < race.gates { out.write_cell(entry.penalty) }
-    }
+fn headings(race: Race) -> List<Text> { columns(race).map(field => heading(field, race)) }
 
-    out.end_row()
+pub fn to_csv(race: Race) -> Text {
+  fields = columns(race)
+  var out = csv.Writer.for_people(',')
+  out.write_row(headings(race))
+  for run in race.runs {
+    typed = Draft.of(run)
+    out.write_row(fields.map(field => match field {
+      :name => typed.name
+      :split(mark) => typed.entries[mark].split
+      :penalty(mark) => typed.entries[mark].penalty
+    }))
   }
 
   out.take_text()
@@ -43,44 +50,52 @@ pub fn from_csv(title: Str, text: Str) -> Race fails Unreadable {
     fail Unreadable { why: "It isn't CSV: {e}." }
   }
 
-  gates = gates_in(rows.first() else []) else fail Unreadable {
-    why: "The columns must be Paddler, Gate 1, Penalty 1 and so on for up to 30 gates, and then Finish.",
+  var race = course_in(rows.first() else [], title) else fail Unreadable {
+    why: "The columns must be Paddler, Gate 1, Penalty 1 and so on for up to 30 gates, and then Finish. An untimed gate has just its Penalty.",
   }
 
-  var race = Race(title, gates)
   for row in rows[1..] {
     if row.all(cell => cell.is_blank()) { continue }
-    run = draft_in(row, gates).to_run(race.next_boat) catch draft.Mistake(mistake) {
+    run = draft_in(row, race).to_run(race.next_boat) catch draft.Mistake(mistake) {
       fail Unreadable {
-        why: "Run {race.next_boat}, {headings(gates)[column_of(mistake.field)]}: {mistake.advice}",
+        why: "Run {race.next_boat}, {heading(mistake.field, race)}: {mistake.advice}",
       }
     }
 
-    race.put(run) catch _ { panic("the draft has an entry for each mark") }
+    race.put(run) catch _ { panic("the draft was made for this course") }
   }
 
   race
 }
 
-fn gates_in(header: [Text]) -> GateCount? {
-  gates = try GateCount.of(header.size / 2 - 1)
-  is_as_expected =
-    header.map(it => it.trim().lower_ascii()) == headings(gates).map(it => it.lower_ascii())
-  if is_as_expected { gates } else { none }
+// A race with no runs yet, on the course that a sheet's first row describes.
+fn course_in(header: [Text], title: Str) -> Race? {
+  names = header.map(it => it.trim().lower_ascii())
+  var race = Race(title, try GateCount.of(names.count(it => it.starts_with("penalty"))))
+  for gate in 1..=race.gates {
+    race.set_timed(gate, names.has("gate {gate}")) catch _ { panic("there are no times yet") }
+  }
+
+  if names == headings(race).map(it => it.lower_ascii()) { race } else { none }
 }
 
 // A row of the wrong length has probably slipped a column, which would turn splits into penalties.
-fn draft_in(row: [Text], gates: GateCount) -> Draft {
-  if row.size != headings(gates).size {
+fn draft_in(row: [Text], race: Race) -> Draft {
+  fields = columns(race)
+  if row.size != fields.size {
     fail Unreadable { why: "The row for {row[0]} doesn't have one cell for each column." }
   }
 
-  entries = List.filled_by(gates + 1, mark => Entry {
-    split: row[column_of(:split(mark))],
-    penalty: if mark < gates { row[column_of(:penalty(mark))] } else { "" },
-  })
+  var typed = Draft.blank(race.legs())
+  for i, field in fields {
+    match field {
+      :name => typed.name = csv.unescape_formula(row[i])
+      :split(mark) => typed.entries[mark].split = row[i]
+      :penalty(mark) => typed.entries[mark].penalty = row[i]
+    }
+  }
 
-  Draft { name: csv.unescape_formula(row[0]), entries }
+  typed
 }
 
 // The title comes last, so that a link that's cut short can't be read as a race with other times.

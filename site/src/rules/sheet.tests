@@ -1,4 +1,4 @@
-import ./fixtures { Effort, paddled, race_of }
+import ./fixtures { Effort, few_splits, paddled, race_of }
 import ./run { Run }
 import ./sample
 
@@ -17,6 +17,21 @@ test "a race comes back from its sheet and from its link" (field: List<[Effort; 
   expect from_link(to_link(race)) == race
 }
 
+test "an untimed gate has just a penalty's column" {
+  race = from_csv("Club night", few_splits)
+  expect race.gates == 4 and race.untimed == Set.of([1, 3, 4])
+  expect race.runs.map(run => run.total()) == [5200, 5000, 4900, 5150]
+  expect to_csv(race).lines() == few_splits.lines()
+}
+
+test "a link keeps which gates are timed" (is_timed: [Bool; 3], efforts: [Effort; 4]) {
+  var race = Race("Generated", 3)
+  race.put(Run(1, "a;b;c;d;e;f;g", paddled(1, efforts).marks))
+  for mark, choice in is_timed { race.set_timed(mark + 1, choice or efforts[mark].is_timed) }
+
+  expect from_link(to_link(race)) == race
+}
+
 test "a sheet may have semicolons, decimal commas and empty rows" {
   race = from_csv("", "\u{feff}paddler;gate 1;penalty 1;finish\nAna;9,5;2;20,25\n;;;\n")
   expect race.runs.map(run => run.total()) == [2225]
@@ -30,6 +45,8 @@ fn refusal(text: Str) -> Text {
 test "a sheet that can't be trusted is refused, with the reason" {
   expect refusal("").starts_with("The columns must be")
   expect refusal("Paddler,Gate 1,Gate 2,Finish\n").starts_with("The columns must be")
+  expect refusal("Paddler,Penalty 1,Gate 1,Finish\n").starts_with("The columns must be")
+  expect refusal("Paddler,Penalty 1,Penalty 3,Finish\n").starts_with("The columns must be")
   expect refusal(header + "Ana,9,20") == "The row for Ana doesn't have one cell for each column."
   expect refusal(header + "Ana,9,,20\nBo,9,,8").starts_with("Run 2, Finish: Times count from")
 }

@@ -7,10 +7,7 @@ import ./run { Mark, Run, is_in_order, max_gates }
 // A boat paddles down a leg, and then spins in the eddy at its gate for as long as its penalty.
 pub data Leg { paddling: Hundredths, eddy: Hundredths }
 
-pub type Position =
-  | paddling(leg: Size, elapsed: Int)
-  | in_eddy(leg: Size, elapsed: Int)
-  | at_rest
+pub type Position = paddling(leg: Size, elapsed: Int) | in_eddy(leg: Size, elapsed: Int) | at_rest
 
 pub spec fn time_taken(legs: [Leg]) -> Int { legs.sum(leg => Int(leg.paddling) + leg.eddy) }
 
