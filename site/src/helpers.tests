@@ -7,6 +7,13 @@ import ./rules/sheet
 
 pub fn open_race(race: Race) -> BrowserTab { open_tab("/#race={sheet.to_link(race)}") }
 
+pub fn open_sheet(text: Str) -> BrowserTab {
+  tab = open_tab("/")
+  tab.add_file("Club night.csv", "text/csv", text.bytes)
+  tab.type(css("input[type=file]"), "Club night.csv")
+  tab
+}
+
 pub fn seek(tab: BrowserTab, clock: Int) { tab.type("Race clock", "{clock}") }
 
 pub fn new_race(tab: BrowserTab, title: Str, gates: Int) {

@@ -26,7 +26,7 @@ pub fn launch(race: Race) -> List<Boat> {
   claim if result.first() is some(boat) {
     ideal = Ghost.of(race)
     boat.crew is :ghost
-      and boat.legs == ghost_legs(ideal, race.runs)
+      and boat.legs == ghost_legs(race, pace_of(race))
       and boat.checkpoints == ideal.checkpoints()
       and boat.total == ideal.total()
       and boat.place is none
@@ -55,7 +55,7 @@ pub fn launch(race: Race) -> List<Boat> {
 
   if race.runs.is_empty() { return [] }
   pace = pace_of(race)
-  [ghost_boat(Ghost.of(race), race.runs)] + race.runs.map(run => boat_for(run, race.runs, pace))
+  [ghost_boat(race, pace)] + race.runs.map(run => boat_for(run, race.runs, pace))
 }
 
 // The boat leaves each gate at just the time that the chart has for it there.
@@ -67,13 +67,14 @@ spec fn keeps_to_checkpoints(boat: Boat) -> Bool {
   }
 }
 
-fn ghost_boat(ghost: Ghost, runs: [Run]) -> Boat {
+fn ghost_boat(race: Race, pace: [Weight]) -> Boat {
   claim keeps_to_checkpoints(result)
 
+  ghost = Ghost.of(race)
   Boat {
     crew: :ghost,
     name: "Ghost",
-    legs: ghost_legs(ghost, runs),
+    legs: ghost_legs(race, pace),
     checkpoints: ghost.checkpoints(),
     total: ghost.total(),
   }

@@ -31,6 +31,11 @@ test "the ghost's checkpoints add up its sections, and don't start again after a
   expect Ghost.of(race_of(["7+2 18 ? 40 50"])).checkpoints() == [0, 900, 2000, none, none, none]
 }
 
+test "the ghost crosses untimed gates, has no time at them, and counts their penalties" {
+  ghost = Ghost.of(race_of(["?+2 19 ? 40", "? 20 ?+2 38"], untimed: [1, 3]))
+  expect ghost.checkpoints() == [0, none, 2000, none, 4000]
+}
+
 test "the ghost's sections are the least of the efforts that were timed" (
   field: List<[Effort; 4]>,
 ) {

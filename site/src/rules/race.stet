@@ -1,6 +1,6 @@
 // A course, and the runs that were timed down it.
 import json { Json }
-import ./run { Run, max_gates }
+import ./run { Run, Section, max_gates }
 
 pub type GateCount = Int where 1 <= it <= max_gates, "A course has from 1 to 30 gates."
 
@@ -36,6 +36,32 @@ pub fn Race.legs(self) -> Size { @gates + 1 }
 
 // Gate 0 is the start, and the finish comes after the last gate.
 pub fn Race.is_timed(self, gate: Int) -> Bool { not @untimed.has(gate) }
+
+pub fn Race.sections(self) -> List<Section> {
+  claim are_end_to_end(result, @gates + 1)
+  claim every section in result {
+    @is_timed(section.to) and every gate in section.from + 1..section.to { not @is_timed(gate) }
+  }
+
+  var sections = List<Section>(), from: Size = 0
+  for to in 1..=@legs() {
+    if not @is_timed(to) { continue }
+    sections.push(Section { from, to })
+    from = to
+  }
+
+  sections
+}
+
+// They run from the start to `finish`, and each begins where the one before it ended.
+pub spec fn are_end_to_end(sections: [Section], finish: Int) -> Bool {
+  sections.size <= finish
+    and (sections.last()?.to else 0) == finish
+    and every i, section in sections {
+      section.from == (if i == 0 { 0 } else { sections[i - 1].to })
+        and every earlier in 0..i { sections[earlier].to <= section.from }
+    }
+}
 
 pub fn Race.find(self, boat: Int) -> Run? {
   claim every run in @runs { (result == run) == (run.boat == boat) }

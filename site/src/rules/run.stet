@@ -1,5 +1,6 @@
-// One paddler's timed run. A course has a mark at each gate and one at the finish, and section n is
-// the water that leads to mark n, so a gate's penalty belongs to the section that ends there.
+// One paddler's timed run. A course has a mark at each gate and one at the finish, and leg n is the
+// water that leads to mark n, so a gate's penalty belongs to the leg that ends there. Marks and
+// legs count from 0. So do gates, but "gate" 0 is the start, and mark n is at gate n + 1.
 import json { Json }
 import ./duel { Checkpoints }
 import ./hundredths { Hundredths }
@@ -66,11 +67,18 @@ pub fn Run.total(self) -> Int? {
   try @time() + @penalties()
 }
 
-// How long a section took, with its penalty. That needs the splits at both of its ends.
-pub fn Run.section_time(self, section: Size) -> Int? {
-  entered = if section == 0 { 0 } else { try @marks[section - 1].split }
-  left = try @marks[section].split
-  left - entered + @marks[section].penalty
+// The water from one timed gate to the next. Its legs, and its marks, are those in `from..to`.
+pub data Section { from: Size, to: Size } where from < to <= max_gates + 1
+
+pub fn Run.penalties_in(self, section: Section) -> Int {
+  @marks[section.from..section.to].sum(it => Int(it.penalty))
+}
+
+// How long a section took, with its penalties. That needs the splits at both of its ends.
+pub fn Run.section_time(self, section: Section) -> Int? {
+  entered = if section.from == 0 { 0 } else { try @marks[section.from - 1].split }
+  left = try @marks[section.to - 1].split
+  left - entered + @penalties_in(section)
 }
 
 pub fn Run.checkpoints(self) -> Checkpoints {

@@ -55,8 +55,8 @@ pub fn position_at(legs: [Leg], clock: Int) -> Position {
   :at_rest
 }
 
-// A run with no finish time stops at its last split. `pace` is only used to place the boat where a
-// split is missing, and never changes a result.
+// A run with no finish time stops at its last split. `pace` is only used to place the boat at a
+// gate with no split, and never changes a result.
 pub fn legs_of(run: Run, pace: [Weight]) -> List<Leg> {
   require pace.size == run.marks.size
   claim never panics
@@ -107,42 +107,60 @@ spec fn is_in_time(ahead: [Mark], clock: Int) -> Bool {
   }
 }
 
-// How long a section usually takes, next to the others.
+// How long a leg usually takes, next to the others.
 pub type Weight = Hundredths where it > 0
 
 // Slalom gates tend to be about this far apart.
-const usual_section = 6 * second
+const usual_leg = 6 * second
 
-// The field's middle time for each section, without penalties.
+// The field's middle time for each section, without penalties, shared evenly among its legs.
 pub fn pace_of(race: Race) -> List<Weight> {
-  List.filled_by(race.legs(), section => {
-    times = race.runs.filter_map(run => try run.section_time(section) - run.marks[section].penalty)
-    if times.is_empty() { usual_section } else { times.sorted()[times.size / 2] }
-  })
-}
+  claim result.size == race.gates + 1
 
-// The ghost stops short of the first section that nobody can supply.
-pub fn ghost_legs(ghost: Ghost, runs: [Run]) -> List<Leg> {
-  claim result.size == (ghost.stitches.find_where(it => it is none) else ghost.stitches.size)
-  claim if ghost.total() is some(total) { time_taken(result) == total }
-
-  // It spins for just its supplier's penalty, and paddles for the rest of the section's time.
-  claim every section, leg in result {
-    ghost.stitches[section] is some(stitch)
-      and stitch.supplier < runs.size
-      and section < runs[stitch.supplier].marks.size
-      and leg.eddy == runs[stitch.supplier].marks[section].penalty
-      and leg.paddling == stitch.time - leg.eddy
+  var pace = List<Weight>()
+  for section in race.sections() {
+    legs = section.to - section.from
+    times = race.runs.filter_map(run => try run.section_time(section) - run.penalties_in(section))
+    pace.grow_by(
+      legs,
+      if times.is_empty() { usual_leg } else { times.sorted()[times.size / 2].ceil_div(legs) },
+    )
   }
 
+  pace
+}
+
+// The ghost goes down each section just as its supplier's boat does. It stops short of the first
+// that nobody can supply.
+pub fn ghost_legs(race: Race, pace: [Weight]) -> List<Leg> {
+  require pace.size == race.gates + 1
+  spec ideal = Ghost.of(race)
+  claim result.size == (ideal.gap()?.from else pace.size)
+  claim if ideal.total() is some(total) { time_taken(result) == total }
+
+  // It spins at each gate for just its supplier's penalty there, and paddles for the rest of the
+  // section's time.
+  claim every i, section in ideal.sections {
+    if section.to <= result.size { follows_supplier(result, ideal, i, race.runs) }
+  }
+
+  ghost = Ghost.of(race)
   var legs = List<Leg>()
-  for section, supplied in ghost.stitches {
-    stitch = supplied else break
-    eddy = runs[stitch.supplier].marks[section].penalty
-    legs.push(Leg { paddling: stitch.time - eddy, eddy })
+  for i, section in ghost.sections {
+    stitch = ghost.stitches[i] else break
+    legs.extend(legs_of(race.runs[stitch.supplier], pace)[section.from..section.to])
   }
 
   legs
+}
+
+spec fn follows_supplier(legs: [Leg], ghost: Ghost, i: Int, runs: [Run]) -> Bool {
+  section = ghost.sections[i]
+  ghost.stitches[i] is some(stitch)
+    and time_taken(legs[..section.to]) == ghost.stitches[..i + 1].sum(it => it?.time else 0)
+    and every mark in section.from..section.to {
+      legs[mark].eddy == runs[stitch.supplier].marks[mark].penalty
+    }
 }
 
 // A coach who stops the replay at a gate's split, plus the penalties upstream, sees the boat get

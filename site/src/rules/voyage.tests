@@ -21,6 +21,11 @@ test "the field's pace is its middle time, which one slow run doesn't drag" {
   expect pace_of(race_of(["90 ? 99", "4 ? 20", "5 ? 20"])) == [500, 600, 600]
 }
 
+test "a section's usual time is shared among its legs" {
+  expect pace_of(race_of(["?+2 ? 30 30.01 ? 30.02"], untimed: [1, 2, 5]))
+    == [1000, 1000, 1000, 1, 1, 1]
+}
+
 test "a run with no finish time stops at its last split" {
   expect legs_of(timed(1, "? 10 ? ?"), [1, 1, 1, 1]).map(leg => leg.paddling) == [500, 500]
   expect legs_of(timed(1, "? ?"), [1, 1]).is_empty()
@@ -28,7 +33,7 @@ test "a run with no finish time stops at its last split" {
 
 test "the ghost serves a penalty that comes with its section, and stops where nobody was timed" {
   race = race_of(["7+2 ? 30 40", "10 ? 30 40"])
-  expect ghost_legs(Ghost.of(race), race.runs) == [Leg { paddling: 700, eddy: 200 }]
+  expect ghost_legs(race, pace_of(race)) == [Leg { paddling: 700, eddy: 200 }]
 }
 
 test "the longest course can be replayed, with the slowest times and the largest penalties" {
@@ -45,5 +50,5 @@ test "any race can be replayed" (field: List<[Effort; 5]>) {
   }
 
   ghost = Ghost.of(race)
-  expect (ghost_legs(ghost, race.runs).size == 5) == (ghost.total() is not none)
+  expect (ghost_legs(race, pace_of(race)).size == 5) == (ghost.total() is not none)
 }

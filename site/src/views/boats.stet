@@ -89,13 +89,13 @@ view Eddy(at: Point, elapsed: Int, penalty: Int) {
 pub view Thread(ghost: Boat, river: River) {
   live progress = ghost.progress(playback.clock)
 
-  for section, supplied in club.ideal.stitches key section {
-    stitch = supplied else continue
-    if @progress <= F64(section) { continue }
+  for i, section in club.ideal.sections key i {
+    stitch = club.ideal.stitches[i] else continue
+    if @progress <= F64(section.from) { continue }
     <Seam
       river={river}
-      from={F64(section)}
-      to={min(@progress, F64(section + 1))}
+      from={F64(section.from)}
+      to={min(@progress, F64(section.to))}
       boat={club.race.runs[stitch.supplier].boat}
     />
   }

@@ -7,7 +7,7 @@ import ../rules/hundredths { show, show_short }
 import ../rules/race { Race }
 import ../state/club
 import ./paint { paint_of }
-import ./words { mark_name }
+import ./words { end_of }
 
 data Row { section: Size }
 Row is fields.Fields
@@ -26,7 +26,7 @@ fn columns_for(race: Race) -> List<Column> {
 }
 
 pub view GhostSections() {
-  live rows = List.filled_by(club.race.legs(), section => Row { section })
+  live rows = List.filled_by(club.ideal.sections.size, section => Row { section })
   live columns = columns_for(club.race)
   live table =
     data_table.table(@rows, row => "{row.section}", @columns, query: Query { page_size: 50 })
@@ -43,22 +43,22 @@ pub view GhostSections() {
           none if field == "ghost" => <strong>
             {club.ideal.stitches[row.section].map(it => show(it.time)) else "–"}
           </strong>
-          none => "To {mark_name(row.section, club.race.gates)}"
+          none => "To {end_of(club.ideal.sections[row.section], club.race.gates)}"
         }
       }
     </data_table.Table>
     <small class="muted">
-      "Each time includes the penalty that's noted beside it. A dash means that a split is missing at one end of the section, so it can't supply the ghost."
+      "Each time includes the penalties that are noted beside it. A dash means that a split is missing at one end of the section, so it can't supply the ghost."
     </small>
   </section>
 }
 
 view SectionTime(position: Size, section: Size) {
   run = club.race.runs[position]
-  penalty = run.marks[section].penalty
+  penalty = run.penalties_in(club.ideal.sections[section])
 
   if penalty > 0 { <small class="penalty">"({show_short(penalty)} s) "</small> }
-  match run.section_time(section) {
+  match run.section_time(club.ideal.sections[section]) {
     none => <span class="muted">"–"</span>
     some(time) if club.ideal.stitches[section]?.supplier == position => {
       <mark class={paint_of(:paddler(run.boat))}><Icon name={icons.ghost}/>{show(time)}</mark>
@@ -69,9 +69,8 @@ view SectionTime(position: Size, section: Size) {
 
 fn summary(ghost: Ghost, race: Race) -> Text {
   ideal = ghost.total() else {
-    gap = ghost.stitches.find_where(stitch => stitch is none)
-      else panic("a whole ghost has a total")
-    return "The ghost can't finish, since no run has both splits for the section to {mark_name(gap, race.gates)}."
+    gap = ghost.gap() else panic("a whole ghost has a total")
+    return "The ghost can't finish, since no run has both splits for the section to {end_of(gap, race.gates)}."
   }
 
   // Someone supplied the last section, so someone has a finish time.

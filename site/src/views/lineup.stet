@@ -9,7 +9,7 @@ import ../state/club
 import ../state/playback
 import ../state/selection
 import ./paint { Bib, paint_of }
-import ./words { mark_name, ordinal }
+import ./words { end_of, mark_name, ordinal }
 
 pub view Lineup() {
   live order = running_order(club.boats, playback.clock)
@@ -71,15 +71,15 @@ fn doing(boat: Boat, clock: Int, race: Race, ideal: Ghost) -> Text {
   match position_at(boat.legs, clock) {
     :paddling(_, _) if clock == 0 and boat.crew is :ghost => "Everyone's best sections"
     :paddling(_, _) if clock == 0 => "At the start"
-    :paddling(leg, _) if boat.crew is :ghost and ideal.stitches[leg] is some(stitch) => {
+    :paddling(leg, _) if boat.crew is :ghost and ideal.stitch_over(leg) is some(stitch) => {
       "As {race.runs[stitch.supplier].name}, to {mark_name(leg, gates)}"
     }
     :paddling(leg, _) => "To {mark_name(leg, gates)}"
     :in_eddy(leg, _) => "In the eddy at {mark_name(leg, gates)}"
-    :at_rest => match (boat.crew, boat.place, boat.total) {
-      (:ghost, _, some(_)) => "The ideal run"
-      (:ghost, _, none) => "No section to {mark_name(boat.legs.size, gates)}"
-      (_, some(place), _) => "Finished {ordinal(place)}"
+    :at_rest => match (boat.crew, boat.place) {
+      (:ghost, _) if ideal.gap() is some(gap) => "No section to {end_of(gap, gates)}"
+      (:ghost, _) => "The ideal run"
+      (_, some(place)) => "Finished {ordinal(place)}"
       else => "No finish time"
     }
   }

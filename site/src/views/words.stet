@@ -1,8 +1,11 @@
 // Wording that several views share.
+import ../rules/run { Section }
 
 pub fn mark_name(mark: Int, gates: Int) -> Text {
   if mark == gates { "the finish" } else { "gate {mark + 1}" }
 }
+
+pub fn end_of(section: Section, gates: Int) -> Text { mark_name(section.to - 1, gates) }
 
 pub fn ordinal(place: Int) -> Text { "{place}{suffix(place / 10 % 10, place % 10)}" }
 
