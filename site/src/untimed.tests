@@ -1,7 +1,7 @@
 // A course where every gate is judged, but only some are timed.
 import test_tabs { css, wait }
-import ./helpers { column, ends, open_sheet, place, seek }
-import ./rules/fixtures { few_splits }
+import ./helpers { column, ends, open_race, open_sheet, place, seek }
+import ./rules/fixtures { few_splits, race_of }
 
 with test_tabs
 
@@ -37,4 +37,27 @@ test "the ghost spins at each gate where its supplier did" {
   wait(2s)
   gate = place(tab, ":nth-child(2 of .gate)")
   expect ends(tab, ".seam.paint-1").1 == gate and ends(tab, ".seam.paint-2").0 == gate
+}
+
+test "the chart has a lead at each timed gate, and is only dotted for a missing split" {
+  tab = open_sheet(few_splits)
+  tab.click("Compare Ana, boat 1")
+  tab.click("Compare Ben, boat 2")
+  wait(2s)
+  expect tab.texts(css(".lead")) == ["+0.50", "−2.00"]
+  expect tab.texts(css(".gain")) == ["+0.50", "−2.50"]
+  expect tab.count(css(".trace")) == 2 and tab.count(css(".guess, .note")) == 0
+  tab.click("Compare Cleo, boat 3")
+  expect tab.count(css(".guess")) == 1 and tab.count(css(".note")) == 1
+}
+
+test "a long course with a few timed gates has room for all of their leads" {
+  splits = "? ".repeat(6) + "30 " + "? ".repeat(6) + "60 " + "? ".repeat(6)
+  untimed = List.filled_by(20, i => i + 1).filter(gate => gate % 7 != 0)
+  tab = open_race(race_of([splits + "90", splits + "91"], untimed: untimed))
+  expect column(tab, "sections", 1) == "To gate 7, To gate 14, To the finish"
+  expect tab.texts(css(".board:not(.untimed)")) == ["Start", "7", "14", "Finish"]
+  tab.click("Closest contest: 1.00 s")
+  wait(2s)
+  expect tab.texts(css(".lead")) == ["0.00", "0.00", "+1.00"]
 }

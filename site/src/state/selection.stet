@@ -2,9 +2,10 @@
 import ../rules/duel { Stretch }
 import ../rules/fleet { Boat, Crew }
 import ../rules/results
+import ../rules/run { Section }
 import ./club
 
-pub data HeadToHead { first: Boat, second: Boat, stretches: List<Stretch> }
+pub data HeadToHead { first: Boat, second: Boat, stretches: List<Stretch>, sections: List<Section> }
 
 var crews = List<Crew>()
 
@@ -16,6 +17,7 @@ pub live head_to_head: HeadToHead? = match @picked {
     first,
     second,
     stretches: duel.stretches(first.checkpoints, second.checkpoints),
+    sections: club.race.sections(),
   }
   else => none
 }

@@ -5,6 +5,7 @@ import ../geometry/river { River }
 import ../rules/duel { Stretch }
 import ../rules/fleet { Boat }
 import ../rules/hundredths { show_short, show_signed }
+import ../rules/run { Section }
 import ../state/selection { HeadToHead }
 import ./paint { paint_of }
 
@@ -62,10 +63,16 @@ fn axis_label(chart: Chart, gate: Int) -> Text {
   if room > 24.0 or gate % 2 == 0 { "{gate}" } else { "" }
 }
 
+fn has_room_for_figures(chart: Chart, pair: HeadToHead) -> Bool {
+  pair.sections.all(section => chart.leg_width() * F64(section.to - section.from) > 50.0)
+}
+
 // This goes over the water: the exact line, and the lead at each gate where both boats were timed.
 pub view Leads(chart: Chart, pair: HeadToHead, river: River) {
+  has_room = has_room_for_figures(chart, pair)
+
   <g class="leads">
-    if chart.stretches.size < chart.legs {
+    if chart.stretches.size < pair.sections.size {
       <text class="note" x={chart.frame.width - 16.0} y="24">
         "Dotted where a split is missing"
       </text>
@@ -75,7 +82,7 @@ pub view Leads(chart: Chart, pair: HeadToHead, river: River) {
         river={river}
         from={stretch.from}
         to={stretch.to}
-        is_guess={stretch.to - stretch.from > 1}
+        is_guess={not pair.sections.has(Section { from: stretch.from, to: stretch.to })}
       />
     }
     if chart.last_timed_gate() < chart.legs {
@@ -87,7 +94,7 @@ pub view Leads(chart: Chart, pair: HeadToHead, river: River) {
         transform="translate({river.at_gate(stretch.to).at.pair()})"
       >
         <circle r="5"/>
-        if chart.leg_width() > 50.0 or stretch.to == chart.last_timed_gate() {
+        if has_room or stretch.to == chart.last_timed_gate() {
           <text class="lead" y={if stretch.lead < 0 { 33 } else { -33 }}>
             {show_signed(stretch.lead)}
           </text>
@@ -118,19 +125,20 @@ pub view Gains(chart: Chart, pair: HeadToHead) {
           chart={chart}
           stretch={stretch}
           height={38.0 * F64(stretch.gained.abs()) / F64(@largest)}
+          has_room={has_room_for_figures(chart, pair)}
         />
       </g>
     }
   </g>
 }
 
-view Bar(chart: Chart, stretch: Stretch, height: F64) {
+view Bar(chart: Chart, stretch: Stretch, height: F64, has_room: Bool) {
   live width = chart.x(stretch.to) - chart.x(stretch.from)
   live middle = chart.x(stretch.from) + @width / 2.0
   live way = if stretch.gained < 0 { 1.0 } else { -1.0 }
 
   // A figure that's wider than its bar stands on end, on the empty side of the line.
-  live placement = if chart.leg_width() > 50.0 {
+  live placement = if has_room {
     "translate({@middle} {@way * (height + 13.0)})"
   } else {
     "translate({@middle} {@way * -30.0}) rotate(-90)"

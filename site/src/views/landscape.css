@@ -37,3 +37,9 @@ path { stroke-linejoin: round; stroke-linecap: round }
 .banner rect { fill: var(--night); stroke: #dfe9e2 }
 .board text { fill: var(--night); font-size: 14px; font-weight: 700; text-anchor: middle; dominant-baseline: central }
 .banner text { fill: var(--mist) }
+
+/* An untimed gate is hollow. */
+.untimed .wire { stroke-dasharray: 2 5 }
+.untimed .pole { fill: var(--night); stroke: #2fbf71 }
+.board.untimed rect { fill: var(--night); fill-opacity: 0.6; stroke: #a9c2c8; stroke-dasharray: 3 }
+.board.untimed text { fill: #a9c2c8; font-weight: 400 }

@@ -45,21 +45,21 @@ pub view Water(river: River) {
   }
 }
 
-pub view Course(river: River) {
+pub view Course(river: River, untimed: Set<Int>) {
   <Line river={river} gate={0} label="Start"/>
   for gate in 1..river.legs {
-    <Gate river={river} gate={gate}/>
+    <Gate river={river} gate={gate} is_timed={not untimed.has(gate)}/>
   }
   <Line river={river} gate={river.legs} label="Finish"/>
 }
 
-view Gate(river: River, gate: Int) {
-  <g class="gate" transform={river.at_gate(gate).transform()}>
+view Gate(river: River, gate: Int, is_timed: Bool) {
+  <g class="gate" class.untimed={not is_timed} transform={river.at_gate(gate).transform()}>
     <line class="wire" y1={river.width * -0.7} y2={river.width * 0.6}/>
     <circle class="pole" cy={river.width * -0.42} r="4"/>
     <circle class="pole" cy={river.width * 0.42} r="4"/>
   </g>
-  <g class="board" transform="translate({river.at_gate(gate, across: -0.7).at.pair()})">
+  <g class="board" class.untimed={not is_timed} transform="translate({river.at_gate(gate, across: -0.7).at.pair()})">
     <rect x="-12" y="-11" width="24" height="22" rx="4"/>
     <text>{gate}</text>
   </g>
