@@ -61,3 +61,36 @@ test "a long course with a few timed gates has room for all of their leads" {
   wait(2s)
   expect tab.texts(css(".lead")) == ["0.00", "0.00", "+1.00"]
 }
+
+test "pasted times go to the timed gates, and the run outlasts a reload before it's saved" {
+  set_time_limit(120s)
+  tab = open_sheet(few_splits)
+  tab.click("Add a run")
+  expect tab.count(css("input[placeholder=time]")) == 2 and tab.count(css("input.penalty")) == 4
+  tab.type("Paddler's name", "Eli")
+  tab.paste("Time at gate 2", "1\n2\n3")
+  expect tab.is_visible("Those 3 times would run past the finish.")
+  tab.paste("Time at gate 2", "19.00\n49.25")
+  tab.type("Penalty at gate 4", "50")
+  if each(false, true) { tab.reload() }
+  fields = ["Paddler's name", "Time at gate 2", "Time at the finish", "Penalty at gate 4"]
+  expect fields.map(it => tab.value(it)) == ["Eli", "19.00", "49.25", "50"]
+  tab.click("Save run")
+  tab.reload()
+  expect tab.count(css("dialog")) == 0
+  expect tab.texts(css(".results tbody tr"))[4..] == ["5th 5 Eli 49.25 +50 99.25 +50.25"]
+  expect column(tab, "sections", 7) == "19.00, (50 s) 80.25"
+  expect tab.has_text(css(".summary"), "add up to 48.00")
+}
+
+test "Enter goes on to the next gate that's timed" {
+  tab = open_sheet(few_splits)
+  tab.click("Add a run")
+  for (from, to) in [
+    ("Paddler's name", "gate 2"), ("Time at gate 2", "the finish"),
+    ("Penalty at gate 3", "the finish"),
+  ] {
+    tab.press_in(from, "enter")
+    expect tab.is_focused("Time at {to}")
+  }
+}

@@ -121,18 +121,41 @@ pub fn pasted_cells(text: Str) -> List<Text>? {
   text.replace("\t", "\n").lines().map(cell => Text(cell.trim()))
 }
 
-// Returns false, and changes nothing, if the times would run past the finish.
-pub fn Draft.fill_from(edit self, mark: Size, splits: [Text]) -> Bool {
-  claim result == (mark + splits.size <= old @entries.size)
-  claim @name == old @name and @entries.size == old @entries.size
-  claim every at, entry in old @entries {
-    @entries[at].penalty == entry.penalty
-      and @entries[at].split
-        == if result and mark <= at < mark + splits.size { splits[at - mark] } else { entry.split }
+// The marks that take a time, from this one down to the finish.
+pub fn Draft.timed_from(self, mark: Size, untimed: Set<Int>) -> List<Size> {
+  claim every at: Size {
+    result.has(at) == (mark <= at < @entries.size and not untimed.has(at + 1))
   }
 
-  if mark + splits.size > @entries.size { return false }
-  for i, split in splits { @entries[mark + i].split = split }
+  claim every later in 0..result.size {
+    every earlier in 0..later { result[earlier] < result[later] }
+  }
+
+  var marks = List<Size>()
+  for at in mark..@entries.size {
+    if not untimed.has(at + 1) { marks.push(at) }
+  }
+
+  marks
+}
+
+// Returns false, and changes nothing, if the times would run past the finish.
+pub fn Draft.fill_from(edit self, mark: Size, splits: [Text], untimed: Set<Int>) -> Bool {
+  spec boxes = old @timed_from(mark, untimed)
+  claim result == (splits.size <= boxes.size)
+  claim @name == old @name and @entries.size == old @entries.size
+  claim if result {
+    every i, split in splits { @entries[boxes[i]].split == split }
+  }
+
+  claim every at, entry in old @entries {
+    @entries[at].penalty == entry.penalty
+      and (@entries[at].split == entry.split or (result and boxes[..splits.size].has(at)))
+  }
+
+  marks = @timed_from(mark, untimed)
+  if splits.size > marks.size { return false }
+  for i, split in splits { @entries[marks[i]].split = split }
 
   true
 }

@@ -34,7 +34,7 @@ test "the finish can't have a penalty" {
 test "pasted times fill down and keep their gaps, unless there are too many" {
   var draft = typed(["1", "2", "3", "4"])
   cells = pasted_cells(each("5\r\n\r\n7\r\n", "5\t\t7")) else panic("that's a column or a row")
-  expect draft.fill_from(1, cells)
-  expect not draft.fill_from(3, ["8", "9"])
+  expect draft.fill_from(1, cells, Set())
+  expect not draft.fill_from(3, ["8", "9"], Set())
   expect draft == typed(["1", "5", "", "7"])
 }

@@ -4,7 +4,7 @@ import icons { Icon }
 import extra/data_table { column }
 import widgets/toasts
 import ../rules/hundredths { show, show_short, show_signed }
-import ../rules/race { RunChanged }
+import ../rules/race { GateUntimed, RunChanged }
 import ../rules/results { Standing }
 import ../rules/run { GateInUse, Run }
 import ../state/club
@@ -119,11 +119,20 @@ action delete_run(race_id: Int, boat: Int) {
 // This has the only copy of the run, so it holds on to it for as long as it's wanted.
 fn restore(race_id: Int, run: Run) {
   loop {
-    club.restore_run(race_id, run) catch GateInUse(used) {
-      advice = "{run.name}'s run needs gate {used.gate}. Put that back, and then undo."
-      if await toasts.show_with_button(advice, "Undo", kind: :warning, duration: 0s) { continue }
-    }
-
-    return
+    advice = try_restoring(race_id, run) else return
+    if not await toasts.show_with_button(advice, "Undo", kind: :warning, duration: 0s) { return }
   }
+}
+
+// Says what the run is waiting for, if it doesn't fit the course.
+fn try_restoring(race_id: Int, run: Run) -> Text? {
+  {
+    club.restore_run(race_id, run) catch GateInUse(used) {
+      return "{run.name}'s run needs gate {used.gate}. Put that back, and then undo."
+    }
+  } catch GateUntimed(it) {
+    return "{run.name}'s run has a time at gate {it.gate}. Make that timed, and then undo."
+  }
+
+  none
 }

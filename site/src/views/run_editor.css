@@ -14,5 +14,6 @@ form { max-width: none }
 .mark label { white-space: nowrap }
 .mark input { width: 100%; min-width: 0; text-align: right }
 .mark input::placeholder { opacity: 0.55 }
+.untimed { padding-inline: 0.75rem; text-align: right }
 .advice { grid-column: 1 / -1 }
 output { margin-right: auto; font-size: 1.1rem; font-weight: 600 }

@@ -6,13 +6,14 @@ import widgets/dialog
 import widgets/toasts
 import ../rules/draft { Draft, Entry, Field, Mistake, pasted_cells }
 import ../rules/hundredths { show, show_short }
-import ../rules/race { RunChanged }
+import ../rules/race { GateUntimed, RunChanged }
 import ../rules/run { GateInUse, Run, max_gates }
 import ../state/club
 import ./words { mark_name }
 
-// `run` is none for a new run.
-data Subject { race_id: Int, run: Run?, original: Draft }
+// `run` is none for a new run. The form keeps the boxes that it opened with, whatever another tab does
+// to the gates, so that nothing that's been typed is hidden.
+data Subject { race_id: Int, untimed: Set<Int>, run: Run?, original: Draft }
 Subject is Json
 
 data Typing { subject: Subject, typed: Draft } where 1 <= typed.entries.size <= max_gates + 1
@@ -40,6 +41,7 @@ fn close() {
 pub fn add_run() {
   @subject = Subject {
     race_id: club.race_id,
+    untimed: club.race.untimed,
     run: none,
     original: Draft.blank(club.race.legs()),
   }
@@ -47,7 +49,7 @@ pub fn add_run() {
 
 pub fn edit_run(boat: Int) {
   found = club.race.find(boat) else return
-  @subject = Subject { race_id: club.race_id, run: found, original: Draft.of(found) }
+  @subject = Subject { race_id: club.race_id, untimed: club.race.untimed, run: found, original: Draft.of(found) }
 }
 
 pub view RunEditor() {
@@ -100,6 +102,10 @@ view Form(subject: Subject, on.done) {
             "Gate {used.gate} was taken away in another tab. Put it back, or leave it blank here.",
             kind: :error,
           )
+          GateUntimed(it) => toasts.show(
+            "Gate {it.gate} was made untimed in another tab. Make it timed, or leave its time blank here.",
+            kind: :error,
+          )
           else => toasts.show(
             "This run can't be saved, since its race was deleted in another tab.",
             kind: :error,
@@ -129,9 +135,13 @@ view Form(subject: Subject, on.done) {
     }
   }
 
+  fn focus_time_from(mark: Size) {
+    Window.focus(id_of(:split(@typed.timed_from(mark, subject.untimed)[0])))
+  }
+
   fn fill_from(mark: Size, splits: [Text]) {
     @mistake = none
-    if not @typed.fill_from(mark, splits) {
+    if not @typed.fill_from(mark, splits, subject.untimed) {
       toasts.show("Those {splits.size} times would run past the finish.", kind: :warning)
     }
   }
@@ -148,12 +158,12 @@ view Form(subject: Subject, on.done) {
           autofocus
           autocomplete="off"
           value={edit @typed.name}
-          on.keydown.enter.prevent={Window.focus(id_of(:split(0)))}
+          on.keydown.enter.prevent={focus_time_from(0)}
         />
       </label>
       <Advice mistake={@mistake} field={:name}/>
       <p class="muted">
-        "Give the stopwatch's time at each gate, without penalties, and leave it blank if you didn't catch it. You can paste a column of times."
+        "Give the stopwatch's time at each timed gate, without penalties, and leave it blank if you didn't catch it. You can paste a column of times."
       </p>
       <div class="marks">
         for mark in 0..=@gates {
@@ -161,8 +171,10 @@ view Form(subject: Subject, on.done) {
             entry={edit @typed.entries[mark]}
             mark={mark}
             gates={@gates}
+            is_timed={not subject.untimed.has(mark + 1)}
             mistake={@mistake}
             on.fill={fill_from(mark, value)}
+            on.next={focus_time_from(mark + 1)}
           />
         }
       </div>
@@ -185,36 +197,40 @@ fn may_replace(run: Run) -> Bool {
   )
 }
 
-view MarkFields(edit entry: Entry, mark: Size, gates: Int, mistake: Mistake?, on.fill: List<Text>) {
+view MarkFields(edit entry: Entry, mark: Size, gates: Int, is_timed: Bool, mistake: Mistake?, on.fill: List<Text>, on.next) {
   <div class="mark">
-    <label for={id_of(:split(mark))}>
+    <label for={id_of(if is_timed { :split(mark) } else { :penalty(mark) })}>
       if mark < gates { "Gate {mark + 1}" } else { "Finish" }
     </label>
-    <input
-      id={id_of(:split(mark))}
-      aria-label="Time at {mark_name(mark, gates)}"
-      aria-invalid={mistake?.field == Field.split(mark)}
-      placeholder="time"
-      inputmode="decimal"
-      autocomplete="off"
-      value={edit @entry.split}
-      on.keydown.enter={
-        // Enter goes on to the next gate, and only saves the run at the finish.
-        if mark < gates {
+    if is_timed {
+      <input
+        id={id_of(:split(mark))}
+        aria-label="Time at {mark_name(mark, gates)}"
+        aria-invalid={mistake?.field == Field.split(mark)}
+        placeholder="time"
+        inputmode="decimal"
+        autocomplete="off"
+        value={edit @entry.split}
+        on.keydown.enter={
+          // Enter goes on to the next timed gate, and only saves the run at the finish.
+          if mark < gates {
+            event.prevent_default()
+            on.next()
+          }
+        }
+        on.paste={
+          if is_one_cell(event.text) { return }
           event.prevent_default()
-          Window.focus(id_of(:split(mark + 1)))
+          match pasted_cells(event.text) {
+            some(cells) => on.fill(cells)
+            none =>
+              toasts.show("Paste just the column of times, with nothing beside it.", kind: :warning)
+          }
         }
-      }
-      on.paste={
-        if is_one_cell(event.text) { return }
-        event.prevent_default()
-        match pasted_cells(event.text) {
-          some(cells) => on.fill(cells)
-          none =>
-            toasts.show("Paste just the column of times, with nothing beside it.", kind: :warning)
-        }
-      }
-    />
+      />
+    } else {
+      <small class="untimed muted">"untimed"</small>
+    }
     if mark < gates {
       <input
         id={id_of(:penalty(mark))}
@@ -225,7 +241,7 @@ view MarkFields(edit entry: Entry, mark: Size, gates: Int, mistake: Mistake?, on
         inputmode="decimal"
         autocomplete="off"
         value={edit @entry.penalty}
-        on.keydown.enter.prevent={Window.focus(id_of(:split(mark + 1)))}
+        on.keydown.enter.prevent={on.next()}
         on.paste={
           if is_one_cell(event.text) { return }
           event.prevent_default()
