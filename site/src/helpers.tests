@@ -38,6 +38,13 @@ pub fn set_gates(tab: BrowserTab, gates: Int) {
   tab.click("Save race")
 }
 
+pub fn switch_timing(tab: BrowserTab, gate: Int) {
+  tab.click("This race")
+  tab.click("Title and gates…")
+  tab.click("Gate {gate} is timed")
+  tab.click("Save race")
+}
+
 // Reads the place from a transform that begins "translate(X Y)".
 pub fn place(tab: BrowserTab, selector: Str) -> Point {
   transform = tab.attribute(css(selector), "transform") else panic("it has no transform")

@@ -1,6 +1,7 @@
 // A form or an Undo holds a copy of what was saved, which another tab may change meanwhile.
 import test_tabs { BrowserTab, css, open_tab }
-import ./helpers { set_gates }
+import ./helpers { open_sheet, set_gates, switch_timing }
+import ./rules/fixtures { few_splits }
 
 with test_tabs
 
@@ -70,6 +71,35 @@ test "a form says which of its gates another tab has taken away" {
   set_gates(other, 13)
   tab.click("Save run")
   expect mayas_total(other) == "98.42"
+}
+
+test "a form keeps a time at a gate that another tab has made untimed, even through a reload" {
+  set_time_limit(120s)
+  (tab, other) = (open_tab("/"), open_tab("/"))
+  set_gates(other, 13)
+  tab.click("Edit Maya, boat 3")
+  tab.type("Time at gate 13", "95")
+  switch_timing(other, 13)
+  tab.reload()
+  tab.click("Save run")
+  expect tab.has_text(css(".toast"), "Gate 13 was made untimed in another tab.")
+  switch_timing(other, 13)
+  tab.click("Save run")
+  expect other.texts(css("mark.paint-3")).last() == "1.42"
+}
+
+test "a choice of timing keeps what another tab chose for other gates" {
+  set_time_limit(120s)
+  tab = open_sheet(few_splits)
+  other = open_tab("/")
+  for step in ["This race", "Title and gates…", "Gate 1 is timed", "Gate 4 is timed"] {
+    tab.click(step)
+  }
+
+  switch_timing(other, 3)
+  set_gates(other, 3)
+  tab.click("Save race")
+  expect other.texts(css(".board:not(.untimed)")) == ["Start", "1", "2", "3", "Finish"]
 }
 
 type Change = new_run | penalty | title | gates

@@ -1,6 +1,6 @@
 // A course where every gate is judged, but only some are timed.
-import test_tabs { css, wait }
-import ./helpers { column, ends, open_race, open_sheet, place, seek }
+import test_tabs { css, open_tab, wait }
+import ./helpers { column, ends, open_race, open_sheet, place, seek, set_gates, switch_timing }
 import ./rules/fixtures { few_splits, race_of }
 
 with test_tabs
@@ -93,4 +93,64 @@ test "Enter goes on to the next gate that's timed" {
     tab.press_in(from, "enter")
     expect tab.is_focused("Time at {to}")
   }
+}
+
+test "a gate with a time can't be made untimed, and then nothing else in the form is saved" {
+  tab = open_sheet(few_splits)
+  saved = tab.stored(:unsent, "logbook") else panic("the sheet was saved")
+  for step in ["This race", "Title and gates…", "Gate 1 is timed", "Gate 2 is timed"] {
+    tab.click(step)
+  }
+
+  tab.type("Title", "Final")
+  tab.click("Save race")
+  expect tab.is_visible("Ana has a time at gate 2, so it can't be made untimed.")
+  expect tab.stored(:unsent, "logbook") == saved
+}
+
+test "timing a gate that has no times keeps the results, and stops the ghost before it" {
+  tab = open_sheet(few_splits)
+  results = tab.texts(css(".results tbody tr"))
+  gate = each(3, 4)
+  switch_timing(tab, gate)
+  expect tab.texts(css(".results tbody tr")) == results
+  expect column(tab, "sections", 2) == "20.50, –, –"
+  for (time, doing) in [(2049, "As Ana, to gate 2"), (2050, "No section to gate {gate}")] {
+    seek(tab, time)
+    expect tab.texts(css(".paint-ghost .doing")) == [doing]
+  }
+
+  seek(tab, 5200)
+  wait(2s)
+  expect place(tab, ".ghostly .body") == place(tab, ":nth-child(2 of .gate)")
+  expect tab.count(css(".paint-ghost .total")) == 0
+}
+
+test "a new race may have no timed gates, and a gate that's added to it is timed" {
+  tab = open_tab("/")
+  for step in ["Races", "New race…", "Time none"] { tab.click(step) }
+  tab.type("Gates", "10")
+  tab.click("Save race")
+  expect tab.texts(css(".board:not(.untimed)")) == ["Start", "Finish"]
+  tab.click("Add the first run")
+  tab.type("Paddler's name", "Ana")
+  tab.type("Penalty at gate 10", "2")
+  tab.type("Time at the finish", "90")
+  tab.click("Save run")
+  expect tab.texts(css(".sections tbody tr")) == ["To the finish 92.00 (2 s) 92.00"]
+  set_gates(tab, 11)
+  expect tab.texts(css(".board:not(.untimed)")) == ["Start", "11", "Finish"]
+}
+
+test "Undo keeps a run until the gate where it has a time is timed again" {
+  set_time_limit(120s)
+  tab = open_race(race_of(["10 20 30", "10 ? 31"]))
+  tab.click("Delete Boat 1, boat 1")
+  switch_timing(tab, 2)
+  tab.click("Undo")
+  wait(1m)
+  switch_timing(tab, 2)
+  expect tab.is_visible("Boat 1's run has a time at gate 2. Make that timed, and then undo.")
+  tab.click("Undo")
+  expect column(tab, "sections", 3) == "10.00, 10.00, 10.00"
 }

@@ -32,6 +32,12 @@ pub fn Race.new(take title: Text, gates: GateCount) -> Race {
   Race { title, gates, runs: [], next_boat: 1 }
 }
 
+// A race with no runs yet, where `is_timed` is asked about each gate by its number.
+pub fn Race.timed_where(take title: Text, gates: GateCount, is_timed: fn(Int) -> Bool) -> Race {
+  untimed = List.filled_by(gates, mark => mark + 1).filter(gate => not is_timed(gate))
+  Race { ..Race(title, gates), untimed: Set.of(untimed) }
+}
+
 pub fn Race.legs(self) -> Size { @gates + 1 }
 
 // Gate 0 is the start, and the finish comes after the last gate.

@@ -71,11 +71,8 @@ pub fn from_csv(title: Str, text: Str) -> Race fails Unreadable {
 // A race with no runs yet, on the course that a sheet's first row describes.
 fn course_in(header: [Text], title: Str) -> Race? {
   names = header.map(it => it.trim().lower_ascii())
-  var race = Race(title, try GateCount.of(names.count(it => it.starts_with("penalty"))))
-  for gate in 1..=race.gates {
-    race.set_timed(gate, names.has("gate {gate}")) catch _ { panic("there are no times yet") }
-  }
-
+  gates = try GateCount.of(names.count(it => it.starts_with("penalty")))
+  race = Race.timed_where(title, gates, gate => names.has("gate {gate}"))
   if names == headings(race).map(it => it.lower_ascii()) { race } else { none }
 }
 

@@ -56,9 +56,16 @@ pub fn remove_race(id: Int) {
   open(@race_id)
 }
 
-// What's none here is left as it is, since another tab may have changed it.
-pub fn set_course(id: Int, title: Str?, gates: GateCount?) {
-  update(book => book.change(id, it => it.set_course(title else it.title, gates else it.gates)))
+// What's none here is left as it is, since another tab may have changed it. So is a gate that isn't in
+// `timing`, which pairs a gate with whether it's to be timed.
+pub fn set_course(id: Int, title: Str?, gates: GateCount?, timing: [(Int, Bool)]) {
+  update(book => book.change(id, it => {
+    it.set_course(title else it.title, gates else it.gates)
+    for (gate, is_timed) in timing {
+      // Another tab may have taken the gate away.
+      if gate <= it.gates { it.set_timed(gate, is_timed) }
+    }
+  }))
 }
 
 // A draft that replaces nothing is a new run.
