@@ -2,6 +2,7 @@
 import test_tabs { css, open_tab, wait }
 import ./helpers { column, ends, open_race, open_sheet, place, seek, set_gates, switch_timing }
 import ./rules/fixtures { few_splits, race_of }
+import ./rules/sheet
 
 with test_tabs
 
@@ -153,4 +154,33 @@ test "Undo keeps a run until the gate where it has a time is timed again" {
   expect tab.is_visible("Boat 1's run has a time at gate 2. Make that timed, and then undo.")
   tab.click("Undo")
   expect column(tab, "sections", 3) == "10.00, 10.00, 10.00"
+}
+
+const blank_columns = """
+  Paddler,Gate 1,Penalty 1,Gate 2,Penalty 2,Gate 3,Penalty 3,Gate 4,Penalty 4,Finish
+  Ana,,2,18.50,,,,,,50.00
+  Ben,,,21.00,,,2,,,48.00
+  Cleo,,,,,,,,,49.00
+  Dev,,2,18.00,2,,,,,47.50
+  """
+
+test "one click makes the gates that nobody timed untimed, which a reload, a link and a sheet keep" {
+  set_time_limit(120s)
+  wanted = open_race(sheet.from_csv("Wanted", few_splits)).texts(css("tbody tr, .summary"))
+  tab = open_sheet(blank_columns)
+  tab.reload()
+  expect tab.texts(css(".results tbody tr")) == wanted[..4]
+  expect tab.texts(css(".paint-ghost .doing")) == ["No section to gate 1"]
+  tab.click("Make gates 1, 3 and 4 untimed")
+  expect tab.texts(css("tbody tr, .summary, .offer")) == wanted
+  tab.reload()
+  for step in ["This race", "Copy a link", "This race", "Download as CSV"] { tab.click(step) }
+  friend = open_tab("/#{(tab.copied() else "").cut('#').1 else ""}", browser: "phone")
+  for it in [tab, friend] { expect it.texts(css("tbody tr, .summary, .offer")) == wanted }
+  expect tab.downloads()[0].text().replace("\r", "").trim().ends_with(few_splits)
+}
+
+test "nothing is offered for a stopped ghost if every gate has someone's time" {
+  tab = open_race(race_of(["? 20 30", "10 ? 30"]))
+  expect tab.has_text(css(".summary"), "can't finish") and tab.count(css(".offer")) == 0
 }

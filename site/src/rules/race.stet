@@ -34,9 +34,11 @@ pub fn Race.new(take title: Text, gates: GateCount) -> Race {
 
 // A race with no runs yet, where `is_timed` is asked about each gate by its number.
 pub fn Race.timed_where(take title: Text, gates: GateCount, is_timed: fn(Int) -> Bool) -> Race {
-  untimed = List.filled_by(gates, mark => mark + 1).filter(gate => not is_timed(gate))
+  untimed = gate_numbers(gates).filter(gate => not is_timed(gate))
   Race { ..Race(title, gates), untimed: Set.of(untimed) }
 }
+
+fn gate_numbers(gates: GateCount) -> List<Int> { List.filled_by(gates, mark => mark + 1) }
 
 pub fn Race.legs(self) -> Size { @gates + 1 }
 
@@ -155,6 +157,15 @@ pub fn Race.set_course(edit self, take title: Text, gates: GateCount) {
   @untimed.retain(gate => gate <= gates)
   @gates = gates
   @title = title
+}
+
+// The timed gates at which no run has a time.
+pub fn Race.gates_without_times(self) -> List<Int> {
+  claim every gate: Int {
+    result.has(gate) == (1 <= gate <= @gates and not @untimed.has(gate) and every run in @runs { run.marks[gate - 1].split is none })
+  }
+
+  gate_numbers(@gates).filter(gate => @is_timed(gate) and not @runs.any(run => run.has_time_at(gate)))
 }
 
 pub data GateHasTime { gate: Int, name: Text }

@@ -2,12 +2,13 @@
 import fields
 import icons { Icon }
 import extra/data_table { Column, Query, column }
+import widgets/toasts
 import ../rules/ghost { Ghost }
 import ../rules/hundredths { show, show_short }
-import ../rules/race { Race }
+import ../rules/race { GateHasTime, Race }
 import ../state/club
 import ./paint { paint_of }
-import ./words { end_of }
+import ./words { end_of, gate_names }
 
 data Row { section: Size }
 Row is fields.Fields
@@ -36,6 +37,7 @@ pub view GhostSections() {
       <h2>"The ghost's run"</h2>
       <p class="summary">{summary(club.ideal, club.race)}</p>
     </hgroup>
+    <OfferToUntime/>
     <data_table.Table table={@table} label="Section times" cards={false} class="pin-first">
       view cell(row, field) {
         match field.to_int() {
@@ -51,6 +53,29 @@ pub view GhostSections() {
       "Each time includes the penalties that are noted beside it. A dash means that a split is missing at one end of the section, so it can't supply the ghost."
     </small>
   </section>
+}
+
+// Nobody can supply a section that ends at one of these gates, so the ghost is stopped.
+view OfferToUntime() {
+  live gates = club.race.gates_without_times()
+
+  fn accept() {
+    club.set_course(club.race_id, none, none, @gates.map(gate => (gate, false))) catch e {
+      why = match e {
+        GateHasTime(used) => "{used.name} now has a time at gate {used.gate}."
+        else => "This race was deleted in another tab."
+      }
+
+      toasts.show(why, kind: :error)
+    }
+  }
+
+  if not @gates.is_empty() {
+    <p class="row offer">
+      "No run has a time at {gate_names(@gates)}."
+      <button class="small" on.click={accept()}>"Make {gate_names(@gates)} untimed"</button>
+    </p>
+  }
 }
 
 view SectionTime(position: Size, section: Size) {

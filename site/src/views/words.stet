@@ -7,6 +7,15 @@ pub fn mark_name(mark: Int, gates: Int) -> Text {
 
 pub fn end_of(section: Section, gates: Int) -> Text { mark_name(section.to - 1, gates) }
 
+pub fn gate_names(gates: [Int]) -> Text {
+  require not gates.is_empty()
+
+  (others, last) = (gates[..gates.size - 1].map(gate => "{gate}"), gates[gates.size - 1])
+  if others.is_empty() { "gate {last}" } else { "gates {others.join(", ")} and {last}" }
+}
+
+expect gate_names([2]) == "gate 2" and gate_names([1, 3]) == "gates 1 and 3"
+
 pub fn ordinal(place: Int) -> Text { "{place}{suffix(place / 10 % 10, place % 10)}" }
 
 table suffix(tens: Int, units: Int) -> Str {
