@@ -52,3 +52,26 @@ test "any race can be replayed" (field: List<[Effort; 5]>) {
   ghost = Ghost.of(race)
   expect (ghost_legs(race, pace_of(race)).size == 5) == (ghost.total() is not none)
 }
+
+test "whichever gates are timed, the ghost serves its suppliers' penalties and is home at its total" (
+  field: [[Effort; 6]; 3],
+  is_timed: [Bool; 5],
+) {
+  var race = Race.timed_where("Generated", 5, gate => is_timed[gate - 1])
+  for i, efforts in field {
+    // The last run has every split, so that the ghost gets home.
+    race.put(paddled(i + 1, List.filled_by(6, at => Effort {
+      ..efforts[at],
+      is_timed: race.is_timed(at + 1) and (i == 2 or efforts[at].is_timed),
+    })))
+  }
+
+  ghost = Ghost.of(race)
+  legs = ghost_legs(race, pace_of(race))
+  expect legs.size == 6 and duration(legs) == ghost.total()
+  for at in 0..5 {
+    stitch =
+      ghost.stitches[is_timed[..at].count(it => it)] else panic("the last run has every split")
+    expect legs[at].eddy == field[stitch.supplier][at].penalty
+  }
+}
