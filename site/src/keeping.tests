@@ -59,3 +59,38 @@ test "a race that's saved by a tab that still has the older page is added, and r
   tab.store(:local, "logbook", older_logbook.replace("Friday", "Saturday"))
   expect race_titles(tab) == ["Monday", "Friday", "Sunday", "Saturday"]
 }
+
+test "an older page's races can be changed even if they fill over half of the storage" {
+  set_time_limit(120s)
+  tab = open_blank_tab()
+
+  // This takes the test to Chromium, whose storage really does hold just 5 MB.
+  tab.set_reduced_motion(true)
+  tab.store(:local, "logbook", older_logbook.replace("Friday", "F".repeat(3_000_000)))
+  tab.visit("/")
+  tab.click("Delete Ana, boat 1")
+  expect not tab.screen().contains("couldn't be saved")
+  tab.reload()
+  expect tab.is_visible("0 runs · 1 gate") and tab.stored(:local, "logbook") is none
+  expect (tab.stored(:unsent, "logbook")?.size else 0) > 3_000_000
+}
+
+test "a save that the browser refuses leaves the older page's races where they were" {
+  tab = open_older()
+  tab.set_storage_full(true)
+  tab.click("Delete Ana, boat 1")
+  expect tab.screen().contains("couldn't be saved")
+  expect tab.stored(:local, "logbook") == older_logbook
+}
+
+test "the older page's races are put back if their room wasn't enough" {
+  set_time_limit(120s)
+  tab = open_older()
+  tab.set_reduced_motion(true)
+  tab.store(:local, "filler", "x".repeat(5_235_000))
+  sheet = "Paddler,Penalty 1,Finish\n{"A".repeat(20_000)},,20"
+  tab.add_file("Large.csv", "text/csv", sheet.bytes)
+  tab.type(css("input[type=file]"), "Large.csv")
+  expect tab.screen().contains("couldn't be saved")
+  expect tab.stored(:local, "logbook") == older_logbook
+}

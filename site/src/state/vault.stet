@@ -6,11 +6,16 @@ import ../rules/logbook { Leftover, Logbook }
 import ../rules/salvage
 
 // An older page saved in an area that a crash can undo, and moved a damaged logbook to a second
-// key. Both are only read, since a tab may still have that page open.
+// key. Both are left as they are while there's room, since a tab may still have that page open.
 data Older { logbook: Text?, damaged: Text? }
 
 fn read_older() -> Older {
   Older { logbook: Storage.get(:local, "logbook"), damaged: Storage.get(:local, "logbook.unread") }
+}
+
+fn write_older(texts: Older) {
+  _ = Storage.set(:local, "logbook", texts.logbook)
+  _ = Storage.set(:local, "logbook.unread", texts.damaged)
 }
 
 var older = read_older()
@@ -38,10 +43,27 @@ fn with_leftovers(take book: Logbook, found: [(Text, Leftover)]) -> Logbook {
 
 pub fn save<R: Owned, E>(make_change: pure fn(edit Logbook) -> R fails E) -> R fails E {
   found = @leftovers
-  @store.change(newest => {
+  outcome = @store.change(newest => {
     newest = with_leftovers(newest, found)
     make_change(edit newest)
   })
+
+  if @store.has_failed { save_in_place_of_older() }
+  outcome
+}
+
+// The logbook has taken in all that the older page saved, so it can have that room.
+fn save_in_place_of_older() {
+  nothing = Older { logbook: none, damaged: none }
+  if @older == nothing or @older != read_older() { return }
+
+  // A browser that refuses every write couldn't be given the older text back.
+  if not Storage.set(:local, "trial", "") { return }
+  _ = Storage.set(:local, "trial", none)
+
+  write_older(nothing)
+  @store.set(@store.value)
+  if @store.has_failed { write_older(@older) } else { @older = nothing }
 }
 
 // Changes that the browser had no room for are only in this tab.
