@@ -28,7 +28,13 @@ claim never uses Logbook.dismiss except [vault.dismiss_unread]
 
 // Every other save is one that keeps both.
 claim never uses vault.save except [club.update, club.remove_race, vault.dismiss_unread]
-claim never uses Storage.set except [vault.save, vault.keep_spare, vault.dismiss_unread, run_editor.keep]
+
+claim never uses Storage.set except [
+  vault.save,
+  vault.keep_spare,
+  vault.dismiss_unread,
+  run_editor.keep,
+]
 
 // A run is deleted without asking, so that's only done where Undo is offered.
 claim never uses Race.remove except [results_table.delete_run]

@@ -16,6 +16,12 @@ pub type Ghost { pub readonly sections: List<Section>, pub readonly stitches: Li
 pub fn Ghost.of(race: Race) -> Ghost {
   claim result.sections == race.sections()
   claim every i, section in result.sections { result.stitches[i] == best_in(race.runs, section) }
+  claim every i, section in result.sections {
+    if result.stitches[i] is some(stitch) {
+      stitch.supplier < race.runs.size
+        and race.runs[stitch.supplier].section_time(section) == stitch.time
+    }
+  }
 
   sections = race.sections()
   Ghost { stitches: sections.map(section => best_in(race.runs, section)), sections }
@@ -51,11 +57,20 @@ pub fn Ghost.total(self) -> Int? {
   claim (result is none) == any stitch in @stitches { stitch is none }
   claim if result is some(total) { total == @stitches.sum(stitch => stitch?.time else 0) }
 
-  @time_through(@stitches.size)
+  time_through(@stitches)
 }
 
 // The first section that nobody can supply, which the ghost stops before.
-pub fn Ghost.gap(self) -> Section? { @sections[try @stitches.find_where(it => it is none)] }
+pub fn Ghost.gap(self) -> Section? {
+  claim (result is none) == every stitch in @stitches { stitch is not none }
+  claim every i, stitch in @stitches {
+    if stitch is none and every earlier in @stitches[..i] { earlier is not none } {
+      result == @sections[i]
+    }
+  }
+
+  @sections[try @stitches.find_where(it => it is none)]
+}
 
 pub fn Ghost.stitch_over(self, leg: Size) -> Stitch? {
   @stitches[try @sections.find_where(section => leg < section.to)]
@@ -84,12 +99,15 @@ pub fn Ghost.checkpoints(self) -> Checkpoints {
 
 fn Ghost.time_leaving(self, gate: Size) -> Int? {
   if gate == 0 { return 0 }
-  @time_through(try @sections.find_where(section => section.to == gate) + 1)
+  last = try @sections.find_where(section => section.to == gate)
+  time_through(@stitches[..last + 1])
 }
 
-fn Ghost.time_through(self, sections: Size) -> Int? {
-  if @stitches[..sections].any(stitch => stitch is none) { return none }
-  @stitches[..sections].sum(stitch => stitch?.time else 0)
+fn time_through(stitches: [Stitch?]) -> Int? {
+  require stitches.size <= max_gates + 1
+
+  if stitches.any(stitch => stitch is none) { return none }
+  stitches.sum(stitch => stitch?.time else 0)
 }
 
 spec fn has_both_splits(run: Run, section: Section) -> Bool {
@@ -113,6 +131,10 @@ pub proof fn no_fully_timed_run_beats_the_ghost(race: Race, run: Run) {
   require race.runs.has(run)
   require every at, mark in run.marks { mark.split is not none or race.untimed.has(at + 1) }
   claim Ghost.of(race).total() is some(ideal) and run.total() is some(total) and ideal <= total
+
+  prove every section in race.sections() {
+    section.to <= run.marks.size and has_both_splits(run, section)
+  }
 
   stays_ahead(Ghost.of(race), run, race.sections().size)
 }

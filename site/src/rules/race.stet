@@ -48,7 +48,10 @@ pub fn Race.is_timed(self, gate: Int) -> Bool { not @untimed.has(gate) }
 pub fn Race.sections(self) -> List<Section> {
   claim are_end_to_end(result, @gates + 1)
   claim every section in result {
-    @is_timed(section.to) and every gate in section.from + 1..section.to { not @is_timed(gate) }
+    section.to <= @gates + 1
+      and @is_timed(section.from)
+      and @is_timed(section.to)
+      and every gate in section.from + 1..section.to { not @is_timed(gate) }
   }
 
   var sections = List<Section>(), from: Size = 0
@@ -162,10 +165,14 @@ pub fn Race.set_course(edit self, take title: Text, gates: GateCount) {
 // The timed gates at which no run has a time.
 pub fn Race.gates_without_times(self) -> List<Int> {
   claim every gate: Int {
-    result.has(gate) == (1 <= gate <= @gates and not @untimed.has(gate) and every run in @runs { run.marks[gate - 1].split is none })
+    result.has(gate)
+      == (1 <= gate <= @gates
+        and not @untimed.has(gate)
+        and every run in @runs { run.marks[gate - 1].split is none })
   }
 
-  gate_numbers(@gates).filter(gate => @is_timed(gate) and not @runs.any(run => run.has_time_at(gate)))
+  gate_numbers(@gates)
+    .filter(gate => @is_timed(gate) and not @runs.any(run => run.has_time_at(gate)))
 }
 
 pub data GateHasTime { gate: Int, name: Text }

@@ -3,7 +3,7 @@
 // legs count from 0. So do gates, but "gate" 0 is the start, and mark n is at gate n + 1.
 import json { Json }
 import ./duel { Checkpoints }
-import ./hundredths { Hundredths }
+import ./hundredths { Hundredths, hour }
 
 // An international course has up to 25 gates. The river has room to draw a few more.
 pub const max_gates = 30
@@ -71,14 +71,23 @@ pub fn Run.total(self) -> Int? {
 pub data Section { from: Size, to: Size } where from < to <= max_gates + 1
 
 pub fn Run.penalties_in(self, section: Section) -> Int {
+  require section.to <= @marks.size
+  claim never panics
+
   @marks[section.from..section.to].sum(it => Int(it.penalty))
 }
 
-// How long a section took, with its penalties. That needs the splits at both of its ends.
-pub fn Run.section_time(self, section: Section) -> Int? {
+// This needs the splits at both of the section's ends.
+pub fn Run.paddling_in(self, section: Section) -> Int? {
+  require section.to <= @marks.size
+  claim if result is some(time) { 0 < time < hour }
+
   entered = if section.from == 0 { 0 } else { try @marks[section.from - 1].split }
-  left = try @marks[section.to - 1].split
-  left - entered + @penalties_in(section)
+  try @marks[section.to - 1].split - entered
+}
+
+pub fn Run.section_time(self, section: Section) -> Int? {
+  try @paddling_in(section) + @penalties_in(section)
 }
 
 pub fn Run.checkpoints(self) -> Checkpoints {

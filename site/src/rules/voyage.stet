@@ -2,7 +2,7 @@
 import ./ghost { Ghost }
 import ./hundredths { Hundredths, hour, second }
 import ./race { Race }
-import ./run { Mark, Run, is_in_order, max_gates }
+import ./run { Mark, Run, Section, is_in_order, max_gates }
 
 // A boat paddles down a leg, and then spins in the eddy at its gate for as long as its penalty.
 pub data Leg { paddling: Hundredths, eddy: Hundredths }
@@ -117,17 +117,24 @@ const usual_leg = 6 * second
 pub fn pace_of(race: Race) -> List<Weight> {
   claim result.size == race.gates + 1
 
+  sections = race.sections()
   var pace = List<Weight>()
-  for section in race.sections() {
-    legs = section.to - section.from
-    times = race.runs.filter_map(run => try run.section_time(section) - run.penalties_in(section))
-    pace.grow_by(
-      legs,
-      if times.is_empty() { usual_leg } else { times.sorted()[times.size / 2].ceil_div(legs) },
-    )
+  for i, section in sections {
+    invariant pace.size == if i == 0 { 0 } else { sections[i - 1].to }
+
+    pace.grow_by(section.to - section.from, usual_leg_in(section, race.runs))
   }
 
   pace
+}
+
+fn usual_leg_in(section: Section, runs: [Run]) -> Weight {
+  require every run in runs { section.to <= run.marks.size }
+  claim never panics
+
+  times = runs.filter_map(run => run.paddling_in(section))
+  if times.is_empty() { return usual_leg }
+  times.sorted()[times.size / 2].ceil_div(section.to - section.from)
 }
 
 // The ghost goes down each section just as its supplier's boat does. It stops short of the first
@@ -147,11 +154,24 @@ pub fn ghost_legs(race: Race, pace: [Weight]) -> List<Leg> {
   ghost = Ghost.of(race)
   var legs = List<Leg>()
   for i, section in ghost.sections {
+    invariant legs.size == if i == 0 { 0 } else { ghost.sections[i - 1].to }
+    invariant time_taken(legs) == ghost.stitches[..i].sum(it => it?.time else 0)
+    invariant every earlier in 0..i { follows_supplier(legs, ghost, earlier, race.runs) }
+
     stitch = ghost.stitches[i] else break
-    legs.extend(legs_of(race.runs[stitch.supplier], pace)[section.from..section.to])
+    legs.extend(legs_through(section, race.runs[stitch.supplier], pace))
   }
 
   legs
+}
+
+fn legs_through(section: Section, run: Run, pace: [Weight]) -> List<Leg> {
+  require section.to <= pace.size == run.marks.size and run.section_time(section) is not none
+  claim never panics
+  claim result.size == section.to - section.from and run.section_time(section) == time_taken(result)
+  claim every number, leg in result { leg.eddy == run.marks[section.from + number].penalty }
+
+  legs_of(run, pace)[section.from..section.to]
 }
 
 spec fn follows_supplier(legs: [Leg], ghost: Ghost, i: Int, runs: [Run]) -> Bool {

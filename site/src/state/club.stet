@@ -56,8 +56,8 @@ pub fn remove_race(id: Int) {
   open(@race_id)
 }
 
-// What's none here is left as it is, since another tab may have changed it. So is a gate that isn't in
-// `timing`, which pairs a gate with whether it's to be timed.
+// What's none here is left as it is, since another tab may have changed it. So is a gate that isn't
+// in `timing`, which pairs a gate with whether it's to be timed.
 pub fn set_course(id: Int, title: Str?, gates: GateCount?, timing: [(Int, Bool)]) {
   update(book => book.change(id, it => {
     it.set_course(title else it.title, gates else it.gates)

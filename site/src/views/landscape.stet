@@ -59,7 +59,11 @@ view Gate(river: River, gate: Int, is_timed: Bool) {
     <circle class="pole" cy={river.width * -0.42} r="4"/>
     <circle class="pole" cy={river.width * 0.42} r="4"/>
   </g>
-  <g class="board" class.untimed={not is_timed} transform="translate({river.at_gate(gate, across: -0.7).at.pair()})">
+  <g
+    class="board"
+    class.untimed={not is_timed}
+    transform="translate({river.at_gate(gate, across: -0.7).at.pair()})"
+  >
     <rect x="-12" y="-11" width="24" height="22" rx="4"/>
     <text>{gate}</text>
   </g>

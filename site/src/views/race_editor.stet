@@ -15,7 +15,12 @@ pub fn new_race() {
 }
 
 pub fn edit_race() {
-  @subject = Subject { race_id: club.race_id, title: club.race.title, gates: club.race.gates, untimed: club.race.untimed }
+  @subject = Subject {
+    race_id: club.race_id,
+    title: club.race.title,
+    gates: club.race.gates,
+    untimed: club.race.untimed,
+  }
 }
 
 pub view RaceEditor() {
@@ -30,7 +35,8 @@ view Form(subject: Subject, on.done) {
   // This covers the longest course, so that a choice outlasts retyping the number of gates.
   var is_timed = List.filled_by(max_gates, mark => not subject.untimed.has(mark + 1))
   live timing = List.filled_by(@gates else 0, mark => (mark + 1, @is_timed[mark]))
-  live changed_timing = @timing.filter(((gate, is_chosen)) => is_chosen == subject.untimed.has(gate))
+  live changed_timing =
+    @timing.filter(((gate, is_chosen)) => is_chosen == subject.untimed.has(gate))
 
   task guard_typing {
     run while @title != subject.title or @gates != subject.gates or not @changed_timing.is_empty()
@@ -81,7 +87,11 @@ view Form(subject: Subject, on.done) {
         <div class="gates">
           for mark in 0..@timing.size {
             <label>
-              <input type="checkbox" aria-label="Gate {mark + 1} is timed" checked={edit @is_timed[mark]}/>
+              <input
+                type="checkbox"
+                aria-label="Gate {mark + 1} is timed"
+                checked={edit @is_timed[mark]}
+              />
               "{mark + 1}"
             </label>
           }
@@ -90,7 +100,9 @@ view Form(subject: Subject, on.done) {
           <button type="button" class="small" on.click={time_all(true)}>"Time all"</button>
           <button type="button" class="small" on.click={time_all(false)}>"Time none"</button>
         </div>
-        <small class="muted">"An untimed gate still takes a penalty. The finish is always timed."</small>
+        <small class="muted">
+          "An untimed gate still takes a penalty. The finish is always timed."
+        </small>
       </fieldset>
       if not @problem.is_empty() { <p class="alert danger" role="alert">{@problem}</p> }
       <footer>

@@ -11,8 +11,8 @@ import ../rules/run { GateInUse, Run, max_gates }
 import ../state/club
 import ./words { mark_name }
 
-// `run` is none for a new run. The form keeps the boxes that it opened with, whatever another tab does
-// to the gates, so that nothing that's been typed is hidden.
+// `run` is none for a new run. The form keeps the boxes that it opened with, whatever another tab
+// does to the gates, so that nothing that's been typed is hidden.
 data Subject { race_id: Int, untimed: Set<Int>, run: Run?, original: Draft }
 Subject is Json
 
@@ -49,7 +49,12 @@ pub fn add_run() {
 
 pub fn edit_run(boat: Int) {
   found = club.race.find(boat) else return
-  @subject = Subject { race_id: club.race_id, untimed: club.race.untimed, run: found, original: Draft.of(found) }
+  @subject = Subject {
+    race_id: club.race_id,
+    untimed: club.race.untimed,
+    run: found,
+    original: Draft.of(found),
+  }
 }
 
 pub view RunEditor() {
@@ -197,7 +202,15 @@ fn may_replace(run: Run) -> Bool {
   )
 }
 
-view MarkFields(edit entry: Entry, mark: Size, gates: Int, is_timed: Bool, mistake: Mistake?, on.fill: List<Text>, on.next) {
+view MarkFields(
+  edit entry: Entry,
+  mark: Size,
+  gates: Int,
+  is_timed: Bool,
+  mistake: Mistake?,
+  on.fill: List<Text>,
+  on.next,
+) {
   <div class="mark">
     <label for={id_of(if is_timed { :split(mark) } else { :penalty(mark) })}>
       if mark < gates { "Gate {mark + 1}" } else { "Finish" }

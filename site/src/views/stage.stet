@@ -64,7 +64,9 @@ pub view Stage() {
       <Gains chart={plot} pair={pair}/>
     }
     <Water river={@drawn}/>
-    <g class="land"><Rocks river={@meander}/><Course river={@meander} untimed={club.race.untimed}/></g>
+    <g class="land">
+      <Rocks river={@meander}/><Course river={@meander} untimed={club.race.untimed}/>
+    </g>
     if @plot is some(plot) and selection.head_to_head is some(pair) {
       <Leads chart={plot} pair={pair} river={@drawn}/>
       <Boats boats={selection.picked} lanes={[-0.3, 0.3]} river={@drawn}/>
