@@ -7,7 +7,7 @@ everyone's best sections, sewing a thread in the color of whoever supplied each 
 It's written in Stet, whose pages are experimental. It has only been tried in Chromium.
 
     stet run --watch    # serves the page, and needs Node 22.15 or later
-    stet test           # runs the tests, two of which need Chromium
+    stet test           # runs the tests, four of which need Chromium
     stet prove          # proves the claims
     stet release        # writes the site to site/dist
 
@@ -17,10 +17,13 @@ It's written in Stet, whose pages are experimental. It has only been tried in Ch
   `?` lists the keys.
 - **Pick two boats,** or **Closest contest,** and the river bends into a chart of the time gained
   and lost. The ghost can be one of the two.
-- **Races → New race** starts your own, and **Add a run** takes the stopwatch's time at each gate
-  (`83.45` or `1:23.45`) and any penalty seconds. Leave out a time that you didn't catch.
+- **Races → New race** starts your own. There, or in **This race → Title and gates,** tick the gates
+  that are timed. The others are hollow on the river.
+- **Add a run** takes the stopwatch's time at each timed gate (`83.45` or `1:23.45`) and any penalty
+  seconds. Leave out a time that you didn't catch.
 - Races are kept in the browser. **This race** copies a link that holds one, or downloads it.
-  **Open CSV** reads the same columns: `Paddler, Gate 1, Penalty 1, …, Finish`.
+  **Open CSV** reads the same columns: `Paddler, Gate 1, Penalty 1, …, Finish`. An untimed gate has
+  just its Penalty column.
 
 ## The rules
 
@@ -52,12 +55,16 @@ These must always hold:
 - Every saved race that can be read opens. The page warns of any text that can't, and offers it as a
   download. Both outlast saves, reloads and later damage, until they're dismissed, which asks first.
 - A half-typed run comes back, for the same race, after the tab is reloaded or discarded. Saving or
-  cancelling ends that.
+  cancelling ends that. So does closing the tab, so the browser is still told to ask.
 - A saved run outlasts a killed browser.
+- Races that an older page saved still open, even those that it had set aside as damaged. If a tab
+  that still has that page changes one, it's added beside the race that's here.
 
 ### Limits
 
 - If two tabs save within a few milliseconds, one change can be lost.
+- An older page's text stays in the browser until its room is needed. So if all that this page has
+  saved is destroyed, what that text holds comes back, even if it had been deleted or dismissed.
 - A run with missing splits can beat the ghost, by being quickest where it can't supply it. The page
   says so.
 - Links and sheets number the boats from 1 again, so once a run has been deleted, a friend sees other
@@ -79,25 +86,29 @@ These are claims in site/src/rules. They hold for every call that returns.
 
 **The ghost**
 
-- It takes each section from the run that was fastest there, with penalties included, and a tied
-  one from the run that was entered first. A run can't supply a section if the split at either end
-  is missing, and the ghost only lacks a section if no run can supply it.
-- No run that has all of its splits beats the ghost.
+- Its sections run end to end from the start to the finish, and meet at just the timed gates.
+- It takes each from the run that was fastest there, with all of that section's penalties included,
+  and a tied one from the run that was entered first. A run can't supply a section if the split at
+  either end is missing, and the ghost only lacks a section if no run can supply it.
+- No run that has a time at every timed gate and the finish beats the ghost.
 
 **The replay**
 
 - Each run launches one boat, which has that run's name, times and place.
-- A boat reaches each timed gate at its split plus its earlier penalties, is in the eddy for exactly
-  that gate's penalty, and is home at exactly its total. So no boat gets home while one that beat it
-  is still racing. A boat that finishes counts as home from the moment that it stops.
-- The ghost spins for just its supplier's penalty, and paddles for the rest of the section's time.
+- A boat reaches each gate where it has a split at that time plus its earlier penalties. At every gate
+  that it reaches, it's in the eddy for exactly its penalty there, and it's home at exactly its total.
+  So no boat gets home while one that beat it is still racing. A boat that finishes counts as home
+  from the moment that it stops.
+- The ghost spins at each gate for just its supplier's penalty there, and paddles for the rest of the
+  section's time. It stops before the first section that it lacks.
 - The replay ends as the last boat stops. The paddlers on the water are then in the order of the
   results.
 
 **The chart**
 
 - A run's time at a gate is its split plus its penalties so far, and the ghost's is the sum of its
-  sections so far. That's just when each leaves the gate in the replay.
+  sections so far. That's just when each leaves the gate in the replay. Neither has a time at an
+  untimed gate.
 - There's a lead at every gate where both boats have a time. Each stretch begins where the last one
   ended, its gain is the difference between their times over it, and the gains add up to the lead.
 - A gain of under an hour is written with a plus, and such a loss with a minus.
@@ -113,19 +124,32 @@ These are claims in site/src/rules. They hold for every call that returns.
   race keeps the other races.
 - Putting a run in only overwrites one that's named exactly as it now is, blank gates aside.
 - Changing the number of gates keeps each split and penalty at its own gate, and so every total.
-  It's refused, and changes nothing, just when a gate that's in use would go.
+  It's refused, and changes nothing, just when a gate that's in use would go. An added gate is timed.
+- Making a gate timed or untimed changes nothing else in the race. It's refused just when a run has a
+  time at a gate that would be untimed, and no race ever holds such a time.
+- Once pasted times have been split into cells, they go in order to the timed gates and the finish.
+- The gates that are offered to be made untimed are just the timed ones where no run has a time.
+
+**Damage**
+
+- A logbook that can be read in full opens as it was saved. Any other opens with some text marked as
+  unread, and the races that were found in it are all kept. Finding them is only tested, and so is
+  that the unread text is all the rest.
 
 It's also proved that no race makes the results, the closest contest, launching the boats or the
-running order panic. That isn't proved of the chart, of CSV and links, of changes, or of drawing.
+running order panic. That isn't proved of the chart, of CSV and links, of changes, of reading
+damaged text, or of drawing.
 
-The claims in app.stet and state/club.stet cover every handler: a race is only deleted after a yes to
-a confirmation, and every other save keeps all the races. They rest on Stet's experimental model of a
-page. That the yes was about that race is only tested. So is Undo, and that a save doesn't empty a race.
+The claims in app.stet and state/ cover every handler: a race is only deleted, or unread text
+dismissed, after a yes to a confirmation, and every other save keeps all the races and all of the
+logbook's unread text. They rest on Stet's experimental model of a page. That the yes was about that
+race or text is only tested. So are Undo, the text's second copy, and that a save doesn't empty a race.
 
 ### Checked at run time
 
 Saved races are checked as they're loaded: splits rise, the finish has no penalty, each run fits its
-course, and no two boats or races share a number. If that fails, the page says so and shows the sample.
+course and has no time at an untimed gate, and no two boats share a number. A race that fails is kept
+as unread text. If none is left, the page shows the sample.
 
 ### Only tested
 
@@ -134,8 +158,11 @@ course, and no two boats or races share a number. If that fails, the page says s
   compares the results, the ghost and the final running order with a plain model.
 - That a change to a race is the one that was asked for, and is kept. That a form names the run as it
   was when it opened, which is tried for every pair of changes in two tabs.
-- How far along a section a boat is, and so the order of two that are in the same one. The pace that's
-  guessed past a missing split.
+- That a half-typed run comes back, and that an older page's races are taken in once.
+- That a run outlasts a killed browser. The test only checks that it's in Stet's `:unsent` area. That
+  a link waits for that area to recover has only been tried by hand, by killing Chromium.
+- How far a boat is between two gates, and so the order of two that are between the same ones. The
+  pace that's guessed past a missing split or an untimed gate.
 - Which contest is the closest when several are equally close.
 - CSV and links, splitting up pasted times, and what becomes of a time in any other form.
 
@@ -150,15 +177,18 @@ course, and no two boats or races share a number. If that fails, the page says s
 - Past a missing split, a boat is drawn at the field's usual pace, and the chart's line is dotted.
   That guess never changes a time, a final place or the ghost.
 - A time with thousandths is refused, and not rounded. So is one of an hour or more.
-- One column or one row of times can be pasted, with a cell for each gate. A block of cells is
-  refused, and so are several penalties at once.
+- One column or one row of times can be pasted, with a cell for each timed gate. A block of cells
+  is refused, and so are several penalties at once.
 - The browser is told to ask before a form with changes in it is left, or a change that it had no room
   to store.
 - If another tab changes a run while its form is open, saving asks before replacing it. If that tab
-  deletes the run, saving brings it back, and Undo then leaves it be. For a race's title, or its number
-  of gates, the later change wins.
+  deletes the run, saving brings it back, and Undo then leaves it be. For a race's title, its number of
+  gates, or whether one gate is timed, the later change wins.
 - A run that's saved, or put back by Undo, is fitted to the gates as they now are. If it uses one that
-  has gone, it waits for that to be put back.
+  has gone, or has a time at one that's now untimed, it waits for that to be put back. An open form
+  keeps the boxes that it opened with.
+- A boat is drawn at an even pace between two timed gates. A new race starts with every gate timed.
+- In the download of unread text, "…" stands for each race that was read in full.
 - A course has from 1 to 30 gates. The river isn't a map: its gates are evenly spaced, and none is
   drawn as an upstream gate.
 
