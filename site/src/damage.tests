@@ -103,6 +103,17 @@ test "what an older page set aside as damaged is recovered, once" {
   expect race_titles(tab).size == 1 and not is_warned(tab)
 }
 
+test "a half-typed run whose race is damaged isn't saved into the sample that stands in" {
+  tab = open_tab("/")
+  tab.click("Delete Maya, boat 3")
+  tab.click("Add a run")
+  tab.type("Paddler's name", "Eli")
+  tab.store(:unsent, "logbook", "damaged")
+  tab.reload()
+  tab.click("Save run")
+  expect tab.has_text(css(".toast"), "can't be saved") and tab.value("Paddler's name") == "Eli"
+}
+
 type Harm = overwritten | stray_quote | stray_letter | cut_short
 
 test "whatever is damaged, the other races open, and its text outlasts a save" {

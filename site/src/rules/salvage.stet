@@ -14,14 +14,19 @@ pub fn read_logbook(text: Str) -> Logbook {
 
   if read_whole<Logbook>(text) is some(saved) { return saved }
   (found, rest) = take_races(text)
-
-  // A damaged race's id isn't given out again, since a form may be waiting to save into it.
-  ids = rest.split_text(`"id":`).map(it => leading_number(it))
-  next_id = max(number_after(`"next_id":`, rest), (ids.max() else 0) + 1)
   last_opened = number_after(`"last_opened":`, rest)
-  var book = Logbook.rebuilt(found.map(it => it.entry), last_opened, next_id, rest)
+  var book = Logbook.rebuilt(found.map(it => it.entry), last_opened, unused_id(rest), rest)
   book.taken_in = list_after(`"taken_in":`, rest)
   book
+}
+
+// A damaged race's id isn't given out again, since a form may be waiting to save into it. If the
+// count is lost, the ids jump far ahead, by as much in every tab that reads this text.
+fn unused_id(text: Str) -> Int {
+  counted = number_after(`"next_id":`, text)
+  highest = text.split_text(`"id":`).map(it => leading_number(it)).max() else 0
+  if counted > highest { return counted }
+  highest + 100_000 + (sha256.sha256(text).be16(0) else panic("a digest has 32 bytes"))
 }
 
 // What an older page saved, by the fingerprint of each part's text.

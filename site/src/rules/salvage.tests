@@ -46,10 +46,17 @@ test "wherever a slip is, the other races open, and all of the text is accounted
 }
 
 test "the races keep their ids, and a damaged one's isn't given out again" {
-  text = json.encode(three_races()).replace("4444", "1").replace(each("next_id", "nothing"), "")
+  text = json.encode(three_races()).replace("4444", "1")
   var found = read_logbook(each(text, json.pretty(text)))
   expect found.entries == three_races().entries[..2] and found.last_opened == 3
   expect found.add(Race("Next", 1)) == 5
+}
+
+test "no id is given out again after the count of them is lost" {
+  saved = json.encode(three_races())
+  var found = read_logbook(saved.first_bytes(each(0, 5, saved.size / 2, saved.size - 2)))
+  expect found.entries.all(it => it.id > 4 or three_races().entries.has(it))
+  expect found.add(Race("Next", 1)) > 4
 }
 
 test "a race whose id is damaged still opens" {

@@ -112,7 +112,7 @@ view Form(subject: Subject, on.done) {
             kind: :error,
           )
           else => toasts.show(
-            "This run can't be saved, since its race was deleted in another tab.",
+            "This run can't be saved, since its race was deleted in another tab, or is damaged.",
             kind: :error,
           )
         }
