@@ -34,10 +34,38 @@ whole hundredths of a second.
 These must always hold:
 
 - The finishing order is by time plus penalties.
-- The ghost takes each section from the run that was fastest there with all of that section's
-  penalties included, and never from a run that lacks the split at either end.
+- Every paddler stands once in their class, on their lowest total, and never below one whose lowest
+  total is higher. No other class affects that place.
+- The ghost takes each section from the fastest of all the chosen paddlers' runs, with all of that
+  section's penalties included. It never takes one from anyone else's run, or from a run that lacks
+  the split at either end.
+- Choosing who races changes no standing, and nothing that's saved, downloaded or linked.
 - Choosing which gates are timed never changes a split, a penalty, a total or a place.
 - Nothing that was saved, readable or not, is thrown away unless the coach asks for it.
+
+### Classes and standings
+
+- A run may have a class, in free text. Runs without one make up "No class".
+- Names match, and so do classes, ignoring capitals and spaces at either end. Accents count. A paddler
+  is a name within a class. Each run keeps its spelling, and a paddler or class takes its first run's.
+- A paddler's best run has the lowest total, or is the first entered of equals. If none finished, it's
+  the one that got furthest, and the paddler comes last, without a place.
+- Equal paddlers are parted by their next lowest totals, and so on, and their rows say so. Having a
+  further finished run beats having none. Those still equal share a place.
+- Classes, runs and ties are listed in the order entered. A race with no classes and one run each
+  shows no standings.
+- A download has a Class column only if some run has a class.
+
+### Who races
+
+- The coach chooses everyone, one class or one paddler, and all runs or only best runs. A race opens
+  with all. If whoever is chosen has no runs left, the choice returns to everyone.
+- The river, its list of boats, the results and the closest contest use just those runs. The ghost
+  draws on all the runs of whoever is chosen, even when only best runs race.
+- Standings, downloads, links, changes to gates and the offer to make gates untimed go by the whole race.
+- Boats keep their numbers. With ten or fewer on the water, no two share a color.
+- The closest contest is between different names, unless all the finishers on the water have the same one.
+- Changing the choice puts the replay back at the start. A picked boat that leaves the water is unpicked.
 
 ### Untimed gates
 
@@ -70,8 +98,7 @@ These must always hold:
 - Links and sheets number the boats from 1 again, so once a run has been deleted, a friend sees other
   numbers and colors. A link that's cut short in its title opens, with the right times.
 - An unfinished run stops at its last split, so it doesn't spin for a penalty beyond that.
-- The boats' colors repeat after ten, and twenty close boats hide each other's numbers. That's left
-  for a later ticket.
+- With over ten boats on the water colors repeat, and twenty close boats hide each other's numbers.
 
 ### Proved
 
