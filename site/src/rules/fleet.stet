@@ -2,7 +2,7 @@
 import ./duel { Checkpoints }
 import ./ghost { Ghost }
 import ./race { Race }
-import ./results { goes_above, place_of, standings }
+import ./results { goes_above, place_of, placings }
 import ./run { Run, max_gates }
 import ./voyage {
   Leg, Weight, duration, ghost_legs, legs_of, marks_behind, pace_of, position_at, time_taken,
@@ -161,8 +161,8 @@ pub proof fn the_replay_ends_as_the_results_do(race: Race, clock: Int, above: Si
   require above < below < race.runs.size
   require clock >= replay_end(launch(race))
 
-  spec upper = standings(race.runs)[above].run
-  spec lower = standings(race.runs)[below].run
+  spec upper = placings(race.runs)[above].run
+  spec lower = placings(race.runs)[below].run
   claim appears_before(
     running_order(launch(race), clock),
     :paddler(upper.boat),

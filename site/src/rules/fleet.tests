@@ -1,5 +1,5 @@
 import ./fixtures { Effort, paddled, race_of }
-import ./results { standings }
+import ./results { placings }
 
 test "the ghost launches first, and then each run with its own total and place" {
   boats = launch(race_of(["9+2 20", "10 21", "12 ?"]))
@@ -13,7 +13,7 @@ expect launch(Race("Empty", 3)).is_empty()
 test "of two runs with no finish time, the results and the water both put the further one first" {
   race = race_of(["10 ? ?", "10 20 ?", "10 20 30"])
   expect running_order(launch(race), 3000) == [:ghost, :paddler(3), :paddler(2), :paddler(1)]
-  expect standings(race.runs).map(it => it.run.boat) == [3, 2, 1]
+  expect placings(race.runs).map(it => it.run.boat) == [3, 2, 1]
 }
 
 test "a boat moves evenly down a section, and gets no further while it spins" {
@@ -42,7 +42,7 @@ test "at every moment, the paddlers who are home head the list as they head the 
   }
 
   boats = launch(race)
-  listed = standings(race.runs).map(it => Crew.paddler(it.run.boat))
+  listed = placings(race.runs).map(it => Crew.paddler(it.run.boat))
   for clock in 0..=replay_end(boats) {
     home = race.runs.count(run => run.total() is some(total) and total <= clock)
     on_water = running_order(boats, clock).filter(crew => crew is not :ghost)

@@ -2,9 +2,9 @@
 import ./run { Run }
 
 // A run with no finish time has no place.
-pub data Standing { run: Run, place: Int? }
+pub data Placing { run: Run, place: Int? }
 
-pub fn standings(runs: [Run]) -> List<Standing> {
+pub fn placings(runs: [Run]) -> List<Placing> {
   claim never panics
 
   // Every run is listed exactly once, and nobody is listed below a run that they beat.
@@ -13,7 +13,7 @@ pub fn standings(runs: [Run]) -> List<Standing> {
     every above in 0..below { not beats(result[below].run, result[above].run) }
   }
 
-  claim every standing in result { standing.place == place_of(standing.run, runs) }
+  claim every placing in result { placing.place == place_of(placing.run, runs) }
 
   // That leaves ties, and runs with no finish time, to be put in order.
   claim every below in 0..result.size {
@@ -22,7 +22,7 @@ pub fn standings(runs: [Run]) -> List<Standing> {
 
   in_order =
     runs.sorted_by(run => (run.total() is none, run.total() else 0, -run.marks_reached(), run.boat))
-  in_order.map(run => Standing { run, place: place_of(run, runs) })
+  in_order.map(run => Placing { run, place: place_of(run, runs) })
 }
 
 // Runs that tie share a place, and the places that they would have taken are skipped.
@@ -60,7 +60,7 @@ pub fn closest_contest(runs: [Run]) -> Contest? {
     }
   }
 
-  in_order = standings(runs).map(it => it.run)
+  in_order = placings(runs).map(it => it.run)
   proof finishers_come_first(runs, in_order)
 
   // If several are equally close, this is the one that's highest up the results.

@@ -1,6 +1,6 @@
 import ./fixtures { timed }
 
-fn order(runs: [Run]) -> List<(Int, Int?)> { standings(runs).map(it => (it.run.boat, it.place)) }
+fn order(runs: [Run]) -> List<(Int, Int?)> { placings(runs).map(it => (it.run.boat, it.place)) }
 
 test "a penalty drops the quickest run behind a clean one, by a hundredth" {
   expect order([timed(1, "10+2 20"), timed(2, "11 21.99")]) == [(2, 1), (1, 2)]

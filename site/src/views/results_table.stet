@@ -5,7 +5,7 @@ import extra/data_table { column }
 import widgets/toasts
 import ../rules/hundredths { show, show_short, show_signed }
 import ../rules/race { GateUntimed, RunChanged }
-import ../rules/results { Standing }
+import ../rules/results { Placing }
 import ../rules/run { GateInUse, Run }
 import ../state/club
 import ./paint { Bib }
@@ -24,9 +24,9 @@ data Row {
 
 Row is fields.Fields
 
-fn rows_for(standings: [Standing]) -> List<Row> {
-  best = standings.first()?.run.total() else 0
-  standings.map(it => Row {
+fn rows_for(placings: [Placing]) -> List<Row> {
+  best = placings.first()?.run.total() else 0
+  placings.map(it => Row {
     boat: it.run.boat,
     place: it.place,
     name: it.run.name,
@@ -38,7 +38,7 @@ fn rows_for(standings: [Standing]) -> List<Row> {
 }
 
 pub view Results() {
-  live rows = rows_for(results.standings(club.race.runs))
+  live rows = rows_for(results.placings(club.race.runs))
   live columns = [
     column("place", "Place"),
     column("name", "Paddler"),
