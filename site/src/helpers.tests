@@ -14,6 +14,20 @@ pub fn open_sheet(text: Str) -> BrowserTab {
   tab
 }
 
+pub fn copied_link(tab: BrowserTab) -> Text {
+  tab.click("This race")
+  tab.click("Copy a link")
+  "/#{(tab.copied() else "").cut('#').1 else ""}"
+}
+
+// The race's sheet, without its byte-order mark and with plain line endings.
+pub fn downloaded(tab: BrowserTab) -> Text {
+  tab.click("This race")
+  tab.click("Download as CSV")
+  text = tab.downloads().last()?.text() else panic("nothing was downloaded")
+  text.replace("\u{feff}", "").lines().join("\n")
+}
+
 pub fn seek(tab: BrowserTab, clock: Int) { tab.type("Race clock", "{clock}") }
 
 pub fn new_race(tab: BrowserTab, title: Str, gates: Int) {

@@ -1,28 +1,29 @@
 // A run as it's typed, which may not make sense yet. Reading one is the only way that a person's
 // text becomes a Run.
 import json { Json }
+import unicode
 import ./hundredths { Hundredths, show, show_short }
 import ./run { Mark, Run }
 
 pub data Entry { split: Text = "", penalty: Text = "" }
-pub data Draft { name: Text, entries: List<Entry> }
+pub data Draft { name: Text, entries: List<Entry>, class: Text = "" }
 pub Entry is Json
 pub Draft is Json
 
-pub type Field = name | split(mark: Size) | penalty(mark: Size)
+pub type Field = name | class | split(mark: Size) | penalty(mark: Size)
 pub data Mistake { field: Field, advice: Text }
 
 pub fn Draft.blank(legs: Size) -> Draft { Draft { name: "", entries: List.filled(legs, Entry {}) } }
 
 pub fn Draft.of(run: Run) -> Draft {
-  claim result.name == run.name
+  claim result.name == run.name and result.class == run.class
 
   entries = run.marks.map(mark => Entry {
     split: mark.split.map(it => show(it)) else "",
     penalty: if mark.penalty == 0 { "" } else { show_short(mark.penalty) },
   })
 
-  Draft { name: run.name, entries }
+  Draft { name: run.name, entries, class: run.class }
 }
 
 // Fails with the first Mistake.
@@ -32,11 +33,13 @@ pub fn Draft.to_run(self, boat: Int) -> Run {
     result.boat == boat and result.name == @name.trim() and result.marks == @marks()
   }
 
+  claim if succeeds { result.class == unicode.trim(@class) }
+
   if @name.is_blank() {
     fail Mistake { field: :name, advice: "Give the paddler's name." }
   }
 
-  Run(boat, @name.trim(), @marks())
+  Run(boat, @name.trim(), @marks(), class: unicode.trim(@class))
 }
 
 pub fn Draft.marks(self) -> List<Mark> {
@@ -143,7 +146,7 @@ pub fn Draft.timed_from(self, mark: Size, untimed: Set<Int>) -> List<Size> {
 pub fn Draft.fill_from(edit self, mark: Size, splits: [Text], untimed: Set<Int>) -> Bool {
   spec boxes = old @timed_from(mark, untimed)
   claim result == (splits.size <= boxes.size)
-  claim @name == old @name and @entries.size == old @entries.size
+  claim @name == old @name and @class == old @class and @entries.size == old @entries.size
   claim if result {
     every i, split in splits { @entries[boxes[i]].split == split }
   }

@@ -48,3 +48,17 @@ pub const few_splits = """
   Cleo,,,,,,49.00
   Dev,2,18.00,2,,,47.50
   """
+
+// Boats 1 to 9. Gate 1 is untimed.
+pub const three_classes = """
+  Paddler,Class,Penalty 1,Gate 2,Penalty 2,Finish
+  Ana,K1,,20.00,,50.00
+  Ben,K1,2,19.00,,48.00
+  Cleo,K1,,22.00,,53.00
+  Ana,C1,,24.00,,58.00
+  Dev,C1,,18.50,,
+  ana,k1,50,21.00,,48.00
+  Ben,K1,,19.50,,52.50
+  Cleo,K1,,,,53.10
+  Eli,,,,,55.00
+  """

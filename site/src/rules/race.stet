@@ -42,6 +42,8 @@ fn gate_numbers(gates: GateCount) -> List<Int> { List.filled_by(gates, mark => m
 
 pub fn Race.legs(self) -> Size { @gates + 1 }
 
+pub fn Race.has_classes(self) -> Bool { @runs.any(run => not run.class.is_empty()) }
+
 // Gate 0 is the start, and the finish comes after the last gate.
 pub fn Race.is_timed(self, gate: Int) -> Bool { not @untimed.has(gate) }
 

@@ -13,18 +13,25 @@ pub data Mark { split: Hundredths? = none, penalty: Hundredths = 0 }
 pub Mark is Json
 
 // `boat` is the number that the run wears, which tells apart two runs by the same paddler.
-pub type Run { pub readonly boat: Int, pub readonly name: Text, pub readonly marks: List<Mark> }
+pub type Run {
+  pub readonly boat: Int,
+  pub readonly name: Text,
+  pub readonly marks: List<Mark>,
+  // This is empty if the run has no class.
+  pub readonly class: Text = "",
+}
   claim @marks.size >= 1 and is_in_order(@marks)
   // The finish isn't a gate, so it can't have a penalty. A sheet has no column for one.
   claim @marks.size <= max_gates + 1 and @marks[@marks.size - 1].penalty == 0
 
-pub Run is Json
+// A run with no class is saved as it always was, so a tab that has an older page can still read it.
+pub Run is Json { omits_defaults = true }
 
-pub fn Run.new(boat: Int, take name: Text, take marks: List<Mark>) -> Run {
+pub fn Run.new(boat: Int, take name: Text, take marks: List<Mark>, take class: Text = "") -> Run {
   require marks.size >= 1 and is_in_order(marks)
   require marks.size <= max_gates + 1 and marks[marks.size - 1].penalty == 0
 
-  Run { boat, name, marks }
+  Run { boat, name, marks, class }
 }
 
 // Whether every split is after the start, and after all the splits upstream of it.
@@ -119,6 +126,8 @@ pub fn Run.with_gates(self, gates: Size) -> Run {
     result.boat == @boat and result.marks.size == gates + 1 and result.total() == @total()
   }
 
+  claim if succeeds { result.class == @class }
+
   // Every split and penalty stays at its own gate, and a new gate has neither.
   claim if succeeds {
     result.name == @name and result.marks[gates] == @marks[had] and every gate in 0..gates {
@@ -132,5 +141,6 @@ pub fn Run.with_gates(self, gates: Size) -> Run {
     fail GateInUse { gate: kept + used + 1, name: @name }
   }
 
-  Run(@boat, @name, @marks[..kept].list() + List.filled(gates - kept, Mark {}) + [@marks[finish]])
+  marks = @marks[..kept].list() + List.filled(gates - kept, Mark {}) + [@marks[finish]]
+  Run(@boat, @name, marks, class: @class)
 }

@@ -7,8 +7,9 @@ import ./race { GateCount, Race }
 pub data Unreadable { why: Text }
 
 // A column is named by the field of a draft that it holds. An untimed gate has just a penalty.
-fn columns(race: Race) -> List<Field> {
+fn columns(race: Race, has_class: Bool) -> List<Field> {
   var fields: List<Field> = [:name]
+  if has_class { fields.push(:class) }
   for mark in 0..race.gates {
     if race.is_timed(mark + 1) { fields.push(:split(mark)) }
     fields.push(:penalty(mark))
@@ -20,22 +21,22 @@ fn columns(race: Race) -> List<Field> {
 fn heading(field: Field, race: Race) -> Text {
   match field {
     :name => "Paddler"
+    :class => "Class"
     :split(mark) if mark == race.gates => "Finish"
     :split(mark) => "Gate {mark + 1}"
     :penalty(mark) => "Penalty {mark + 1}"
   }
 }
 
-fn headings(race: Race) -> List<Text> { columns(race).map(field => heading(field, race)) }
-
 pub fn to_csv(race: Race) -> Text {
-  fields = columns(race)
+  fields = columns(race, race.has_classes())
   var out = csv.Writer.for_people(',')
-  out.write_row(headings(race))
+  out.write_row(fields.map(field => heading(field, race)))
   for run in race.runs {
     typed = Draft.of(run)
     out.write_row(fields.map(field => match field {
       :name => typed.name
+      :class => typed.class
       :split(mark) => typed.entries[mark].split
       :penalty(mark) => typed.entries[mark].penalty
     }))
@@ -50,13 +51,14 @@ pub fn from_csv(title: Str, text: Str) -> Race fails Unreadable {
     fail Unreadable { why: "It isn't CSV: {e}." }
   }
 
-  var race = course_in(rows.first() else [], title) else fail Unreadable {
-    why: "The columns must be Paddler, Gate 1, Penalty 1 and so on for up to 30 gates, and then Finish. An untimed gate has just its Penalty.",
+  (course, fields) = course_in(rows.first() else [], title) else fail Unreadable {
+    why: "The columns must be Paddler, Class if you want one, Gate 1, Penalty 1 and so on for up to 30 gates, and then Finish. An untimed gate has just its Penalty.",
   }
 
+  var race = course
   for row in rows[1..] {
     if row.all(cell => cell.is_blank()) { continue }
-    run = draft_in(row, race).to_run(race.next_boat) catch draft.Mistake(mistake) {
+    run = draft_in(row, fields, race.legs()).to_run(race.next_boat) catch draft.Mistake(mistake) {
       fail Unreadable {
         why: "Run {race.next_boat}, {heading(mistake.field, race)}: {mistake.advice}",
       }
@@ -68,25 +70,28 @@ pub fn from_csv(title: Str, text: Str) -> Race fails Unreadable {
   race
 }
 
-// A race with no runs yet, on the course that a sheet's first row describes.
-fn course_in(header: [Text], title: Str) -> Race? {
+// A race with no runs yet, on the course that a sheet's first row describes, and that row's
+// columns.
+fn course_in(header: [Text], title: Str) -> (Race, List<Field>)? {
   names = header.map(it => it.trim().lower_ascii())
   gates = try GateCount.of(names.count(it => it.starts_with("penalty")))
   race = Race.timed_where(title, gates, gate => names.has("gate {gate}"))
-  if names == headings(race).map(it => it.lower_ascii()) { race } else { none }
+  fields = columns(race, names.has("class"))
+  if names != fields.map(field => heading(field, race).lower_ascii()) { return none }
+  (race, fields)
 }
 
 // A row of the wrong length has probably slipped a column, which would turn splits into penalties.
-fn draft_in(row: [Text], race: Race) -> Draft {
-  fields = columns(race)
+fn draft_in(row: [Text], fields: [Field], legs: Size) -> Draft {
   if row.size != fields.size {
     fail Unreadable { why: "The row for {row[0]} doesn't have one cell for each column." }
   }
 
-  var typed = Draft.blank(race.legs())
+  var typed = Draft.blank(legs)
   for i, field in fields {
     match field {
       :name => typed.name = csv.unescape_formula(row[i])
+      :class => typed.class = csv.unescape_formula(row[i])
       :split(mark) => typed.entries[mark].split = row[i]
       :penalty(mark) => typed.entries[mark].penalty = row[i]
     }

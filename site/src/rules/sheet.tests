@@ -1,4 +1,4 @@
-import ./fixtures { Effort, few_splits, paddled, race_of }
+import ./fixtures { Effort, few_splits, paddled, race_of, three_classes }
 import ./run { Run }
 import ./sample
 
@@ -24,6 +24,17 @@ test "an untimed gate has just a penalty's column" {
   expect to_csv(race).lines() == few_splits.lines()
 }
 
+test "a sheet keeps each run's class as it was spelled" {
+  race = from_csv("Club night", three_classes)
+  expect race.runs.map(run => run.class).join(",") == "K1,K1,K1,C1,C1,k1,K1,K1,"
+  expect to_csv(race).lines() == three_classes.lines()
+}
+
+test "a Class column that's all blank isn't written again" {
+  race = from_csv("", "Paddler, CLASS ,Gate 1,Penalty 1,Finish\nAna, \u{a0},,,20")
+  expect to_csv(race) == header + "Ana,,,20.00\r\n"
+}
+
 test "a link keeps which gates are timed" (is_timed: [Bool; 3], efforts: [Effort; 4]) {
   var race = Race("Generated", 3)
   race.put(Run(1, "a;b;c;d;e;f;g", paddled(1, efforts).marks))
@@ -47,6 +58,7 @@ test "a sheet that can't be trusted is refused, with the reason" {
   expect refusal("Paddler,Gate 1,Gate 2,Finish\n").starts_with("The columns must be")
   expect refusal("Paddler,Penalty 1,Gate 1,Finish\n").starts_with("The columns must be")
   expect refusal("Paddler,Penalty 1,Penalty 3,Finish\n").starts_with("The columns must be")
+  expect refusal("Paddler,Penalty 1,Class,Finish\n").starts_with("The columns must be")
   expect refusal(header + "Ana,9,20") == "The row for Ana doesn't have one cell for each column."
   expect refusal(header + "Ana,9,,20\nBo,9,,8").starts_with("Run 2, Finish: Times count from")
 }
@@ -59,11 +71,17 @@ test "a link that's cut short never gives other times" {
   }
 }
 
-test "any name and title come back from a link" (name: Text, title: Text, awkward: List<u8>) {
+test "any name, class and title come back from a link" (
+  name: Text,
+  title: Text,
+  awkward: List<u8>,
+) {
   signs = ["'", `"`, ",", ";", "\t", "\n", "|", "=", "+", "-", "@", " ", "1", "a"]
   typed = awkward.map(it => signs[it % signs.size]).join("") + name
   var race = Race(title, 1)
   race.put(Draft { ..Draft.blank(2), name: if typed.is_blank() { "Ana" } else { typed } }.to_run(1))
+  expect from_link(to_link(race)) == race
+  race.put(Draft { ..Draft.blank(2), name: "Ben", class: typed }.to_run(2))
   expect from_link(to_link(race)) == race
 }
 

@@ -64,6 +64,7 @@ pub view RunEditor() {
 fn id_of(field: Field) -> HtmlName {
   match field {
     :name => "paddler"
+    :class => "class"
     :split(mark) => "split-{mark}"
     :penalty(mark) => "penalty-{mark}"
   }

@@ -1,0 +1,49 @@
+// A run's class, from the form to all that keeps it.
+import test_tabs { css, open_tab }
+import ./helpers { copied_link, downloaded, open_sheet, race_titles, set_gates }
+import ./rules/fixtures { three_classes }
+
+with test_tabs
+
+test "Undo, a change of gates, a reload and a link all keep the classes" {
+  set_time_limit(120s)
+  tab = open_sheet(three_classes)
+  for step in ["Delete Dev, boat 5", "Undo"] { tab.click(step) }
+  for gates in [3, 2] { set_gates(tab, gates) }
+  tab.reload()
+  expect downloaded(open_tab(copied_link(tab), browser: "phone")) == three_classes
+}
+
+// These are just as the page wrote them before it had classes.
+const older_link = "/#race=UGFkZGxlcixQZW5hbHR5IDEsR2F0ZSAyLFBlbmFsdHkgMixGaW5pc2gNCkFuYSwsMjAuMDAsLDUwLjAwDQpCZW4sMiwxOS4wMCwsNDguMDANCkNsZW8sLDIyLjAwLCw1My4wMA0KQW5hLCwyNC4wMCwsNTguMDANCkRldiwsMTguNTAsLA0KYW5hLDUwLDIxLjAwLCw0OC4wMA0KQmVuLCwxOS41MCwsNTIuNTANCkNsZW8sLCwsNTMuMTANCkVsaSwsLCw1NS4wMA0K.Q2x1YiBuaWdodA"
+
+const older_save = [
+  `{"entries":[{"id":2,"race":{"title":"Club night","gates":2,"runs":[`,
+  `{"boat":1,"name":"Ana","marks":[{"penalty":0},{"split":2000,"penalty":0},{"split":5000,"penalty":0}]},`,
+  `{"boat":2,"name":"Ben","marks":[{"penalty":200},{"split":1900,"penalty":0},{"split":4800,"penalty":0}]},`,
+  `{"boat":3,"name":"Cleo","marks":[{"penalty":0},{"split":2200,"penalty":0},{"split":5300,"penalty":0}]},`,
+  `{"boat":4,"name":"Ana","marks":[{"penalty":0},{"split":2400,"penalty":0},{"split":5800,"penalty":0}]},`,
+  `{"boat":5,"name":"Dev","marks":[{"penalty":0},{"split":1850,"penalty":0},{"penalty":0}]},`,
+  `{"boat":6,"name":"ana","marks":[{"penalty":5000},{"split":2100,"penalty":0},{"split":4800,"penalty":0}]},`,
+  `{"boat":7,"name":"Ben","marks":[{"penalty":0},{"split":1950,"penalty":0},{"split":5250,"penalty":0}]},`,
+  `{"boat":8,"name":"Cleo","marks":[{"penalty":0},{"penalty":0},{"split":5310,"penalty":0}]},`,
+  `{"boat":9,"name":"Eli","marks":[{"penalty":0},{"penalty":0},{"split":5500,"penalty":0}]}`,
+  `],"next_boat":10,"untimed":[1]}}],"last_opened":2,"next_id":3,"unread":[],"taken_in":[]}`,
+]
+  .map(line => Text(line))
+  .join("")
+
+test "a race that was saved or linked before there were classes opens once, with no warning" {
+  set_time_limit(120s)
+  tab = open_tab("/")
+  is_saved = each(true, false)
+  if is_saved { tab.store(:unsent, "logbook", older_save, is_heard: false) }
+  tab.reload()
+  if not is_saved or each(true, false) { tab.visit(older_link) }
+  expect race_titles(tab).count(it => it == "Club night") == 1 and tab.count(css(".unread")) == 0
+  expect downloaded(tab).starts_with("Paddler,Penalty 1,Gate 2,Penalty 2,Finish\nAna,,20.00,,50.00")
+
+  // A tab that still has that page would take a field that it doesn't know for damage.
+  tab.click("Delete Eli, boat 9")
+  expect tab.stored(:unsent, "logbook")?.contains("class") == false
+}
