@@ -14,6 +14,30 @@ test "Undo, a change of gates, a reload and a link all keep the classes" {
   expect downloaded(open_tab(copied_link(tab), browser: "phone")) == three_classes
 }
 
+test "the form suggests each of the race's names and classes once" {
+  tab = open_sheet(three_classes)
+  tab.click("Add a run")
+  tab.press("down")
+  expect tab.texts(css("[role=option]")) == ["Ana", "Ben", "Cleo", "Dev", "Eli"]
+  tab.type("Paddler's name", "cl")
+  for key in ["down", "enter", "tab", "down"] { tab.press(key) }
+  expect tab.texts(css("[role=option]")) == ["K1", "C1"]
+  tab.click(css("[role=option]", text: "C1"))
+  tab.press_in("Class", "enter")
+  expect tab.is_focused("Time at gate 2")
+  tab.click("Save run")
+  expect downloaded(tab).ends_with("\nCleo,C1,,,,")
+}
+
+test "Enter keeps a new name that's only part of one that's suggested" {
+  tab = open_sheet(three_classes)
+  tab.click("Edit ana, boat 6")
+  tab.type("Paddler's name", "Leo")
+  tab.press("enter")
+  tab.click("Save run")
+  expect downloaded(tab) == three_classes.replace("ana,k1", "Leo,k1")
+}
+
 // These are just as the page wrote them before it had classes.
 const older_link = "/#race=UGFkZGxlcixQZW5hbHR5IDEsR2F0ZSAyLFBlbmFsdHkgMixGaW5pc2gNCkFuYSwsMjAuMDAsLDUwLjAwDQpCZW4sMiwxOS4wMCwsNDguMDANCkNsZW8sLDIyLjAwLCw1My4wMA0KQW5hLCwyNC4wMCwsNTguMDANCkRldiwsMTguNTAsLA0KYW5hLDUwLDIxLjAwLCw0OC4wMA0KQmVuLCwxOS41MCwsNTIuNTANCkNsZW8sLCwsNTMuMTANCkVsaSwsLCw1NS4wMA0K.Q2x1YiBuaWdodA"
 

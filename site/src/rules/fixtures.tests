@@ -16,6 +16,14 @@ pub fn timed(boat: Int, words: Str) -> Run {
   Run(boat, "Boat {boat}", marks)
 }
 
+// Makes runs from rows such as "Ana/K1/10+2 20", and numbers their boats from 1.
+pub fn entered(rows: [Text]) -> List<Run> {
+  List.filled_by(rows.size, i => {
+    cells = rows[i].split('/').list()
+    Run(i + 1, cells[0], timed(1, cells[2]).marks, class: cells[1])
+  })
+}
+
 // What happened in one section of a generated run. The last leads to the finish, which isn't a
 // gate, so its penalty is ignored.
 pub data Effort { took: u8, penalty: u8, is_timed: Bool }

@@ -2,11 +2,14 @@
 import json { Json }
 import router
 import storage
+import text_search
+import widgets/combobox { Combobox }
 import widgets/dialog
 import widgets/toasts
 import ../rules/draft { Draft, Entry, Field, Mistake, pasted_cells }
 import ../rules/hundredths { show, show_short }
 import ../rules/race { GateUntimed, RunChanged }
+import ../rules/roster
 import ../rules/run { GateInUse, Run, max_gates }
 import ../state/club
 import ./words { mark_name }
@@ -75,6 +78,9 @@ view Form(subject: Subject, on.done) {
   var mistake: Mistake? = none
   live gates = @typed.entries.size - 1
   live is_changed = @typed != subject.original
+
+  live names = roster.by_name(club.race.runs).map(group => copy group.first().name)
+  live classes = roster.by_class(club.race.runs).map(group => copy group.first().class)
 
   task keep_typing {
     restart on @typed
@@ -157,16 +163,12 @@ view Form(subject: Subject, on.done) {
       <h2 id="editor-title">
         if subject.run is none { "A new run" } else { "Edit this run" }
       </h2>
-      <label>
-        "Paddler's name"
-        <input
-          id="paddler"
-          autofocus
-          autocomplete="off"
-          value={edit @typed.name}
-          on.keydown.enter.prevent={focus_time_from(0)}
-        />
-      </label>
+      <div class="who" on.keydown.enter.prevent={focus_time_from(0)}>
+        <label for="paddler">"Paddler's name"</label>
+        <Suggesting id="paddler" autofocus text={edit @typed.name} known={@names}/>
+        <label for="class">"Class"</label>
+        <Suggesting id="class" placeholder="such as K1W" text={edit @typed.class} known={@classes}/>
+      </div>
       <Advice mistake={@mistake} field={:name}/>
       <p class="muted">
         "Give the stopwatch's time at each timed gate, without penalties, and leave it blank if you didn't catch it. You can paste a column of times."
@@ -191,6 +193,20 @@ view Form(subject: Subject, on.done) {
       </footer>
     </form>
   </dialog.AlertDialog>
+}
+
+// A field for any text, which offers those that the race already has.
+view Suggesting(edit text: Text, known: [Text], ...Combobox) {
+  <Combobox
+    text={@text}
+    options={known.filter(it => not it.is_empty() and text_search.contains(it, @text.trim()))}
+    no_options=""
+    on.input={@text = value}
+    on.pick={@text = value}
+    ...
+  >
+    view row(option) { {option} }
+  </Combobox>
 }
 
 fn may_replace(run: Run) -> Bool {
