@@ -20,9 +20,21 @@ pub fn placings(runs: [Run]) -> List<Placing> {
     every above in 0..below { not goes_above(result[below].run, result[above].run) }
   }
 
-  in_order =
-    runs.sorted_by(run => (run.total() is none, run.total() else 0, -run.marks_reached(), run.boat))
+  in_order = runs.sorted_by(run => order_key(run))
   in_order.map(run => Placing { run, place: place_of(run, runs) })
+}
+
+fn order_key(run: Run) -> (Bool, Int, Int, Int) {
+  (run.total() is none, run.total() else 0, -run.marks_reached(), run.boat)
+}
+
+// The run with the lowest total, or else the one that got furthest, and the first entered of
+// equals.
+pub fn best_of(runs: [Run]) -> Run {
+  require runs.size >= 1
+  claim runs.has(result) and every run in runs { not goes_above(run, result) }
+
+  runs.min_by(run => order_key(run)) else panic("there's a run")
 }
 
 // Runs that tie share a place, and the places that they would have taken are skipped.
