@@ -15,6 +15,7 @@ import ./views/race_editor { RaceEditor }
 import ./views/results_table { Results }
 import ./views/run_editor { RunEditor }
 import ./views/stage { Stage }
+import ./views/standings_table { Standings }
 import ./views/transport { Transport }
 import ./views/unread_warning { UnreadWarning }
 
@@ -63,6 +64,7 @@ view Page() {
       </section>
       <Lineup/>
     </div>
+    <Standings/>
     <Results/>
     if not club.race.runs.is_empty() { <GhostSections/> }
     <footer class="row muted">

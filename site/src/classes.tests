@@ -1,6 +1,6 @@
 // A run's class, from the form to all that keeps it.
 import test_tabs { css, open_tab }
-import ./helpers { copied_link, downloaded, open_sheet, race_titles, set_gates }
+import ./helpers { copied_link, downloaded, open_sheet, race_titles, set_gates, standings }
 import ./rules/fixtures { three_classes }
 
 with test_tabs
@@ -38,6 +38,23 @@ test "Enter keeps a new name that's only part of one that's suggested" {
   expect downloaded(tab) == three_classes.replace("ana,k1", "Leo,k1")
 }
 
+const one_class: List<Text> = [
+  "No class",
+  "1st Ben Tie parted by other runs 50.00 (best) 52.50 0.00",
+  "2nd Ana Tie parted by other runs 50.00 (best) 58.00 98.00 0.00",
+  "3rd Cleo 53.00 (best) 53.10 +3.00",
+  "4th Eli 55.00 (best) +5.00",
+  "– Dev No finish (best) –",
+]
+
+test "a sheet with no Class column is one class, and downloads as it came" {
+  var text = Text(three_classes).replace("Eli,", "Eli")
+  for cell in [",Class", ",K1", ",k1", ",C1"] { text = text.replace(cell, "") }
+
+  tab = open_sheet(text)
+  expect standings(tab) == one_class and downloaded(tab) == text
+}
+
 // These are just as the page wrote them before it had classes.
 const older_link = "/#race=UGFkZGxlcixQZW5hbHR5IDEsR2F0ZSAyLFBlbmFsdHkgMixGaW5pc2gNCkFuYSwsMjAuMDAsLDUwLjAwDQpCZW4sMiwxOS4wMCwsNDguMDANCkNsZW8sLDIyLjAwLCw1My4wMA0KQW5hLCwyNC4wMCwsNTguMDANCkRldiwsMTguNTAsLA0KYW5hLDUwLDIxLjAwLCw0OC4wMA0KQmVuLCwxOS41MCwsNTIuNTANCkNsZW8sLCwsNTMuMTANCkVsaSwsLCw1NS4wMA0K.Q2x1YiBuaWdodA"
 
@@ -65,6 +82,7 @@ test "a race that was saved or linked before there were classes opens once, with
   tab.reload()
   if not is_saved or each(true, false) { tab.visit(older_link) }
   expect race_titles(tab).count(it => it == "Club night") == 1 and tab.count(css(".unread")) == 0
+  expect standings(tab) == one_class
   expect downloaded(tab).starts_with("Paddler,Penalty 1,Gate 2,Penalty 2,Finish\nAna,,20.00,,50.00")
 
   // A tab that still has that page would take a field that it doesn't know for damage.

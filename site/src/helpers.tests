@@ -90,3 +90,6 @@ pub fn rank(tab: BrowserTab, boat: Str) -> Text {
   style = tab.attribute(css(".entrant.paint-{boat}"), "style") else ""
   style.replace("--rank:", "").replace(";", "").trim()
 }
+
+// Each class's name, and then its rows.
+pub fn standings(tab: BrowserTab) -> List<Text> { tab.texts(css(".standings :is(h3, tbody tr)")) }

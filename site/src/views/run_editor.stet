@@ -41,12 +41,12 @@ fn close() {
   keep(none)
 }
 
-pub fn add_run() {
+pub fn add_run(name: Str = "", class: Str = "") {
   @subject = Subject {
     race_id: club.race_id,
     untimed: club.race.untimed,
     run: none,
-    original: Draft.blank(club.race.legs()),
+    original: Draft { ..Draft.blank(club.race.legs()), name, class },
   }
 }
 
