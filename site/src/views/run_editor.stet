@@ -164,10 +164,14 @@ view Form(subject: Subject, on.done) {
         if subject.run is none { "A new run" } else { "Edit this run" }
       </h2>
       <div class="who" on.keydown.enter.prevent={focus_time_from(0)}>
-        <label for="paddler">"Paddler's name"</label>
-        <Suggesting id="paddler" autofocus text={edit @typed.name} known={@names}/>
-        <label for="class">"Class"</label>
-        <Suggesting id="class" placeholder="such as K1W" text={edit @typed.class} known={@classes}/>
+        <div>
+          <label for="paddler">"Paddler's name"</label>
+          <Suggesting id="paddler" autofocus text={edit @typed.name} known={@names}/>
+        </div>
+        <div>
+          <label for="class">"Class"</label>
+          <Suggesting id="class" placeholder="optional" text={edit @typed.class} known={@classes}/>
+        </div>
       </div>
       <Advice mistake={@mistake} field={:name}/>
       <p class="muted">
