@@ -99,8 +99,12 @@ test "the river goes back to its bed, even from halfway through bending" {
 test "a paddler's two runs are told apart on the chart" {
   tab = open_tab("/")
   tab.click("Edit Tom, boat 1")
-  tab.type("Paddler's name", "Maya")
+  name = each("Maya", "MAYA")
+  tab.type("Paddler's name", name)
+  tab.press("enter")
   tab.click("Save run")
-  tab.click("Closest contest: 0.04 s")
-  expect figures(tab, ".legend") == "↑ Maya (boat 3) ahead ↓ Maya (boat 1) ahead"
+  expect tab.is_visible("Closest contest: 1.34 s")
+  tab.click("Compare Maya, boat 3")
+  tab.click("Compare {name}, boat 1")
+  expect figures(tab, ".legend") == "↑ Maya (boat 3) ahead ↓ {name} (boat 1) ahead"
 }

@@ -1,4 +1,5 @@
 // The finishing order.
+import ./roster { name_key }
 import ./run { Run }
 
 // A run with no finish time has no place.
@@ -47,8 +48,9 @@ pub fn place_of(run: Run, runs: [Run]) -> Int? {
 }
 
 // Two boats that finished next to each other, and the time between them.
-pub data Contest { ahead: Int, behind: Int, margin: Int }
+pub data Contest { ahead: Int, behind: Int, margin: Int, is_one_name: Bool = false }
 
+// It's between different names, unless all the finishers have the same one.
 pub fn closest_contest(runs: [Run]) -> Contest? {
   claim never panics
   claim (result is none) == (runs.count(run => run.total() is not none) < 2)
@@ -61,14 +63,15 @@ pub fn closest_contest(runs: [Run]) -> Contest? {
         i != j
           and (ahead.boat, behind.boat) == (contest.ahead, contest.behind)
           and margin_over(ahead, behind) == contest.margin
+          and have_one_name(ahead, behind) == contest.is_one_name
       }
     }
   }
 
-  // No two runs finished closer together, whether or not they're next to each other in the results.
+  // No two runs make a better one, whether or not they're next to each other in the results.
   claim if result is some(contest) {
     every later in 0..runs.size {
-      every earlier in 0..later { are_apart(runs[earlier], runs[later], contest.margin) }
+      every earlier in 0..later { are_no_better(runs[earlier], runs[later], contest) }
     }
   }
 
@@ -76,8 +79,8 @@ pub fn closest_contest(runs: [Run]) -> Contest? {
   proof finishers_come_first(runs, in_order)
 
   // If several are equally close, this is the one that's highest up the results.
-  closest = try contests_in(in_order).min_by(contest => contest.margin)
-  proof neighbors_are_closest(runs, in_order, closest.margin)
+  closest = try contests_in(in_order).min_by(contest => (contest.is_one_name, contest.margin))
+  proof neighbors_are_closest(runs, in_order, closest)
   closest
 }
 
@@ -87,6 +90,7 @@ fn contests_in(in_order: [Run]) -> List<Contest> {
     i + 1 < in_order.size
       and (in_order[i].boat, in_order[i + 1].boat) == (contest.ahead, contest.behind)
       and margin_over(in_order[i], in_order[i + 1]) == contest.margin
+      and have_one_name(in_order[i], in_order[i + 1]) == contest.is_one_name
   }
 
   claim result.size + 1 >= in_order.size
@@ -96,7 +100,12 @@ fn contests_in(in_order: [Run]) -> List<Contest> {
   for i in 1..in_order.size {
     (ahead, behind) = (in_order[i - 1], in_order[i])
     (some(quicker), some(slower)) = (ahead.total(), behind.total()) else break
-    contests.push(Contest { ahead: ahead.boat, behind: behind.boat, margin: slower - quicker })
+    contests.push(Contest {
+      ahead: ahead.boat,
+      behind: behind.boat,
+      margin: slower - quicker,
+      is_one_name: name_key(ahead) == name_key(behind),
+    })
   }
 
   contests
@@ -122,8 +131,15 @@ pub spec fn goes_above(run: Run, other: Run) -> Bool {
 
 spec fn margin_over(ahead: Run, behind: Run) -> Int? { try behind.total() - try ahead.total() }
 
-spec fn are_apart(one: Run, other: Run, least: Int) -> Bool {
-  if margin_over(one, other) is some(margin) { margin.abs() >= least } else { true }
+spec fn have_one_name(one: Run, other: Run) -> Bool { name_key(one) == name_key(other) }
+
+spec fn are_no_better(one: Run, other: Run, contest: Contest) -> Bool {
+  margin = margin_over(one, other) else return true
+  if contest.is_one_name {
+    have_one_name(one, other) and margin.abs() >= contest.margin
+  } else {
+    have_one_name(one, other) or margin.abs() >= contest.margin
+  }
 }
 
 spec fn is_ranked(runs: [Run]) -> Bool {
@@ -142,14 +158,14 @@ proof fn finishers_come_first(runs: [Run], in_order: [Run]) {
   }
 }
 
-proof fn neighbors_are_closest(runs: [Run], in_order: [Run], least: Int) {
+proof fn neighbors_are_closest(runs: [Run], in_order: [Run], closest: Contest) {
   require is_permutation(in_order, runs) and is_ranked(in_order)
-  require every i in 1..in_order.size { are_apart(in_order[i - 1], in_order[i], least) }
+  require every i in 1..in_order.size { are_no_better(in_order[i - 1], in_order[i], closest) }
   claim every later in 0..runs.size {
-    every earlier in 0..later { are_apart(runs[earlier], runs[later], least) }
+    every earlier in 0..later { are_no_better(runs[earlier], runs[later], closest) }
   }
 
   prove every below in 0..in_order.size {
-    every above in 0..below { are_apart(in_order[above], in_order[below], least) }
+    every above in 0..below { are_no_better(in_order[above], in_order[below], closest) }
   }
 }

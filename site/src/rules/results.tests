@@ -1,4 +1,4 @@
-import ./fixtures { timed }
+import ./fixtures { entered, timed }
 
 fn order(runs: [Run]) -> List<(Int, Int?)> { placings(runs).map(it => (it.run.boat, it.place)) }
 
@@ -22,4 +22,13 @@ test "the closest contest needn't be for first place, and needs two finishers" {
 test "of two contests that are equally close, the closest is the one that's higher up" {
   runs = [timed(1, "10 41"), timed(2, "10 40"), timed(3, "10 21"), timed(4, "10 20")]
   expect closest_contest(runs) == Contest { ahead: 4, behind: 3, margin: 100 }
+}
+
+test "the closest contest is between different names, even if one name has two classes" {
+  runs = entered(["Ana/K1/9 20", "ANA/C1/9 20.1", "Ben/K1/9 25", "Cleo/K1/9 ?"])
+  expect closest_contest(runs) == Contest { ahead: 2, behind: 3, margin: 490 }
+
+  // Cleo didn't finish, so without Ben there's just one name.
+  expect closest_contest(runs.filter(run => run.name != "Ben"))
+    == Contest { ahead: 1, behind: 2, margin: 10, is_one_name: true }
 }

@@ -1,4 +1,5 @@
 // What's drawn round the river once it has bent into a chart.
+import unicode
 import ../geometry/chart { Chart, top }
 import ../geometry/point { path_through }
 import ../geometry/river { River }
@@ -17,8 +18,9 @@ fn favored(pair: HeadToHead, difference: Int) -> HtmlName {
 
 // Two runs by one paddler are told apart by their boats' numbers.
 fn name_in(pair: HeadToHead, boat: Boat) -> Text {
+  is_one_name = unicode.name_key(pair.first.name) == unicode.name_key(pair.second.name)
   match boat.crew {
-    :paddler(number) if pair.first.name == pair.second.name => "{boat.name} (boat {number})"
+    :paddler(number) if is_one_name => "{boat.name} (boat {number})"
     else => boat.name
   }
 }
