@@ -3,7 +3,7 @@ import ./fleet
 
 // Boat 0 is the ghost.
 fn compared(runs: [Str], first: Size, second: Size) -> Text {
-  boats = fleet.launch(race_of(runs))
+  boats = fleet.launch(race_of(runs), race_of(runs))
   found = stretches(boats[first].checkpoints, boats[second].checkpoints)
   found.map(it => "{it.from}-{it.to}: {it.gained} to {it.lead}").join(", ")
 }

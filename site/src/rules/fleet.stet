@@ -19,14 +19,16 @@ pub data Boat {
   place: Int? = none,
 } where legs.size <= max_gates + 1
 
-// The ghost comes first. It stays ashore until there's a run to make it from.
-pub fn launch(race: Race) -> List<Boat> {
+// The ghost comes first, and stays ashore until there's a run to race. It's made from the runs in
+// `chosen`, which may have more than are racing.
+pub fn launch(race: Race, chosen: Race) -> List<Boat> {
+  require chosen.gates == race.gates
   claim never panics
   claim result.size == if race.runs.is_empty() { 0 } else { race.runs.size + 1 }
   claim if result.first() is some(boat) {
-    ideal = Ghost.of(race)
+    ideal = Ghost.of(chosen)
     boat.crew is :ghost
-      and boat.legs == ghost_legs(race, pace_of(race))
+      and boat.legs == ghost_legs(chosen, pace_of(chosen))
       and boat.checkpoints == ideal.checkpoints()
       and boat.total == ideal.total()
       and boat.place is none
@@ -42,7 +44,7 @@ pub fn launch(race: Race) -> List<Boat> {
       and boat.place == place_of(run, race.runs)
   }
 
-  claim every i, run in race.runs { result[i + 1].legs == legs_of(run, pace_of(race)) }
+  claim every i, run in race.runs { result[i + 1].legs == legs_of(run, pace_of(chosen)) }
 
   // A boat gets as far as its run's last split, and if that's the finish it stops at its total.
   claim every i, run in race.runs { result[i + 1].legs.size == run.marks_reached() }
@@ -54,8 +56,8 @@ pub fn launch(race: Race) -> List<Boat> {
   claim every boat in result { keeps_to_checkpoints(boat) }
 
   if race.runs.is_empty() { return [] }
-  pace = pace_of(race)
-  [ghost_boat(race, pace)] + race.runs.map(run => boat_for(run, race.runs, pace))
+  pace = pace_of(chosen)
+  [ghost_boat(chosen, pace)] + race.runs.map(run => boat_for(run, race.runs, pace))
 }
 
 // The boat leaves each gate at just the time that the chart has for it there.
@@ -111,8 +113,9 @@ pub fn Boat.progress(self, clock: Int) -> F64 {
 pub fn Boat.is_home(self, clock: Int) -> Bool { @total is some(total) and total <= clock }
 
 // A total appears beside a boat just as it crosses the line, and so never gives the result away.
-pub proof fn a_boat_is_home_as_it_stops(race: Race, boat: Boat, clock: Int) {
-  require launch(race).has(boat) and clock >= 0
+pub proof fn a_boat_is_home_as_it_stops(race: Race, chosen: Race, boat: Boat, clock: Int) {
+  require chosen.gates == race.gates
+  require launch(race, chosen).has(boat) and clock >= 0
   claim boat.is_home(clock)
     == (boat.total is not none and position_at(boat.legs, clock) is :at_rest)
 }
@@ -157,20 +160,32 @@ spec fn is_ahead(boat: Boat, other: Boat, clock: Int) -> Bool {
 }
 
 // Once every boat has stopped, the paddlers on the water are in the order of the results.
-pub proof fn the_replay_ends_as_the_results_do(race: Race, clock: Int, above: Size, below: Size) {
-  require above < below < race.runs.size
-  require clock >= replay_end(launch(race))
+pub proof fn the_replay_ends_as_the_results_do(
+  race: Race,
+  chosen: Race,
+  clock: Int,
+  above: Size,
+  below: Size,
+) {
+  require chosen.gates == race.gates and above < below < race.runs.size
+  require clock >= replay_end(launch(race, chosen))
 
   spec upper = placings(race.runs)[above].run
   spec lower = placings(race.runs)[below].run
   claim appears_before(
-    running_order(launch(race), clock),
+    running_order(launch(race, chosen), clock),
     :paddler(upper.boat),
     :paddler(lower.boat),
   )
 
   if race.runs.find(upper) is some(i) and race.runs.find(lower) is some(j) {
-    stopped_boats_keep_their_order(upper, lower, launch(race)[i + 1], launch(race)[j + 1], clock)
+    stopped_boats_keep_their_order(
+      upper,
+      lower,
+      launch(race, chosen)[i + 1],
+      launch(race, chosen)[j + 1],
+      clock,
+    )
   }
 }
 

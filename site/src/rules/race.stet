@@ -83,6 +83,14 @@ pub fn Race.find(self, boat: Int) -> Run? {
   @runs.first_where(run => run.boat == boat)
 }
 
+// The same course with just some of its runs, which keep their numbers.
+pub fn Race.only(self, is_kept: pure fn(Run) -> Bool) -> Race {
+  claim result.runs == @runs.filter(run => is_kept(run))
+  claim result.gates == @gates and identical(result.untimed, @untimed)
+
+  Race { ..self, runs: @runs.filter(run => is_kept(run)) }
+}
+
 pub data WrongCourse {}
 pub data GateUntimed { gate: Int }
 pub data RunChanged { now: Run }

@@ -16,7 +16,7 @@ live entry = vault.book.entry(@opened else vault.book.last_opened)
 pub live race_id = @entry.id
 pub live race = @entry.race
 pub live ideal = Ghost.of(@race)
-pub live boats = fleet.launch(@race)
+pub live boats = fleet.launch(@race, @race)
 
 task settle_on_a_race {
   run while vault.is_recovered
