@@ -14,7 +14,7 @@ main {
   grid-template-columns: minmax(0, 1fr);
   gap: 1rem;
   /* A short window gets a narrower page, so that the river and its controls fit on one screen. */
-  max-width: clamp(70rem, 187dvh - 7rem, 100rem);
+  max-width: clamp(70rem, 187dvh - 12rem, 100rem);
   margin-inline: auto;
   padding: 1rem clamp(0.6rem, 2vw, 1.5rem) 4rem;
   font-variant-numeric: tabular-nums;

@@ -7,6 +7,7 @@ import ./state/club
 import ./state/selection
 import ./state/vault
 import ./views/caption { Caption }
+import ./views/chooser { Chooser }
 import ./views/ghost_table { GhostSections }
 import ./views/keys { KeysHelp }
 import ./views/lineup { Lineup }
@@ -56,6 +57,7 @@ view Page() {
     <div class="arena">
       <section id="replay" class="panel" aria-label="Replay">
         <Caption/>
+        if not club.race.runs.is_empty() { <Chooser/> }
         <div class="picture">
           <Stage/>
           if club.race.runs.is_empty() { <Invitation/> }

@@ -1,8 +1,8 @@
 // The close-up, which follows the boat that's picked, or else whichever paddler is leading.
 import ./animation
-import ./club
 import ./playback
 import ./selection
+import ./water
 
 const close_up_zoom = 2.2
 
@@ -15,7 +15,7 @@ live wanted_zoom = if @is_close and selection.head_to_head is none { close_up_zo
 // How far down the course the camera is looking, in legs.
 pub live progress = match selection.picked {
   [boat] => boat.progress(playback.clock)
-  else => club.boats
+  else => water.boats
       .map(boat => if boat.crew is :ghost { 0.0 } else { boat.progress(playback.clock) })
       .max()
     else 0.0

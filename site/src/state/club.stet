@@ -1,8 +1,6 @@
 // The club's races, which are saved in the browser, and the one that this tab has open. Each
 // change names its race, since another may be open by the time that it's made.
 import ../rules/draft { Draft }
-import ../rules/fleet
-import ../rules/ghost { Ghost }
 import ../rules/logbook { Logbook }
 import ../rules/race { GateCount, Race }
 import ../rules/run { Run }
@@ -15,8 +13,6 @@ pub live entries = vault.book.entries
 live entry = vault.book.entry(@opened else vault.book.last_opened)
 pub live race_id = @entry.id
 pub live race = @entry.race
-pub live ideal = Ghost.of(@race)
-pub live boats = fleet.launch(@race, @race)
 
 task settle_on_a_race {
   run while vault.is_recovered

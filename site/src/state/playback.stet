@@ -1,6 +1,7 @@
 // The replay's clock.
 import ../rules/fleet
 import ./club
+import ./water
 
 pub const speeds = [1, 2, 4, 8]
 
@@ -10,7 +11,7 @@ pub var is_playing = false
 // This has the fractions of a hundredth that frames leave over. Everything else reads `clock`.
 var elapsed = 0.0
 
-pub live end = fleet.replay_end(club.boats)
+pub live end = fleet.replay_end(water.boats)
 pub live clock = @elapsed.to_int_clamped(0, @end)
 
 task run_clock {
@@ -28,8 +29,8 @@ task run_clock {
   @is_playing = false
 }
 
-task rewind_for_another_race {
-  restart on club.race_id
+task rewind_for_other_boats {
+  restart on club.race_id, water.who, water.is_best_only
 
   rewind()
 }

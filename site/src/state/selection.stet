@@ -4,13 +4,14 @@ import ../rules/fleet { Boat, Crew }
 import ../rules/results
 import ../rules/run { Section }
 import ./club
+import ./water
 
 pub data HeadToHead { first: Boat, second: Boat, stretches: List<Stretch>, sections: List<Section> }
 
 var crews = List<Crew>()
 
-// A run may have been deleted since it was picked.
-pub live picked = @crews.filter_map(crew => club.boats.first_where(boat => boat.crew == crew))
+// A boat may have left the water since it was picked.
+pub live picked = @crews.filter_map(crew => water.boats.first_where(boat => boat.crew == crew))
 
 pub live head_to_head: HeadToHead? = match @picked {
   [first, second] => HeadToHead {
@@ -22,12 +23,19 @@ pub live head_to_head: HeadToHead? = match @picked {
   else => none
 }
 
-pub live closest = results.closest_contest(club.race.runs)
+pub live closest = results.closest_contest(water.race.runs)
 
 task clear_for_another_race {
   restart on club.race_id
 
   clear()
+}
+
+// It isn't picked again if it comes back.
+task unpick_boats_ashore {
+  run while @crews.size > @picked.size
+
+  @crews = @picked.map(boat => boat.crew)
 }
 
 pub fn is_picked(crew: Crew) -> Bool { @picked.any(boat => boat.crew == crew) }

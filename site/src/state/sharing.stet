@@ -5,6 +5,7 @@ import widgets/toasts
 import ../rules/sheet
 import ./club
 import ./vault
+import ./water
 
 // Excel needs the byte-order mark to read the accents in names.
 pub fn download() {
@@ -43,6 +44,9 @@ task follow_link {
   link = fragment.strip_prefix("race=") else return
   if club.entries.first_where(entry => sheet.to_link(entry.race) == link) is some(known) {
     club.open(known.id)
+
+    // A link shows the whole race, even if that's the one that was open.
+    water.race_all()
   } else if sheet.from_link(link) is some(race) {
     club.add_race(race)
   } else {

@@ -5,8 +5,8 @@ import ../geometry/river { River }
 import ../rules/fleet { Boat }
 import ../rules/hundredths { show_short }
 import ../rules/voyage { position_at }
-import ../state/club
 import ../state/playback
+import ../state/water
 import ./paint { paint_of }
 
 // All the eddies are drawn first, so that none hides a boat that's going past.
@@ -89,14 +89,14 @@ view Eddy(at: Point, elapsed: Int, penalty: Int) {
 pub view Thread(ghost: Boat, river: River) {
   live progress = ghost.progress(playback.clock)
 
-  for i, section in club.ideal.sections key i {
-    stitch = club.ideal.stitches[i] else continue
+  for i, section in water.ideal.sections key i {
+    stitch = water.ideal.stitches[i] else continue
     if @progress <= F64(section.from) { continue }
     <Seam
       river={river}
       from={F64(section.from)}
       to={min(@progress, F64(section.to))}
-      boat={club.race.runs[stitch.supplier].boat}
+      boat={water.chosen.runs[stitch.supplier].boat}
     />
   }
 }

@@ -7,8 +7,9 @@ import ../rules/ghost { Ghost }
 import ../rules/hundredths { show, show_short }
 import ../rules/race { GateHasTime, Race }
 import ../state/club
+import ../state/water
 import ./paint { paint_of }
-import ./words { end_of, gate_names }
+import ./words { best_sections, end_of, gate_names }
 
 data Row { section: Size }
 Row is fields.Fields
@@ -27,15 +28,15 @@ fn columns_for(race: Race) -> List<Column> {
 }
 
 pub view GhostSections() {
-  live rows = List.filled_by(club.ideal.sections.size, section => Row { section })
-  live columns = columns_for(club.race)
+  live rows = List.filled_by(water.ideal.sections.size, section => Row { section })
+  live columns = columns_for(water.chosen)
   live table =
     data_table.table(@rows, row => "{row.section}", @columns, query: Query { page_size: 50 })
 
   <section class="sheet sections">
     <hgroup>
       <h2>"The ghost's run"</h2>
-      <p class="summary">{summary(club.ideal, club.race)}</p>
+      <p class="summary">{summary(water.ideal, water.chosen, whose: water.chosen_name)}</p>
     </hgroup>
     <OfferToUntime/>
     <data_table.Table table={@table} label="Section times" cards={false} class="pin-first">
@@ -43,9 +44,9 @@ pub view GhostSections() {
         match field.to_int() {
           some(position) => <SectionTime position={position} section={row.section}/>
           none if field == "ghost" => <strong>
-            {club.ideal.stitches[row.section].map(it => show(it.time)) else "–"}
+            {water.ideal.stitches[row.section].map(it => show(it.time)) else "–"}
           </strong>
-          none => "To {end_of(club.ideal.sections[row.section], club.race.gates)}"
+          none => "To {end_of(water.ideal.sections[row.section], club.race.gates)}"
         }
       }
     </data_table.Table>
@@ -79,23 +80,24 @@ view OfferToUntime() {
 }
 
 view SectionTime(position: Size, section: Size) {
-  run = club.race.runs[position]
-  penalty = run.penalties_in(club.ideal.sections[section])
+  run = water.chosen.runs[position]
+  penalty = run.penalties_in(water.ideal.sections[section])
 
   if penalty > 0 { <small class="penalty">"({show_short(penalty)} s) "</small> }
-  match run.section_time(club.ideal.sections[section]) {
+  match run.section_time(water.ideal.sections[section]) {
     none => <span class="muted">"–"</span>
-    some(time) if club.ideal.stitches[section]?.supplier == position => {
+    some(time) if water.ideal.stitches[section]?.supplier == position => {
       <mark class={paint_of(:paddler(run.boat))}><Icon name={icons.ghost}/>{show(time)}</mark>
     }
     some(time) => "{show(time)}"
   }
 }
 
-fn summary(ghost: Ghost, race: Race) -> Text {
+fn summary(ghost: Ghost, race: Race, whose: Str? = none) -> Text {
   ideal = ghost.total() else {
     gap = ghost.gap() else panic("a whole ghost has a total")
-    return "The ghost can't finish, since no run has both splits for the section to {end_of(gap, race.gates)}."
+    nobody = if whose is some(name) { "no run of {name}" } else { "no run" }
+    return "The ghost can't finish, since {nobody} has both splits for the section to {end_of(gap, race.gates)}."
   }
 
   // Someone supplied the last section, so someone has a finish time.
@@ -108,5 +110,5 @@ fn summary(ghost: Ghost, race: Race) -> Text {
     "{show(ideal - best)} s slower than the winner, whose missing splits keep some sections from it"
   }
 
-  "Everyone's best sections add up to {show(ideal)}, which is {comparison}."
+  "{best_sections(whose)} add up to {show(ideal)}, which is {comparison}."
 }

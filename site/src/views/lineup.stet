@@ -5,20 +5,20 @@ import ../rules/ghost { Ghost }
 import ../rules/hundredths { show }
 import ../rules/race { Race }
 import ../rules/voyage { position_at }
-import ../state/club
 import ../state/playback
 import ../state/selection
+import ../state/water
 import ./paint { Bib, paint_of }
-import ./words { end_of, mark_name, ordinal }
+import ./words { best_sections, end_of, mark_name, ordinal }
 
 pub view Lineup() {
-  live order = running_order(club.boats, playback.clock)
+  live order = running_order(water.boats, playback.clock)
 
   <aside class="panel">
     <h2>"On the water"</h2>
     <p class="hint muted" role="status">
       match selection.picked {
-        [] if club.boats.is_empty() => "Each run that you add gets a boat here."
+        [] if water.boats.is_empty() => "Each run that you add gets a boat here."
         [] => "Pick two boats to bend the river into a chart of their contest."
         [only] => "Now pick a rival for {only.name}."
         [first, ..] => "Pick another boat to try against {first.name}."
@@ -27,8 +27,8 @@ pub view Lineup() {
     // The rows slide to their ranks, but keep their order in the markup so as not to lose the
     // focus.
     <div class="scroller">
-      <ul style.--rows={club.boats.size}>
-        for boat in club.boats {
+      <ul style.--rows={water.boats.size}>
+        for boat in water.boats {
           <li class="entrant {paint_of(boat.crew)}" style.--rank={@order.find(boat.crew) else 0}>
             <Entrant boat={boat}/>
           </li>
@@ -57,8 +57,11 @@ view Entrant(boat: Boat) {
   >
     <Bib crew={boat.crew}/>
     <span class="who">
-      <strong>{boat.name}</strong>
-      <small class="doing">{doing(boat, playback.clock, club.race, club.ideal)}</small>
+      <strong>
+        {boat.name}
+        if boat.crew is :ghost and water.chosen_name is some(name) { " of {name}" }
+      </strong>
+      <small class="doing">{doing(boat, playback.clock, water.chosen, water.ideal)}</small>
     </span>
     if boat.is_home(playback.clock) and boat.total is some(total) {
       <span class="total">{show(total)}</span>
@@ -69,7 +72,7 @@ view Entrant(boat: Boat) {
 fn doing(boat: Boat, clock: Int, race: Race, ideal: Ghost) -> Text {
   gates = race.gates
   match position_at(boat.legs, clock) {
-    :paddling(_, _) if clock == 0 and boat.crew is :ghost => "Everyone's best sections"
+    :paddling(_, _) if clock == 0 and boat.crew is :ghost => best_sections(water.chosen_name)
     :paddling(_, _) if clock == 0 => "At the start"
     :paddling(leg, _) if boat.crew is :ghost and ideal.stitch_over(leg) is some(stitch) => {
       "As {race.runs[stitch.supplier].name}, to {mark_name(leg, gates)}"

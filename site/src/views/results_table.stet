@@ -8,6 +8,7 @@ import ../rules/race { GateUntimed, RunChanged }
 import ../rules/results { Placing }
 import ../rules/run { GateInUse, Run }
 import ../state/club
+import ../state/water
 import ./paint { Bib }
 import ./run_editor
 import ./words { ordinal }
@@ -38,7 +39,7 @@ fn rows_for(placings: [Placing]) -> List<Row> {
 }
 
 pub view Results() {
-  live rows = rows_for(results.placings(club.race.runs))
+  live rows = rows_for(results.placings(water.race.runs))
   live columns = [
     column("place", "Place"),
     column("name", "Paddler"),
@@ -53,7 +54,10 @@ pub view Results() {
   <section class="sheet results">
     <hgroup>
       <h2>"Results"</h2>
-      <p>"Time plus penalties, in seconds."</p>
+      <p>
+        "Time plus penalties, in seconds."
+        if @rows.size < club.race.runs.size { " These are just the runs on the water." }
+      </p>
     </hgroup>
     <data_table.Table
       table={@table}

@@ -7,6 +7,7 @@ import ../state/camera
 import ../state/club
 import ../state/playback
 import ../state/selection
+import ../state/water
 import ./boats { Boats, Thread }
 import ./gap_chart { Gains, Grid, Leads }
 import ./landscape { Course, Rocks, Water, Woods }
@@ -70,9 +71,9 @@ pub view Stage() {
     if @plot is some(plot) and selection.head_to_head is some(pair) {
       <Leads chart={plot} pair={pair} river={@drawn}/>
       <Boats boats={selection.picked} lanes={[-0.3, 0.3]} river={@drawn}/>
-    } else if club.boats.first() is some(ghost) {
+    } else if water.boats.first() is some(ghost) {
       <Thread ghost={ghost} river={@drawn}/>
-      <Boats boats={club.boats} lanes={motion.lanes(club.boats.size)} river={@drawn}/>
+      <Boats boats={water.boats} lanes={motion.lanes(water.boats.size)} river={@drawn}/>
     }
   </svg>
 }

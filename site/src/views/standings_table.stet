@@ -27,10 +27,11 @@ pub view Standings() {
 }
 
 view Class(standings: ClassTable) {
-  live rows = List.filled_by(
-    standings.rows.size,
-    position => Row { paddler: standings.rows[position].paddler.id, position },
-  )
+  live rows = List.filled_by(standings.rows.size, position => Row {
+    paddler: standings.rows[position].paddler.id,
+    position,
+  })
+
   live columns = [
     column("place", "Place", numeric: true, has_data: false),
     column("name", "Paddler", has_data: false),

@@ -7,6 +7,11 @@ pub fn mark_name(mark: Int, gates: Int) -> Text {
 
 pub fn end_of(section: Section, gates: Int) -> Text { mark_name(section.to - 1, gates) }
 
+// `whose` is none for everyone's.
+pub fn best_sections(whose: Str?) -> Text {
+  if whose is some(name) { "The best sections of {name}" } else { "Everyone's best sections" }
+}
+
 pub fn gate_names(gates: [Int]) -> Text {
   require not gates.is_empty()
 
