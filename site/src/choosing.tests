@@ -1,7 +1,9 @@
 // Choosing who races.
 import test_tabs { BrowserTab, css, open_tab, wait }
-import ./helpers { column, copied_link, downloaded, open_sheet, seek, standings, switch_timing }
-import ./rules/fixtures { three_classes }
+import ./helpers {
+  column, copied_link, downloaded, open_race, open_sheet, seek, standings, switch_timing,
+}
+import ./rules/fixtures { championship, three_classes }
 
 with test_tabs
 
@@ -125,4 +127,25 @@ test "another race opens with all its runs, even if it has the class that was ch
   choose(tab, "No class", "Best runs")
   for step in ["Races", "Sample: Thursday at the weir", "Races", "Club night"] { tab.click(step) }
   expect tab.is_visible("9 of 9 runs on the water")
+}
+
+test "ten boats have ten colors, which are the same on the river, in its list and in the results" {
+  set_time_limit(120s)
+  tab = open_race(championship())
+  choose(tab, "K1", "All runs")
+  expect afloat(tab) == "1 2 3 4 11 12 13 14 21 22"
+  for color in 0..10 {
+    boats = tab.texts(css(".kayak.paint-{color}"))
+    expect boats.size == 1 and tab.texts(css(".entrant.paint-{color} .bib")) == boats
+    expect tab.texts(css(".results .paint-{color}")) == boats
+  }
+}
+
+test "a supplier ashore doesn't sew the ghost's thread in the color of a boat on the water" {
+  rows = "Ana,K1,10,,20\n" + "Ben,C1,,,\n".repeat(9) + "Ana,K1,9,,30"
+  tab = open_sheet("Paddler,Class,Gate 1,Penalty 1,Finish\n" + rows)
+  choose(tab, "K1", "Best runs")
+  seek(tab, 100)
+  expect tab.texts(css(".kayak.paint-1")) == ["1"]
+  expect tab.count(css(".seam.paint-0")) == 1 and tab.texts(css("mark.paint-0")) == ["9.00"]
 }

@@ -1,5 +1,6 @@
 // Which of the open race's runs are on the water. This tab alone knows, and none of it is saved.
 import ../rules/choice { Who }
+import ../rules/colors { color_count, distinct_colors, usual_color }
 import ../rules/fleet
 import ../rules/ghost { Ghost }
 import ./club
@@ -19,6 +20,21 @@ pub live chosen = choice.runs_of(@who, club.race)
 pub live race = if @is_best_only { choice.best_runs(@chosen) } else { @chosen }
 pub live ideal = Ghost.of(@chosen)
 pub live boats = fleet.launch(@race, @chosen)
+
+// The ghost's thread has its suppliers' colors, so those ashore get any that the water leaves free.
+live afloat = @race.runs.map(run => run.boat)
+live suppliers = @ideal.stitches.filter_map(stitch => @chosen.runs[(try stitch).supplier].boat)
+live told_apart: List<Int> = if @afloat.size > color_count {
+  []
+} else {
+  Set.of(@afloat + @suppliers).keys().first_items(color_count).list()
+}
+
+live paints = distinct_colors(@told_apart)
+
+pub fn color_of(boat: Int) -> Int {
+  @paints[@told_apart.find(boat) else return usual_color(boat)]
+}
 
 task open_with_all {
   restart on club.race_id
