@@ -24,6 +24,7 @@ test "a class's best runs race a ghost of all its runs" {
   expect picked(tab) == ["1"] and column(tab, "results", 1) == "1st, 1st, 3rd"
   expect ghost(tab)
     == "The best sections of K1 add up to 46.50, which is 3.50 s quicker than the winner."
+  expect column(tab, "sections", 3) == "7 Ben, 6 ana"
   expect tab.texts(css("mark.paint-7")) == ["19.50"] and tab.texts(css("mark.paint-6")) == ["27.00"]
   seek(tab, 100)
   expect tab.texts(css(".entrant"))[0] == "Ghost of K1 As Ben, to gate 1"

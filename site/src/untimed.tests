@@ -11,8 +11,8 @@ test "the ghost takes whole sections, with the penalties at their untimed gates"
   expect column(tab, "results", 2) == "3 Cleo, 2 Ben, 4 Dev, 1 Ana"
   expect column(tab, "results", 5) == "49.00, 50.00, 51.50, 52.00"
   expect tab.texts(css(".sections tbody tr")) == [
-    "To gate 2 20.50 (2 s) 20.50 21.00 – (4 s) 22.00",
-    "To the finish 29.00 31.50 (2 s) 29.00 – 29.50",
+    "To gate 2 20.50 1 Ana (2 s) 20.50 21.00 – (4 s) 22.00",
+    "To the finish 29.00 2 Ben 31.50 (2 s) 29.00 – 29.50",
   ]
   expect tab.texts(css("mark.paint-1")) == ["20.50"] and tab.texts(css("mark.paint-2")) == ["29.00"]
   expect tab.has_text(
@@ -80,7 +80,7 @@ test "pasted times go to the timed gates, and the run outlasts a reload before i
   tab.reload()
   expect tab.count(css("dialog")) == 0
   expect tab.texts(css(".results tbody tr"))[4..] == ["5th 5 Eli 49.25 +50 99.25 +50.25"]
-  expect column(tab, "sections", 7) == "19.00, (50 s) 80.25"
+  expect column(tab, "sections", 8) == "19.00, (50 s) 80.25"
   expect tab.has_text(css(".summary"), "add up to 48.00")
 }
 
@@ -138,7 +138,7 @@ test "a new race may have no timed gates, and a gate that's added to it is timed
   tab.type("Penalty at gate 10", "2")
   tab.type("Time at the finish", "90")
   tab.click("Save run")
-  expect tab.texts(css(".sections tbody tr")) == ["To the finish 92.00 (2 s) 92.00"]
+  expect tab.texts(css(".sections tbody tr")) == ["To the finish 92.00 1 Ana (2 s) 92.00"]
   set_gates(tab, 11)
   expect tab.texts(css(".board:not(.untimed)")) == ["Start", "11", "Finish"]
 }
@@ -153,7 +153,7 @@ test "Undo keeps a run until the gate where it has a time is timed again" {
   switch_timing(tab, 2)
   expect tab.is_visible("Boat 1's run has a time at gate 2. Make that timed, and then undo.")
   tab.click("Undo")
-  expect column(tab, "sections", 3) == "10.00, 10.00, 10.00"
+  expect column(tab, "sections", 4) == "10.00, 10.00, 10.00"
 }
 
 const blank_columns = """

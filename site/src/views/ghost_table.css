@@ -9,3 +9,6 @@ mark {
   color: var(--night);
   font-weight: 700;
 }
+
+/* A long name wraps in what the first two columns leave of the window. */
+.supplier { width: max-content; max-width: min(20rem, 100vw - 14.5rem); overflow-wrap: anywhere; white-space: normal }

@@ -1,4 +1,4 @@
-// Everyone's section times, and which of them the ghost is made of.
+// The chosen paddlers' section times, and which of them the ghost is made of.
 import fields
 import icons { Icon }
 import extra/data_table { Column, Query, column }
@@ -8,7 +8,7 @@ import ../rules/hundredths { show, show_short }
 import ../rules/race { GateHasTime, Race }
 import ../state/club
 import ../state/water
-import ./paint { paint_of }
+import ./paint { Bib, paint_of }
 import ./words { best_sections, end_of, gate_names }
 
 data Row { section: Size }
@@ -19,6 +19,7 @@ fn columns_for(race: Race) -> List<Column> {
   var columns: List<Column> = [
     column("name", "Section", has_data: false),
     column("ghost", "Ghost", numeric: true, has_data: false),
+    column("supplier", "From", has_data: false),
   ]
   for i, run in race.runs {
     columns.push(column("{i}", "{run.boat} {run.name}", numeric: true, has_data: false))
@@ -46,6 +47,7 @@ pub view GhostSections() {
           none if field == "ghost" => <strong>
             {water.ideal.stitches[row.section].map(it => show(it.time)) else "–"}
           </strong>
+          none if field == "supplier" => <Supplier section={row.section}/>
           none => "To {end_of(water.ideal.sections[row.section], club.race.gates)}"
         }
       }
@@ -76,6 +78,15 @@ view OfferToUntime() {
       "No run has a time at {gate_names(@gates)}."
       <button class="small" on.click={accept()}>"Make {gate_names(@gates)} untimed"</button>
     </p>
+  }
+}
+
+view Supplier(section: Size) {
+  if water.ideal.stitches[section] is some(stitch) {
+    run = water.chosen.runs[stitch.supplier]
+    <span class="paddler supplier"><Bib crew={:paddler(run.boat)}/>" {run.name}"</span>
+  } else {
+    <span class="muted">"–"</span>
   }
 }
 
