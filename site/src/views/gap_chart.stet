@@ -62,6 +62,8 @@ fn axis_label(chart: Chart, gate: Int) -> Text {
     return if room > 45.0 { "Finish" } else { "F" }
   }
 
+  // The last gate's number would touch the finish's letter.
+  if room < 18.0 and gate == chart.legs - 1 { return "" }
   if room > 24.0 or gate % 2 == 0 { "{gate}" } else { "" }
 }
 

@@ -2,6 +2,7 @@
 import ../geometry/point { path_through }
 import ../geometry/river { Frame, River }
 import ../geometry/scenery
+import ../geometry/signs { Sign }
 
 pub view Woods(frame: Frame, river: River) {
   live trees = scenery.trees(frame, river)
@@ -54,32 +55,30 @@ pub view Course(river: River, untimed: Set<Int>) {
 }
 
 view Gate(river: River, gate: Int, is_timed: Bool) {
+  live bank = signs.bank_for(river, gate)
+
   <g class="gate" class.untimed={not is_timed} transform={river.at_gate(gate).transform()}>
-    <line class="wire" y1={river.width * -0.7} y2={river.width * 0.6}/>
+    <line class="wire" y1={river.width * 0.7 * @bank} y2={river.width * -0.6 * @bank}/>
     <circle class="pole" cy={river.width * -0.42} r="4"/>
     <circle class="pole" cy={river.width * 0.42} r="4"/>
   </g>
-  <g
-    class="board"
-    class.untimed={not is_timed}
-    transform="translate({river.at_gate(gate, across: -0.7).at.pair()})"
-  >
-    <rect x="-12" y="-11" width="24" height="22" rx="4"/>
-    <text>{gate}</text>
-  </g>
+  <Board sign={signs.board(river, gate, @bank)} label="{gate}" class.untimed={not is_timed}/>
 }
 
 // The checkered line at the start or the finish.
 view Line(river: River, gate: Int, label: Str) {
   live reach = river.width / 2.0
-  live banner = river.beside(gate, 0.88)
 
   <g class="checkers" transform={river.at_gate(gate).transform()}>
     <line x1="2" x2="2" y1={-@reach} y2={@reach}/>
     <line x1="6" x2="6" y1={4.0 - @reach} y2={@reach}/>
   </g>
-  <g class="board banner" transform="translate({@banner.pair()})">
-    <rect x="-33" y="-12" width="66" height="24" rx="4"/>
+  <Board sign={signs.banner(river, gate)} label={label} class="banner"/>
+}
+
+view Board(sign: Sign, label: Str, ...g) {
+  <g class="board" transform="translate({sign.at.pair()})" ...>
+    <rect x={sign.width / -2.0} y={sign.height / -2.0} width={sign.width} height={sign.height} rx="4"/>
     <text>{label}</text>
   </g>
 }
