@@ -1,7 +1,8 @@
 // A full field on 22 timed gates has to be readable, even on a phone.
-import test_tabs { BrowserTab, css, wait }
-import ./helpers { open_race }
+import test_tabs { BrowserTab, css, open_blank_tab, wait }
+import ./helpers { open_race, place }
 import ./rules/fixtures { championship, race_of }
+import ./rules/sheet
 
 with test_tabs
 
@@ -40,4 +41,40 @@ test "no gate numbers overlap on a phone" {
   tab.resize(390, 800)
   wait(2s)
   expect_no_overlap(tab, ".board")
+}
+
+fn chart_ana_and_ben(tab: BrowserTab) {
+  tab.visit("/#race={sheet.to_link(championship())}")
+  tab.resize(390, 800)
+  tab.set_frame_rate(4)
+  for step in ["Compare Ana, boat 1", "Compare Ben, boat 3"] { tab.click(step) }
+  wait(2s)
+}
+
+test "the keyboard reads every lead" {
+  set_time_limit(120s)
+  tab = open_blank_tab()
+  chart_ana_and_ben(tab)
+  expect tab.texts(css(".lead, .reader p")) == ["+52.50", "Lead of Ana at the finish: +52.50"]
+  for gate in reverse 1..=22 {
+    tab.press_in("Read the lead at a gate", "left")
+    lead = match gate {
+      1 => "0.00"
+      2..=3 => "+0.50"
+      4..=8 => "+2.50"
+      else => "+52.50"
+    }
+
+    expect tab.texts(css(".lead, .reader p")) == [lead, "Lead of Ana at gate {gate}: {lead}"]
+  }
+}
+
+test "a finger on the chart reads the lead at the nearest gate" {
+  set_time_limit(120s)
+  tab = open_blank_tab()
+  tab.add_touch_screen()
+  chart_ana_and_ben(tab)
+  tab.finger_down(css(".stage"), place(tab, ":nth-child(13 of .buoy)").x - 5.0, 300.0)
+  tab.finger_up()
+  expect tab.texts(css(".reader p")) == ["Lead of Ana at gate 13: +52.50"]
 }

@@ -72,6 +72,11 @@ pub fn Chart.river(self) -> River {
 
 pub fn Chart.last_timed_gate(self) -> Size { @stretches.last()?.to else 0 }
 
+// The position of the stretch that ends nearest to `x`.
+pub fn Chart.stretch_near(self, x: F64) -> Int? {
+  @stretches.find_min_by(stretch => (@x(stretch.to) - x).abs())
+}
+
 // Adds an S-bend, which never overshoots and so never shows a lead that nobody had.
 fn flow(edit points: List<Point>, x: F64, y: F64, steps: Int) {
   from = points[points.size - 1]

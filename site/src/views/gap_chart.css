@@ -23,6 +23,10 @@ text { fill: #a9c2c8; font-size: 16px; dominant-baseline: central }
   text-anchor: middle;
 }
 
+.reader { padding: 0.5rem 0.9rem 0; text-align: center; overflow-wrap: anywhere }
+.reader input { width: 100%; max-width: 30rem }
+.reader strong { color: var(--paint); font-size: 1.1rem }
+
 @media (prefers-reduced-motion: no-preference) {
   .grid, .leads, .gains { animation: appear 0.5s 0.6s backwards }
 }

@@ -9,6 +9,7 @@ import ../rules/hundredths { show_short, show_signed }
 import ../rules/run { Section }
 import ../state/selection { HeadToHead }
 import ./paint { paint_of }
+import ./words { mark_name }
 
 // The color of whichever boat a difference favors.
 fn favored(pair: HeadToHead, difference: Int) -> HtmlName {
@@ -72,7 +73,8 @@ fn has_room_for_figures(chart: Chart, pair: HeadToHead) -> Bool {
 }
 
 // This goes over the water: the exact line, and the lead at each gate where both boats were timed.
-pub view Leads(chart: Chart, pair: HeadToHead, river: River) {
+// If there isn't room for every figure, only the stretch that's being read has one.
+pub view Leads(chart: Chart, pair: HeadToHead, river: River, reading: Int?) {
   has_room = has_room_for_figures(chart, pair)
 
   <g class="leads">
@@ -92,13 +94,13 @@ pub view Leads(chart: Chart, pair: HeadToHead, river: River) {
     if chart.last_timed_gate() < chart.legs {
       <Trace river={river} from={chart.last_timed_gate()} to={chart.legs} is_guess={true}/>
     }
-    for stretch in chart.stretches {
+    for i, stretch in chart.stretches {
       <g
         class="buoy {favored(pair, stretch.lead)}"
         transform="translate({river.at_gate(stretch.to).at.pair()})"
       >
-        <circle r="5"/>
-        if has_room or stretch.to == chart.last_timed_gate() {
+        <circle r={if not has_room and i == reading { 10 } else { 5 }}/>
+        if has_room or i == reading {
           <text class="lead" y={if stretch.lead < 0 { 33 } else { -33 }}>
             {show_signed(stretch.lead)}
           </text>
@@ -106,6 +108,28 @@ pub view Leads(chart: Chart, pair: HeadToHead, river: River) {
       </g>
     }
   </g>
+}
+
+// A slider that steps through the leads, for a chart that has no room to give them all.
+pub view LeadReader(chart: Chart, pair: HeadToHead, reading: Int?, on.point: F64) {
+  if not has_room_for_figures(chart, pair) and reading is some(at) {
+    stretch = chart.stretches[at]
+    place = "Lead of {name_in(pair, pair.first)} at {mark_name(stretch.to - 1, chart.legs - 1)}"
+    <div class="reader">
+      <input
+        type="range"
+        aria-label="Read the lead at a gate"
+        aria-valuetext="{place}: {show_signed(stretch.lead)} seconds"
+        min="0"
+        max={chart.stretches.size - 1}
+        value={at}
+        on.input={on.point(chart.x(chart.stretches[value].to))}
+      />
+      <p class={favored(pair, stretch.lead)}>
+        "{place}: " <strong>{show_signed(stretch.lead)}</strong>
+      </p>
+    </div>
+  }
 }
 
 view Trace(river: River, from: Int, to: Int, is_guess: Bool) {

@@ -9,7 +9,7 @@ import ../state/playback
 import ../state/selection
 import ../state/water
 import ./boats { Boats, Thread }
-import ./gap_chart { Gains, Grid, Leads }
+import ./gap_chart { Gains, Grid, LeadReader, Leads }
 import ./landscape { Course, Rocks, Water, Woods }
 
 fn fitting_frame() -> Frame {
@@ -25,6 +25,20 @@ live plot = selection.head_to_head.map(pair => Chart(@frame, @legs, pair.stretch
 // The river as it's drawn now, which is on its way to the shape that's wanted.
 live wanted = @plot?.river() else @meander
 var drawn = @meander
+
+// How far across the chart the coach last pointed. Until then, it's the last lead that's read.
+var pointed: F64? = none
+live reading = @plot?.stretch_near(@pointed else @frame.width)
+
+fn point_at(event: PointerEvent) {
+  if @plot is not none { @pointed = event.x * @frame.width / event.width }
+}
+
+task read_last_lead_first {
+  restart on @plot
+
+  @pointed = none
+}
 
 task follow_window {
   loop {
@@ -50,6 +64,8 @@ pub view Stage() {
     class.flowing={playback.is_playing}
     class.charted={@plot is not none}
     viewBox={@frame.view_box(@drawn.pose(@drawn.step_at(camera.progress)).at, camera.zoom)}
+    on.pointerdown={point_at(event)}
+    on.pointermove={point_at(event)}
     role="img"
     aria-label={
       if @plot is none {
@@ -69,11 +85,14 @@ pub view Stage() {
       <Rocks river={@meander}/><Course river={@meander} untimed={club.race.untimed}/>
     </g>
     if @plot is some(plot) and selection.head_to_head is some(pair) {
-      <Leads chart={plot} pair={pair} river={@drawn}/>
+      <Leads chart={plot} pair={pair} river={@drawn} reading={@reading}/>
       <Boats boats={selection.picked} lanes={[-0.3, 0.3]} river={@drawn}/>
     } else if water.boats.first() is some(ghost) {
       <Thread ghost={ghost} river={@drawn}/>
       <Boats boats={water.boats} lanes={motion.lanes(water.boats.size)} river={@drawn}/>
     }
   </svg>
+  if @plot is some(plot) and selection.head_to_head is some(pair) {
+    <LeadReader chart={plot} pair={pair} reading={@reading} on.point={@pointed = value}/>
+  }
 }
