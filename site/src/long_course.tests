@@ -78,3 +78,17 @@ test "a finger on the chart reads the lead at the nearest gate" {
   tab.finger_up()
   expect tab.texts(css(".reader p")) == ["Lead of Ana at gate 13: +52.50"]
 }
+
+test "a 50 s penalty's bar is cut short and marked, so that the others can be compared" {
+  set_time_limit(120s)
+  tab = open_blank_tab()
+  chart_ana_and_ben(tab)
+  for (gate, height) in [(2, 7.6), (4, 30.4), (9, 38.0)] {
+    expect tab.attribute(css(":nth-child({gate} of .bar) rect"), "height")?.to_float() == height
+  }
+
+  expect tab.texts(css(".bar:has(.cut)")) == ["+50.00"]
+  expect tab.texts(css(".cut-note")) == ["Broken bars are cut short"]
+  tab.click("Compare Ben, boat 4")
+  expect tab.count(css(".cut, .cut-note")) == 0
+}

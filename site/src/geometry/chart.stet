@@ -1,6 +1,7 @@
 // The chart that the river bends into. It flows from left to right, and rises with the first boat's
 // lead over the second.
 import ../rules/duel { Stretch }
+import ../rules/hundredths { second }
 import ./point { Point, ease }
 import ./river { Frame, River, pool_steps, steps_per_leg }
 
@@ -71,6 +72,20 @@ pub fn Chart.river(self) -> River {
 }
 
 pub fn Chart.last_timed_gate(self) -> Size { @stretches.last()?.to else 0 }
+
+// A touch or two and a slow line cost no more than this, so a bar of this size is never cut short.
+const ordinary_gain = 6 * second
+
+// The gain that has a bar of the full height. Any larger one would be over ten times as tall as
+// another, and is cut short.
+pub fn Chart.full_bar(self) -> Int {
+  sizes = @stretches.map(stretch => stretch.gained.abs()).filter(size => size > 0).sorted()
+  smallest = sizes.first() else return 1
+  whole = sizes.count(size => size <= max(ordinary_gain, 10 * smallest))
+
+  // A bar that's cut still stands above all the whole ones.
+  min((sizes[whole - 1] * 5).ceil_div(4), sizes[sizes.size - 1])
+}
 
 // The position of the stretch that ends nearest to `x`.
 pub fn Chart.stretch_near(self, x: F64) -> Int? {

@@ -21,3 +21,15 @@ test "a lead is drawn upward, on a scale of round numbers" {
   expect chart.ticks() == [-50, 0, 50, 100, 150, 200, 250]
   expect chart.y(250) == top and chart.y(-50) == chart.bottom()
 }
+
+fn full_bar(gains: [Int]) -> Int {
+  found = List.filled_by(gains.size, i => Stretch { from: i, to: i + 1, gained: gains[i], lead: 0 })
+  Chart(:wide, 9, found).full_bar()
+}
+
+test "only bars that would flatten the others are cut short, however many there are" {
+  expect full_bar([50, 0, -200, 5000]) == 250
+  expect full_bar([5000, -5100, 10_000, 200]) == 250
+  expect full_bar([1, -400]) == 400 and full_bar([700, 2000]) == 2000
+  expect full_bar([0, 5000]) == 5000 and full_bar([0]) == 1
+}

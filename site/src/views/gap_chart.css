@@ -12,6 +12,7 @@ text { fill: #a9c2c8; font-size: 16px; dominant-baseline: central }
 .guess { stroke-dasharray: 1 8 }
 .buoy circle { fill: var(--paint); stroke: var(--night); stroke-width: 2 }
 .bar rect { fill: var(--paint); opacity: 0.85 }
+.cut { stroke: var(--night); stroke-width: 5 }
 
 .lead, .gain {
   fill: var(--paint);

@@ -140,19 +140,25 @@ view Trace(river: River, from: Int, to: Int, is_guess: Bool) {
 
 // A bar for the time that the first boat gained or lost in each stretch.
 pub view Gains(chart: Chart, pair: HeadToHead) {
-  live largest = max(chart.stretches.map(it => it.gained.abs()).max() else 0, 1)
+  live full = chart.full_bar()
 
   <g class="gains" transform="translate(0 {chart.frame.height - 66.0})">
     <text class="caption" x="16" y="-72">
       "Seconds gained and lost by {name_in(pair, pair.first)}"
     </text>
+    if chart.stretches.any(it => it.gained.abs() > @full) {
+      <text class="cut-note" y="-36">
+        for line in ["Broken ", "bars are ", "cut short"] { <tspan x="16" dy="18">{line}</tspan> }
+      </text>
+    }
     <path class="rule zero" d="M{chart.x(0)} 0H{chart.x(chart.legs)}"/>
     for stretch in chart.stretches {
       <g class="bar {favored(pair, stretch.gained)}">
         <Bar
           chart={chart}
           stretch={stretch}
-          height={38.0 * F64(stretch.gained.abs()) / F64(@largest)}
+          height={38.0 * F64(min(stretch.gained.abs(), @full)) / F64(@full)}
+          is_cut={stretch.gained.abs() > @full}
           has_room={has_room_for_figures(chart, pair)}
         />
       </g>
@@ -160,7 +166,7 @@ pub view Gains(chart: Chart, pair: HeadToHead) {
   </g>
 }
 
-view Bar(chart: Chart, stretch: Stretch, height: F64, has_room: Bool) {
+view Bar(chart: Chart, stretch: Stretch, height: F64, is_cut: Bool, has_room: Bool) {
   live width = chart.x(stretch.to) - chart.x(stretch.from)
   live middle = chart.x(stretch.from) + @width / 2.0
   live way = if stretch.gained < 0 { 1.0 } else { -1.0 }
@@ -179,5 +185,8 @@ view Bar(chart: Chart, stretch: Stretch, height: F64, has_room: Bool) {
     height={height}
     rx="2"
   />
+  if is_cut {
+    <path class="cut" d="M{chart.x(stretch.from) + 2.0} {@way * height * 0.65 + 4.0}l{@width - 4.0} -8"/>
+  }
   <text class="gain" transform={@placement}>{show_signed(stretch.gained)}</text>
 }
