@@ -10,5 +10,7 @@ mark {
   font-weight: 700;
 }
 
+.sections :global(tr > :nth-child(3)) { padding-inline-start: 0.75rem }
+
 /* A long name wraps in what the first two columns leave of the window. */
-.supplier { width: max-content; max-width: min(20rem, 100vw - 14.5rem); overflow-wrap: anywhere; white-space: normal }
+.supplier { width: max-content; max-width: min(20rem, 100vw - 12.5rem); overflow-wrap: anywhere; white-space: normal }
