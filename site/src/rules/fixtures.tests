@@ -74,7 +74,8 @@ pub const three_classes = """
 // Fifteen paddlers of two runs each, on 22 timed gates. K1 has boats 1 to 4, 11 to 14, 21 and 22.
 // Boat 3 is level with boat 1, but for losing 0.50 to gate 2, 2.00 to gate 4, and a 50 at gate 9.
 pub fn championship() -> Race {
-  names = "Ana,Ben,Cleo,Dev,Eli,Maximiliane Featherstonehaugh,Gus,Hana,Inês,Jun,Kofi,Lea,Maya,Noor,Oli"
+  names =
+    "Ana,Ben,Cleo,Dev,Eli,Maximiliane Featherstonehaugh,Gus,Hana,Inês,Jun,Kofi,Lea,Maya,Noor,Oli"
   var race = Race("Club championship", 22)
   for boat in 1..=30 {
     var marks = List<Mark>(), clock = 0
@@ -85,6 +86,7 @@ pub fn championship() -> Race {
         (1 | 3, _) => 400
         else => 360 + boat * gate * 37 % 127
       }
+
       marks.push(Mark { split: clock, penalty: if (boat, gate) == (3, 9) { 5000 } else { 0 } })
     }
 
@@ -94,6 +96,7 @@ pub fn championship() -> Race {
       2 | 3 | 4 | 7 | 8 => "C1"
       else => "K1W"
     }
+
     race.put(Run(boat, names.split(',').list()[paddler], marks, class: class))
   }
 

@@ -24,6 +24,7 @@ pub live boats = fleet.launch(@race, @chosen)
 // The ghost's thread has its suppliers' colors, so those ashore get any that the water leaves free.
 live afloat = @race.runs.map(run => run.boat)
 live suppliers = @ideal.stitches.filter_map(stitch => @chosen.runs[(try stitch).supplier].boat)
+
 live told_apart: List<Int> = if @afloat.size > color_count {
   []
 } else {
@@ -49,7 +50,9 @@ task forget_who_has_gone {
   @asked = @who
 }
 
-pub fn choose(id: Str) { @asked = @options.first_where(it => it.id == id)?.who else :everyone }
+pub fn choose(id: Str) {
+  @asked = @options.first_where(it => it.id == id)?.who else :everyone
+}
 
 pub fn set_best_only(is_on: Bool) { @is_best_only = is_on }
 

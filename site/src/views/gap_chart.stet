@@ -186,7 +186,10 @@ view Bar(chart: Chart, stretch: Stretch, height: F64, is_cut: Bool, has_room: Bo
     rx="2"
   />
   if is_cut {
-    <path class="cut" d="M{chart.x(stretch.from) + 2.0} {@way * height * 0.65 + 4.0}l{@width - 4.0} -8"/>
+    <path
+      class="cut"
+      d="M{chart.x(stretch.from) + 2.0} {@way * height * 0.65 + 4.0}l{@width - 4.0} -8"
+    />
   }
   <text class="gain" transform={@placement}>{show_signed(stretch.gained)}</text>
 }

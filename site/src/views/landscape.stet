@@ -78,7 +78,13 @@ view Line(river: River, gate: Int, label: Str) {
 
 view Board(sign: Sign, label: Str, ...g) {
   <g class="board" transform="translate({sign.at.pair()})" ...>
-    <rect x={sign.width / -2.0} y={sign.height / -2.0} width={sign.width} height={sign.height} rx="4"/>
+    <rect
+      x={sign.width / -2.0}
+      y={sign.height / -2.0}
+      width={sign.width}
+      height={sign.height}
+      rx="4"
+    />
     <text>{label}</text>
   </g>
 }
