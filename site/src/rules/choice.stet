@@ -1,7 +1,8 @@
 // Who the coach has chosen to race, and which runs that puts on the water.
+import ./ghost { Ghost }
 import ./race { Race }
 import ./results { best_of }
-import ./roster { by_class, by_name, class_key, class_name, name_key }
+import ./roster { by_class, by_name, class_key, class_name, name_key, paddlers }
 import ./run { Run }
 
 // A class and a name are given by their keys.
@@ -15,11 +16,37 @@ pub fn Who.includes(self, run: Run) -> Bool {
   }
 }
 
-pub fn runs_of(who: Who, race: Race) -> Race { race.only(run => who.includes(run)) }
+pub fn runs_of(who: Who, race: Race) -> Race {
+  claim every run in race.runs { result.runs.has(run) == who.includes(run) }
+  claim every run in result.runs { race.runs.has(run) }
+
+  race.only(run => who.includes(run))
+}
+
+// Each section comes from whoever is chosen, and none of their runs was faster there.
+pub proof fn the_ghost_is_the_chosen_paddlers_own(who: Who, race: Race, run: Run) {
+  require race.runs.has(run) and who.includes(run)
+
+  claim if runs_of(who, race) returns chosen and Ghost.of(chosen) returns ideal {
+    every i, section in ideal.sections {
+      match ideal.stitches[i] {
+        some(stitch) => who.includes(chosen.runs[stitch.supplier])
+          and chosen.runs[stitch.supplier].section_time(section) == stitch.time
+          and stitch.time <= (run.section_time(section) else stitch.time)
+        none => run.section_time(section) is none
+      }
+    }
+  }
+}
 
 pub fn best_runs(race: Race) -> Race {
-  paddlers = by_class(race.runs).flat_map(class => by_name(class.runs))
-  boats = paddlers.map(paddler => best_of(paddler.runs).boat)
+  claim every run in result.runs { race.runs.has(run) }
+  claim every run in race.runs {
+    result.runs.has(run)
+      == any paddler in paddlers(race.runs) { best_of(paddler.runs).boat == run.boat }
+  }
+
+  boats = paddlers(race.runs).map(paddler => best_of(paddler.runs).boat)
   race.only(run => boats.has(run.boat))
 }
 

@@ -9,13 +9,14 @@ pub fn distinct_colors(boats: [Int]) -> List<Int> {
   require boats.size <= color_count
   claim never panics
   claim result.size == boats.size and every color in result { 0 <= color < color_count }
-  claim every later in 0..result.size {
-    every earlier in 0..later { result[earlier] != result[later] }
-  }
+  claim are_distinct(result)
 
   usual = boats.map(usual_color)
   var colors = List<Int>(), free = List.filled_by(color_count, color => Int(color))
   for own in usual {
+    invariant are_distinct(colors) and are_distinct(free)
+    invariant every color in free { not colors.has(color) }
+
     // A boat that has to change doesn't take the color of one that's still to come.
     at = free.find_min_by(color => (color != own, usual.has(color)))
       else panic("there's a color for each boat")
@@ -23,6 +24,12 @@ pub fn distinct_colors(boats: [Int]) -> List<Int> {
   }
 
   colors
+}
+
+spec fn are_distinct(colors: [Int]) -> Bool {
+  every later in 0..colors.size {
+    every earlier in 0..later { colors[earlier] != colors[later] }
+  }
 }
 
 expect distinct_colors([2, 12, 22, 10]) == [2, 1, 3, 0]

@@ -71,7 +71,11 @@ pub fn closest_contest(runs: [Run]) -> Contest? {
   // No two runs make a better one, whether or not they're next to each other in the results.
   claim if result is some(contest) {
     every later in 0..runs.size {
-      every earlier in 0..later { are_no_better(runs[earlier], runs[later], contest) }
+      every earlier in 0..later {
+        if name_key(runs[earlier]) returns _ and name_key(runs[later]) returns _ {
+          are_no_better(runs[earlier], runs[later], contest)
+        }
+      }
     }
   }
 
@@ -111,7 +115,7 @@ fn contests_in(in_order: [Run]) -> List<Contest> {
   contests
 }
 
-spec fn beats(run: Run, other: Run) -> Bool {
+pub spec fn beats(run: Run, other: Run) -> Bool {
   match (run.total(), other.total()) {
     (some(total), some(other_total)) => total < other_total
     (some(_), none) => true

@@ -19,6 +19,10 @@ pub fn Group.first(self) -> read Run { @runs[0] }
 pub fn by_class(runs: [Run]) -> List<Group> { grouped(runs, run => class_key(run)) }
 pub fn by_name(runs: [Run]) -> List<Group> { grouped(runs, run => name_key(run)) }
 
+pub fn paddlers(runs: [Run]) -> List<Group> {
+  by_class(runs).flat_map(class => by_name(class.runs))
+}
+
 // The groups are in the order of their first runs.
 fn grouped(runs: [Run], key_of: pure fn(Run) -> Text) -> List<Group> {
   // There's one group for each key, which has all of the runs with that key and no others.

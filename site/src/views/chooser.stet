@@ -3,6 +3,9 @@ import ../state/club
 import ../state/water
 
 pub view Chooser() {
+  // Choosing changes nothing that's saved.
+  claim never uses Storage.set
+
   <div class="chooser">
     <label for="who">"Who races"</label>
     <select id="who" value={water.option.id} on.change={water.choose(value)}>
