@@ -15,6 +15,8 @@ pub fn distinct_colors(boats: [Int]) -> List<Int> {
   var colors = List<Int>(), free = List.filled_by(color_count, color => Int(color))
   for own in usual {
     invariant are_distinct(colors) and are_distinct(free)
+
+    // A color that has been given out is never free again.
     invariant every color in free { not colors.has(color) }
 
     // A boat that has to change doesn't take the color of one that's still to come.

@@ -80,6 +80,8 @@ pub fn closest_contest(runs: [Run]) -> Contest? {
   }
 
   in_order = placings(runs).map(it => it.run)
+
+  // If two runs finished, they head the results.
   proof finishers_come_first(runs, in_order)
 
   // If several are equally close, this is the one that's highest up the results.

@@ -96,8 +96,6 @@ fn outranks(ours: [Int], theirs: [Int]) -> Bool {
   claim result == any i in 0..ours.size { is_decided_at(ours, theirs, i) }
 
   for i, total in ours {
-    invariant i <= theirs.size and every same in 0..i { ours[same] == theirs[same] }
-
     prove is_decided_at(ours, theirs, i) == (i == theirs.size or total < theirs[i])
 
     if i == theirs.size { return true }
