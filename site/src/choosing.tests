@@ -150,3 +150,17 @@ test "a supplier ashore doesn't sew the ghost's thread in the color of a boat on
   expect tab.texts(css(".kayak.paint-1")) == ["1"]
   expect tab.count(css(".seam.paint-0")) == 1 and tab.texts(css("mark.paint-0")) == ["9.00"]
 }
+
+test "a class's results show even if the whole race's were on their second page" {
+  set_time_limit(120s)
+  tab = open_race(championship())
+  tab.click("Next page")
+  choose(tab, "K1", "Best runs")
+  expect column(tab, "results", 1) == "1st, 2nd, 3rd, 4th, 5th"
+}
+
+test "a boat that was unpicked by being deleted isn't picked again by Undo" {
+  tab = open_sheet(three_classes)
+  for step in ["Closest contest: 0.00 s", "Delete Ana, boat 1", "Undo"] { tab.click(step) }
+  expect picked(tab) == ["2"]
+}

@@ -29,6 +29,14 @@ test "the form suggests each of the race's names and classes once" {
   expect downloaded(tab).ends_with("\nCleo,C1,,,,")
 }
 
+test "picking a suggested name ends the advice to give one" {
+  tab = open_sheet(three_classes)
+  for step in ["Add a run", "Save run"] { tab.click(step) }
+  expect tab.texts(css(".advice")) == ["Give the paddler's name."]
+  for key in ["down", "enter"] { tab.press(key) }
+  expect tab.value("Paddler's name") == "Ana" and tab.count(css(".advice")) == 0
+}
+
 test "Enter keeps a new name that's only part of one that's suggested" {
   tab = open_sheet(three_classes)
   tab.click("Edit ana, boat 6")

@@ -41,6 +41,8 @@ test "no gate numbers overlap on a phone" {
   tab.resize(390, 800)
   wait(2s)
   expect_no_overlap(tab, ".board")
+  for step in ["Compare Boat 1, boat 1", "Compare the ghost"] { tab.click(step) }
+  expect_no_overlap(tab, ".gate-number:not(:empty)")
 }
 
 fn chart_ana_and_ben(tab: BrowserTab) {

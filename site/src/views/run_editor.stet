@@ -88,6 +88,12 @@ view Form(subject: Subject, on.done) {
     keep(if @is_changed { Typing { subject, typed: @typed } } else { none })
   }
 
+  task forget_mistake {
+    restart on @typed
+
+    @mistake = none
+  }
+
   // Closing the tab would still lose it.
   task guard_typing {
     run while @is_changed
@@ -152,14 +158,13 @@ view Form(subject: Subject, on.done) {
   }
 
   fn fill_from(mark: Size, splits: [Text]) {
-    @mistake = none
     if not @typed.fill_from(mark, splits, subject.untimed) {
       toasts.show("Those {splits.size} times would run past the finish.", kind: :warning)
     }
   }
 
   <dialog.AlertDialog class="editor" aria-labelledby="editor-title" on.close={cancel()}>
-    <form on.submit={save()} on.input={@mistake = none}>
+    <form on.submit={save()}>
       <h2 id="editor-title">
         if subject.run is none { "A new run" } else { "Edit this run" }
       </h2>
