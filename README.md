@@ -7,7 +7,7 @@ everyone's best sections, sewing a thread in the color of whoever supplied each 
 It's written in Stet, whose pages are experimental. It has only been tried in Chromium.
 
     stet run --watch    # serves the page, and needs Node 22.15 or later
-    stet test           # runs the tests, four of which need Chromium
+    stet test           # runs the tests, some of which need Chromium
     stet prove          # proves the claims
     stet release        # writes the site to site/dist
 
@@ -16,14 +16,17 @@ It's written in Stet, whose pages are experimental. It has only been tried in Ch
 - **Launch** plays the race. You can scrub it, change its speed, or follow it in **Close-up**.
   `?` lists the keys.
 - **Pick two boats,** or **Closest contest,** and the river bends into a chart of the time gained
-  and lost. The ghost can be one of the two.
+  and lost. The ghost can be one of the two. If there's no room for every lead, point at the chart or
+  use the slider under it to read one.
+- **Who races** puts everyone, a class or a paddler on the water, with **All runs** or **Best runs.**
+- **Standings** ranks each class on its paddlers' best runs. A row's **+** adds that paddler's next run.
 - **Races → New race** starts your own. There, or in **This race → Title and gates,** tick the gates
   that are timed. The others are hollow on the river.
 - **Add a run** takes the stopwatch's time at each timed gate (`83.45` or `1:23.45`) and any penalty
-  seconds. Leave out a time that you didn't catch.
+  seconds. Leave out a time that you didn't catch. It suggests the race's names and classes.
 - Races are kept in the browser. **This race** copies a link that holds one, or downloads it.
-  **Open CSV** reads the same columns: `Paddler, Gate 1, Penalty 1, …, Finish`. An untimed gate has
-  just its Penalty column.
+  **Open CSV** reads the same columns: `Paddler, Class, Gate 1, Penalty 1, …, Finish`. Class can be
+  left out, and an untimed gate has just its Penalty column.
 
 ## The rules
 
@@ -93,6 +96,9 @@ These must always hold:
 - If two tabs save within a few milliseconds, one change can be lost.
 - An older page's text stays in the browser until its room is needed. So if all that this page has
   saved is destroyed, what that text holds comes back, even if it had been deleted or dismissed.
+- A tab that still has the page from before classes takes a class for damage. It warns, and if it then
+  saves, the classes are left only in the unread text. A race with no classes is saved as it was.
+- Capitals follow Unicode's usual rules, so the Turkish İ doesn't match i, nor I match ı.
 - A run with missing splits can beat the ghost, by being quickest where it can't supply it. The page
   says so.
 - Links and sheets number the boats from 1 again, so once a run has been deleted, a friend sees other
@@ -109,7 +115,21 @@ These are claims in site/src/rules. They hold for every call that returns.
 - A run's total is its finish time plus all of its penalties.
 - The results list every run once, and never below a run that it beat. A run's place is one more
   than the number of runs that beat it. Ties and unfinished runs are in the order given below.
-- There's a closest contest whenever two runs have finished, and no two finished closer together.
+- There's a closest contest whenever two runs have finished. It's between different names if any two
+  finishers have them, and no two such runs finished closer together. Otherwise no two at all did.
+
+**Standings, and who races**
+
+- Each class has one table, which is worked out from that class's runs alone. Each of its paddlers has
+  one row there, with all of their runs. Which spellings match is only tested.
+- A paddler's best run has the lowest total, or else got furthest, and is the first entered of equals.
+- A paddler has a place just if they finished a run. It's one more than the number who have a lower total
+  at the first that differs, or a further one if none does. So whoever has the lower best total has the
+  better place, and is listed higher.
+- A choice keeps just the runs of whoever is chosen, and best runs just each paddler's best.
+- The ghost of a choice takes each section from a run of whoever is chosen, and none of theirs was faster.
+- Up to ten boats are dealt a different color each. That those on the water are the ones dealt to is
+  only tested.
 
 **The ghost**
 
@@ -121,7 +141,7 @@ These are claims in site/src/rules. They hold for every call that returns.
 
 **The replay**
 
-- Each run launches one boat, which has that run's name, times and place.
+- Each run that races launches one boat, which has that run's name, times and place.
 - A boat reaches each gate where it has a split at that time plus its earlier penalties. At every gate
   that it reaches, it's in the eddy for exactly its penalty there, and it's home at exactly its total.
   So no boat gets home while one that beat it is still racing. A boat that finishes counts as home
@@ -144,14 +164,15 @@ These are claims in site/src/rules. They hold for every call that returns.
 
 - `83.45`, `83,45`, `83.4`, `83` and `1:23.45` are forms that are read exactly, and `83.456` is one
   that's refused. A time under an hour reads back as it's shown, so the form that opens for a run
-  gives the same times again, and it opens with the run's name.
+  gives the same times again, and it opens with the run's name and class.
 - A run has each time at the gate where it was typed. It's only refused for a blank name, a time
   that can't be read, splits that don't rise, or a penalty at the finish.
 - Putting a run into a race, or deleting one, keeps the other runs. Adding, changing or deleting a
   race keeps the other races.
 - Putting a run in only overwrites one that's named exactly as it now is, blank gates aside.
-- Changing the number of gates keeps each split and penalty at its own gate, and so every total.
-  It's refused, and changes nothing, just when a gate that's in use would go. An added gate is timed.
+- Changing the number of gates keeps each class, and each split and penalty at its own gate, and so every
+  total. It's refused, and changes nothing, just when a gate that's in use would go. An added gate is
+  timed.
 - Making a gate timed or untimed changes nothing else in the race. It's refused just when a run has a
   time at a gate that would be untimed, and no race ever holds such a time.
 - Once pasted times have been split into cells, they go in order to the timed gates and the finish.
@@ -164,13 +185,14 @@ These are claims in site/src/rules. They hold for every call that returns.
   that the unread text is all the rest.
 
 It's also proved that no race makes the results, the closest contest, launching the boats or the
-running order panic. That isn't proved of the chart, of CSV and links, of changes, of reading
-damaged text, or of drawing.
+running order panic. That isn't proved of the standings, of choosing who races, of the chart, of CSV and
+links, of changes, of reading damaged text, or of drawing.
 
 The claims in app.stet and state/ cover every handler: a race is only deleted, or unread text
 dismissed, after a yes to a confirmation, and every other save keeps all the races and all of the
 logbook's unread text. They rest on Stet's experimental model of a page. That the yes was about that
 race or text is only tested. So are Undo, the text's second copy, and that a save doesn't empty a race.
+The compiler checks that the controls for who races never write to storage.
 
 ### Checked at run time
 
@@ -183,6 +205,10 @@ as unread text. If none is left, the page shows the sample.
 - All that state/, geometry/ and views/ do, which includes handing the open race and the picked boats
   to the rules, saving, and drawing the answers. One test opens generated sheets on the page, and
   compares the results, the ghost and the final running order with a plain model.
+- The standings' gaps, the note that a tie was parted, and the order of classes and ties. Generated
+  sheets compare these, and each choice's boats, ghost and closest contest, with a plain model.
+- That a choice changes no standing, download or link, rewinds the replay and unpicks boats.
+- That no gate numbers overlap on the river, which is tried for every course in both shapes of picture.
 - That a change to a race is the one that was asked for, and is kept. That a form names the run as it
   was when it opened, which is tried for every pair of changes in two tabs.
 - That a half-typed run comes back, and that an older page's races are taken in once.
@@ -199,10 +225,19 @@ as unread text. If none is left, the page shows the sample.
   tied goes to the run that was entered first.
 - A run with no finish time has no place, and its boat stops at its last split. Such runs come last
   in the results, with the one that got furthest first. Their timed sections can supply the ghost.
+- A class that's typed as "No class" is the same one as none. Paddlers with no finish are listed in the
+  order entered. A row says that a tie was parted if it was parted from anyone, even if it still shares
+  its place with someone else.
+- The choice of who races belongs to one tab, and a reload or a link ends it. When it returns to everyone,
+  best runs stay chosen, and Undo doesn't choose the paddler again. A run is edited or deleted in the
+  results, so it has to be on the water.
+- A boat's color goes by the last digit of its number. With ten or fewer on the water, one that would
+  share takes a free color, and so does a supplier of the ghost that's ashore, while there are any.
+- A bar in the chart is only cut short if it's over 6 s, and over ten times as tall as another.
 - A penalty counts even if its gate's split is missing. The finish can't have one.
 - If nobody can supply a section, the ghost stops before it and has no total. The page says so.
-- Past a missing split, a boat is drawn at the field's usual pace, and the chart's line is dotted.
-  That guess never changes a time, a final place or the ghost.
+- Past a missing split, a boat is drawn at the chosen paddlers' usual pace, and the chart's line is
+  dotted. That guess never changes a time, a final place or the ghost.
 - A time with thousandths is refused, and not rounded. So is one of an hour or more.
 - One column or one row of times can be pasted, with a cell for each timed gate. A block of cells
   is refused, and so are several penalties at once.
@@ -224,9 +259,10 @@ as unread text. If none is left, the page shows the sample.
 In site/src, rules/ and geometry/ are plain functions, state/ has the vars, and views/ draws them.
 The page tests are the .tests files beside app.stet.
 
-The page uses Stet's look, data_table, dialog, menus, toasts, tooltips, shortcuts, uploads and
-icons. It leaves out two parts that might have fitted:
+The page uses Stet's look, data_table, combobox, dialog, menus, toasts, tooltips, shortcuts, uploads
+and icons. It leaves out three parts that might have fitted:
 
 - data_table's grid saves a cell at a time, but a run's splits have to be checked together, so a run
   is entered in a form.
+- menus' Select is for options that need markup. Who races is plain text, so it's the browser's own.
 - zoomable is moved by hand, and the close-up has to follow a boat by itself.
