@@ -11,6 +11,12 @@ It's written in Stet, whose pages are experimental. It has only been tried in Ch
     stet prove          # proves the claims
     stet release        # writes the site to site/dist
 
+## Open question
+
+Should an estimated section supply the ghost? The ticket for estimates says that such a time counts like
+any other wherever section times are compared. SPEC.md says that a section with a missing split can't
+supply the ghost, and that rule is kept. So the table can show a time with "≈" that's below the ghost's.
+
 ## Using it
 
 - **Launch** plays the race. You can scrub it, change its speed, or follow it in **Close-up**.
@@ -23,7 +29,8 @@ It's written in Stet, whose pages are experimental. It has only been tried in Ch
 - **Races → New race** starts your own. There, or in **This race → Title and gates,** tick the gates
   that are timed. The others are hollow on the river.
 - **Add a run** takes the stopwatch's time at each timed gate (`83.45` or `1:23.45`) and any penalty
-  seconds. Leave out a time that you didn't catch. It suggests the race's names and classes.
+  seconds. Leave out a time that you didn't catch, and it's estimated. It suggests the race's names and
+  classes. In a race with classes, Enter in the name goes to Class if that's blank.
 - Races are kept in the browser. **This race** copies a link that holds one, or downloads it.
   **Open CSV** reads the same columns: `Paddler, Class, Gate 1, Penalty 1, …, Finish`. Class can be
   left out, and an untimed gate has just its Penalty column.
@@ -41,10 +48,22 @@ These must always hold:
   total is higher. No other class affects that place.
 - The ghost takes each section from the fastest of all the chosen paddlers' runs, with all of that
   section's penalties included. It never takes one from anyone else's run, or from a run that lacks
-  the split at either end.
+  the split at either end, even if that's estimated.
+- An estimate never changes a recorded time, a total or a place, and is never saved, downloaded or linked.
+- A finished run's section times, estimated or not, add up to exactly its total.
 - Choosing who races changes no standing, and nothing that's saved, downloaded or linked.
 - Choosing which gates are timed never changes a split, a penalty, a total or a place.
 - Nothing that was saved, readable or not, is thrown away unless the coach asks for it.
+
+### Estimates
+
+- A missing split at a timed gate is estimated if the run has a later split or a finish time. It's the
+  stopwatch's time at which the replay brings the boat there, at the chosen paddlers' usual pace.
+- Nothing is estimated beyond a run's last split, at an untimed gate, or for the finish.
+- A section with an estimate at either end has a time, with its penalties, in the table and the chart.
+  There the gate has its point and its lead, each section has its own bar, and the line is dotted.
+- Every figure that rests on an estimate has "≈" before it, which a screen reader says as "about".
+- The run's form shows a blank. Estimates follow any change to the runs, or to who is chosen.
 
 ### Classes and standings
 
@@ -65,6 +84,7 @@ These must always hold:
   with all. If whoever is chosen has no runs left, the choice returns to everyone.
 - The river, its list of boats, the results and the closest contest use just those runs. The ghost
   draws on all the runs of whoever is chosen, even when only best runs race.
+- One paddler's ghost is compared with "their best run", and any other with "the winner".
 - Standings, downloads, links, changes to gates and the offer to make gates untimed go by the whole race.
 - Boats keep their numbers. With ten or fewer on the water, no two share a color.
 - The closest contest is between different names, unless all the finishers on the water have the same one.
@@ -236,8 +256,8 @@ as unread text. If none is left, the page shows the sample.
 - A bar in the chart is only cut short if it's over 6 s, and over ten times as tall as another.
 - A penalty counts even if its gate's split is missing. The finish can't have one.
 - If nobody can supply a section, the ghost stops before it and has no total. The page says so.
-- Past a missing split, a boat is drawn at the chosen paddlers' usual pace, and the chart's line is
-  dotted. That guess never changes a time, a final place or the ghost.
+- The usual pace is the middle one of the chosen paddlers' recorded times for each section, without
+  penalties, or 6 s a gate if there are none. It counts their runs ashore, and never an estimate.
 - A time with thousandths is refused, and not rounded. So is one of an hour or more.
 - One column or one row of times can be pasted, with a cell for each timed gate. A block of cells
   is refused, and so are several penalties at once.
