@@ -33,7 +33,7 @@ test "the ghost's table has everyone's sections, and marks the ones that it take
   expect column(tab, "sections", 2)
     == "5.73, 6.62, 8.42, 6.02, 6.44, 8.67, 5.73, 6.38, 8.24, 6.17, 7.66, 7.03, 5.86"
   expect column(tab, "sections", 7)
-    == "6.64, 6.62, 8.92, 6.74, 7.22, 9.21, –, –, 8.65, 6.80, (2 s) 10.15, 7.93, 6.62"
+    == "6.64, 6.62, 8.92, 6.74, 7.22, 9.21, about ≈6.75, about ≈7.90, 8.65, 6.80, (2 s) 10.15, 7.93, 6.62"
   expect tab.texts(css("mark.paint-1")) == ["8.42", "6.17", "7.03", "5.86"]
   expect tab.count(css("mark")) == 13
 }

@@ -11,8 +11,8 @@ test "the ghost takes whole sections, with the penalties at their untimed gates"
   expect column(tab, "results", 2) == "3 Cleo, 2 Ben, 4 Dev, 1 Ana"
   expect column(tab, "results", 5) == "49.00, 50.00, 51.50, 52.00"
   expect tab.texts(css(".sections tbody tr")) == [
-    "To gate 2 20.50 1 Ana (2 s) 20.50 21.00 – (4 s) 22.00",
-    "To the finish 29.00 2 Ben 31.50 (2 s) 29.00 – 29.50",
+    "To gate 2 20.50 1 Ana (2 s) 20.50 21.00 about ≈18.87 (4 s) 22.00",
+    "To the finish 29.00 2 Ben 31.50 (2 s) 29.00 about ≈30.13 29.50",
   ]
   expect tab.texts(css("mark.paint-1")) == ["20.50"] and tab.texts(css("mark.paint-2")) == ["29.00"]
   expect tab.has_text(

@@ -57,6 +57,30 @@ pub const few_splits = """
   Dev,2,18.00,2,,,47.50
   """
 
+// Ben and Cleo have splits to estimate, and Dev stopped at gate 1.
+pub const missed_splits = """
+  Paddler,Gate 1,Penalty 1,Gate 2,Penalty 2,Gate 3,Penalty 3,Finish
+  Ana,10.00,,30.00,,40.00,,50.00
+  Ben,9.00,,,2,42.00,,52.00
+  Cleo,,,,,,,60.00
+  Dev,12.00,,,,,,
+  """
+
+// Gate 1 is untimed, and Ben has no time at gate 2.
+pub const missed_after_untimed = """
+  Paddler,Penalty 1,Gate 2,Penalty 2,Finish
+  Ana,,20.00,,30.00
+  Ben,2,,,36.00
+  """
+
+// Ana and Cleo have opposite paces, and Ben has only a finish.
+pub const two_paces = """
+  Paddler,Class,Gate 1,Penalty 1,Finish
+  Ana,K1,10.00,,30.00
+  Ben,K1,,,36.00
+  Cleo,C1,20.00,,30.00
+  """
+
 // Boats 1 to 9. Gate 1 is untimed.
 pub const three_classes = """
   Paddler,Class,Penalty 1,Gate 2,Penalty 2,Finish

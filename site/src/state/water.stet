@@ -1,6 +1,7 @@
 // Which of the open race's runs are on the water. This tab alone knows, and none of it is saved.
 import ../rules/choice { Who }
 import ../rules/colors { color_count, distinct_colors, usual_color }
+import ../rules/estimate
 import ../rules/fleet
 import ../rules/ghost { Ghost }
 import ./club
@@ -19,6 +20,7 @@ pub live chosen_name: Text? = if @who is :everyone { none } else { @option.label
 pub live chosen = choice.runs_of(@who, club.race)
 pub live race = if @is_best_only { choice.best_runs(@chosen) } else { @chosen }
 pub live ideal = Ghost.of(@chosen)
+pub live section_times = estimate.section_times(@chosen)
 pub live boats = fleet.launch(@race, @chosen)
 
 // The ghost's thread has its suppliers' colors, so those ashore get any that the water leaves free.

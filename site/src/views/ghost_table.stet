@@ -8,6 +8,7 @@ import ../rules/hundredths { show, show_short }
 import ../rules/race { GateHasTime, Race }
 import ../state/club
 import ../state/water
+import ./about { About }
 import ./paint { Bib, paint_of }
 import ./words { best_sections, end_of, gate_names }
 
@@ -53,7 +54,7 @@ pub view GhostSections() {
       }
     </data_table.Table>
     <small class="muted">
-      "Each time includes the penalties that are noted beside it. A dash means that a split is missing at one end of the section, so it can't supply the ghost."
+      "Each time includes the penalties that are noted beside it. “≈” means “about”: a split was missed at one end of the section, so its time is estimated from the usual pace, and can't supply the ghost. A dash means that a run's splits stop short of there, or that nobody can supply the ghost."
     </small>
   </section>
 }
@@ -95,12 +96,14 @@ view SectionTime(position: Size, section: Size) {
   penalty = run.penalties_in(water.ideal.sections[section])
 
   if penalty > 0 { <small class="penalty">"({show_short(penalty)} s) "</small> }
-  match run.section_time(water.ideal.sections[section]) {
+  match water.section_times[position][section] {
     none => <span class="muted">"–"</span>
-    some(time) if water.ideal.stitches[section]?.supplier == position => {
-      <mark class={paint_of(:paddler(run.boat))}><Icon name={icons.ghost}/>{show(time)}</mark>
+    some(figure) if water.ideal.stitches[section]?.supplier == position => {
+      <mark class={paint_of(:paddler(run.boat))}><Icon name={icons.ghost}/>{show(figure.time)}</mark>
     }
-    some(time) => "{show(time)}"
+    some(figure) => {
+      <About figure={figure}/> "{show(figure.time)}"
+    }
   }
 }
 

@@ -1,0 +1,10 @@
+// A time that knows whether it rests on an estimate, as does all that's worked out from it.
+
+pub data Figure { time: Int, is_estimate: Bool = false }
+
+pub fn Figure.minus(self, other: Figure) -> Figure {
+  Figure { time: @time - other.time, is_estimate: @is_estimate or other.is_estimate }
+}
+
+// A boat's checkpoints, with any estimates among them.
+pub type Timeline = List<Figure?>
