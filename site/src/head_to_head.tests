@@ -46,15 +46,15 @@ test "only the two picked boats race on the chart" {
   expect bow.distance_to(place(tab, ":nth-child(4 of .buoy)")).is_near(10.8, 0.15)
 }
 
-test "a third pick replaces the second, and a missing split is bridged by a dotted line" {
+test "a third pick replaces the second, and the line is dotted on both sides of a missing split" {
   tab = open_tab("/")
   tab.click("Closest contest: 0.04 s")
   tab.click("Compare Kofi, boat 4")
   wait(2s)
   expect figures(tab, ".verdict") == "3 Maya beats 4 Kofi by 3.73 s"
-  expect tab.count(css(".buoy")) == 12 and tab.count(css(".guess")) == 1
+  expect tab.count(css(".buoy")) == 13 and tab.count(css(".guess")) == 2
   expect figures(tab, ".note") == "Dotted where a split is missing"
-  expect tab.texts(css(".gain"))[6] == "+0.87"
+  expect tab.texts(css(".gain"))[6..8] == ["≈+0.25", "≈+0.62"]
   tab.click("Compare the ghost")
   expect figures(tab, ".verdict") == "Ghost beats 3 Maya by 7.45 s"
 }
@@ -66,7 +66,7 @@ fn bars(tab: BrowserTab, name: Str) -> List<F64?> {
   )
 }
 
-test "a bar and a dotted line span a missing split, and the line is dotted on from the last one" {
+test "each side of a missing split has a bar and a dotted line, which goes on from the last split" {
   tab = open_race(race_of(["10 ? 30 41 ?", "10 20 32 42 50"]))
   tab.click("Compare Boat 1, boat 1")
   tab.click("Compare Boat 2, boat 2")
@@ -74,15 +74,15 @@ test "a bar and a dotted line span a missing split, and the line is dotted on fr
   expect figures(tab, ".gate-number") == "Start 1 2 3 4 Finish"
   expect figures(tab, ".paint-1 > .legend") == "↑ Boat 1 ahead"
   expect ["level", "paint-1", "paint-2"].map(it => figures(tab, ".bar.{it}"))
-    == ["0.00", "+2.00", "−1.00"]
+    == ["0.00", "≈+0.91 ≈+1.09", "−1.00"]
 
   // The start is at x = 96, and each section is 208 wide.
-  expect bars(tab, "x") == [99.0, 307.0, 723.0]
-  expect bars(tab, "width") == [202.0, 410.0, 202.0]
-  expect bars(tab, "height") == [0.0, 38.0, 19.0]
-  guesses = [1, 2].map(number => ends(tab, ":nth-child({number} of .guess)"))
-  expect guesses.map(it => (it.0.x, it.1.x)) == [(304.0, 720.0), (928.0, 1136.0)]
-  expect tab.count(css(".guess")) == 2
+  expect bars(tab, "x") == [99.0, 307.0, 515.0, 723.0]
+  expect bars(tab, "width") == [202.0, 202.0, 202.0, 202.0]
+  expect bars(tab, "height") == [0, 91, 109, 100].map(gain => some(38.0 * F64(gain) / 109.0))
+  guesses = [1, 2, 3].map(number => ends(tab, ":nth-child({number} of .guess)"))
+  expect guesses.map(it => (it.0.x, it.1.x)) == [(304.0, 512.0), (512.0, 720.0), (928.0, 1136.0)]
+  expect tab.count(css(".guess")) == 3
 }
 
 test "the river goes back to its bed, even from halfway through bending" {

@@ -49,7 +49,7 @@ test "the chart has a lead at each timed gate, and is only dotted for a missing 
   expect tab.texts(css(".gain")) == ["+0.50", "−2.50"]
   expect tab.count(css(".trace")) == 2 and tab.count(css(".guess, .note")) == 0
   tab.click("Compare Cleo, boat 3")
-  expect tab.count(css(".guess")) == 1 and tab.count(css(".note")) == 1
+  expect tab.count(css(".guess")) == 2 and tab.count(css(".note")) == 1
 }
 
 test "a long course with a few timed gates has room for all of their leads" {

@@ -19,7 +19,7 @@ pub const left = 96.0
 pub const top = 84.0
 
 pub fn Chart.new(frame: Frame, legs: Size, take stretches: List<Stretch>) -> Chart {
-  leads = stretches.map(stretch => stretch.lead)
+  leads = stretches.map(stretch => stretch.lead.time)
   (least, most) = (min(leads.min() else 0, -1), max(leads.max() else 0, 1))
   tick = tick_for(most - least)
   Chart {
@@ -62,7 +62,7 @@ pub fn Chart.river(self) -> River {
   var points: List<Point> = [Point { x: -30.0, y: @y(0) }]
   flow(edit points, @x(0), @y(0), pool_steps)
   for stretch in @stretches {
-    flow(edit points, @x(stretch.to), @y(stretch.lead), (stretch.to - stretch.from) * steps)
+    flow(edit points, @x(stretch.to), @y(stretch.lead.time), (stretch.to - stretch.from) * steps)
   }
 
   level = points[points.size - 1].y
@@ -79,7 +79,7 @@ const ordinary_gain = 6 * second
 // The gain that has a bar of the full height. Any larger one would be over ten times as tall as
 // another, and is cut short.
 pub fn Chart.full_bar(self) -> Int {
-  sizes = @stretches.map(stretch => stretch.gained.abs()).filter(size => size > 0).sorted()
+  sizes = @stretches.map(stretch => stretch.gained.time.abs()).filter(size => size > 0).sorted()
   smallest = sizes.first() else return 1
   whole = sizes.count(size => size <= max(ordinary_gain, 10 * smallest))
 

@@ -1,29 +1,40 @@
 import ../rules/duel
+import ../rules/figure { Figure, without_estimates }
 import ../rules/fixtures { Effort, paddled }
+
+fn between(ours: [Int?], theirs: [Int?]) -> List<Stretch> {
+  duel.stretches(without_estimates(ours), without_estimates(theirs))
+}
 
 test "the bent river passes through every lead, inside the scale" (
   ours: [Effort; 7],
   theirs: [Effort; 7],
 ) {
-  found = duel.stretches(paddled(1, ours).checkpoints(), paddled(2, theirs).checkpoints())
+  found = between(paddled(1, ours).checkpoints(), paddled(2, theirs).checkpoints())
   chart = Chart(:wide, 7, found)
   bent = chart.river()
   expect bent.points.size == River.meandering(:wide, 7).points.size
   for stretch in found {
     at = bent.at_gate(stretch.to).at
-    expect at.distance_to(Point { x: chart.x(stretch.to), y: chart.y(stretch.lead) }) < 0.001
-    expect chart.low <= stretch.lead <= chart.high
+    expect at.distance_to(Point { x: chart.x(stretch.to), y: chart.y(stretch.lead.time) }) < 0.001
+    expect chart.low <= stretch.lead.time <= chart.high
   }
 }
 
 test "a lead is drawn upward, on a scale of round numbers" {
-  chart = Chart(:wide, 2, duel.stretches([0, 1000, 2000], [0, 1230, 1990]))
+  chart = Chart(:wide, 2, between([0, 1000, 2000], [0, 1230, 1990]))
   expect chart.ticks() == [-50, 0, 50, 100, 150, 200, 250]
   expect chart.y(250) == top and chart.y(-50) == chart.bottom()
 }
 
 fn full_bar(gains: [Int]) -> Int {
-  found = List.filled_by(gains.size, i => Stretch { from: i, to: i + 1, gained: gains[i], lead: 0 })
+  found = List.filled_by(gains.size, i => Stretch {
+    from: i,
+    to: i + 1,
+    gained: Figure { time: gains[i] },
+    lead: Figure { time: 0 },
+  })
+
   Chart(:wide, 9, found).full_bar()
 }
 

@@ -1,19 +1,16 @@
 // Where one boat gained and lost time against another.
+import ./figure { Figure }
 
-// A boat's time as it leaves the start, each gate and the finish, with the penalties so far. So
-// "gate" 0 is the start here, and the finish follows the last gate.
-pub type Checkpoints = List<Int?>
+// The water between two gates at which both boats have a time, recorded or estimated. `lead` is the
+// first boat's at the end of it, and `gained` is how much that grew.
+pub data Stretch { from: Size, key to: Size, gained: Figure, lead: Figure }
 
-// The water between two gates at which both boats were timed. That's one section, unless a split
-// is missing. `lead` is the first boat's at the end of it, and `gained` is how much that grew.
-pub data Stretch { from: Size, key to: Size, gained: Int, lead: Int }
-
-pub fn stretches(first: [Int?], second: [Int?]) -> List<Stretch> {
+pub fn stretches(first: [Figure?], second: [Figure?]) -> List<Stretch> {
   require first.size == second.size
 
-  // Every lead comes from two recorded times, and no gate that has both is left out.
+  // Every lead comes from the two boats' times, and no gate that has both is left out.
   claim every stretch in result {
-    0 < stretch.to < first.size and lead_at(first, second, stretch.to) == stretch.lead
+    0 < stretch.to < first.size and lead_at(first, second, stretch.to) == stretch.lead.time
   }
 
   claim every gate in 1..first.size {
@@ -30,30 +27,44 @@ pub fn stretches(first: [Int?], second: [Int?]) -> List<Stretch> {
     every stretch in result {
       time_through(first, stretch) is some(ours)
         and time_through(second, stretch) is some(theirs)
-        and stretch.gained == theirs - ours
+        and stretch.gained.time == theirs - ours
     }
   }
 
-  // No time goes astray: the gains and losses so far always add up to the lead.
-  claim every i, stretch in result { result[..i + 1].sum(it => it.gained) == stretch.lead }
+  // A figure is marked just if one of the times that it comes from is an estimate.
+  claim every stretch in result {
+    stretch.lead.is_estimate == is_estimated_at(first, second, stretch.to)
+      and stretch.gained.is_estimate
+        == (stretch.lead.is_estimate
+          or (stretch.from > 0 and is_estimated_at(first, second, stretch.from)))
+  }
 
-  var found = List<Stretch>(), from: Size = 0, lead_before = 0
+  // No time goes astray: the gains and losses so far always add up to the lead.
+  claim every i, stretch in result {
+    result[..i + 1].sum(it => it.gained.time) == stretch.lead.time
+  }
+
+  var found = List<Stretch>(), from: Size = 0, lead_before = Figure { time: 0 }
   for to in 1..first.size {
-    invariant lead_before == found.sum(it => it.gained)
+    invariant lead_before.time == found.sum(it => it.gained.time)
 
     (some(ours), some(theirs)) = (first[to], second[to]) else continue
-    lead = theirs - ours
-    found.push(Stretch { from, to, gained: lead - lead_before, lead })
+    lead = theirs.minus(ours)
+    found.push(Stretch { from, to, gained: lead.minus(lead_before), lead })
     (from, lead_before) = (to, lead)
   }
 
   found
 }
 
-spec fn lead_at(first: [Int?], second: [Int?], gate: Int) -> Int? {
-  try second[gate] - try first[gate]
+spec fn lead_at(first: [Figure?], second: [Figure?], gate: Int) -> Int? {
+  try second[gate]?.time - try first[gate]?.time
 }
 
-spec fn time_through(times: [Int?], stretch: Stretch) -> Int? {
-  try times[stretch.to] - try times[stretch.from]
+spec fn is_estimated_at(first: [Figure?], second: [Figure?], gate: Int) -> Bool {
+  first[gate]?.is_estimate == true or second[gate]?.is_estimate == true
+}
+
+spec fn time_through(times: [Figure?], stretch: Stretch) -> Int? {
+  try times[stretch.to]?.time - try times[stretch.from]?.time
 }

@@ -8,3 +8,7 @@ pub fn Figure.minus(self, other: Figure) -> Figure {
 
 // A boat's checkpoints, with any estimates among them.
 pub type Timeline = List<Figure?>
+
+pub fn without_estimates(checkpoints: [Int?]) -> Timeline {
+  checkpoints.map(checkpoint => checkpoint.map(time => Figure { time }))
+}

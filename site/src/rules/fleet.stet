@@ -1,5 +1,6 @@
 // All the boats that launch together: one for each run, and the ghost.
-import ./duel { Checkpoints }
+import ./estimate { timeline_of }
+import ./figure { Timeline, without_estimates }
 import ./ghost { Ghost }
 import ./race { Race }
 import ./results { goes_above, place_of, placings }
@@ -14,7 +15,7 @@ pub data Boat {
   key crew: Crew,
   name: Text,
   legs: List<Leg>,
-  checkpoints: Checkpoints,
+  timeline: Timeline,
   total: Int?,
   place: Int? = none,
 } where legs.size <= max_gates + 1
@@ -29,7 +30,7 @@ pub fn launch(race: Race, chosen: Race) -> List<Boat> {
     ideal = Ghost.of(chosen)
     boat.crew is :ghost
       and boat.legs == ghost_legs(chosen, pace_of(chosen))
-      and boat.checkpoints == ideal.checkpoints()
+      and boat.timeline == without_estimates(ideal.checkpoints())
       and boat.total == ideal.total()
       and boat.place is none
   }
@@ -39,7 +40,7 @@ pub fn launch(race: Race, chosen: Race) -> List<Boat> {
     boat = result[i + 1]
     boat.crew == :paddler(run.boat)
       and boat.name == run.name
-      and boat.checkpoints == run.checkpoints()
+      and boat.timeline == timeline_of(run, chosen, pace_of(chosen))
       and boat.total == run.total()
       and boat.place == place_of(run, race.runs)
   }
@@ -57,14 +58,14 @@ pub fn launch(race: Race, chosen: Race) -> List<Boat> {
 
   if race.runs.is_empty() { return [] }
   pace = pace_of(chosen)
-  [ghost_boat(chosen, pace)] + race.runs.map(run => boat_for(run, race.runs, pace))
+  [ghost_boat(chosen, pace)] + race.runs.map(run => boat_for(run, race.runs, chosen, pace))
 }
 
 // The boat leaves each gate at just the time that the chart has for it there.
 spec fn keeps_to_checkpoints(boat: Boat) -> Bool {
-  every gate, checkpoint in boat.checkpoints {
-    if checkpoint is some(time) {
-      gate <= boat.legs.size and time_taken(boat.legs[..gate]) == time
+  every gate, checkpoint in boat.timeline {
+    if checkpoint is some(figure) {
+      gate <= boat.legs.size and time_taken(boat.legs[..gate]) == figure.time
     }
   }
 }
@@ -77,19 +78,19 @@ fn ghost_boat(race: Race, pace: [Weight]) -> Boat {
     crew: :ghost,
     name: "Ghost",
     legs: ghost_legs(race, pace),
-    checkpoints: ghost.checkpoints(),
+    timeline: without_estimates(ghost.checkpoints()),
     total: ghost.total(),
   }
 }
 
-fn boat_for(run: Run, runs: [Run], pace: [Weight]) -> Boat {
+fn boat_for(run: Run, runs: [Run], chosen: Race, pace: [Weight]) -> Boat {
   claim keeps_to_checkpoints(result)
 
   Boat {
     crew: :paddler(run.boat),
     name: run.name,
     legs: legs_of(run, pace),
-    checkpoints: run.checkpoints(),
+    timeline: timeline_of(run, chosen, pace),
     total: run.total(),
     place: place_of(run, runs),
   }

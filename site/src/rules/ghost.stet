@@ -1,8 +1,7 @@
 // The ideal run, stitched together from everyone's best sections.
-import ./duel { Checkpoints }
 import ./hundredths { hour }
 import ./race { Race, are_end_to_end }
-import ./run { Run, Section, max_gates }
+import ./run { Checkpoints, Run, Section, max_gates }
 
 // One of the ghost's sections. `supplier` is a position among the race's runs, and `time` includes
 // that run's penalties. A split and each penalty are under an hour.

@@ -2,7 +2,6 @@
 // water that leads to mark n, so a gate's penalty belongs to the leg that ends there. Marks and
 // legs count from 0. So do gates, but "gate" 0 is the start, and mark n is at gate n + 1.
 import json { Json }
-import ./duel { Checkpoints }
 import ./hundredths { Hundredths, hour }
 
 // An international course has up to 25 gates. The river has room to draw a few more.
@@ -96,6 +95,10 @@ pub fn Run.paddling_in(self, section: Section) -> Int? {
 pub fn Run.section_time(self, section: Section) -> Int? {
   try @paddling_in(section) + @penalties_in(section)
 }
+
+// A boat's time as it leaves the start, each gate and the finish, with the penalties so far. These
+// all come from recorded splits.
+pub type Checkpoints = List<Int?>
 
 pub fn Run.checkpoints(self) -> Checkpoints {
   claim result.size == @marks.size + 1 and result[0] == 0 and result[@marks.size] == @total()

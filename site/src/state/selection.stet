@@ -17,7 +17,7 @@ pub live head_to_head: HeadToHead? = match @picked {
   [first, second] => HeadToHead {
     first,
     second,
-    stretches: duel.stretches(first.checkpoints, second.checkpoints),
+    stretches: duel.stretches(first.timeline, second.timeline),
     sections: club.race.sections(),
   }
   else => none

@@ -1,7 +1,18 @@
 // How a figure is marked when it rests on an estimate.
 import ../rules/figure { Figure }
+import ../rules/hundredths { show_signed }
 
-// This goes before the figure.
+// A lead or a gain, as it's drawn on the chart.
+pub fn signed(figure: Figure) -> Text {
+  "{if figure.is_estimate { "≈" } else { "" }}{show_signed(figure.time)}"
+}
+
+// The same, for a screen reader.
+pub fn spoken(figure: Figure) -> Text {
+  "{if figure.is_estimate { "about " } else { "" }}{show_signed(figure.time)}"
+}
+
+// In HTML, this goes before the figure and serves for both.
 pub view About(figure: Figure) {
   if figure.is_estimate {
     <span class="about"><span class="sr-only">"about "</span><span aria-hidden="true">"≈"</span></span>

@@ -6,8 +6,8 @@ import ../geometry/river { River }
 import ../rules/duel { Stretch }
 import ../rules/fleet { Boat }
 import ../rules/hundredths { show_short, show_signed }
-import ../rules/run { Section }
 import ../state/selection { HeadToHead }
+import ./about { About, signed, spoken }
 import ./paint { paint_of }
 import ./words { mark_name }
 
@@ -72,13 +72,13 @@ fn has_room_for_figures(chart: Chart, pair: HeadToHead) -> Bool {
   pair.sections.all(section => chart.leg_width() * F64(section.to - section.from) > 50.0)
 }
 
-// This goes over the water: the exact line, and the lead at each gate where both boats were timed.
+// This goes over the water: the exact line, and the lead at each gate where both boats have a time.
 // If there isn't room for every figure, only the stretch that's being read has one.
 pub view Leads(chart: Chart, pair: HeadToHead, river: River, reading: Int?) {
   has_room = has_room_for_figures(chart, pair)
 
   <g class="leads">
-    if chart.stretches.size < pair.sections.size {
+    if chart.last_timed_gate() < chart.legs or chart.stretches.any(it => it.gained.is_estimate) {
       <text class="note" x={chart.frame.width - 16.0} y="24">
         "Dotted where a split is missing"
       </text>
@@ -88,7 +88,7 @@ pub view Leads(chart: Chart, pair: HeadToHead, river: River, reading: Int?) {
         river={river}
         from={stretch.from}
         to={stretch.to}
-        is_guess={not pair.sections.has(Section { from: stretch.from, to: stretch.to })}
+        is_guess={stretch.gained.is_estimate}
       />
     }
     if chart.last_timed_gate() < chart.legs {
@@ -96,13 +96,13 @@ pub view Leads(chart: Chart, pair: HeadToHead, river: River, reading: Int?) {
     }
     for i, stretch in chart.stretches {
       <g
-        class="buoy {favored(pair, stretch.lead)}"
+        class="buoy {favored(pair, stretch.lead.time)}"
         transform="translate({river.at_gate(stretch.to).at.pair()})"
       >
         <circle r={if not has_room and i == reading { 10 } else { 5 }}/>
         if has_room or i == reading {
-          <text class="lead" y={if stretch.lead < 0 { 33 } else { -33 }}>
-            {show_signed(stretch.lead)}
+          <text class="lead" y={if stretch.lead.time < 0 { 33 } else { -33 }} aria-label={spoken(stretch.lead)}>
+            {signed(stretch.lead)}
           </text>
         }
       </g>
@@ -119,14 +119,14 @@ pub view LeadReader(chart: Chart, pair: HeadToHead, reading: Int?, on.point: F64
       <input
         type="range"
         aria-label="Read the lead at a gate"
-        aria-valuetext="{place}: {show_signed(stretch.lead)} seconds"
+        aria-valuetext="{place}: {spoken(stretch.lead)} seconds"
         min="0"
         max={chart.stretches.size - 1}
         value={at}
         on.input={on.point(chart.x(chart.stretches[value].to))}
       />
-      <p class={favored(pair, stretch.lead)}>
-        "{place}: " <strong>{show_signed(stretch.lead)}</strong>
+      <p class={favored(pair, stretch.lead.time)}>
+        "{place}: " <strong><About figure={stretch.lead}/>{show_signed(stretch.lead.time)}</strong>
       </p>
     </div>
   }
@@ -146,19 +146,19 @@ pub view Gains(chart: Chart, pair: HeadToHead) {
     <text class="caption" x="16" y="-72">
       "Seconds gained and lost by {name_in(pair, pair.first)}"
     </text>
-    if chart.stretches.any(it => it.gained.abs() > @full) {
+    if chart.stretches.any(it => it.gained.time.abs() > @full) {
       <text class="cut-note" y="-36">
         for line in ["Broken ", "bars are ", "cut short"] { <tspan x="16" dy="18">{line}</tspan> }
       </text>
     }
     <path class="rule zero" d="M{chart.x(0)} 0H{chart.x(chart.legs)}"/>
     for stretch in chart.stretches {
-      <g class="bar {favored(pair, stretch.gained)}">
+      <g class="bar {favored(pair, stretch.gained.time)}">
         <Bar
           chart={chart}
           stretch={stretch}
-          height={38.0 * F64(min(stretch.gained.abs(), @full)) / F64(@full)}
-          is_cut={stretch.gained.abs() > @full}
+          height={38.0 * F64(min(stretch.gained.time.abs(), @full)) / F64(@full)}
+          is_cut={stretch.gained.time.abs() > @full}
           has_room={has_room_for_figures(chart, pair)}
         />
       </g>
@@ -169,7 +169,7 @@ pub view Gains(chart: Chart, pair: HeadToHead) {
 view Bar(chart: Chart, stretch: Stretch, height: F64, is_cut: Bool, has_room: Bool) {
   live width = chart.x(stretch.to) - chart.x(stretch.from)
   live middle = chart.x(stretch.from) + @width / 2.0
-  live way = if stretch.gained < 0 { 1.0 } else { -1.0 }
+  live way = if stretch.gained.time < 0 { 1.0 } else { -1.0 }
 
   // A figure that's wider than its bar stands on end, on the empty side of the line.
   live placement = if has_room {
@@ -191,5 +191,5 @@ view Bar(chart: Chart, stretch: Stretch, height: F64, is_cut: Bool, has_room: Bo
       d="M{chart.x(stretch.from) + 2.0} {@way * height * 0.65 + 4.0}l{@width - 4.0} -8"
     />
   }
-  <text class="gain" transform={@placement}>{show_signed(stretch.gained)}</text>
+  <text class="gain" transform={@placement} aria-label={spoken(stretch.gained)}>{signed(stretch.gained)}</text>
 }
