@@ -94,3 +94,58 @@ test "a 50 s penalty's bar is cut short and marked, so that the others can be co
   tab.click("Compare Ben, boat 4")
   expect tab.count(css(".cut, .cut-note")) == 0
 }
+
+// Each leg takes `each_leg` seconds. A gate in `missed` has no split, and has the penalty.
+fn steady(gates: Int, each_leg: Int, missed: [Int] = [], penalty: Int = 0) -> Text {
+  List
+    .filled_by(gates + 1, i => if missed.has(i + 1) {
+      "?+{penalty}"
+    } else {
+      "{(i + 1) * each_leg}"
+    })
+    .join(" ")
+}
+
+fn chart_on_a_phone(first: Str, second: Str) -> BrowserTab {
+  tab = open_race(race_of([first, second]))
+  tab.resize(390, 800)
+  tab.set_frame_rate(4)
+  for boat in [1, 2] { tab.click("Compare Boat {boat}, boat {boat}") }
+  wait(2s)
+  tab
+}
+
+fn expect_legible_figures(tab: BrowserTab) {
+  stage = tab.bounding_box(css(".stage"))
+  boxes = tab.bounding_boxes(css(".gain, .lead, .gains .caption, .cut-note"))
+  for i, box in boxes {
+    expect not boxes[..i].any(other => other.overlaps(box))
+    expect stage.x <= box.x and box.x + box.width <= stage.x + stage.width
+    expect stage.y <= box.y and box.y + box.height <= stage.y + stage.height
+  }
+}
+
+test "all 23 bars have their figures on a phone, with three estimated" {
+  set_time_limit(120s)
+  tab = chart_on_a_phone(steady(22, 4), steady(22, 5, missed: [6, 7]))
+  expect tab.texts(css(".gain"))
+    == List.filled_by(23, i => if 5 <= i <= 7 { Text("≈+1.00") } else { "+1.00" })
+  expect_legible_figures(tab)
+  expect not tab.overflows_horizontally(css("html"))
+
+  slider = "Read the lead at a gate"
+  tab.type(slider, "5")
+  expect tab.texts(css(".lead, .reader p")) == ["≈+6.00", "Lead of Boat 1 at gate 6: about ≈+6.00"]
+  expect tab.attribute(slider, "aria-valuetext") == "Lead of Boat 1 at gate 6: about +6.00 seconds"
+}
+
+test "long estimates don't run into each other, the caption or the edge" {
+  set_time_limit(120s)
+  (gates, penalty) = each((7, 50), (22, 1000))
+  tab = chart_on_a_phone(
+    steady(gates, 4, missed: [2, 3], penalty: penalty),
+    steady(gates, 5, missed: [5, 6], penalty: penalty),
+  )
+  expect tab.count(css(".gain")) == gates + 1
+  expect_legible_figures(tab)
+}

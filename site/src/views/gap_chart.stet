@@ -4,6 +4,7 @@ import ../geometry/chart { Chart, top }
 import ../geometry/point { path_through }
 import ../geometry/river { River }
 import ../rules/duel { Stretch }
+import ../rules/figure { Figure }
 import ../rules/fleet { Boat }
 import ../rules/hundredths { show_short, show_signed }
 import ../state/selection { HeadToHead }
@@ -68,8 +69,15 @@ fn axis_label(chart: Chart, gate: Int) -> Text {
   if room > 24.0 or gate % 2 == 0 { "{gate}" } else { "" }
 }
 
+fn width_of(figure: Figure) -> F64 { 8.5 * F64(signed(figure).char_count()) }
+
+// An ordinary figure fits in 50, and one with "≈" may need more.
 fn has_room_for_figures(chart: Chart, pair: HeadToHead) -> Bool {
-  pair.sections.all(section => chart.leg_width() * F64(section.to - section.from) > 50.0)
+  estimates = chart.stretches.flat_map(it => [it.lead, it.gained]).filter(it => it.is_estimate)
+  pair.sections.all(section => {
+    room = chart.leg_width() * F64(section.to - section.from)
+    room > 50.0 and estimates.all(figure => room > width_of(figure) + 3.0)
+  })
 }
 
 // This goes over the water: the exact line, and the lead at each gate where both boats have a time.
@@ -141,6 +149,7 @@ view Trace(river: River, from: Int, to: Int, is_guess: Bool) {
 // A bar for the time that the first boat gained or lost in each stretch.
 pub view Gains(chart: Chart, pair: HeadToHead) {
   live full = chart.full_bar()
+  live has_room = has_room_for_figures(chart, pair)
 
   <g class="gains" transform="translate(0 {chart.frame.height - 66.0})">
     <text class="caption" x="16" y="-72">
@@ -159,7 +168,7 @@ pub view Gains(chart: Chart, pair: HeadToHead) {
           stretch={stretch}
           height={38.0 * F64(min(stretch.gained.time.abs(), @full)) / F64(@full)}
           is_cut={stretch.gained.time.abs() > @full}
-          has_room={has_room_for_figures(chart, pair)}
+          has_room={@has_room}
         />
       </g>
     }
@@ -178,6 +187,9 @@ view Bar(chart: Chart, stretch: Stretch, height: F64, is_cut: Bool, has_room: Bo
     "translate({@middle} {@way * -30.0}) rotate(-90)"
   }
 
+  // There it has 60 between the line and the caption or the picture's edge.
+  live squeezed = if not has_room and width_of(stretch.gained) > 60.0 { some(60) } else { none }
+
   <rect
     x={chart.x(stretch.from) + 3.0}
     y={min(@way * height, 0.0)}
@@ -191,5 +203,5 @@ view Bar(chart: Chart, stretch: Stretch, height: F64, is_cut: Bool, has_room: Bo
       d="M{chart.x(stretch.from) + 2.0} {@way * height * 0.65 + 4.0}l{@width - 4.0} -8"
     />
   }
-  <text class="gain" transform={@placement} aria-label={spoken(stretch.gained)}>{signed(stretch.gained)}</text>
+  <text class="gain" transform={@placement} textLength={@squeezed} lengthAdjust="spacingAndGlyphs" aria-label={spoken(stretch.gained)}>{signed(stretch.gained)}</text>
 }
