@@ -1,7 +1,7 @@
 // A run's class, from the form to all that keeps it.
 import test_tabs { css, open_tab }
 import ./helpers { copied_link, downloaded, open_sheet, race_titles, set_gates, standings }
-import ./rules/fixtures { three_classes }
+import ./rules/fixtures { three_classes, two_paces }
 
 with test_tabs
 
@@ -44,6 +44,30 @@ test "Enter keeps a new name that's only part of one that's suggested" {
   tab.press("enter")
   tab.click("Save run")
   expect downloaded(tab) == three_classes.replace("ana,k1", "Leo,k1")
+}
+
+test "Enter in the name goes to a blank class, and Enter there to the first time" {
+  tab = open_sheet(two_paces)
+  tab.click("Add a run")
+  tab.type("Class", each("", " "))
+  tab.type("Paddler's name", "Cleo")
+  tab.press("enter")
+  expect tab.is_focused("Class")
+  tab.press("enter")
+  expect tab.is_focused("Time at gate 1")
+}
+
+test "Enter in the name skips a class that's filled in, and so it does in a race with none" {
+  tab = open_sheet(two_paces)
+  for step in each(
+    ["Add a run for Cleo in C1"].list(),
+    ["Races", "Sample: Thursday at the weir", "Add a run"].list(),
+  ) {
+    tab.click(step)
+  }
+
+  tab.press_in("Paddler's name", "enter")
+  expect tab.is_focused("Time at gate 1")
 }
 
 const one_class: List<Text> = [

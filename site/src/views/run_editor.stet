@@ -3,6 +3,7 @@ import json { Json }
 import router
 import storage
 import text_search
+import unicode
 import widgets/combobox { Combobox }
 import widgets/dialog
 import widgets/toasts
@@ -157,6 +158,15 @@ view Form(subject: Subject, on.done) {
     Window.focus(id_of(:split(@typed.timed_from(mark, subject.untimed)[0])))
   }
 
+  // A run that skipped its class would make a second paddler of that name.
+  fn go_on_from_name() {
+    if club.race.has_classes() and unicode.trim(@typed.class).is_empty() {
+      Window.focus(id_of(:class))
+    } else {
+      focus_time_from(0)
+    }
+  }
+
   fn fill_from(mark: Size, splits: [Text]) {
     if not @typed.fill_from(mark, splits, subject.untimed) {
       toasts.show("Those {splits.size} times would run past the finish.", kind: :warning)
@@ -168,12 +178,12 @@ view Form(subject: Subject, on.done) {
       <h2 id="editor-title">
         if subject.run is none { "A new run" } else { "Edit this run" }
       </h2>
-      <div class="who" on.keydown.enter.prevent={focus_time_from(0)}>
-        <div>
+      <div class="who">
+        <div on.keydown.enter.prevent={go_on_from_name()}>
           <label for="paddler">"Paddler's name"</label>
           <Suggesting id="paddler" autofocus text={edit @typed.name} known={@names}/>
         </div>
-        <div>
+        <div on.keydown.enter.prevent={focus_time_from(0)}>
           <label for="class">"Class"</label>
           <Suggesting id="class" placeholder="optional" text={edit @typed.class} known={@classes}/>
         </div>
