@@ -3,7 +3,7 @@ import test_tabs { BrowserTab, css, open_tab, wait }
 import ./helpers {
   column, copied_link, downloaded, open_race, open_sheet, seek, standings, switch_timing,
 }
-import ./rules/fixtures { championship, three_classes }
+import ./rules/fixtures { championship, three_classes, two_paces }
 
 with test_tabs
 
@@ -55,6 +55,14 @@ test "a paddler races her own runs and her own ghost" {
   expect ghost(tab).starts_with("The best sections of Ana (K1) add up to 47.00")
   for step in ["Compare Ana, boat 1", "Compare the ghost"] { tab.click(step) }
   expect tab.texts(css(".lead")) == ["0.00", "−3.00"]
+}
+
+test "a paddler's ghost is compared with their best run, and a class's with the winner" {
+  tab = open_sheet(two_paces)
+  tab.type("Who races", "Cleo (C1)")
+  expect ghost(tab).ends_with("add up to 30.00, which is level with their best run.")
+  tab.type("Who races", each("K1", "C1"))
+  expect ghost(tab).ends_with("add up to 30.00, which is level with the winner.")
 }
 
 test "a paddler with no finish still has a best run" {

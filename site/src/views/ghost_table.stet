@@ -3,6 +3,7 @@ import fields
 import icons { Icon }
 import extra/data_table { Column, Query, column }
 import widgets/toasts
+import ../rules/choice { Who }
 import ../rules/ghost { Ghost }
 import ../rules/hundredths { show, show_short }
 import ../rules/race { GateHasTime, Race }
@@ -38,7 +39,9 @@ pub view GhostSections() {
   <section class="sheet sections">
     <hgroup>
       <h2>"The ghost's run"</h2>
-      <p class="summary">{summary(water.ideal, water.chosen, whose: water.chosen_name)}</p>
+      <p class="summary">
+        {summary(water.ideal, water.chosen, water.who, whose: water.chosen_name)}
+      </p>
     </hgroup>
     <OfferToUntime/>
     <data_table.Table table={@table} label="Section times" cards={false} class="pin-first">
@@ -99,7 +102,9 @@ view SectionTime(position: Size, section: Size) {
   match water.section_times[position][section] {
     none => <span class="muted">"–"</span>
     some(figure) if water.ideal.stitches[section]?.supplier == position => {
-      <mark class={paint_of(:paddler(run.boat))}><Icon name={icons.ghost}/>{show(figure.time)}</mark>
+      <mark class={paint_of(:paddler(run.boat))}>
+        <Icon name={icons.ghost}/>{show(figure.time)}
+      </mark>
     }
     some(figure) => {
       <About figure={figure}/> "{show(figure.time)}"
@@ -107,7 +112,7 @@ view SectionTime(position: Size, section: Size) {
   }
 }
 
-fn summary(ghost: Ghost, race: Race, whose: Str? = none) -> Text {
+fn summary(ghost: Ghost, race: Race, who: Who, whose: Str? = none) -> Text {
   ideal = ghost.total() else {
     gap = ghost.gap() else panic("a whole ghost has a total")
     nobody = if whose is some(name) { "no run of {name}" } else { "no run" }
@@ -116,12 +121,13 @@ fn summary(ghost: Ghost, race: Race, whose: Str? = none) -> Text {
 
   // Someone supplied the last section, so someone has a finish time.
   best = race.runs.filter_map(run => run.total()).min() else panic("nobody finished")
+  rival = if who is :paddler(_, _) { "their best run" } else { "the winner" }
   comparison = if ideal < best {
-    "{show(best - ideal)} s quicker than the winner"
+    "{show(best - ideal)} s quicker than {rival}"
   } else if ideal == best {
-    "level with the winner"
+    "level with {rival}"
   } else {
-    "{show(ideal - best)} s slower than the winner, whose missing splits keep some sections from it"
+    "{show(ideal - best)} s slower than {rival}, whose missing splits keep some sections from it"
   }
 
   "{best_sections(whose)} add up to {show(ideal)}, which is {comparison}."
