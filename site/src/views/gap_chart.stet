@@ -109,9 +109,7 @@ pub view Leads(chart: Chart, pair: HeadToHead, river: River, reading: Int?) {
       >
         <circle r={if not has_room and i == reading { 10 } else { 5 }}/>
         if has_room or i == reading {
-          <text class="lead" y={if stretch.lead.time < 0 { 33 } else { -33 }} aria-label={spoken(stretch.lead)}>
-            {signed(stretch.lead)}
-          </text>
+          <Difference figure={stretch.lead} class="lead" y={if stretch.lead.time < 0 { 33 } else { -33 }}/>
         }
       </g>
     }
@@ -203,5 +201,16 @@ view Bar(chart: Chart, stretch: Stretch, height: F64, is_cut: Bool, has_room: Bo
       d="M{chart.x(stretch.from) + 2.0} {@way * height * 0.65 + 4.0}l{@width - 4.0} -8"
     />
   }
-  <text class="gain" transform={@placement} textLength={@squeezed} lengthAdjust="spacingAndGlyphs" aria-label={spoken(stretch.gained)}>{signed(stretch.gained)}</text>
+  <Difference figure={stretch.gained} class="gain" transform={@placement} textLength={@squeezed} lengthAdjust="spacingAndGlyphs"/>
+}
+
+// A screen reader is given an estimate's words in place of its "≈".
+view Difference(figure: Figure, ...text) {
+  <text
+    role={if figure.is_estimate { some("img") } else { none }}
+    aria-label={if figure.is_estimate { some(spoken(figure)) } else { none }}
+    ...
+  >
+    <tspan aria-hidden={figure.is_estimate}>{signed(figure)}</tspan>
+  </text>
 }
