@@ -15,6 +15,8 @@ pub fn spoken(figure: Figure) -> Text {
 // In HTML, this goes before the figure and serves for both.
 pub view About(figure: Figure) {
   if figure.is_estimate {
-    <span class="about"><span class="sr-only">"about "</span><span aria-hidden="true">"≈"</span></span>
+    <span class="about">
+      <span class="sr-only">"about "</span><span aria-hidden="true">"≈"</span>
+    </span>
   }
 }

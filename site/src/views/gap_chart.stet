@@ -109,7 +109,11 @@ pub view Leads(chart: Chart, pair: HeadToHead, river: River, reading: Int?) {
       >
         <circle r={if not has_room and i == reading { 10 } else { 5 }}/>
         if has_room or i == reading {
-          <Difference figure={stretch.lead} class="lead" y={if stretch.lead.time < 0 { 33 } else { -33 }}/>
+          <Difference
+            figure={stretch.lead}
+            class="lead"
+            y={if stretch.lead.time < 0 { 33 } else { -33 }}
+          />
         }
       </g>
     }
@@ -201,7 +205,13 @@ view Bar(chart: Chart, stretch: Stretch, height: F64, is_cut: Bool, has_room: Bo
       d="M{chart.x(stretch.from) + 2.0} {@way * height * 0.65 + 4.0}l{@width - 4.0} -8"
     />
   }
-  <Difference figure={stretch.gained} class="gain" transform={@placement} textLength={@squeezed} lengthAdjust="spacingAndGlyphs"/>
+  <Difference
+    figure={stretch.gained}
+    class="gain"
+    transform={@placement}
+    textLength={@squeezed}
+    lengthAdjust="spacingAndGlyphs"
+  />
 }
 
 // A screen reader is given an estimate's words in place of its "≈".
