@@ -171,11 +171,21 @@ These are claims in site/src/rules. They hold for every call that returns.
 - The replay ends as the last boat stops. The paddlers on the water are then in the order of the
   results.
 
+**Estimates**
+
+- A missing split is estimated just if its gate is timed and the run has a later split or a finish. A
+  recorded one is used as it is, and is never marked as an estimate.
+- A section has a time just if the run has a split at its end or beyond. It's the recorded time if there
+  is one, and is otherwise marked. Either way it's what the boat takes there in the replay, and no less
+  than the section's penalties. The pace that the replay guesses is only tested.
+- A finished run's section times, estimated or not, add up to exactly its total.
+
 **The chart**
 
-- A run's time at a gate is its split plus its penalties so far, and the ghost's is the sum of its
-  sections so far. That's just when each leaves the gate in the replay. Neither has a time at an
-  untimed gate.
+- A run's time at a gate is its split, recorded or estimated, plus its penalties so far, and the ghost's
+  is the sum of its sections so far. That's just when each leaves the gate in the replay. Neither has a
+  time at an untimed gate.
+- A lead or a gain is marked as an estimate just if one of the times that it comes from is one.
 - There's a lead at every gate where both boats have a time. Each stretch begins where the last one
   ended, its gain is the difference between their times over it, and the gains add up to the lead.
 - A gain of under an hour is written with a plus, and such a loss with a minus.
@@ -205,8 +215,8 @@ These are claims in site/src/rules. They hold for every call that returns.
   that the unread text is all the rest.
 
 It's also proved that no race makes the results, the closest contest, launching the boats or the
-running order panic. That isn't proved of the standings, of choosing who races, of the chart, of CSV and
-links, of changes, of reading damaged text, or of drawing.
+running order panic. That isn't proved of the standings, of choosing who races, of the chart, of the
+table of sections, of CSV and links, of changes, of reading damaged text, or of drawing.
 
 The claims in app.stet and state/ cover every handler: a race is only deleted, or unread text
 dismissed, after a yes to a confirmation, and every other save keeps all the races and all of the
@@ -235,7 +245,10 @@ as unread text. If none is left, the page shows the sample.
 - That a run outlasts a killed browser. The test only checks that it's in Stet's `:unsent` area. That
   a link waits for that area to recover has only been tried by hand, by killing Chromium.
 - How far a boat is between two gates, and so the order of two that are between the same ones. The
-  pace that's guessed past a missing split or an untimed gate.
+  pace that's guessed past a missing split or an untimed gate, and so the size of an estimate. Generated
+  races compare the estimated sections with a plain model.
+- That an estimate changes no total, save, download or link, and that a marked figure gets its "≈".
+  That the chart's figures don't overlap, which is tried on a phone with 7 and 22 gates.
 - Which contest is the closest when several are equally close.
 - CSV and links, splitting up pasted times, and what becomes of a time in any other form.
 
@@ -258,6 +271,9 @@ as unread text. If none is left, the page shows the sample.
 - If nobody can supply a section, the ghost stops before it and has no total. The page says so.
 - The usual pace is the middle one of the chosen paddlers' recorded times for each section, without
   penalties, or 6 s a gate if there are none. It counts their runs ashore, and never an estimate.
+- An estimate is rounded down, so a section between two close splits can be ≈0.00. It doesn't count as a
+  time when the page offers to make a gate untimed.
+- If a figure with "≈" is too wide for its section, the chart is drawn as a crowded one, with the slider.
 - A time with thousandths is refused, and not rounded. So is one of an hour or more.
 - One column or one row of times can be pasted, with a cell for each timed gate. A block of cells
   is refused, and so are several penalties at once.
