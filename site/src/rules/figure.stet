@@ -10,5 +10,10 @@ pub fn Figure.minus(self, other: Figure) -> Figure {
 pub type Timeline = List<Figure?>
 
 pub fn without_estimates(checkpoints: [Int?]) -> Timeline {
+  claim result.size == checkpoints.size
+  claim every gate, found in result {
+    found?.time == checkpoints[gate] and found?.is_estimate != true
+  }
+
   checkpoints.map(checkpoint => checkpoint.map(time => Figure { time }))
 }
