@@ -128,28 +128,33 @@ These must always hold:
 
 ### Proved
 
-These are claims in site/src/rules. They hold for every call that returns.
+These rules are proved of what the page works out, for any race. That it then shows and saves those
+answers is only tested. They don't rule out a crash, except where that's said. Most of their claims are
+in site/src/rules.
 
 **The results**
 
 - A run's total is its finish time plus all of its penalties.
 - The results list every run once, and never below a run that it beat. A run's place is one more
-  than the number of runs that beat it. Ties and unfinished runs are in the order given below.
-- There's a closest contest whenever two runs have finished. It's between different names if any two
-  finishers have them, and no two such runs finished closer together. Otherwise no two at all did.
+  than the number of runs that beat it. Tied runs are listed in the order entered. Unfinished ones come
+  last, with the one that got furthest first.
+- There's a closest contest whenever two runs have finished. It's the closest pair of finishers with
+  different names, or the closest of all if they all have the same name.
 
 **Standings, and who races**
 
+Which spellings count as the same name or class is only tested.
+
 - Each class has one table, which is worked out from that class's runs alone. Each of its paddlers has
-  one row there, with all of their runs. Which spellings match is only tested.
+  one row there, with all of their runs.
 - A paddler's best run has the lowest total, or else got furthest, and is the first entered of equals.
-- A paddler has a place just if they finished a run. It's one more than the number who have a lower total
-  at the first that differs, or a further one if none does. So whoever has the lower best total has the
-  better place, and is listed higher.
-- A choice keeps just the runs of whoever is chosen, and best runs just each paddler's best.
-- The ghost of a choice takes each section from a run of whoever is chosen, and none of theirs was faster.
-- Up to ten boats are dealt a different color each. That those on the water are the ones dealt to is
-  only tested.
+- A paddler has a place if they finished a run, and not otherwise. Whoever has the lower best total has
+  the better place, and is listed higher. Equals are parted by their next lowest totals, and having a
+  further one beats having none. A place is one more than the number of paddlers ahead.
+- Choosing who races keeps just the chosen paddlers' runs, or just the best of each. The ghost takes each
+  section from the fastest of their runs that has both splits. Finding which runs are whose is only
+  tested here, such as keeping Cleo of K1 apart from Cleo of C1.
+- Up to ten boats get a different color each. That these are the boats on the water is only tested.
 
 **The ghost**
 
@@ -157,7 +162,7 @@ These are claims in site/src/rules. They hold for every call that returns.
 - It takes each from the run that was fastest there, with all of that section's penalties included,
   and a tied one from the run that was entered first. A run can't supply a section if the split at
   either end is missing, and the ghost only lacks a section if no run can supply it.
-- No run that has a time at every timed gate and the finish beats the ghost.
+- No chosen run that has a recorded time at every timed gate and the finish beats the ghost.
 
 **The replay**
 
@@ -173,33 +178,34 @@ These are claims in site/src/rules. They hold for every call that returns.
 
 **Estimates**
 
-- A missing split is estimated just if its gate is timed and the run has a later split or a finish. A
-  recorded one is used as it is, and is never marked as an estimate.
-- A section has a time just if the run has a split at its end or beyond. It's the recorded time if there
-  is one, and is otherwise marked. Either way it's what the boat takes there in the replay, and no less
-  than the section's penalties. The pace that the replay guesses is only tested.
+- A missing split is estimated if its gate is timed and the run has a later split or a finish, and not
+  otherwise. A recorded one is used as it is, and is never marked as an estimate.
+- Every section up to a run's last split has a time, which is marked as an estimate if either end's split
+  is missing. It's what the boat takes there in the replay, and no less than the section's penalties.
+- An estimate is never outside the splits on either side of it. Where it falls between them is only tested.
 - A finished run's section times, estimated or not, add up to exactly its total.
 
 **The chart**
 
 - A run's time at a gate is its split, recorded or estimated, plus its penalties so far, and the ghost's
-  is the sum of its sections so far. That's just when each leaves the gate in the replay. Neither has a
+  is the sum of its sections so far. Each leaves the gate at that time in the replay. Neither has a
   time at an untimed gate.
-- A lead or a gain is marked as an estimate just if one of the times that it comes from is one.
-- There's a lead at every gate where both boats have a time. Each stretch begins where the last one
-  ended, its gain is the difference between their times over it, and the gains add up to the lead.
+- A lead or a gain is marked as an estimate if it comes from one, and not otherwise.
+- There's a lead at every gate where both boats have a time. A gain is the difference between their times
+  from one such gate to the next, and the gains add up to the lead.
 - A gain of under an hour is written with a plus, and such a loss with a minus.
 
 **Entering and changing**
 
-- `83.45`, `83,45`, `83.4`, `83` and `1:23.45` are forms that are read exactly, and `83.456` is one
-  that's refused. A time under an hour reads back as it's shown, so the form that opens for a run
-  gives the same times again, and it opens with the run's name and class.
-- A run has each time at the gate where it was typed. It's only refused for a blank name, a time
-  that can't be read, splits that don't rise, or a penalty at the finish.
+- Times written like `83.45`, `83,45`, `83.4`, `83` or `1:23.45` are read exactly, and those like
+  `83.456` are refused. A run's form opens with its name and class, and with times that read back the same.
+- A run has each time at the gate where it was typed. The only typing that's refused is a blank name, a
+  time that can't be read, splits that don't rise, or a penalty at the finish. Saving can still be refused
+  if another tab has changed the race.
 - Putting a run into a race, or deleting one, keeps the other runs. Adding, changing or deleting a
   race keeps the other races.
-- Putting a run in only overwrites one that's named exactly as it now is, blank gates aside.
+- A run is only overwritten if it's unchanged from the copy that the form holds, apart from blank gates.
+  That the form holds the copy that the coach saw is only tested, for every pair of changes in two tabs.
 - Changing the number of gates keeps each class, and each split and penalty at its own gate, and so every
   total. It's refused, and changes nothing, just when a gate that's in use would go. An added gate is
   timed.
@@ -208,21 +214,25 @@ These are claims in site/src/rules. They hold for every call that returns.
 - Once pasted times have been split into cells, they go in order to the timed gates and the finish.
 - The gates that are offered to be made untimed are just the timed ones where no run has a time.
 
-**Damage**
+**Keeping work**
 
-- A logbook that can be read in full opens as it was saved. Any other opens with some text marked as
-  unread, and the races that were found in it are all kept. Finding them is only tested, and so is
-  that the unread text is all the rest.
+- Saved races open just as they were saved if all of their text can be read. Otherwise some text is kept
+  as unread. That the undamaged races still open, and that the unread text has all the rest, is only tested.
+- A race is only deleted, or unread text dismissed, after a yes to a confirmation. That the yes was about
+  that race or text is only tested.
+- No other change removes a race or any unread text. That it keeps the race's runs is only tested, and so
+  are Undo and the unread text's second copy.
+- The controls for who races never write to storage.
 
-It's also proved that no race makes the results, the closest contest, launching the boats or the
-running order panic. That isn't proved of the standings, of choosing who races, of the chart, of the
-table of sections, of CSV and links, of changes, of reading damaged text, or of drawing.
+The last three are claims in app.stet, state/ and views/, and rest on Stet's experimental model of a page.
+**Nothing is proved about what reaches the browser's storage.** REVIEWS.md has two ways to lose a run once
+that's full.
 
-The claims in app.stet and state/ cover every handler: a race is only deleted, or unread text
-dismissed, after a yes to a confirmation, and every other save keeps all the races and all of the
-logbook's unread text. They rest on Stet's experimental model of a page. That the yes was about that
-race or text is only tested. So are Undo, the text's second copy, and that a save doesn't empty a race.
-The compiler checks that the controls for who races never write to storage.
+**Crashes**
+
+No race can crash the working out of the results, the closest contest, the boats' launch or their running
+order. That isn't proved of the standings, of choosing who races, of the chart, of the table of sections,
+of CSV and links, of changes, of reading damaged text, or of drawing.
 
 ### Checked at run time
 
@@ -239,8 +249,7 @@ as unread text. If none is left, the page shows the sample.
   sheets compare these, and each choice's boats, ghost and closest contest, with a plain model.
 - That a choice changes no standing, download or link, rewinds the replay and unpicks boats.
 - That no gate numbers overlap on the river, which is tried for every course in both shapes of picture.
-- That a change to a race is the one that was asked for, and is kept. That a form names the run as it
-  was when it opened, which is tried for every pair of changes in two tabs.
+- That a change to a race is the one that was asked for, and is kept.
 - That a half-typed run comes back, and that an older page's races are taken in once.
 - That a run outlasts a killed browser. The test only checks that it's in Stet's `:unsent` area. That
   a link waits for that area to recover has only been tried by hand, by killing Chromium.
@@ -248,7 +257,8 @@ as unread text. If none is left, the page shows the sample.
   pace that's guessed past a missing split or an untimed gate, and so the size of an estimate. Generated
   races compare the estimated sections with a plain model.
 - That an estimate changes no total, save, download or link, and that a marked figure gets its "≈".
-  That the chart's figures don't overlap, which is tried on a phone with 7 and 22 gates.
+  That the chart's figures don't overlap, which is tried on a phone with 7 and 22 gates. Leads of 100 s
+  or more can overlap, as REVIEWS.md says.
 - Which contest is the closest when several are equally close.
 - CSV and links, splitting up pasted times, and what becomes of a time in any other form.
 
