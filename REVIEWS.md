@@ -72,3 +72,65 @@ README.md gives each of these, so none is counted as a bug.
   is README.md's open question, and it follows SPEC.md.
 - **A link that's cut off just after its last dot opens as a race with no title,** which is a blank line
   under Races.
+
+## 2027-01-08, a second review, at 5475bdc
+
+I drove the built page in Chromium, and looked where the review above didn't. No total, place, standing
+or ghost was wrong. There are three more bugs, all small. The code hasn't changed, so the four above stand.
+
+### What I tried
+
+- 12 sessions of 70 random steps: adding, editing, deleting and restoring runs, changing gates, choosing,
+  picking, playing, resizing and reloading. After each step I compared the results, the standings, the
+  ghost and the recorded sections with a model of my own. While the replay was stopped I also checked one
+  boat's eddies and finish, to the hundredth. All agreed.
+- The form's suggestions, an input method, 13 shapes of paste, and odd numbers of gates. Shortcuts in menus
+  and dialogs, a double tap on Delete, sorting, paging, both sliders, the close-up, and charts with no leads.
+- Blocked storage, Back and Forward, a frozen tab, a race that's deleted in another tab, a link that's
+  opened under a form, and a tab with the page from before classes.
+- Sheets of up to 2,400 runs on 25 gates, which open in 12 s. With no GPU, the replay draws about 20
+  frames a second for 30 boats, and 5 for 100.
+
+### Bugs
+
+**5. A tab whose race was deleted elsewhere goes on changing race by itself, so a run lands in the wrong one.**
+
+- Input: in tab A, open Club as Monday.csv and then as Copy.csv. Open tab B, which shows Copy. In A, delete
+  Copy. B now shows Monday, so add Eve there. In A, open Club as Tuesday.csv. Back in B, add Fay.
+- Right: B stays on Monday, where the coach is entering runs, and Fay joins Eve. That's what happens if B
+  got to Monday through Races.
+- Seen: B changed to Tuesday with no notice, and Fay was saved in Tuesday. The title over the river had
+  changed, but the form doesn't name its race.
+
+**6. A race can open on a later page of its results, without its winner.**
+
+- Input: open a sheet of 26 runs, and go to the second page of Results. Then open another sheet of 26 runs.
+- Right: the new race's results begin at 1st, since nobody has turned its page.
+- Seen: they had just one row, for 26th place, over "26–26 of 26".
+
+**7. On a phone, a long name runs into the chart's note.**
+
+- Input: at 390 pixels, on 3 gates, the crew "Peter Hochschorner / Pavol Hochschorner" has 10, a blank,
+  30 and 40. Ben has 8, 19, 31 and 41. Pick the crew and then Ben.
+- Right: both the label that says who is ahead and "Dotted where a split is missing" can be read.
+- Seen: they're drawn over each other for 64 pixels, which hides "ahead" and "Dotted where". They also
+  touch for two runs by "Christopher Richardson", since the label then has the boat's number.
+
+### For the owner to decide
+
+- **One paddler can stand twice under names that look the same.** "Seán O'Brien" and "Seán O’Brien", with
+  the curly apostrophe that phones often type, came 1st and 2nd in K1, and were the closest contest.
+  "Mary Ann" with one space and with two is also two paddlers. README.md only ignores capitals and spaces
+  at either end. Should these match too?
+- **Of two recorded times, the usual pace is the slower, so one capsize skews an estimate.** On 1 gate, Ana
+  has 10 and 20, Ben 70 and 80, and Cleo only her finish of 21. Cleo gets ≈18.37 and ≈2.63, though both
+  others took 10.00 for the last section. README.md doesn't say which is the middle one of an even number.
+- **The two boats in a chart can have the same color.** With 11 on the water, boats 1 and 11 have yellow
+  hulls, labels and bars, whoever gained. README.md allows repeats, but the chart draws only two boats.
+- **A link that's opened while a run is half typed changes the race behind the form.** The run is saved in
+  its own race, but nothing says so, and it isn't in the results on the screen. A coach may type it again.
+- **Two of README.md's limits aren't quite what happens.**
+  - A tab with the page from before classes (16dbe2e) couldn't save once another tab had saved a class. It
+    said so, the classes were kept, and the run that was added there went on reload.
+  - With 2,400 runs saved, two tabs' saves lost a run without warning at 50 ms apart, and not just at a few.
+    At 150 ms both were kept. A coach could hardly be that quick.
