@@ -9,9 +9,32 @@ pub fn open_race(race: Race) -> BrowserTab { open_tab("/#race={sheet.to_link(rac
 
 pub fn open_sheet(text: Str) -> BrowserTab {
   tab = open_tab("/")
-  tab.add_file("Club night.csv", "text/csv", text.bytes)
-  tab.type(css("input[type=file]"), "Club night.csv")
+  add_sheet(tab, "Club night", text)
   tab
+}
+
+pub fn add_sheet(tab: BrowserTab, title: Str, text: Str) {
+  tab.add_file("{title}.csv", "text/csv", text.bytes)
+  tab.type(css("input[type=file]"), "{title}.csv")
+}
+
+pub fn add_run(tab: BrowserTab, name: Str, finish: Int) {
+  tab.click("Add a run")
+  tab.type("Paddler's name", name)
+  tab.type("Time at the finish", "{finish}")
+  tab.click("Save run")
+}
+
+// The names in the results, from the winner down.
+pub fn paddlers(tab: BrowserTab) -> Text {
+  tab.texts(css(".results .paddler")).map(it => Text(it.cut(' ').1 else it)).join(" ")
+}
+
+pub fn warns_of_unstored(tab: BrowserTab) -> Bool { tab.screen().contains("couldn't be saved") }
+
+pub fn dismiss_notices(tab: BrowserTab) {
+  notice = css("[role=alert] button", text: "Dismiss")
+  if tab.is_visible(notice) { tab.click(notice) }
 }
 
 pub fn copied_link(tab: BrowserTab) -> Text {

@@ -48,6 +48,13 @@ pub fn race_of(runs: [Str], untimed: [Int] = []) -> Race {
   race
 }
 
+// Ben is quicker than Ana, but for his penalty.
+pub const ana_and_ben = """
+  Paddler,Gate 1,Penalty 1,Finish
+  Ana,30.00,,45.00
+  Ben,33.33,2,44.44
+  """
+
 // Four gates, of which only gate 2 is timed.
 pub const few_splits = """
   Paddler,Penalty 1,Gate 2,Penalty 2,Penalty 3,Penalty 4,Finish
