@@ -1,7 +1,11 @@
 // What a tab does with the changes that the browser has no room for.
-import test_tabs { BrowserTab, open_tab, wait }
-import ./helpers { add_run, add_sheet, dismiss_notices, downloaded, paddlers, warns_of_unstored }
-import ./rules/fixtures { ana_and_ben }
+import test_tabs { BrowserTab, css, open_tab, wait }
+import ./helpers {
+  add_run, add_sheet, dismiss_notices, downloaded, new_race, paddlers, race_titles, set_gates,
+  warns_of_unstored,
+}
+import ./rules/fixtures { ana_and_ben, race_of }
+import ./rules/sheet
 
 with test_tabs
 
@@ -28,4 +32,62 @@ test "the warning outlasts whatever is dismissed, and goes once every run is sto
   expect not warns_of_unstored(tab)
   tab.reload()
   expect tab.browser_messages().is_empty() and paddlers(tab) == "Ana Ben Zed Eve Gus"
+}
+
+type Change =
+  | add_run
+  | edit_run
+  | delete_run
+  | set_gates
+  | new_race
+  | open_sheet
+  | open_link
+  | delete_race
+  | dismiss_unread
+
+fn make(tab: BrowserTab, change: Change) {
+  match change {
+    :add_run => add_run(tab, "Eve", 70)
+    :edit_run => {
+      tab.click("Edit Ana, boat 1")
+      tab.type("Penalty at gate 1", "50")
+      tab.click("Save run")
+    }
+    :delete_run => tab.click("Delete Ana, boat 1")
+    :set_gates => set_gates(tab, 2)
+    :new_race => new_race(tab, "Sprint", 1)
+    :open_sheet => add_sheet(tab, "Monday", ana_and_ben)
+    :open_link => tab.visit("/#race={sheet.to_link(race_of(["10 20"]))}")
+    :delete_race => for step in ["This race", "Delete…", "Delete"] { tab.click(step) }
+    :dismiss_unread => for step in ["Dismiss…", "Delete"] { tab.click(step) }
+  }
+}
+
+fn all_shown(tab: BrowserTab) -> (List<Text>, Text, Int) {
+  (race_titles(tab), downloaded(tab), tab.count(css(".unread")))
+}
+
+// A new tab has only what's stored.
+fn is_all_stored(tab: BrowserTab) -> Bool {
+  fresh = open_tab("/")
+  is_same = all_shown(fresh) == all_shown(tab)
+  fresh.close()
+  is_same
+}
+
+test "any change is warned of for as long as it isn't stored, and the next one stores it" {
+  set_time_limit(5m)
+  tab = open_tab("/")
+  tab.store(:unsent, "logbook", "damaged")
+  add_sheet(tab, "Club", ana_and_ben)
+  tab.set_storage_full(true)
+  add_run(tab, "Zed", 65)
+  make(tab, each(Change.all))
+  dismiss_notices(tab)
+  wait(1m)
+  expect warns_of_unstored(tab) and not is_all_stored(tab)
+
+  tab.set_storage_full(false)
+  add_run(tab, "Gus", 72)
+  expect not warns_of_unstored(tab) and is_all_stored(tab)
 }
