@@ -19,6 +19,7 @@ import ./views/stage { Stage }
 import ./views/standings_table { Standings }
 import ./views/transport { Transport }
 import ./views/unread_warning { UnreadWarning }
+import ./views/unstored_warning { UnstoredWarning }
 
 // Deleting a race can't be undone, so nothing on the page does it without asking.
 claim before club.remove_race(_) { dialog.confirm returned true }
@@ -53,6 +54,7 @@ task reveal_chart {
 view Page() {
   <main class="dark" on.keydown={keys.press(event)}>
     <Masthead/>
+    if vault.has_unstored_changes { <UnstoredWarning/> }
     if not vault.unread.is_empty() { <UnreadWarning/> }
     <div class="arena">
       <section id="replay" class="panel" aria-label="Replay">

@@ -91,3 +91,17 @@ test "any change is warned of for as long as it isn't stored, and the next one s
   add_run(tab, "Gus", 72)
   expect not warns_of_unstored(tab) and is_all_stored(tab)
 }
+
+test "the warning stays in view far down a phone's page, and Try again stores the changes" {
+  set_time_limit(120s)
+  tab = open_tab("/")
+  tab.resize(390, 800)
+  tab.set_storage_full(true)
+  tab.click("Delete Jun, boat 6")
+  expect tab.bounding_box(css("h1")).y < 0.0 and tab.bounding_box(css(".unstored")).y >= 0.0
+  tab.click("Try again")
+  expect warns_of_unstored(tab)
+  tab.set_storage_full(false)
+  tab.click("Try again")
+  expect not warns_of_unstored(tab) and is_all_stored(tab)
+}

@@ -26,7 +26,7 @@ live leftovers = [@older.logbook, @older.damaged].flat_map(
   text => text.map(it => salvage.leftovers_in(it)) else []
 )
 
-live store = storage.slot("logbook", @first_logbook, from_text: read_logbook, area: :unsent)
+live store = storage.slot("logbook", @first_logbook, from_text: read_logbook, area: :unsent, shows_notice: false)
 
 pub live book = with_leftovers(@store.value, @leftovers)
 
@@ -67,8 +67,10 @@ fn save_in_place_of_older() {
 }
 
 // Changes that the browser had no room for are only in this tab.
+pub live has_unstored_changes = @store.has_failed
+
 task guard_unstored_changes {
-  run while @store.has_failed
+  run while @has_unstored_changes
 
   await router.ask_before_leaving("Leave, and lose the changes that couldn't be saved?")
 }
@@ -86,8 +88,7 @@ task await_recovery {
 data Spare { unread: List<Text> = [] }
 Spare is Json
 
-live spare =
-  storage.slot("unread", Spare {}, from_text: read_spare, area: :unsent, shows_notice: false)
+live spare = storage.slot("unread", Spare {}, from_text: read_spare, area: :unsent)
 
 pub live unread = merged(@spare.value.unread, @book.unread)
 
@@ -107,11 +108,20 @@ task copy_unread {
 }
 
 fn keep_spare(texts: [Text]) {
-  if not texts.is_empty() { @spare.change(it => it.unread = merged(it.unread, texts)) }
+  if not texts.is_empty() { change_spare(kept => merged(kept, texts)) }
+}
+
+// This goes around the slot, which would show a change that it had failed to store.
+fn change_spare(make_change: pure fn([Text]) -> List<Text>) {
+  @spare.read_again()
+  texts = make_change(@spare.value.unread)
+  written = if texts.is_empty() { none } else { some(json.encode(Spare { unread: texts })) }
+  _ = Storage.set(:unsent, "unread", written)
+  @spare.read_again()
 }
 
 // This names the texts that the coach was asked about, since more may have come meanwhile.
 pub fn dismiss_unread(texts: [Text]) {
   save(it => it.dismiss(texts))
-  @spare.change(it => it.unread.retain(text => not texts.has(text)))
+  change_spare(kept => kept.filter(text => not texts.has(text)))
 }
