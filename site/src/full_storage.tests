@@ -1,7 +1,7 @@
 // What a tab does with the changes that the browser has no room for.
 import test_tabs { BrowserTab, css, open_tab, wait }
 import ./helpers {
-  add_run, add_sheet, dismiss_notices, downloaded, new_race, paddlers, race_titles, set_gates,
+  add_run, add_sheet, delete_open_race, dismiss_notices, downloaded, new_race, paddlers, race_titles, set_gates,
   warns_of_unstored,
 }
 import ./rules/fixtures { ana_and_ben, race_of }
@@ -58,7 +58,7 @@ fn make(tab: BrowserTab, change: Change) {
     :new_race => new_race(tab, "Sprint", 1)
     :open_sheet => add_sheet(tab, "Monday", ana_and_ben)
     :open_link => tab.visit("/#race={sheet.to_link(race_of(["10 20"]))}")
-    :delete_race => for step in ["This race", "Delete…", "Delete"] { tab.click(step) }
+    :delete_race => delete_open_race(tab)
     :dismiss_unread => for step in ["Dismiss…", "Delete"] { tab.click(step) }
   }
 }

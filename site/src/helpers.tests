@@ -68,6 +68,15 @@ pub fn race_titles(tab: BrowserTab) -> List<Text> {
   titles
 }
 
+pub fn choose_race(tab: BrowserTab, title: Str) {
+  tab.click("Races")
+  tab.click(css("[role=menuitemradio]", text: title))
+}
+
+pub fn delete_open_race(tab: BrowserTab) {
+  for step in ["This race", "Delete…", "Delete"] { tab.click(step) }
+}
+
 pub fn set_gates(tab: BrowserTab, gates: Int) {
   tab.click("This race")
   tab.click("Title and gates…")
