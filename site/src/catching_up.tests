@@ -1,9 +1,11 @@
 // One tab has changes that there was no room for, and another tab stores its own meanwhile.
+import json
 import test_tabs { BrowserTab, open_tab }
 import ./helpers {
   add_run, add_sheet, choose_race, delete_open_race, paddlers, race_titles, warns_of_unstored,
 }
 import ./rules/fixtures { ana_and_ben }
+import ./rules/logbook { Logbook }
 
 with test_tabs
 
@@ -52,4 +54,61 @@ test "a deletion catches up too, and a race that only one tab changed isn't copi
   delete_open_race(tab)
   tab.reload()
   expect race_titles(tab) == [sample, "Club"] and paddlers_in(tab, "Club") == "Ana Ben Eve"
+}
+
+type Change = add_run | add_run_elsewhere | add_race | delete_race
+
+// Club is open. `races` is the model, which has each race's paddlers by its title.
+fn make(tab: BrowserTab, change: Change, name: Str, edit races: Map<Text, Text>) {
+  match change {
+    :add_run => {
+      add_run(tab, name, 70)
+      races["Club"] += " {name}"
+    }
+    :add_run_elsewhere => {
+      choose_race(tab, "Monday")
+      add_run(tab, name, 70)
+      races["Monday"] += " {name}"
+    }
+    :add_race => {
+      add_sheet(tab, "{name}'s", ana_and_ben)
+      races["{name}'s"] = "Ana Ben"
+    }
+    :delete_race => {
+      delete_open_race(tab)
+      _ = races.swap_remove("Club")
+    }
+  }
+}
+
+// A copy goes by the title that it had.
+fn stored_races(tab: BrowserTab) -> List<(Text, Text)> {
+  book = json.decode<Logbook>(tab.stored(:unsent, "logbook") else "")
+  book.entries[1..].map(
+    it => (it.race.title.replace(" (copy)", ""), it.race.runs.map(run => copy run.name).join(" "))
+  )
+}
+
+test "whatever two tabs change, all of it is stored once the first catches up" {
+  set_time_limit(5m)
+  (tab, other) = two_tabs_on(["Monday", "Club"])
+  before = Map.of(["Monday", "Club"], title => (Text(title), Text("Ana Ben")))
+  var ours = copy before, theirs = copy before
+  (our_change, their_change) = (each(Change.all), each(Change.all))
+  without_room(tab, () => make(tab, our_change, "Eve", edit ours))
+  make(other, their_change, "Fay", edit theirs)
+  tab.click("Try again")
+
+  // A race is kept as either tab changed it, or as both left it.
+  var expected = List<(Text, Text)>()
+  for title, names in ours {
+    if before.get(title) != names or theirs.get(title) == names { expected.push((title, names)) }
+  }
+
+  for title, names in theirs {
+    if before.get(title) != names { expected.push((title, names)) }
+  }
+
+  expect stored_races(tab).sorted() == expected.sorted()
+  expect not warns_of_unstored(tab) and race_titles(tab) == race_titles(other)
 }
