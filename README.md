@@ -54,6 +54,7 @@ These must always hold:
 - Choosing who races changes no standing, and nothing that's saved, downloaded or linked.
 - Choosing which gates are timed never changes a split, a penalty, a total or a place.
 - A change that the coach can see is either stored, or the page is warning that it isn't.
+- Nothing that one tab stored is lost when another catches up.
 - Nothing that was saved, readable or not, is thrown away unless the coach asks for it.
 
 ### Estimates
@@ -107,6 +108,10 @@ These must always hold:
 - For as long as a tab has a change that isn't stored, it shows a warning that can't be dismissed, and
   says to download the race or make room. Runs can still be entered, raced and downloaded. The warning
   goes once a later change, or **Try again,** has stored everything.
+- Such a tab still shows what other tabs store. Once there's room, its next change stores all of its own,
+  deletions included, beside theirs. If both changed one race, each version is kept: this tab's gets
+  "(copy)" after its title, and the tab says so and stays on it. A race that one tab deleted and the
+  other changed is kept as it was changed.
 - Every saved race that can be read opens. The page warns of any text that can't, and offers it as a
   download. Both outlast saves, reloads and later damage, until they're dismissed, which asks first.
 - A half-typed run comes back, for the same race, after the tab is reloaded or discarded. Saving or

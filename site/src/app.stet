@@ -2,6 +2,7 @@ import widgets/dialog
 import widgets/toasts
 import widgets/tooltips
 import ./rules/logbook { Logbook }
+import ./rules/merge
 import ./rules/race { Race }
 import ./state/club
 import ./state/selection
@@ -21,13 +22,14 @@ import ./views/transport { Transport }
 import ./views/unread_warning { UnreadWarning }
 import ./views/unstored_warning { UnstoredWarning }
 
-// Deleting a race can't be undone, so nothing on the page does it without asking.
+// Deleting a race can't be undone, so nothing on the page does it without asking. A merge only
+// carries over a deletion that was made here.
 claim before club.remove_race(_) { dialog.confirm returned true }
-claim never uses Logbook.remove except [club.remove_race]
+claim never uses Logbook.remove except [club.remove_race, merge.merge]
 
 // Nor can dismissing the text that couldn't be read.
 claim before vault.dismiss_unread(_) { dialog.confirm returned true }
-claim never uses Logbook.dismiss except [vault.dismiss_unread]
+claim never uses Logbook.dismiss except [vault.dismiss_unread, merge.merge]
 
 // Every other save is one that keeps both.
 claim never uses vault.save except [club.update, club.remove_race, vault.dismiss_unread]

@@ -1,11 +1,12 @@
 // One tab has changes that there was no room for, and another tab stores its own meanwhile.
 import json
-import test_tabs { BrowserTab, open_tab }
+import test_tabs { BrowserTab, css, open_tab }
 import ./helpers {
   add_run, add_sheet, choose_race, delete_open_race, paddlers, race_titles, warns_of_unstored,
 }
 import ./rules/fixtures { ana_and_ben }
 import ./rules/logbook { Logbook }
+import ./rules/sheet
 
 with test_tabs
 
@@ -111,4 +112,94 @@ test "whatever two tabs change, all of it is stored once the first catches up" {
 
   expect stored_races(tab).sorted() == expected.sorted()
   expect not warns_of_unstored(tab) and race_titles(tab) == race_titles(other)
+}
+
+test "a tab shows what another stores at once, and still warns of its own changes" {
+  set_time_limit(120s)
+  (tab, other) = two_tabs_on(["Monday", "Club"])
+  without_room(tab, () => add_run(tab, "Eve", 70))
+  choose_race(other, "Monday")
+  for name in ["Fay", "Gus"] { add_run(other, name, 71) }
+  tab.set_storage_full(true)
+  expect paddlers_in(tab, "Monday") == "Ana Ben Fay Gus" and warns_of_unstored(tab)
+  expect race_titles(tab) == [sample, "Monday", "Club"]
+}
+
+test "a tab that wasn't told of another's save doesn't overwrite it" {
+  set_time_limit(120s)
+  (tab, other) = two_tabs_on(["Club"])
+  other.close()
+  without_room(tab, () => add_run(tab, "Eve", 70))
+  tab.store(
+    :unsent,
+    "logbook",
+    tab.stored(:unsent, "logbook")?.replace("Ben", "Bo"),
+    is_heard: false,
+  )
+  tab.click("Delete Ana, boat 1")
+  tab.click("Undo")
+  expect stored_races(tab) == [("Club", "Ana Bo"), ("Club", "Ana Ben Eve")]
+}
+
+test "a form and an Undo follow their race when another tab's takes its place" {
+  set_time_limit(120s)
+  (tab, other) = two_tabs_on(["Club"])
+  is_new_race = each(false, true)
+  without_room(tab, () => {
+    if is_new_race { add_sheet(tab, "Ours", ana_and_ben) }
+    tab.click("Delete Ana, boat 1")
+  })
+
+  tab.click("Add a run")
+  tab.type("Paddler's name", "Eve")
+  if is_new_race { add_sheet(other, "Theirs", ana_and_ben) }
+  add_run(other, "Fay", 71)
+  if not is_new_race {
+    expect tab.has_text(css(".toast"), "so this tab's is now “Club (copy)”.")
+  }
+
+  tab.click("Save run")
+  tab.click("Undo")
+  expect paddlers(tab) == "Ana Ben Eve" and paddlers(other) == "Ana Ben Fay"
+  expect not warns_of_unstored(tab)
+
+  // So does a half-typed run, through a reload.
+  tab.click("Add a run")
+  tab.type("Paddler's name", "Gus")
+  tab.reload()
+  tab.click("Save run")
+  expect paddlers(tab) == "Ana Ben Eve Gus" and paddlers(other) == "Ana Ben Fay"
+}
+
+test "a half-typed run whose race was never stored isn't saved into another tab's new one" {
+  set_time_limit(120s)
+  (tab, other) = two_tabs_on([])
+  without_room(tab, () => add_sheet(tab, "Ours", ana_and_ben))
+  tab.click("Add a run")
+  tab.type("Paddler's name", "Eve")
+  tab.reload()
+  add_sheet(other, "Theirs", ana_and_ben)
+  tab.click("Save run")
+  expect tab.has_text(css(".toast"), "can't be saved") and paddlers(other) == "Ana Ben"
+}
+
+test "a tab keeps all of its races if room is made by clearing the storage" {
+  set_time_limit(120s)
+  (tab, _) = two_tabs_on(["Monday", "Club"])
+  without_room(tab, () => add_run(tab, "Eve", 70))
+  tab.store(:unsent, "logbook", none)
+  tab.click("Try again")
+  expect stored_races(tab) == [("Monday", "Ana Ben"), ("Club", "Ana Ben Eve")]
+}
+
+test "a race that an older page saves meanwhile is taken in once" {
+  set_time_limit(120s)
+  (tab, other) = two_tabs_on([])
+  without_room(tab, () => add_sheet(tab, "Ours", ana_and_ben))
+  var older = Logbook()
+  _ = older.add(sheet.from_csv("Older", ana_and_ben))
+  other.store(:local, "logbook", json.encode(older))
+  add_sheet(other, "Theirs", ana_and_ben)
+  tab.click("Try again")
+  expect stored_races(tab).map(it => it.0) == ["Older", "Theirs", "Ours"]
 }

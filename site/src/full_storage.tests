@@ -1,8 +1,8 @@
 // What a tab does with the changes that the browser has no room for.
 import test_tabs { BrowserTab, css, open_tab, wait }
 import ./helpers {
-  add_run, add_sheet, delete_open_race, dismiss_notices, downloaded, new_race, paddlers, race_titles, set_gates,
-  warns_of_unstored,
+  add_run, add_sheet, delete_open_race, dismiss_notices, downloaded, new_race, paddlers,
+  race_titles, set_gates, warns_of_unstored,
 }
 import ./rules/fixtures { ana_and_ben, race_of }
 import ./rules/sheet
@@ -104,4 +104,14 @@ test "the warning stays in view far down a phone's page, and Try again stores th
   tab.set_storage_full(false)
   tab.click("Try again")
   expect not warns_of_unstored(tab) and is_all_stored(tab)
+}
+
+test "the form says if what's typed couldn't be kept, and that goes with the form" {
+  tab = open_club()
+  tab.set_storage_full(true)
+  tab.click("Add a run")
+  tab.type("Paddler's name", "Eve")
+  expect tab.is_visible("The browser can't keep what you've typed through a reload.")
+  for step in ["Cancel", "Discard"] { tab.click(step) }
+  expect not warns_of_unstored(tab)
 }

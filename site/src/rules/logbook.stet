@@ -9,7 +9,7 @@ pub Entry is Json
 pub type Logbook {
   pub readonly entries: List<Entry>,
   pub last_opened: Int,
-  next_id: Int,
+  pub readonly next_id: Int,
   // Saved text that couldn't be read. It's here so that the save that overwrites it also keeps it.
   pub readonly unread: List<Text> = [],
   // The fingerprints of the leftovers that it has had, so that one that's deleted doesn't come
@@ -92,6 +92,13 @@ pub fn Logbook.dismiss(edit self, texts: [Text]) {
   @unread.retain(text => not texts.has(text))
 }
 
+pub fn Logbook.find(self, id: Int) -> Race? {
+  claim every entry in @entries { entry.id != id or result == entry.race }
+  claim (result is none) == every entry in @entries { entry.id != id }
+
+  @entries.first_where(entry => entry.id == id)?.race
+}
+
 // The newest race stands in for one that has been deleted.
 pub fn Logbook.entry(self, id: Int) -> Entry {
   claim @entries.has(result)
@@ -109,6 +116,8 @@ pub fn Logbook.add(edit self, take race: Race) -> Int {
   @next_id += 1
   @next_id - 1
 }
+
+pub fn Logbook.skip_ids_below(edit self, id: Int) { @next_id = max(@next_id, id) }
 
 // Deleting the only race brings back the sample.
 pub fn Logbook.remove(edit self, id: Int) {

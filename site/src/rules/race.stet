@@ -146,6 +146,8 @@ pub fn Race.remove(edit self, boat: Int) -> Run? {
   @runs.remove(try @runs.find_where(run => run.boat == boat))
 }
 
+pub fn Race.set_title(edit self, take title: Text) { @title = title }
+
 // Fails with GateInUse if that would lose a split or a penalty.
 pub fn Race.set_course(edit self, take title: Text, gates: GateCount) {
   claim @runs.size == old @runs.size

@@ -2,7 +2,9 @@
 import json { Json }
 import router
 import storage
+import widgets/toasts
 import ../rules/logbook { Leftover, Logbook }
+import ../rules/merge { Merged, Move, copy_title, moved }
 import ../rules/salvage
 
 // An older page saved in an area that a crash can undo, and moved a damaged logbook to a second
@@ -19,16 +21,30 @@ fn write_older(texts: Older) {
 }
 
 var older = read_older()
-live older_tabs = storage.watch("logbook", on.outside_change: @older = read_older())
+live other_tabs = storage.watch("logbook", on.outside_change: hear_other_tabs())
 live first_logbook = @older.logbook.map(it => salvage.read_logbook(it)) else Logbook()
 
 live leftovers = [@older.logbook, @older.damaged].flat_map(
   text => text.map(it => salvage.leftovers_in(it)) else []
 )
 
-live store = storage.slot("logbook", @first_logbook, from_text: read_logbook, area: :unsent, shows_notice: false)
+live store = storage.slot(
+  "logbook",
+  @first_logbook,
+  from_text: read_logbook,
+  area: :unsent,
+  shows_notice: false,
+)
 
-pub live book = with_leftovers(@store.value, @leftovers)
+// A logbook with changes that the browser had no room for, and the stored one that they were made
+// to. The slot can't be asked for either, since it stops following other tabs once a save has
+// failed.
+data Unstored { book: Logbook, base: Logbook }
+
+var unstored: Unstored? = none
+pub live has_unstored_changes = @unstored is not none
+
+pub live book = @unstored?.book else with_leftovers(@store.value, @leftovers)
 
 fn read_logbook(text: Str) -> Logbook? { salvage.read_logbook(text) }
 
@@ -43,13 +59,75 @@ fn with_leftovers(take book: Logbook, found: [(Text, Leftover)]) -> Logbook {
 
 pub fn save<R: Owned, E>(make_change: pure fn(edit Logbook) -> R fails E) -> R fails E {
   found = @leftovers
-  outcome = @store.change(newest => {
-    newest = with_leftovers(newest, found)
-    make_change(edit newest)
-  })
+  outcome = if @unstored is some(was) {
+    var changed = copy was
+    answer = make_change(edit changed.book)
+    @store.set(catch_up(changed))
+    answer
+  } else {
+    @store.change(newest => {
+      newest = with_leftovers(newest, found)
+      make_change(edit newest)
+    })
+  }
 
   if @store.has_failed { save_in_place_of_older() }
+  if not @store.has_failed {
+    @unstored = none
+  } else if @unstored is none {
+    @unstored = Unstored { book: @store.value, base: read_stored(@first_logbook) }
+  }
+
   outcome
+}
+
+fn read_stored(default: Logbook) -> Logbook {
+  with_leftovers(
+    Storage.get(:unsent, "logbook").map(it => salvage.read_logbook(it)) else default,
+    @leftovers,
+  )
+}
+
+// This doesn't save, since the other tab may be about to save again.
+fn hear_other_tabs() {
+  @older = read_older()
+  if @unstored is some(was) { _ = catch_up(was) }
+}
+
+// Takes in what other tabs have stored, and gives the logbook that has their changes and this
+// tab's.
+fn catch_up(was: Unstored) -> Logbook {
+  stored = read_stored(was.base)
+  merged = if stored == was.base {
+    Merged { book: was.book }
+  } else {
+    merge.merge(was.base, was.book, stored)
+  }
+
+  @moves.extend(merged.moves)
+  @unstored = Unstored { book: merged.book, base: stored }
+  for title in merged.copied {
+    toasts.show(
+      "Another tab changed “{title}” too, so this tab's is now “{copy_title(title)}”.",
+      duration: 20s,
+    )
+  }
+
+  merged.book
+}
+
+// Catching up can give a race another id. The rest of this tab, such as a form or an Undo, goes on
+// knowing it by its first.
+var moves = List<Move>()
+
+pub fn id_in_book(id_in_tab: Int) -> Int { moved(id_in_tab, @moves) }
+pub fn id_in_tab(id_in_book: Int) -> Int { moved(id_in_book, @moves.reversed()) }
+
+// The id that a race will have after a reload, or else 0, which no race has. One that isn't stored
+// may be another race's by then.
+pub fn id_after_reload(id_in_tab: Int) -> Int {
+  id = id_in_book(id_in_tab)
+  if @unstored is some(it) and id >= it.base.next_id { 0 } else { id }
 }
 
 // The logbook has taken in all that the older page saved, so it can have that room.
@@ -67,8 +145,6 @@ fn save_in_place_of_older() {
 }
 
 // Changes that the browser had no room for are only in this tab.
-pub live has_unstored_changes = @store.has_failed
-
 task guard_unstored_changes {
   run while @has_unstored_changes
 

@@ -13,6 +13,7 @@ import ../rules/race { GateUntimed, RunChanged }
 import ../rules/roster
 import ../rules/run { GateInUse, Run, max_gates }
 import ../state/club
+import ../state/vault
 import ./words { mark_name }
 
 // `run` is none for a new run. The form keeps the boxes that it opened with, whatever another tab
@@ -24,7 +25,7 @@ data Typing { subject: Subject, typed: Draft } where 1 <= typed.entries.size <= 
 Typing is Json
 
 // What's half typed is kept for this tab alone, and outlasts its being reloaded or discarded.
-live typing = storage.slot<Typing?>("typing", none, area: :session)
+live typing = storage.slot<Typing?>("typing", none, area: :session, shows_notice: false)
 
 var subject: Subject? = @typing.value?.subject
 
@@ -83,10 +84,12 @@ view Form(subject: Subject, on.done) {
   live names = roster.by_name(club.race.runs).map(group => copy group.first().name)
   live classes = roster.by_class(club.race.runs).map(group => copy group.first().class)
 
-  task keep_typing {
-    restart on @typed
+  live kept_subject = Subject { ..subject, race_id: vault.id_after_reload(subject.race_id) }
 
-    keep(if @is_changed { Typing { subject, typed: @typed } } else { none })
+  task keep_typing {
+    restart on @typed, @kept_subject
+
+    keep(if @is_changed { Typing { subject: @kept_subject, typed: @typed } } else { none })
   }
 
   task forget_mistake {
@@ -205,6 +208,11 @@ view Form(subject: Subject, on.done) {
           />
         }
       </div>
+      if @is_changed and @typing.has_failed {
+        <p class="muted" role="status">
+          "The browser can't keep what you've typed through a reload."
+        </p>
+      }
       <footer>
         <output>{sum_so_far(@typed)}</output>
         <button type="button" on.click={cancel()}>"Cancel"</button>
