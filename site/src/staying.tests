@@ -24,3 +24,37 @@ test "a tab whose race was deleted stays on the one that took its place" {
   choose_race(other, "Monday")
   expect paddlers(other) == if has_eve { "Ana Ben Eve Fay" } else { "Ana Ben Fay" }
 }
+
+// The ways that a tab can come to show Monday.
+type Arrival = opened_last | chosen | deleted_here | deleted_elsewhere | deleted_while_hidden
+
+test "however a tab came to its race, nothing but its deletion takes the tab away" {
+  set_time_limit(5m)
+  other = open_tab("/")
+  for name in ["Sunday", "Monday", "Copy"] { add_sheet(other, name, ana_and_ben) }
+  arrival = each(Arrival.all)
+  if arrival is :opened_last { choose_race(other, "Monday") }
+  tab = open_tab("/")
+  match arrival {
+    :opened_last => {}
+    :chosen => choose_race(tab, "Monday")
+    :deleted_here => delete_open_race(tab)
+    :deleted_elsewhere => delete_open_race(other)
+    :deleted_while_hidden => {
+      tab.hide()
+      delete_open_race(other)
+    }
+  }
+
+  // A phone reloads a tab by itself, once it has discarded it.
+  for step in each([0, 1, 2, 3], [1, 3, 2, 0]) {
+    match step {
+      0 => add_sheet(other, "Tuesday", ana_and_ben)
+      1 => choose_race(other, "Sunday")
+      2 => delete_open_race(other)
+      else => tab.reload()
+    }
+
+    expect title(tab) == "Monday"
+  }
+}
