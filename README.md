@@ -105,6 +105,8 @@ These must always hold:
 
 ### Keeping work
 
+- A tab stays on the race that it shows, even through a reload, until another is opened in that tab or
+  that race is deleted. Then it stays on the newest. A new tab starts on the race that was opened last.
 - For as long as a tab has a change that isn't stored, it shows a warning that can't be dismissed, and
   says to download the race or make room. Runs can still be entered, raced and downloaded. The warning
   goes once a later change, or **Try again,** has stored everything.

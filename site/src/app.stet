@@ -39,6 +39,7 @@ claim never uses Storage.set except [
   vault.keep_spare,
   vault.dismiss_unread,
   run_editor.keep,
+  club.remember_race,
 ]
 
 // A run is deleted without asking, so that's only done where Undo is offered.

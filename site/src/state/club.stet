@@ -1,6 +1,7 @@
 // The club's races, which are saved in the browser, and the one that this tab has open. Each
 // change names its race, since another may be open by the time that it's made. The ids that come
 // and go here are this tab's own, which a race keeps even if the logbook has to give it another.
+import storage
 import ../rules/draft { Draft }
 import ../rules/logbook { Entry, Logbook, RaceDeleted }
 import ../rules/race { GateCount, Race }
@@ -10,15 +11,27 @@ import ./vault
 // This is none until it's known which race was opened last.
 var opened: Int? = none
 
+// A tab comes back to its own race after it's reloaded or discarded.
+live shown = storage.slot("shown", 0, area: :session, shows_notice: false)
+live first_id = if vault.book.find(@shown.value) is none { vault.book.last_opened } else { @shown.value }
+
 pub live entries = vault.book.entries.map(it => Entry { ..it, id: vault.id_in_tab(it.id) })
-live entry = vault.book.entry(@opened.map(id => vault.id_in_book(id)) else vault.book.last_opened)
+live entry = vault.book.entry(@opened.map(id => vault.id_in_book(id)) else @first_id)
 pub live race_id = vault.id_in_tab(@entry.id)
 pub live race = @entry.race
 
+// A race that only stood in for a missing one would give way to the next that another tab adds.
 task settle_on_a_race {
-  run while vault.is_recovered
+  run while vault.is_recovered and @opened != @race_id
 
   @opened = @race_id
+}
+
+task remember_race {
+  run while vault.is_recovered and vault.has_logbook
+  restart on vault.id_after_reload(@race_id)
+
+  @shown.set(vault.id_after_reload(@race_id))
 }
 
 // Every change but deleting a race or dismissing unread text goes through here.

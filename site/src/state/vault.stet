@@ -46,6 +46,9 @@ pub live has_unstored_changes = @unstored is not none
 
 pub live book = @unstored?.book else with_leftovers(@store.value, @leftovers)
 
+// Until something is saved, `book` is only a stand-in.
+pub live has_logbook = @store.found is not none
+
 fn read_logbook(text: Str) -> Logbook? { salvage.read_logbook(text) }
 
 fn with_leftovers(take book: Logbook, found: [(Text, Leftover)]) -> Logbook {
