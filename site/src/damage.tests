@@ -1,7 +1,8 @@
 // Saved text that can't be read mustn't hide the races that can, or be thrown away.
 import json
 import test_tabs { BrowserTab, TabStorageArea, css, open_blank_tab, open_tab }
-import ./helpers { new_race, race_titles }
+import ./helpers { add_run, add_sheet, choose_race, column, new_race, race_titles }
+import ./rules/fixtures { ana_and_ben }
 import ./rules/logbook { Entry, Logbook }
 import ./rules/race { Race }
 import ./rules/sheet
@@ -112,6 +113,33 @@ test "a half-typed run whose race is damaged isn't saved into the sample that st
   tab.reload()
   tab.click("Save run")
   expect tab.has_text(css(".toast"), "can't be saved") and tab.value("Paddler's name") == "Eli"
+}
+
+// Ben's penalty in Club has a damaged label.
+fn open_damaged_club() -> BrowserTab {
+  tab = open_tab("/")
+  for title in ["Monday", "Club"] { add_sheet(tab, title, ana_and_ben) }
+  (head, tail) = (tab.stored(:unsent, "logbook") else "").cut_last_text(`"penalty":200`)
+  tab.store(:unsent, "logbook", head + `"penalti":200` + (tail else ""), is_heard: false)
+  tab.reload()
+  tab
+}
+
+fn warning(tab: BrowserTab) -> Text { tab.texts(css(".unread p")).join(" ") }
+
+test "a race that was read only in part is named for as long as the warning lasts" {
+  set_time_limit(120s)
+  tab = open_damaged_club()
+  expect race_titles(tab)[1..] == ["Monday", "Club"] and column(tab, "results", 5) == "44.44, 45.00"
+  said = warning(tab)
+  expect said.contains("“Club” was read only in part, so its times and places may be wrong.")
+  expect not said.contains("Monday") and download_unread(tab).contains(`"penalti":200`)
+  choose_race(tab, "Monday")
+  add_run(tab, "Eve", 70)
+  tab.reload()
+  expect warning(tab) == said and column(tab, "results", 5) == "45.00, 46.44, 70.00"
+  for step in ["Dismiss…", "Delete"] { tab.click(step) }
+  expect warning(tab).is_empty()
 }
 
 type Harm = overwritten | stray_quote | stray_letter | cut_short
