@@ -5,6 +5,7 @@ import ./helpers { add_run, add_sheet, choose_race, column, new_race, race_title
 import ./rules/fixtures { ana_and_ben }
 import ./rules/logbook { Entry, Logbook }
 import ./rules/race { Race }
+import ./rules/salvage
 import ./rules/sheet
 
 with test_tabs
@@ -140,6 +141,42 @@ test "a race that was read only in part is named for as long as the warning last
   expect warning(tab) == said and column(tab, "results", 5) == "45.00, 46.44, 70.00"
   for step in ["Dismiss…", "Delete"] { tab.click(step) }
   expect warning(tab).is_empty()
+}
+
+// This race has every field that one can have.
+const full_sheet = "Paddler,Class,Penalty 1,Gate 2,Penalty 2,Finish\nAna,K1,2,30.00,,45.00"
+
+// Each text is the logbook with one slip in that race, which then opens, but not as it was saved.
+fn misread_logbooks() -> List<Text> {
+  var book = Logbook()
+  saved = sheet.from_csv("Club", full_sheet)
+  _ = book.add(saved)
+  _ = book.add(Race("Monday", 1))
+  book.remove(1)
+  text = json.encode(book)
+  var misread = List<Text>()
+  for at in 0..text.size {
+    for slip in ["", "x", "}", "]"] {
+      damaged = "{text[..at]}{slip}{text[at + 1..]}"
+      if salvage.read_logbook(damaged).unread.is_empty() { continue }
+      opened = salvage.read_logbook(damaged).entries.map(it => it.race)
+      if opened.any(race => race.title == "Club" and race != saved) { misread.push(damaged) }
+    }
+  }
+
+  misread
+}
+
+test "whatever damage changes a race that still opens, the warning names it" {
+  set_time_limit(5m)
+  tab = open_tab("/")
+  texts = misread_logbooks()
+  expect texts.size > 20
+  for text in texts {
+    tab.store(:unsent, "unread", none)
+    tab.store(:unsent, "logbook", text)
+    expect warning(tab).contains("“Club”") and not warning(tab).contains("Monday")
+  }
 }
 
 type Harm = overwritten | stray_quote | stray_letter | cut_short
