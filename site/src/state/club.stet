@@ -13,7 +13,12 @@ var opened: Int? = none
 
 // A tab comes back to its own race after it's reloaded or discarded.
 live shown = storage.slot("shown", 0, area: :session, shows_notice: false)
-live first_id = if vault.book.find(@shown.value) is none { vault.book.last_opened } else { @shown.value }
+
+live first_id = if vault.book.find(@shown.value) is none {
+  vault.book.last_opened
+} else {
+  @shown.value
+}
 
 pub live entries = vault.book.entries.map(it => Entry { ..it, id: vault.id_in_tab(it.id) })
 live entry = vault.book.entry(@opened.map(id => vault.id_in_book(id)) else @first_id)
