@@ -116,6 +116,8 @@ These must always hold:
   other changed is kept as it was changed.
 - Every saved race that can be read opens. The page warns of any text that can't, and offers it as a
   download. Both outlast saves, reloads and later damage, until they're dismissed, which asks first.
+- A race that can be read only in part still opens. For as long as the warning lasts it names each such
+  race, with any new title too, and says that its times and places may be wrong.
 - A half-typed run comes back, for the same race, after the tab is reloaded or discarded. Saving or
   cancelling ends that. So does closing the tab, so the browser is still told to ask.
 - A saved run outlasts a killed browser.
@@ -124,6 +126,7 @@ These must always hold:
 
 ### Limits
 
+- Damage that leaves readable text, such as a changed digit, can't be seen, so there's no warning of it.
 - If two tabs save within a few milliseconds, one change can be lost.
 - An older page's text stays in the browser until its room is needed. So if all that this page has
   saved is destroyed, what that text holds comes back, even if it had been deleted or dismissed.

@@ -143,6 +143,25 @@ test "a race that was read only in part is named for as long as the warning last
   expect warning(tab).is_empty()
 }
 
+test "the warning follows a new title, and outlasts more damage" {
+  set_time_limit(120s)
+  tab = open_damaged_club()
+  for step in ["This race", "Title and gates…"] { tab.click(step) }
+  tab.type("Title", "Final")
+  tab.click("Save race")
+  expect warning(tab).contains("“Club” (now “Final”) was read only in part")
+
+  tab.store(:unsent, "unread", none)
+  tab.store(
+    :unsent,
+    "logbook",
+    tab.stored(:unsent, "logbook")?.replace(`4500,"penalty`, `4500,"penalti`),
+  )
+  tab.reload()
+  expect tab.texts(css(".unread strong")).map(it => Text(it.cut_text(" was").0))
+    == ["“Club” (now “Final”)", "“Monday”", "“Final”"]
+}
+
 // This race has every field that one can have.
 const full_sheet = "Paddler,Class,Penalty 1,Gate 2,Penalty 2,Finish\nAna,K1,2,30.00,,45.00"
 

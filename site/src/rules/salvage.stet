@@ -45,7 +45,14 @@ fn read_whole<T: Json + Owned>(text: Str) -> T? {
   json.decode_strict<T>(text) catch _ { return none }
 }
 
-data Find { entry: Entry, written: Text }
+// The races that were read only in part, which unread text keeps in full. It may itself hold
+// earlier unread text, if the logbook was damaged again.
+pub fn partly_read(unread: Str) -> List<Entry> {
+  earlier = list_after(`"unread":`, unread).flat_map(text => partly_read(text))
+  earlier + take_races(unread).0.filter(it => not it.is_whole).map(it => it.entry)
+}
+
+data Find { entry: Entry, written: Text, is_whole: Bool }
 
 // The races that can be read, and the text with "…" in place of each that was read in full. One
 // stray quote stops a whole text being JSON, so each race is found by the label before it. A title
@@ -56,16 +63,24 @@ fn take_races(text: Str) -> (List<Find>, Text) {
   var found = List<Find>(), rest = Text(pieces[0])
   for i in 1..pieces.size {
     written = through_closing_bracket(pieces[i])
-    whole = read_whole<Race>(written)
+    after = pieces[i][written.size..]
+    whole = if begins_with_untimed_gates(after) { none } else { read_whole<Race>(written) }
     if (whole else json.try_decode<Race>(written)) is some(race) {
-      found.push(Find { entry: Entry { id: number_after(`"id":`, pieces[i - 1]), race }, written })
+      entry = Entry { id: number_after(`"id":`, pieces[i - 1]), race }
+      found.push(Find { entry, written, is_whole: whole is not none })
     }
 
     rest.add(label)
-    rest.add(if whole is none { pieces[i] } else { "…{pieces[i][written.size..]}" })
+    rest.add(if whole is none { pieces[i] } else { "…{after}" })
   }
 
   (found, rest)
+}
+
+// They come last, so a stray brace before them closes a race that can be read without them.
+fn begins_with_untimed_gates(text: Str) -> Bool {
+  gates = (text.strip_prefix(",") else text).strip_prefix(`"untimed":[`) else return false
+  not gates.starts_with("]")
 }
 
 fn list_after(label: Str, text: Str) -> List<Text> {
