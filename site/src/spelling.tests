@@ -41,3 +41,22 @@ test "a class has one table, which is spelled as its first run's is" {
   expect standings(open_sheet(womens_k1))
     == ["Women's K1", "1st Bea 29.00 (best) 0.00", "2nd Ana 30.00 (best) +1.00"]
 }
+
+test "the chart knows two spellings for one paddler, and so gives their boats' numbers" {
+  tab = open_sheet(spellings)
+  for step in ["Compare Seán O'Brien, boat 1", "Compare Seán O’Brien, boat 2"] { tab.click(step) }
+  expect tab.texts(css(".legend"))
+    == ["↑ Seán O'Brien (boat 1) ahead", "↓ Seán O’Brien (boat 2) ahead"]
+}
+
+test "the form suggests a name or a class once, whichever way it's typed" {
+  (text, field, typed, offered) = each(
+    (spellings, "Paddler's name", "n o‘b", "Seán O'Brien, Sean O'Brien"),
+    (spellings, "Paddler's name", "Mary   A", "Mary Ann"),
+    (womens_k1.replace("'", "‘"), "Class", "women's", "Women‘s K1"),
+  )
+  tab = open_sheet(text)
+  tab.click("Add a run")
+  tab.type(field, typed)
+  expect tab.texts(css("[role=option]")).join(", ") == offered
+}

@@ -16,3 +16,31 @@ test "classes are in the order entered, and typing No class doesn't make a secon
 }
 
 expect by_class([]).is_empty()
+
+// A name is drawn as the parts that tell it from another, and then each part is spelled some way.
+type Part = letter | accented | apostrophe | backtick | space
+type Style = Int where 0 <= it <= 2
+
+table spellings(part: Part) -> [Str; 3] {
+  :letter     => ["a", "A", "a"]
+  :accented   => ["á", "Á", "a\u{301}"]
+  :apostrophe => ["'", "‘", "’"]
+  :backtick   => ["`", "`", "`"]
+  :space      => [" o", "  o", "   O"]
+}
+
+fn spelled(parts: [(Part, Style)]) -> Text {
+  "O" + parts.map(((part, style)) => Text(spellings(part)[style])).join("")
+}
+
+test "names and classes match just if they have the same parts, however those are spelled" (
+  ours: List<(Part, Style)>,
+  others: List<(Part, Style)>,
+) {
+  respelled = ours.map(((part, style)) => (part, Style((style + 1) % 3)))
+  for theirs in [others, respelled] {
+    groups = if ours.map(it => it.0) == theirs.map(it => it.0) { 1 } else { 2 }
+    runs = entered([spelled(ours), spelled(theirs)].map(it => "{it}/{it}/9 20"))
+    expect by_name(runs).size == groups and by_class(runs).size == groups
+  }
+}
