@@ -70,8 +70,9 @@ These must always hold:
 ### Classes and standings
 
 - A run may have a class, in free text. Runs without one make up "No class".
-- Names match, and so do classes, ignoring capitals and spaces at either end. Accents count. A paddler
-  is a name within a class. Each run keeps its spelling, and a paddler or class takes its first run's.
+- Names match, and so do classes, ignoring capitals and spaces at either end. ' ‘ and ’ count as the
+  same, and several spaces in a row as one. Accents count. A paddler is a name within a class. Each run
+  keeps its spelling, and a paddler or class takes its first run's.
 - A paddler's best run has the lowest total, or is the first entered of equals. If none finished, it's
   the one that got furthest, and the paddler comes last, without a place.
 - Equal paddlers are parted by their next lowest totals, and so on, and their rows say so. Having a

@@ -1,9 +1,11 @@
+import unicode
 import widgets/dialog
 import widgets/toasts
 import widgets/tooltips
 import ./rules/logbook { Logbook }
 import ./rules/merge
 import ./rules/race { Race }
+import ./rules/roster
 import ./state/club
 import ./state/selection
 import ./state/vault
@@ -44,6 +46,9 @@ claim never uses Storage.set except [
 
 // A run is deleted without asking, so that's only done where Undo is offered.
 claim never uses Race.remove except [results_table.delete_run]
+
+// Names are matched in one way, wherever that's done.
+claim never uses unicode.name_key except [roster.match_key]
 
 live compared = selection.head_to_head.map(pair => (pair.first.crew, pair.second.crew))
 

@@ -6,9 +6,15 @@ pub fn class_name(run: Run) -> Text {
   if run.class.is_empty() { "No class" } else { run.class }
 }
 
-// Names and classes match if their keys do, which ignore capitals and spaces at either end.
-pub fn name_key(run: Run) -> Text { unicode.name_key(run.name) }
-pub fn class_key(run: Run) -> Text { unicode.name_key(class_name(run)) }
+// Names and classes match if their keys do. These ignore capitals, spaces at either end, which
+// apostrophe was typed, and how many spaces are in a row.
+pub fn match_key(text: Str) -> Text {
+  straight = unicode.name_key(text).replace("‘", "'").replace("’", "'")
+  straight.split(' ').list().filter(word => not word.is_empty()).join(" ")
+}
+
+pub fn name_key(run: Run) -> Text { match_key(run.name) }
+pub fn class_key(run: Run) -> Text { match_key(class_name(run)) }
 
 // The runs of one class, or of one name, in the order that they were entered.
 pub data Group { key id: Text, runs: List<Run> } where runs.size >= 1

@@ -1,5 +1,4 @@
 // What's drawn round the river once it has bent into a chart.
-import unicode
 import ../geometry/chart { Chart, top }
 import ../geometry/point { path_through }
 import ../geometry/river { River }
@@ -7,6 +6,7 @@ import ../rules/duel { Stretch }
 import ../rules/figure { Figure }
 import ../rules/fleet { Boat }
 import ../rules/hundredths { show_short, show_signed }
+import ../rules/roster { match_key }
 import ../state/selection { HeadToHead }
 import ./about { About, signed, spoken }
 import ./paint { paint_of }
@@ -20,7 +20,7 @@ fn favored(pair: HeadToHead, difference: Int) -> HtmlName {
 
 // Two runs by one paddler are told apart by their boats' numbers.
 fn name_in(pair: HeadToHead, boat: Boat) -> Text {
-  is_one_name = unicode.name_key(pair.first.name) == unicode.name_key(pair.second.name)
+  is_one_name = match_key(pair.first.name) == match_key(pair.second.name)
   match boat.crew {
     :paddler(number) if is_one_name => "{boat.name} (boat {number})"
     else => boat.name

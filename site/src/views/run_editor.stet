@@ -10,7 +10,7 @@ import widgets/toasts
 import ../rules/draft { Draft, Entry, Field, Mistake, pasted_cells }
 import ../rules/hundredths { show, show_short }
 import ../rules/race { GateUntimed, RunChanged }
-import ../rules/roster
+import ../rules/roster { match_key }
 import ../rules/run { GateInUse, Run, max_gates }
 import ../state/club
 import ../state/vault
@@ -226,7 +226,9 @@ view Form(subject: Subject, on.done) {
 view Suggesting(edit text: Text, known: [Text], ...Combobox) {
   <Combobox
     text={@text}
-    options={known.filter(it => not it.is_empty() and text_search.contains(it, @text.trim()))}
+    options={known.filter(
+      it => not it.is_empty() and text_search.contains(match_key(it), match_key(@text))
+    )}
     no_options=""
     on.input={@text = value}
     on.pick={@text = value}
