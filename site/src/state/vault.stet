@@ -37,9 +37,8 @@ live store = storage.slot(
 )
 
 // A logbook with changes that the browser had no room for, and the stored one that they were made
-// to. The slot can't be asked for either, since it stops following other tabs once a save has
-// failed.
-data Unstored { book: Logbook, base: Logbook }
+// to, with its text. They're kept here since a slot stops following other tabs once a save fails.
+data Unstored { book: Logbook, base: Logbook, text: Text? }
 
 var unstored: Unstored? = none
 pub live has_unstored_changes = @unstored is not none
@@ -78,17 +77,15 @@ pub fn save<R: Owned, E>(make_change: pure fn(edit Logbook) -> R fails E) -> R f
   if not @store.has_failed {
     @unstored = none
   } else if @unstored is none {
-    @unstored = Unstored { book: @store.value, base: read_stored(@first_logbook) }
+    text = Storage.get(:unsent, "logbook")
+    @unstored = Unstored { book: @store.value, base: read_stored(text, @first_logbook), text }
   }
 
   outcome
 }
 
-fn read_stored(default: Logbook) -> Logbook {
-  with_leftovers(
-    Storage.get(:unsent, "logbook").map(it => salvage.read_logbook(it)) else default,
-    @leftovers,
-  )
+fn read_stored(text: Str?, default: Logbook) -> Logbook {
+  with_leftovers(text.map(it => salvage.read_logbook(it)) else default, @leftovers)
 }
 
 // This doesn't save, since the other tab may be about to save again.
@@ -100,7 +97,8 @@ fn hear_other_tabs() {
 // Takes in what other tabs have stored, and gives the logbook that has their changes and this
 // tab's.
 fn catch_up(was: Unstored) -> Logbook {
-  stored = read_stored(was.base)
+  text = Storage.get(:unsent, "logbook")
+  stored = read_stored(if text == was.text { none } else { text }, was.base)
   merged = if stored == was.base {
     Merged { book: was.book }
   } else {
@@ -108,7 +106,7 @@ fn catch_up(was: Unstored) -> Logbook {
   }
 
   @moves.extend(merged.moves)
-  @unstored = Unstored { book: merged.book, base: stored }
+  @unstored = Unstored { book: merged.book, base: stored, text }
   for title in merged.copied {
     toasts.show(
       "Another tab changed “{title}” too, so this tab's is now “{copy_title(title)}”.",
