@@ -203,3 +203,20 @@ test "a race that an older page saves meanwhile is taken in once" {
   tab.click("Try again")
   expect stored_races(tab).map(it => it.0) == ["Older", "Theirs", "Ours"]
 }
+
+test "in a browser that's really full, deleting a race in another tab makes room" {
+  set_time_limit(120s)
+  (tab, other) = two_tabs_on(["Club"])
+  add_sheet(other, "Large", ana_and_ben.replace("Ana", "A".repeat(5000)))
+
+  // This takes the test to Chromium, whose storage holds 5 MiB of characters.
+  tab.set_reduced_motion(true)
+  used = tab.stored(:unsent, "logbook")?.size else 0
+  tab.store(:local, "filler", "x".repeat(5 * 1024 * 1024 - used - 1000))
+  add_sheet(tab, "Ours", ana_and_ben.replace("Ana", "A".repeat(3000)))
+  delete_open_race(other)
+  expect warns_of_unstored(tab) and not warns_of_unstored(other)
+  add_run(tab, "Gus", 72)
+  expect not warns_of_unstored(tab)
+  expect stored_races(tab) == [("Club", "Ana Ben"), ("Ours", "{"A".repeat(3000)} Ben Gus")]
+}
