@@ -11,19 +11,13 @@ It's written in Stet, whose pages are experimental. It has only been tried in Ch
     stet prove          # proves the claims
     stet release        # writes the site to site/dist
 
-## Open question
-
-Should an estimated section supply the ghost? The ticket for estimates says that such a time counts like
-any other wherever section times are compared. SPEC.md says that a section with a missing split can't
-supply the ghost, and that rule is kept. So the table can show a time with "≈" that's below the ghost's.
-
 ## Using it
 
 - **Launch** plays the race. You can scrub it, change its speed, or follow it in **Close-up**.
   `?` lists the keys.
 - **Pick two boats,** or **Closest contest,** and the river bends into a chart of the time gained
-  and lost. The ghost can be one of the two. If there's no room for every lead, point at the chart or
-  use the slider under it to read one.
+  and lost. The ghost can be one of the two. If the gates are too close to show every lead, point at
+  the chart or use the slider under it to read one.
 - **Who races** puts everyone, a class or a paddler on the water, with **All runs** or **Best runs.**
 - **Standings** ranks each class on its paddlers' best runs. A row's **+** adds that paddler's next run.
 - **Races → New race** starts your own. There, or in **This race → Title and gates,** tick the gates
@@ -64,7 +58,8 @@ These must always hold:
 - Nothing is estimated beyond a run's last split, at an untimed gate, or for the finish.
 - A section with an estimate at either end has a time, with its penalties, in the table and the chart.
   There the gate has its point and its lead, each section has its own bar, and the line is dotted.
-- Every figure that rests on an estimate has "≈" before it, which a screen reader says as "about".
+- Every figure that rests on an estimate has "≈" before it. In the table a screen reader says "about".
+- An estimate never supplies the ghost, so the table can show a time with "≈" that's below the ghost's.
 - The run's form shows a blank. Estimates follow any change to the runs, or to who is chosen.
 
 ### Classes and standings
@@ -121,25 +116,37 @@ These must always hold:
   race, with any new title too, and says that its times and places may be wrong.
 - A half-typed run comes back, for the same race, after the tab is reloaded or discarded. Saving or
   cancelling ends that. So does closing the tab, so the browser is still told to ask.
-- A saved run outlasts a killed browser.
+- A stored run outlasts a killed browser.
 - Races that an older page saved still open, even those that it had set aside as damaged. If a tab
   that still has that page changes one, it's added beside the race that's here.
 
 ### Limits
 
 - Damage that leaves readable text, such as a changed digit, can't be seen, so there's no warning of it.
-- If two tabs save within a few milliseconds, one change can be lost.
+- If two tabs save at almost the same moment, one change can be lost with no warning. That's within a few
+  milliseconds for a small logbook. With 2,400 runs saved it happened at 50 ms, and not at 150.
 - An older page's text stays in the browser until its room is needed. So if all that this page has
   saved is destroyed, what that text holds comes back, even if it had been deleted or dismissed.
-- A tab that still has the page from before classes takes a class for damage. It warns, and if it then
-  saves, the classes are left only in the unread text. A race with no classes is saved as it was.
+- A tab that still has the page from before classes takes a class for damage. Once another tab has
+  saved a class it can't save, and says so. The classes are kept, and what's added there goes at a reload.
+  A race with no classes is saved as it was.
 - Capitals follow Unicode's usual rules, so the Turkish İ doesn't match i, nor I match ı.
 - A run with missing splits can beat the ghost, by being quickest where it can't supply it. The page
   says so.
 - Links and sheets number the boats from 1 again, so once a run has been deleted, a friend sees other
-  numbers and colors. A link that's cut short in its title opens, with the right times.
+  numbers and colors. A link that's cut short in its title opens, with the right times. If none of the
+  title is left, the race is a blank line under Races.
+- A link that's opened under a half-typed run changes the race behind the form. The run is saved in its
+  own race, but nothing says so.
+- If Results is on a later page, the next large race opens on that page too, without its winner.
 - An unfinished run stops at its last split, so it doesn't spin for a penalty beyond that.
-- With over ten boats on the water colors repeat, and twenty close boats hide each other's numbers.
+- With over ten boats on the water colors repeat, and twenty close boats hide each other's numbers. The
+  two boats in a chart can then have the same color.
+- A screen reader gets the chart as one picture, without the leads and gains that are drawn on it.
+- Leads of 100 s or more can run into each other on a chart that has no slider.
+- On a phone, a long name is drawn over the chart's note about dotted lines.
+- Where nobody has timed a section, the guess of 6 s a gate can invent a large lead.
+- Of two recorded times the usual pace is the slower, so one capsize can skew an estimate.
 
 ### Proved
 
@@ -233,21 +240,26 @@ Which spellings count as the same name or class is only tested.
 
 - Saved races open just as they were saved if all of their text can be read. Otherwise some text is kept
   as unread. That the undamaged races still open, and that the unread text has all the rest, is only tested.
-- A race is only deleted, or unread text dismissed, after a yes to a confirmation. That the yes was about
-  that race or text is only tested.
+- When a tab's unstored changes are merged with what's stored, a stored race is kept as it is, unless this
+  tab changed or deleted that very version. Every race that this tab added or changed is kept, with all of
+  its runs. One that it deleted stays deleted, unless another tab changed it, and stored unread text only
+  goes if this tab dismissed it. That the merge is given the right logbooks, makes no needless copy and
+  keeps the other tab's deletions is only tested.
+- Apart from what that merge carries over, a race is only deleted, or unread text dismissed, after a yes
+  to a confirmation. That the yes was about that race or text is only tested.
 - No other change removes a race or any unread text. That it keeps the race's runs is only tested, and so
   are Undo and the unread text's second copy.
 - The controls for who races never write to storage.
 
 The last three are claims in app.stet, state/ and views/, and rest on Stet's experimental model of a page.
-**Nothing is proved about what reaches the browser's storage.** REVIEWS.md has two ways to lose a run once
-that's full.
+**Nothing is proved about what reaches the browser's storage.** That a change is stored or warned of is
+only tested.
 
 **Crashes**
 
 No race can crash the working out of the results, the closest contest, the boats' launch or their running
 order. That isn't proved of the standings, of choosing who races, of the chart, of the table of sections,
-of CSV and links, of changes, of reading damaged text, or of drawing.
+of CSV and links, of changes, of merging, of reading damaged text, or of drawing.
 
 ### Checked at run time
 
@@ -265,6 +277,10 @@ as unread text. If none is left, the page shows the sample.
 - That a choice changes no standing, download or link, rewinds the replay and unpicks boats.
 - That no gate numbers overlap on the river, which is tried for every course in both shapes of picture.
 - That a change to a race is the one that was asked for, and is kept.
+- That each kind of change is warned of until it's stored, and that a tab catches up. Each pair of four
+  kinds of change in two tabs is compared with a plain model.
+- That a tab stays on its race, and that a form or an Undo follows a race that becomes a copy.
+- That a race that was read in part is named, which is tried for four slips at each character of one.
 - That a half-typed run comes back, and that an older page's races are taken in once.
 - That a run outlasts a killed browser. The test only checks that it's in Stet's `:unsent` area. That
   a link waits for that area to recover has only been tried by hand, by killing Chromium.
@@ -273,7 +289,7 @@ as unread text. If none is left, the page shows the sample.
   races compare the estimated sections with a plain model.
 - That an estimate changes no total, save, download or link, and that a marked figure gets its "≈".
   That the chart's figures don't overlap, which is tried on a phone with 7 and 22 gates. Leads of 100 s
-  or more can overlap, as REVIEWS.md says.
+  or more can.
 - Which contest is the closest when several are equally close.
 - CSV and links, splitting up pasted times, and what becomes of a time in any other form.
 
@@ -295,7 +311,8 @@ as unread text. If none is left, the page shows the sample.
 - A penalty counts even if its gate's split is missing. The finish can't have one.
 - If nobody can supply a section, the ghost stops before it and has no total. The page says so.
 - The usual pace is the middle one of the chosen paddlers' recorded times for each section, without
-  penalties, or 6 s a gate if there are none. It counts their runs ashore, and never an estimate.
+  penalties, or the slower of the middle two, or 6 s a gate if there are none. It counts their runs
+  ashore, and never an estimate.
 - An estimate is rounded down, so a section between two close splits can be ≈0.00. It doesn't count as a
   time when the page offers to make a gate untimed.
 - If a figure with "≈" is too wide for its section, the chart is drawn as a crowded one, with the slider.
@@ -311,6 +328,7 @@ as unread text. If none is left, the page shows the sample.
   has gone, or has a time at one that's now untimed, it waits for that to be put back. An open form
   keeps the boxes that it opened with.
 - A boat is drawn at an even pace between two timed gates. A new race starts with every gate timed.
+- A half-typed run whose race was never stored comes back after a reload, but can't be saved.
 - In the download of unread text, "…" stands for each race that was read in full.
 - A course has from 1 to 30 gates. The river isn't a map: its gates are evenly spaced, and none is
   drawn as an upstream gate.
