@@ -4,8 +4,8 @@ import ../state/club
 pub view UnstoredWarning() {
   <div class="alert danger unstored" role="alert">
     <p>
-      <strong>"Your changes couldn't be saved, and will be lost if this tab closes. "</strong>
-      "They aren't stored, since the browser's storage is full or blocked. To keep a race, download it under This race. To make room, delete one that you don't need."
+      <strong>"Your changes couldn't be saved on this device. "</strong>
+      "They aren't stored, and will be lost if this tab closes. The browser's storage is full or blocked. To keep a race, download it under This race. To make room, delete one that you don't need."
     </p>
     <button class="small" on.click={club.open(club.race_id)}>"Try again"</button>
   </div>
