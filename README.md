@@ -328,6 +328,8 @@ as unread text. If none is left, the page shows the sample.
   has gone, or has a time at one that's now untimed, it waits for that to be put back. An open form
   keeps the boxes that it opened with.
 - A boat is drawn at an even pace between two timed gates. A new race starts with every gate timed.
+- A tab that opened before anything was saved, and still shows the untouched sample, goes to the race that
+  was opened last when it's reloaded.
 - A half-typed run whose race was never stored comes back after a reload, but can't be saved.
 - In the download of unread text, "…" stands for each race that was read in full.
 - A course has from 1 to 30 gates. The river isn't a map: its gates are evenly spaced, and none is

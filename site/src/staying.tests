@@ -58,3 +58,15 @@ test "however a tab came to its race, nothing but its deletion takes the tab awa
     expect title(tab) == "Monday"
   }
 }
+
+test "a first visit's sample is only come back to once it's been changed" {
+  set_time_limit(120s)
+  tab = open_tab("/")
+  sample = title(tab)
+  is_changed = each(true, false)
+  if is_changed { tab.click("Delete Maya, boat 3") }
+  add_sheet(open_tab("/"), "Monday", ana_and_ben)
+  expect title(tab) == sample
+  tab.reload()
+  expect title(tab) == if is_changed { sample } else { "Monday" }
+}

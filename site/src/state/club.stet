@@ -32,11 +32,12 @@ task settle_on_a_race {
   @opened = @race_id
 }
 
+// The sample that a first visit shows isn't the tab's own until it's changed.
 task remember_race {
-  run while vault.is_recovered and vault.has_logbook
-  restart on vault.id_after_reload(@race_id)
+  run while vault.is_recovered
+  restart on vault.id_after_reload(@race_id), @race
 
-  @shown.set(vault.id_after_reload(@race_id))
+  if vault.has_logbook { @shown.set(vault.id_after_reload(@race_id)) }
 }
 
 // Every change but deleting a race or dismissing unread text goes through here.
