@@ -1,23 +1,15 @@
 // One tab has changes that there was no room for, and another tab stores its own meanwhile.
 import json
-import test_tabs { BrowserTab, css, open_tab }
+import test_tabs { BrowserTab, css }
 import ./helpers {
-  add_run, add_sheet, choose_race, delete_open_race, paddlers, race_titles, warns_of_unstored,
+  add_run, add_sheet, choose_race, delete_open_race, paddlers, race_titles, sample_title,
+  two_tabs_on, warns_of_unstored,
 }
 import ./rules/fixtures { ana_and_ben }
 import ./rules/logbook { Logbook }
 import ./rules/sheet
 
 with test_tabs
-
-const sample = "Sample: Thursday at the weir"
-
-fn two_tabs_on(titles: [Str]) -> (BrowserTab, BrowserTab) {
-  tab = open_tab("/")
-  for title in titles { add_sheet(tab, title, ana_and_ben) }
-
-  (tab, open_tab("/"))
-}
 
 fn without_room(tab: BrowserTab, steps: fn()) {
   tab.set_storage_full(true)
@@ -40,7 +32,7 @@ test "a race that both tabs changed is kept from each" {
   expect paddlers(tab) == "Ana Ben Eve Gus" and paddlers(other) == "Ana Ben Fay"
   for it in [tab, other] {
     it.reload()
-    expect race_titles(it) == [sample, "Club", "Club (copy)"]
+    expect race_titles(it) == [sample_title, "Club", "Club (copy)"]
     expect paddlers_in(it, "Club") == "Ana Ben Fay"
     expect paddlers_in(it, "Club (copy)") == "Ana Ben Eve Gus"
   }
@@ -50,11 +42,11 @@ test "a deletion catches up too, and a race that only one tab changed isn't copi
   set_time_limit(120s)
   (tab, other) = two_tabs_on(["Monday", "Club"])
   without_room(tab, () => add_run(tab, "Eve", 70))
-  choose_race(other, sample)
+  choose_race(other, sample_title)
   choose_race(tab, "Monday")
   delete_open_race(tab)
   tab.reload()
-  expect race_titles(tab) == [sample, "Club"] and paddlers_in(tab, "Club") == "Ana Ben Eve"
+  expect race_titles(tab) == [sample_title, "Club"] and paddlers_in(tab, "Club") == "Ana Ben Eve"
 }
 
 type Change = add_run | add_run_elsewhere | add_race | delete_race
@@ -122,7 +114,7 @@ test "a tab shows what another stores at once, and still warns of its own change
   for name in ["Fay", "Gus"] { add_run(other, name, 71) }
   tab.set_storage_full(true)
   expect paddlers_in(tab, "Monday") == "Ana Ben Fay Gus" and warns_of_unstored(tab)
-  expect race_titles(tab) == [sample, "Monday", "Club"]
+  expect race_titles(tab) == [sample_title, "Monday", "Club"]
 }
 
 test "a tab that wasn't told of another's save doesn't overwrite it" {

@@ -1,7 +1,8 @@
 // Choosing who races.
 import test_tabs { BrowserTab, css, open_tab, wait }
 import ./helpers {
-  column, copied_link, downloaded, open_race, open_sheet, seek, standings, switch_timing,
+  choose_race, column, copied_link, downloaded, open_race, open_sheet, sample_title, seek,
+  standings, switch_timing,
 }
 import ./rules/fixtures { championship, three_classes, two_paces }
 
@@ -134,7 +135,7 @@ test "either half of the choice puts the replay back at the start" {
 test "another race opens with all its runs, even if it has the class that was chosen" {
   tab = open_sheet(three_classes)
   choose(tab, "No class", "Best runs")
-  for step in ["Races", "Sample: Thursday at the weir", "Races", "Club night"] { tab.click(step) }
+  for title in [sample_title, "Club night"] { choose_race(tab, title) }
   expect tab.is_visible("9 of 9 runs on the water")
 }
 

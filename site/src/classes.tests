@@ -1,6 +1,8 @@
 // A run's class, from the form to all that keeps it.
 import test_tabs { css, open_tab }
-import ./helpers { copied_link, downloaded, open_sheet, race_titles, set_gates, standings }
+import ./helpers {
+  copied_link, downloaded, open_sheet, race_titles, sample_title, set_gates, standings,
+}
 import ./rules/fixtures { three_classes, two_paces }
 
 with test_tabs
@@ -61,7 +63,7 @@ test "Enter in the name skips a class that's filled in, and so it does in a race
   tab = open_sheet(two_paces)
   for step in each(
     ["Add a run for Cleo in C1"].list(),
-    ["Races", "Sample: Thursday at the weir", "Add a run"].list(),
+    ["Races", sample_title, "Add a run"].list(),
   ) {
     tab.click(step)
   }

@@ -1,7 +1,9 @@
 // Saved text that can't be read mustn't hide the races that can, or be thrown away.
 import json
 import test_tabs { BrowserTab, TabStorageArea, css, open_blank_tab, open_tab }
-import ./helpers { add_run, add_sheet, choose_race, column, new_race, race_titles }
+import ./helpers {
+  add_run, choose_race, column, delete_open_race, new_race, open_sheet, race_titles,
+}
 import ./rules/fixtures { ana_and_ben }
 import ./rules/logbook { Entry, Logbook }
 import ./rules/race { Race }
@@ -97,10 +99,9 @@ test "what an older page set aside as damaged is recovered, once" {
   tab.store(:local, "logbook.unread", monday_and_friday().replace("4444", "1"))
   tab.reload()
   expect race_titles(tab)[1..] == ["Monday"] and download_unread(tab).contains("Friday")
-  for step in ["Races", "Monday", "This race", "Delete…", "Delete", "Dismiss…", "Delete"] {
-    tab.click(step)
-  }
-
+  choose_race(tab, "Monday")
+  delete_open_race(tab)
+  for step in ["Dismiss…", "Delete"] { tab.click(step) }
   tab.reload()
   expect race_titles(tab).size == 1 and not is_warned(tab)
 }
@@ -118,8 +119,7 @@ test "a half-typed run whose race is damaged isn't saved into the sample that st
 
 // Ben's penalty in Club has a damaged label.
 fn open_damaged_club() -> BrowserTab {
-  tab = open_tab("/")
-  for title in ["Monday", "Club"] { add_sheet(tab, title, ana_and_ben) }
+  tab = open_sheet(ana_and_ben, titles: ["Monday", "Club"])
   (head, tail) = (tab.stored(:unsent, "logbook") else "").cut_last_text(`"penalty":200`)
   tab.store(:unsent, "logbook", head + `"penalti":200` + (tail else ""), is_heard: false)
   tab.reload()

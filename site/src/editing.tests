@@ -1,13 +1,7 @@
-import test_tabs { BrowserTab, css, open_tab }
-import ./helpers { column, seek }
+import test_tabs { css, open_tab }
+import ./helpers { begin_run, column, seek }
 
 with test_tabs
-
-fn begin_run(tab: BrowserTab, name: Str, finish: Str) {
-  tab.click("Add a run")
-  tab.type("Paddler's name", name)
-  tab.type("Time at the finish", finish)
-}
 
 test "a new run is ranked, supplies the ghost, and is still there after a reload" {
   tab = open_tab("/")

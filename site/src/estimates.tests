@@ -1,6 +1,8 @@
 // A split that the coach missed. The "about" before each "≈" in a table is for a screen reader.
-import test_tabs { BrowserTab, css, open_tab, wait }
-import ./helpers { column, copied_link, downloaded, ends, open_sheet, seek, standings }
+import test_tabs { BrowserTab, css, open_tab }
+import ./helpers {
+  chart, column, copied_link, downloaded, ends, figures, open_sheet, seek, standings,
+}
 import ./rules/fixtures { missed_after_untimed, missed_splits, two_paces }
 
 with test_tabs
@@ -67,19 +69,11 @@ test "an estimate doesn't supply the ghost, even where it's the quickest" {
   expect column(tab, "sections", 2) == "10.00, 20.00"
 }
 
-fn chart(tab: BrowserTab, first: Str, second: Str) {
-  tab.set_frame_rate(4)
-  for boat in [first, second] { tab.click("Compare {boat}") }
-  wait(2s)
-}
-
-fn leads(tab: BrowserTab) -> Text { tab.texts(css(".lead")).join(" ") }
-fn gains(tab: BrowserTab) -> Text { tab.texts(css(".gain")).join(" ") }
-
 test "an estimated gate has its point, its lead and a bar on each side, where the replay has it" {
   tab = open_sheet(missed_splits)
   chart(tab, "Ana, boat 1", "Ben, boat 2")
-  expect leads(tab) == "−1.00 ≈+3.00 +4.00 +4.00" and gains(tab) == "−1.00 ≈+4.00 ≈+1.00 0.00"
+  expect figures(tab, ".lead") == "−1.00 ≈+3.00 +4.00 +4.00"
+    and figures(tab, ".gain") == "−1.00 ≈+4.00 ≈+1.00 0.00"
   expect tab.name_of(css(":nth-child(2 of .buoy) .lead")) == "about +3.00"
   expect tab.name_of(css(":nth-child(2 of .bar) .gain")) == "about +4.00"
 
@@ -96,34 +90,35 @@ test "an estimated gate has its point, its lead and a bar on each side, where th
 test "a figure is marked if either boat's time at either end is an estimate" {
   tab = open_sheet(missed_splits)
   chart(tab, "Ben, boat 2", "Cleo, boat 3")
-  expect leads(tab) == "≈+3.00 ≈+3.00 ≈+4.00 +6.00" and gains(tab) == "≈+3.00 ≈0.00 ≈+1.00 ≈+2.00"
+  expect figures(tab, ".lead") == "≈+3.00 ≈+3.00 ≈+4.00 +6.00"
+    and figures(tab, ".gain") == "≈+3.00 ≈0.00 ≈+1.00 ≈+2.00"
   tab.click("Compare the ghost")
-  expect leads(tab) == "0.00 ≈−4.00 −5.00 −5.00"
+  expect figures(tab, ".lead") == "0.00 ≈−4.00 −5.00 −5.00"
 }
 
 test "there's no lead beyond a run's last split" {
   tab = open_sheet(missed_splits)
   chart(tab, "Ana, boat 1", "Dev, boat 4")
-  expect leads(tab) == "+2.00" and tab.count(css(".note")) == 1
+  expect figures(tab, ".lead") == "+2.00" and tab.count(css(".note")) == 1
 }
 
 test "there's no lead at an untimed gate" {
   tab = open_sheet(missed_after_untimed)
   chart(tab, "Ana, boat 1", "Ben, boat 2")
-  expect leads(tab) == "≈+6.00 +8.00" and tab.count(css(".buoy")) == 2
+  expect figures(tab, ".lead") == "≈+6.00 +8.00" and tab.count(css(".buoy")) == 2
 }
 
 test "the chart and the table share the chosen paddlers' pace, with their runs ashore" {
   tab = open_sheet(two_paces)
   chart(tab, "Ana, boat 1", "Ben, boat 2")
-  expect leads(tab) == "≈+8.00 +6.00"
+  expect figures(tab, ".lead") == "≈+8.00 +6.00"
   tab.type("Who races", "K1")
-  expect leads(tab) == "≈+2.00 +6.00"
+  expect figures(tab, ".lead") == "≈+2.00 +6.00"
 
   // Ana's slower run makes the usual pace 20.00 and 20.00.
   other = open_sheet(two_paces + "\nAna,K1,20.00,,40.00")
   other.type("Who races", "K1")
   other.click("Best runs")
   chart(other, "Ana, boat 1", "Ben, boat 2")
-  expect leads(other) == "≈+8.00 +6.00" and sections(other, 2) == "≈18.00, ≈18.00"
+  expect figures(other, ".lead") == "≈+8.00 +6.00" and sections(other, 2) == "≈18.00, ≈18.00"
 }

@@ -1,7 +1,7 @@
 // What a tab does with the changes that the browser has no room for.
 import test_tabs { BrowserTab, css, open_tab, wait }
 import ./helpers {
-  add_run, add_sheet, delete_open_race, dismiss_notices, downloaded, new_race, paddlers,
+  add_run, add_sheet, delete_open_race, dismiss_notices, downloaded, new_race, open_sheet, paddlers,
   race_titles, set_gates, warns_of_unstored,
 }
 import ./rules/fixtures { ana_and_ben, race_of }
@@ -9,15 +9,9 @@ import ./rules/sheet
 
 with test_tabs
 
-fn open_club() -> BrowserTab {
-  tab = open_tab("/")
-  add_sheet(tab, "Club", ana_and_ben)
-  tab
-}
-
 test "the warning outlasts whatever is dismissed, and goes once every run is stored" {
   set_time_limit(120s)
-  tab = open_club()
+  tab = open_sheet(ana_and_ben)
   tab.set_storage_full(true)
   add_run(tab, "Zed", 65)
   dismiss_notices(tab)
@@ -107,7 +101,7 @@ test "the warning stays in view far down a phone's page, and Try again stores th
 }
 
 test "the form says if what's typed couldn't be kept, and that goes with the form" {
-  tab = open_club()
+  tab = open_sheet(ana_and_ben)
   tab.set_storage_full(true)
   tab.click("Add a run")
   tab.type("Paddler's name", "Eve")

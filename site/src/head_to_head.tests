@@ -1,10 +1,8 @@
 import test_tabs { BrowserTab, css, open_tab, wait }
-import ./helpers { ends, open_race, place, seek }
+import ./helpers { ends, figures, open_race, place, seek }
 import ./rules/fixtures { race_of }
 
 with test_tabs
-
-fn figures(tab: BrowserTab, selector: Str) -> Text { tab.texts(css(selector)).join(" ") }
 
 test "picking two paddlers charts the lead at each gate, and what each section did to it" {
   tab = open_tab("/")

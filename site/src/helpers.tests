@@ -1,27 +1,41 @@
 // What the page tests share. The sample's boats are Tom 1, Inês 2, Maya 3, Kofi 4, Freya 5 and
 // Jun 6.
-import test_tabs { BrowserTab, css, open_tab }
+import test_tabs { BrowserTab, css, open_tab, wait }
 import ./geometry/point { Point }
+import ./rules/fixtures { ana_and_ben }
 import ./rules/race { Race }
 import ./rules/sheet
 
+pub const sample_title = "Sample: Thursday at the weir"
+
 pub fn open_race(race: Race) -> BrowserTab { open_tab("/#race={sheet.to_link(race)}") }
 
-pub fn open_sheet(text: Str) -> BrowserTab {
+// A first visit, which opens the sheet once under each title.
+pub fn open_sheet(text: Str, titles: [Str] = ["Club night"]) -> BrowserTab {
   tab = open_tab("/")
-  add_sheet(tab, "Club night", text)
+  for title in titles { add_sheet(tab, title, text) }
+
   tab
 }
 
-pub fn add_sheet(tab: BrowserTab, title: Str, text: Str) {
-  tab.add_file("{title}.csv", "text/csv", text.bytes)
+// Each race has Ana and Ben, and both tabs show the last.
+pub fn two_tabs_on(titles: [Str]) -> (BrowserTab, BrowserTab) {
+  (open_sheet(ana_and_ben, titles: titles), open_tab("/"))
+}
+
+pub fn add_sheet(tab: BrowserTab, title: Str, contents: [u8]) {
+  tab.add_file("{title}.csv", "text/csv", contents)
   tab.type(css("input[type=file]"), "{title}.csv")
 }
 
-pub fn add_run(tab: BrowserTab, name: Str, finish: Int) {
+pub fn begin_run(tab: BrowserTab, name: Str, finish: Str) {
   tab.click("Add a run")
   tab.type("Paddler's name", name)
-  tab.type("Time at the finish", "{finish}")
+  tab.type("Time at the finish", finish)
+}
+
+pub fn add_run(tab: BrowserTab, name: Str, finish: Int) {
+  begin_run(tab, name, "{finish}")
   tab.click("Save run")
 }
 
@@ -73,8 +87,8 @@ pub fn choose_race(tab: BrowserTab, title: Str) {
   tab.click(css("[role=menuitemradio]", text: title))
 }
 
-pub fn delete_open_race(tab: BrowserTab) {
-  for step in ["This race", "Delete…", "Delete"] { tab.click(step) }
+pub fn delete_open_race(tab: BrowserTab, answer: Str = "Delete") {
+  for step in ["This race", "Delete…", answer] { tab.click(step) }
 }
 
 pub fn set_gates(tab: BrowserTab, gates: Int) {
@@ -90,6 +104,15 @@ pub fn switch_timing(tab: BrowserTab, gate: Int) {
   tab.click("Gate {gate} is timed")
   tab.click("Save race")
 }
+
+// Picks two boats, such as "Ana, boat 1", and waits for the river to bend.
+pub fn chart(tab: BrowserTab, first: Str, second: Str) {
+  tab.set_frame_rate(4)
+  for boat in [first, second] { tab.click("Compare {boat}") }
+  wait(2s)
+}
+
+pub fn figures(tab: BrowserTab, selector: Str) -> Text { tab.texts(css(selector)).join(" ") }
 
 // Reads the place from a transform that begins "translate(X Y)".
 pub fn place(tab: BrowserTab, selector: Str) -> Point {

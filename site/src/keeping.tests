@@ -1,6 +1,8 @@
 // What's saved has to outlast a killed browser, and a new version of the page.
 import test_tabs { BrowserTab, css, open_blank_tab, open_tab }
-import ./helpers { column, new_race, race_titles }
+import ./helpers {
+  add_sheet, begin_run, column, delete_open_race, new_race, race_titles, warns_of_unstored,
+}
 
 with test_tabs
 
@@ -17,9 +19,7 @@ test "a saved run outlasts a killed browser" {
   set_time_limit(120s)
   tab = open_tab("/")
   new_race(tab, "Sprint", 1)
-  tab.click("Add a run")
-  tab.type("Paddler's name", "Ana")
-  tab.type("Time at the finish", "22.22")
+  begin_run(tab, "Ana", "22.22")
   tab.click("Save run")
   expect column(after_kill(tab), "results", 5) == "22.22"
 }
@@ -45,8 +45,7 @@ test "an older page's races open, and the next save takes them along" {
 
 test "an older page's race stays deleted, even after damage" {
   tab = open_older()
-  for step in ["This race", "Delete…", "Delete"] { tab.click(step) }
-
+  delete_open_race(tab)
   new_race(tab, "Sunday", 17)
   tab.store(:unsent, "logbook", tab.stored(:unsent, "logbook")?.replace(":17", ":x"))
   tab.reload()
@@ -69,7 +68,7 @@ test "an older page's races can be changed even if they fill over half of the st
   tab.store(:local, "logbook", older_logbook.replace("Friday", "F".repeat(3_000_000)))
   tab.visit("/")
   tab.click("Delete Ana, boat 1")
-  expect not tab.screen().contains("couldn't be saved")
+  expect not warns_of_unstored(tab)
   tab.reload()
   expect tab.is_visible("0 runs · 1 gate") and tab.stored(:local, "logbook") is none
   expect (tab.stored(:unsent, "logbook")?.size else 0) > 3_000_000
@@ -79,7 +78,7 @@ test "a save that the browser refuses leaves the older page's races where they w
   tab = open_older()
   tab.set_storage_full(true)
   tab.click("Delete Ana, boat 1")
-  expect tab.screen().contains("couldn't be saved")
+  expect warns_of_unstored(tab)
   expect tab.stored(:local, "logbook") == older_logbook
 }
 
@@ -88,9 +87,7 @@ test "the older page's races are put back if their room wasn't enough" {
   tab = open_older()
   tab.set_reduced_motion(true)
   tab.store(:local, "filler", "x".repeat(5_235_000))
-  sheet = "Paddler,Penalty 1,Finish\n{"A".repeat(20_000)},,20"
-  tab.add_file("Large.csv", "text/csv", sheet.bytes)
-  tab.type(css("input[type=file]"), "Large.csv")
-  expect tab.screen().contains("couldn't be saved")
+  add_sheet(tab, "Large", "Paddler,Penalty 1,Finish\n{"A".repeat(20_000)},,20")
+  expect warns_of_unstored(tab)
   expect tab.stored(:local, "logbook") == older_logbook
 }

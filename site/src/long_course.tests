@@ -1,15 +1,23 @@
 // A full field on 22 timed gates has to be readable, even on a phone.
 import test_tabs { BrowserTab, css, open_blank_tab, wait }
-import ./helpers { open_race, place }
+import ./helpers { chart, place }
 import ./rules/fixtures { championship, race_of }
+import ./rules/race { Race }
 import ./rules/sheet
 
 with test_tabs
 
+fn open_on_a_phone(race: Race, has_touch_screen: Bool = false) -> BrowserTab {
+  tab = open_blank_tab()
+  if has_touch_screen { tab.add_touch_screen() }
+  tab.visit("/#race={sheet.to_link(race)}")
+  tab.resize(390, 800)
+  tab
+}
+
 test "a phone shows the standings and every section's supplier without scrolling sideways" {
   set_time_limit(120s)
-  tab = open_race(championship())
-  tab.resize(390, 800)
+  tab = open_on_a_phone(championship())
   expect tab.texts(css(".supplier")).has("11 Maximiliane Featherstonehaugh")
   table = tab.bounding_box(css(".sections"))
   for row in 1..=23 {
@@ -37,26 +45,17 @@ fn expect_no_overlap(tab: BrowserTab, selector: Str) {
 
 test "no gate numbers overlap on a phone" {
   set_time_limit(120s)
-  tab = open_race(race_of(["? ".repeat(each(22, 30)) + "90"]))
-  tab.resize(390, 800)
+  tab = open_on_a_phone(race_of(["? ".repeat(each(22, 30)) + "90"]))
   wait(2s)
   expect_no_overlap(tab, ".board")
   for step in ["Compare Boat 1, boat 1", "Compare the ghost"] { tab.click(step) }
   expect_no_overlap(tab, ".gate-number:not(:empty)")
 }
 
-fn chart_ana_and_ben(tab: BrowserTab) {
-  tab.visit("/#race={sheet.to_link(championship())}")
-  tab.resize(390, 800)
-  tab.set_frame_rate(4)
-  for step in ["Compare Ana, boat 1", "Compare Ben, boat 3"] { tab.click(step) }
-  wait(2s)
-}
-
 test "the keyboard reads every lead" {
   set_time_limit(120s)
-  tab = open_blank_tab()
-  chart_ana_and_ben(tab)
+  tab = open_on_a_phone(championship())
+  chart(tab, "Ana, boat 1", "Ben, boat 3")
   expect tab.texts(css(".lead, .reader p")) == ["+52.50", "Lead of Ana at the finish: +52.50"]
   for gate in reverse 1..=22 {
     tab.press_in("Read the lead at a gate", "left")
@@ -73,9 +72,8 @@ test "the keyboard reads every lead" {
 
 test "a finger on the chart reads the lead at the nearest gate" {
   set_time_limit(120s)
-  tab = open_blank_tab()
-  tab.add_touch_screen()
-  chart_ana_and_ben(tab)
+  tab = open_on_a_phone(championship(), has_touch_screen: true)
+  chart(tab, "Ana, boat 1", "Ben, boat 3")
   tab.finger_down(css(".stage"), place(tab, ":nth-child(13 of .buoy)").x - 5.0, 300.0)
   tab.finger_up()
   expect tab.texts(css(".reader p")) == ["Lead of Ana at gate 13: +52.50"]
@@ -83,8 +81,8 @@ test "a finger on the chart reads the lead at the nearest gate" {
 
 test "a 50 s penalty's bar is cut short and marked, so that the others can be compared" {
   set_time_limit(120s)
-  tab = open_blank_tab()
-  chart_ana_and_ben(tab)
+  tab = open_on_a_phone(championship())
+  chart(tab, "Ana, boat 1", "Ben, boat 3")
   for (gate, height) in [(2, 7.6), (4, 30.4), (9, 38.0)] {
     expect tab.attribute(css(":nth-child({gate} of .bar) rect"), "height")?.to_float() == height
   }
@@ -106,15 +104,6 @@ fn steady(gates: Int, each_leg: Int, missed: [Int] = [], penalty: Int = 0) -> Te
     .join(" ")
 }
 
-fn chart_on_a_phone(first: Str, second: Str) -> BrowserTab {
-  tab = open_race(race_of([first, second]))
-  tab.resize(390, 800)
-  tab.set_frame_rate(4)
-  for boat in [1, 2] { tab.click("Compare Boat {boat}, boat {boat}") }
-  wait(2s)
-  tab
-}
-
 fn expect_legible_figures(tab: BrowserTab) {
   stage = tab.bounding_box(css(".stage"))
   boxes = tab.bounding_boxes(css(".gain, .lead, .gains .caption, .cut-note"))
@@ -127,7 +116,8 @@ fn expect_legible_figures(tab: BrowserTab) {
 
 test "all 23 bars have their figures on a phone, with three estimated" {
   set_time_limit(120s)
-  tab = chart_on_a_phone(steady(22, 4), steady(22, 5, missed: [6, 7]))
+  tab = open_on_a_phone(race_of([steady(22, 4), steady(22, 5, missed: [6, 7])]))
+  chart(tab, "Boat 1, boat 1", "Boat 2, boat 2")
   expect tab.texts(css(".gain"))
     == List.filled_by(23, i => if 5 <= i <= 7 { Text("≈+1.00") } else { "+1.00" })
   expect_legible_figures(tab)
@@ -142,10 +132,10 @@ test "all 23 bars have their figures on a phone, with three estimated" {
 test "long estimates don't run into each other, the caption or the edge" {
   set_time_limit(120s)
   (gates, penalty) = each((7, 50), (22, 1000))
-  tab = chart_on_a_phone(
-    steady(gates, 4, missed: [2, 3], penalty: penalty),
-    steady(gates, 5, missed: [5, 6], penalty: penalty),
-  )
+  first = steady(gates, 4, missed: [2, 3], penalty: penalty)
+  second = steady(gates, 5, missed: [5, 6], penalty: penalty)
+  tab = open_on_a_phone(race_of([first, second]))
+  chart(tab, "Boat 1, boat 1", "Boat 2, boat 2")
   expect tab.count(css(".gain")) == gates + 1
   expect_legible_figures(tab)
 }

@@ -1,16 +1,11 @@
-import test_tabs { BrowserTab, css, open_tab, wait }
-import ./helpers { column, new_race, open_race, seek, set_gates }
+import test_tabs { css, open_tab, wait }
+import ./helpers {
+  choose_race, column, delete_open_race, new_race, open_race, race_titles, sample_title, seek,
+  set_gates,
+}
 import ./rules/fixtures { race_of }
 
 with test_tabs
-
-const sample = "Sample: Thursday at the weir"
-
-fn delete_race(tab: BrowserTab, answer: Str) {
-  tab.click("This race")
-  tab.click("Delete…")
-  tab.click(answer)
-}
 
 test "a new race starts with an empty river, even from the middle of a replay on a chart" {
   tab = open_tab("/")
@@ -33,8 +28,7 @@ test "the last race to be opened comes back after a reload, and the others are k
   new_race(tab, "Sprint", 2)
   tab.reload()
   expect tab.is_visible("0 runs · 2 gates")
-  tab.click("Races")
-  tab.click(sample)
+  choose_race(tab, sample_title)
   expect tab.is_visible("6 runs · 12 gates")
 }
 
@@ -52,10 +46,10 @@ test "a gate that's added changes no total, and one that's in use can't be taken
 test "a race is only deleted once that's confirmed" {
   tab = open_tab("/")
   new_race(tab, "Sprint", 2)
-  delete_race(tab, "Cancel")
+  delete_open_race(tab, answer: "Cancel")
   expect tab.is_visible("Sprint")
-  delete_race(tab, "Delete")
-  expect tab.is_visible(sample) and not tab.is_visible("Sprint")
+  delete_open_race(tab)
+  expect tab.is_visible(sample_title) and not tab.is_visible("Sprint")
 }
 
 test "the race that's deleted is the one that was named, even if another opens meanwhile" {
@@ -65,11 +59,10 @@ test "the race that's deleted is the one that was named, even if another opens m
   new_race(tab, "Final", 3)
   tab.click("This race")
   tab.click("Delete…")
-  delete_race(open_tab("/"), "Delete")
+  delete_open_race(open_tab("/"))
   expect tab.is_visible("Delete “Final”?")
   tab.click("Delete")
-  tab.click("Races")
-  expect tab.texts(css("[role=menuitemradio]")) == [sample, "Sprint"]
+  expect race_titles(tab) == [sample_title, "Sprint"]
 }
 
 test "a run isn't saved into the wrong race when another tab deletes its own" {
@@ -77,7 +70,7 @@ test "a run isn't saved into the wrong race when another tab deletes its own" {
   new_race(tab, "Same course", 12)
   tab.click("Add a run")
   tab.type("Paddler's name", "Ana")
-  delete_race(open_tab("/"), "Delete")
+  delete_open_race(open_tab("/"))
   tab.click("Save run")
   expect tab.has_text(css(".toast"), "can't be saved") and tab.value("Paddler's name") == "Ana"
   expect open_tab("/").is_visible("6 runs · 12 gates")
@@ -86,8 +79,7 @@ test "a run isn't saved into the wrong race when another tab deletes its own" {
 test "an older race that was opened last comes back after a reload" {
   tab = open_tab("/")
   new_race(tab, "Sprint", 2)
-  tab.click("Races")
-  tab.click(sample)
+  choose_race(tab, sample_title)
   tab.reload()
   expect tab.is_visible("6 runs · 12 gates")
 }
@@ -98,8 +90,7 @@ test "Undo puts a run back in its own race, even if another is open by then" {
   new_race(tab, "Same course", 12)
   tab.click("Undo")
   expect tab.is_visible("0 runs · 12 gates")
-  tab.click("Races")
-  tab.click(sample)
+  choose_race(tab, sample_title)
   expect tab.is_visible("6 runs · 12 gates")
 }
 

@@ -1,40 +1,34 @@
 import test_tabs { css, open_tab }
-import ./helpers { column }
+import ./helpers { column, copied_link, downloaded, open_sheet, race_titles }
 
 with test_tabs
 
 const sprint = "Paddler,Gate 1,Penalty 1,Finish\r\nAna,9.00,2,20.00\r\nBo,,,21.99\r\n"
 
 test "a sheet opens as a race of its own, and downloads as it came" {
-  tab = open_tab("/")
-  tab.add_file("Sprint.csv", "text/csv", sprint.bytes)
-  tab.type(css("input[type=file]"), "Sprint.csv")
+  tab = open_sheet(sprint, titles: ["Sprint"])
   expect tab.is_visible("Sprint") and column(tab, "results", 5) == "21.99, 22.00"
-  tab.click("This race")
-  tab.click("Download as CSV")
+  expect downloaded(tab) == sprint.lines().join("\n")
+
+  // So do its line endings.
   expect tab.downloads()[0].body.ends_with(sprint)
 }
 
 test "a bad sheet leaves the race as it was" {
-  tab = open_tab("/")
-  tab.add_file("Sprint.csv", "text/csv", sprint.replace("9.00", "soon").bytes)
-  tab.type(css("input[type=file]"), "Sprint.csv")
+  tab = open_sheet(sprint.replace("9.00", "soon"))
   expect tab.has_text(css(".toast"), "Run 1, Gate 1") and tab.is_visible("6 runs · 12 gates")
 }
 
 test "a link gives a friend the race, once, beside their own" {
   coach = open_tab("/")
   coach.click("Delete Maya, boat 3")
-  coach.click("This race")
-  coach.click("Copy a link")
-  link = "/#{(coach.copied() else "").cut('#').1 else ""}"
+  link = copied_link(coach)
 
   expect open_tab(link, browser: "phone").is_visible("5 runs · 12 gates")
   friend = open_tab(link, browser: "phone")
   expect column(friend, "results", 5) == column(coach, "results", 5)
   expect not friend.address().contains("race=")
-  friend.click("Races")
-  expect friend.count(css("[role=menuitemradio]")) == 2
+  expect race_titles(friend).size == 2
 }
 
 test "a damaged link says so" {

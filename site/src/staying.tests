@@ -1,6 +1,9 @@
 // A tab stays on the race that it shows, so that the next run is saved there.
 import test_tabs { BrowserTab, css, open_tab }
-import ./helpers { add_run, add_sheet, choose_race, delete_open_race, paddlers }
+import ./helpers {
+  add_run, add_sheet, choose_race, delete_open_race, open_sheet, paddlers, sample_title,
+  two_tabs_on,
+}
 import ./rules/fixtures { ana_and_ben }
 
 with test_tabs
@@ -9,9 +12,7 @@ fn title(tab: BrowserTab) -> Text { tab.texts(css(".strip h2")).join("") }
 
 test "a tab whose race was deleted stays on the one that took its place" {
   set_time_limit(120s)
-  other = open_tab("/")
-  for name in ["Monday", "Copy"] { add_sheet(other, name, ana_and_ben) }
-  tab = open_tab("/")
+  (other, tab) = two_tabs_on(["Monday", "Copy"])
   expect title(tab) == "Copy"
   delete_open_race(other)
   expect title(tab) == "Monday"
@@ -30,8 +31,7 @@ type Arrival = opened_last | chosen | deleted_here | deleted_elsewhere | deleted
 
 test "however a tab came to its race, nothing but its deletion takes the tab away" {
   set_time_limit(5m)
-  other = open_tab("/")
-  for name in ["Sunday", "Monday", "Copy"] { add_sheet(other, name, ana_and_ben) }
+  other = open_sheet(ana_and_ben, titles: ["Sunday", "Monday", "Copy"])
   arrival = each(Arrival.all)
   if arrival is :opened_last { choose_race(other, "Monday") }
   tab = open_tab("/")
@@ -62,11 +62,10 @@ test "however a tab came to its race, nothing but its deletion takes the tab awa
 test "a first visit's sample is only come back to once it's been changed" {
   set_time_limit(120s)
   tab = open_tab("/")
-  sample = title(tab)
   is_changed = each(true, false)
   if is_changed { tab.click("Delete Maya, boat 3") }
   add_sheet(open_tab("/"), "Monday", ana_and_ben)
-  expect title(tab) == sample
+  expect title(tab) == sample_title
   tab.reload()
-  expect title(tab) == if is_changed { sample } else { "Monday" }
+  expect title(tab) == if is_changed { sample_title } else { "Monday" }
 }

@@ -1,6 +1,9 @@
 // A course where every gate is judged, but only some are timed.
 import test_tabs { css, open_tab, wait }
-import ./helpers { column, ends, open_race, open_sheet, place, seek, set_gates, switch_timing }
+import ./helpers {
+  column, copied_link, downloaded, ends, open_race, open_sheet, place, seek, set_gates,
+  switch_timing,
+}
 import ./rules/fixtures { few_splits, race_of }
 import ./rules/sheet
 
@@ -174,10 +177,9 @@ test "one click makes the gates that nobody timed untimed, which a reload, a lin
   tab.click("Make gates 1, 3 and 4 untimed")
   expect tab.texts(css("tbody tr, .summary, .offer")) == wanted
   tab.reload()
-  for step in ["This race", "Copy a link", "This race", "Download as CSV"] { tab.click(step) }
-  friend = open_tab("/#{(tab.copied() else "").cut('#').1 else ""}", browser: "phone")
+  friend = open_tab(copied_link(tab), browser: "phone")
   for it in [tab, friend] { expect it.texts(css("tbody tr, .summary, .offer")) == wanted }
-  expect tab.downloads()[0].text().replace("\r", "").trim().ends_with(few_splits)
+  expect downloaded(tab) == few_splits
 }
 
 test "nothing is offered for a stopped ghost if every gate has someone's time" {
