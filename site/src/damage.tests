@@ -1,8 +1,9 @@
 // Saved text that can't be read mustn't hide the races that can, or be thrown away.
 import json
-import test_tabs { BrowserTab, TabStorageArea, css, open_blank_tab, open_tab }
+import test_tabs { BrowserTab, css, open_tab }
 import ./helpers {
-  add_run, choose_race, column, delete_open_race, new_race, open_sheet, race_titles,
+  add_run, choose_race, column, delete_open_race, download_unread, new_race, open_saved, open_sheet,
+  race_titles,
 }
 import ./rules/fixtures { ana_and_ben }
 import ./rules/logbook { Entry, Logbook }
@@ -18,19 +19,6 @@ fn monday_and_friday() -> Text {
   _ = book.add(sheet.from_csv("Monday", header + "Ana,11.11,,22.22"))
   book.last_opened = book.add(sheet.from_csv("Friday", header + "Ben,33.33,,44.44"))
   json.encode(book)
-}
-
-// An older page saved in :local.
-fn open_saved(text: Str, area: TabStorageArea = :unsent) -> BrowserTab {
-  tab = open_tab("/")
-  tab.store(area, "logbook", text, is_heard: false)
-  tab.reload()
-  tab
-}
-
-fn download_unread(tab: BrowserTab) -> Text {
-  tab.click("Download the text")
-  tab.downloads().last()?.text() else panic("nothing was downloaded")
 }
 
 fn is_warned(tab: BrowserTab) -> Bool {
@@ -70,27 +58,6 @@ test "the text outlasts later damage to either of its copies" {
   new_race(tab, "Final", 1)
   tab.reload()
   expect download_unread(tab).split_text("\n\n").sorted() == ["first damage", "second damage"]
-}
-
-test "a yes dismisses just the text that it was asked about, in every tab" {
-  set_time_limit(120s)
-  tab = open_saved("first damage")
-  other = open_tab("/")
-  tab.click("Dismiss…")
-  other.store(:unsent, "logbook", "second damage")
-  tab.click("Delete")
-  expect download_unread(tab) == "second damage" and download_unread(other) == "second damage"
-}
-
-test "the text isn't lost if there was no room for its second copy" {
-  tab = open_blank_tab()
-  tab.store(:local, "logbook", "damaged")
-  tab.set_storage_full(true)
-  tab.visit("/")
-  tab.set_storage_full(false)
-  new_race(tab, "Sunday", 1)
-  tab.reload()
-  expect download_unread(tab) == "damaged"
 }
 
 test "what an older page set aside as damaged is recovered, once" {

@@ -1,5 +1,5 @@
 import test_tabs { css, open_tab }
-import ./helpers { begin_run, column, seek }
+import ./helpers { after_kill, begin_run, column, new_race, seek }
 
 with test_tabs
 
@@ -16,6 +16,15 @@ test "a new run is ranked, supplies the ghost, and is still there after a reload
   expect tab.texts(css("mark.paint-7")) == ["5.50"]
   tab.click("Closest contest: 0.00 s")
   expect tab.texts(css(".verdict")) == ["3 Maya and 7 Ana tie on 96.42"]
+}
+
+test "a saved run outlasts a killed browser" {
+  set_time_limit(120s)
+  tab = open_tab("/")
+  new_race(tab, "Sprint", 1)
+  begin_run(tab, "Ana", "22.22")
+  tab.click("Save run")
+  expect column(after_kill(tab), "results", 5) == "22.22"
 }
 
 test "taking away Tom's penalty turns the chart that's open" {
@@ -115,21 +124,4 @@ test "deleting a run closes its chart, and can be undone" {
   expect tab.count(css(".verdict")) == 0 and column(tab, "results", 2).starts_with("1 Tom")
   tab.click("Undo")
   expect column(tab, "results", 2).starts_with("3 Maya, 1 Tom")
-}
-
-test "two tabs that each add a run at once keep both" {
-  (one, other) = (open_tab("/"), open_tab("/"))
-  begin_run(one, "Ana", "80")
-  begin_run(other, "Bo", "81")
-  one.click("Save run")
-  other.click("Save run")
-  expect column(one, "results", 2).starts_with("7 Ana, 8 Bo")
-}
-
-test "the page says so if the browser has no room for a run" {
-  tab = open_tab("/")
-  tab.set_storage_full(true)
-  begin_run(tab, "Ana", "99")
-  tab.click("Save run")
-  expect tab.screen().contains("Your changes couldn't be saved on this device.")
 }

@@ -1,10 +1,11 @@
-// What a tab does with the changes that the browser has no room for.
-import test_tabs { BrowserTab, css, open_tab, wait }
+// What one tab does when the browser has no room for its changes.
+import test_tabs { BrowserTab, css, open_blank_tab, open_tab, wait }
 import ./helpers {
-  add_run, add_sheet, delete_open_race, dismiss_notices, downloaded, new_race, open_sheet, paddlers,
-  race_titles, set_gates, warns_of_unstored,
+  add_run, add_sheet, asks_before_reload, delete_open_race, dismiss_notices, download_unread,
+  downloaded, new_race, open_each_form, open_older, open_sheet, paddlers, race_titles, set_gates,
+  warns_of_unstored,
 }
-import ./rules/fixtures { ana_and_ben, race_of }
+import ./rules/fixtures { ana_and_ben, older_logbook, race_of }
 import ./rules/sheet
 
 with test_tabs
@@ -14,6 +15,7 @@ test "the warning outlasts whatever is dismissed, and goes once every run is sto
   tab = open_sheet(ana_and_ben)
   tab.set_storage_full(true)
   add_run(tab, "Zed", 65)
+  expect tab.screen().contains("Your changes couldn't be saved on this device.")
   dismiss_notices(tab)
   wait(1m)
   add_run(tab, "Eve", 70)
@@ -108,4 +110,57 @@ test "the form says if what's typed couldn't be kept, and that goes with the for
   expect tab.is_visible("The browser can't keep what you've typed through a reload.")
   for step in ["Cancel", "Discard"] { tab.click(step) }
   expect not warns_of_unstored(tab)
+}
+
+test "the browser asks before leaving a change that it had no room for" {
+  tab = open_tab("/")
+  tab.set_storage_full(true)
+  (field, save) = open_each_form(tab)
+  tab.type(field, "20")
+  tab.click(save)
+  expect warns_of_unstored(tab) and asks_before_reload(tab)
+}
+
+test "unread text isn't lost if there was no room for its second copy" {
+  tab = open_blank_tab()
+  tab.store(:local, "logbook", "damaged")
+  tab.set_storage_full(true)
+  tab.visit("/")
+  tab.set_storage_full(false)
+  new_race(tab, "Sunday", 1)
+  tab.reload()
+  expect download_unread(tab) == "damaged"
+}
+
+test "an older page's races can be changed even if they fill over half of the storage" {
+  set_time_limit(120s)
+  tab = open_blank_tab()
+
+  // This takes the test to Chromium, whose storage really does hold just 5 MB.
+  tab.set_reduced_motion(true)
+  tab.store(:local, "logbook", older_logbook.replace("Friday", "F".repeat(3_000_000)))
+  tab.visit("/")
+  tab.click("Delete Ana, boat 1")
+  expect not warns_of_unstored(tab)
+  tab.reload()
+  expect tab.is_visible("0 runs · 1 gate") and tab.stored(:local, "logbook") is none
+  expect (tab.stored(:unsent, "logbook")?.size else 0) > 3_000_000
+}
+
+test "a save that the browser refuses leaves the older page's races where they were" {
+  tab = open_older()
+  tab.set_storage_full(true)
+  tab.click("Delete Ana, boat 1")
+  expect warns_of_unstored(tab)
+  expect tab.stored(:local, "logbook") == older_logbook
+}
+
+test "the older page's races are put back if their room wasn't enough" {
+  set_time_limit(120s)
+  tab = open_older()
+  tab.set_reduced_motion(true)
+  tab.store(:local, "filler", "x".repeat(5_235_000))
+  add_sheet(tab, "Large", "Paddler,Penalty 1,Finish\n{"A".repeat(20_000)},,20")
+  expect warns_of_unstored(tab)
+  expect tab.stored(:local, "logbook") == older_logbook
 }

@@ -1,8 +1,8 @@
 // What the page tests share. The sample's boats are Tom 1, Inês 2, Maya 3, Kofi 4, Freya 5 and
 // Jun 6.
-import test_tabs { BrowserTab, css, open_tab, wait }
+import test_tabs { BrowserTab, TabStorageArea, css, open_blank_tab, open_tab, wait }
 import ./geometry/point { Point }
-import ./rules/fixtures { ana_and_ben }
+import ./rules/fixtures { ana_and_ben, older_logbook }
 import ./rules/race { Race }
 import ./rules/sheet
 
@@ -23,6 +23,30 @@ pub fn two_tabs_on(titles: [Str]) -> (BrowserTab, BrowserTab) {
   (open_sheet(ana_and_ben, titles: titles), open_tab("/"))
 }
 
+// An older page saved in :local.
+pub fn open_saved(text: Str, area: TabStorageArea = :unsent) -> BrowserTab {
+  tab = open_tab("/")
+  tab.store(area, "logbook", text, is_heard: false)
+  tab.reload()
+  tab
+}
+
+pub fn open_older() -> BrowserTab {
+  tab = open_blank_tab()
+  tab.store(:local, "logbook", older_logbook)
+  tab.visit("/")
+  tab
+}
+
+// Only the :unsent area is sure to outlast a kill, so this is a browser that has nothing else.
+pub fn after_kill(killed: BrowserTab) -> BrowserTab {
+  tab = open_tab("/", browser: "restarted")
+  for key in killed.stored_keys(:unsent) { tab.store(:unsent, key, killed.stored(:unsent, key)) }
+
+  tab.reload()
+  tab
+}
+
 pub fn add_sheet(tab: BrowserTab, title: Str, contents: [u8]) {
   tab.add_file("{title}.csv", "text/csv", contents)
   tab.type(css("input[type=file]"), "{title}.csv")
@@ -37,6 +61,19 @@ pub fn begin_run(tab: BrowserTab, name: Str, finish: Str) {
 pub fn add_run(tab: BrowserTab, name: Str, finish: Int) {
   begin_run(tab, name, "{finish}")
   tab.click("Save run")
+}
+
+// Opens each of the page's forms in turn, and gives one of its fields and the button that saves it.
+pub fn open_each_form(tab: BrowserTab) -> (Str, Str) {
+  (steps, field, save) = each(
+    ("Add a run", "Paddler's name", "Save run"),
+    ("Edit Tom, boat 1", "Penalty at gate 2", "Save run"),
+    ("Races/New race…", "Title", "Save race"),
+    ("This race/Title and gates…", "Gates", "Save race"),
+  )
+  for step in steps.split('/') { tab.click(step) }
+
+  (field, save)
 }
 
 // The names in the results, from the winner down.
@@ -63,6 +100,16 @@ pub fn downloaded(tab: BrowserTab) -> Text {
   tab.click("Download as CSV")
   text = tab.downloads().last()?.text() else panic("nothing was downloaded")
   text.replace("\u{feff}", "").lines().join("\n")
+}
+
+pub fn download_unread(tab: BrowserTab) -> Text {
+  tab.click("Download the text")
+  tab.downloads().last()?.text() else panic("nothing was downloaded")
+}
+
+pub fn asks_before_reload(tab: BrowserTab) -> Bool {
+  tab.reload()
+  tab.browser_messages().has("Leave site?")
 }
 
 pub fn seek(tab: BrowserTab, clock: Int) { tab.type("Race clock", "{clock}") }

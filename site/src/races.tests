@@ -1,7 +1,6 @@
 import test_tabs { css, open_tab, wait }
 import ./helpers {
-  choose_race, column, delete_open_race, new_race, open_race, race_titles, sample_title, seek,
-  set_gates,
+  choose_race, column, delete_open_race, new_race, open_race, sample_title, seek, set_gates,
 }
 import ./rules/fixtures { race_of }
 
@@ -23,15 +22,6 @@ test "a new race starts with an empty river, even from the middle of a replay on
   expect tab.count(css(".tile[aria-pressed=true]")) == 0
 }
 
-test "the last race to be opened comes back after a reload, and the others are kept" {
-  tab = open_tab("/")
-  new_race(tab, "Sprint", 2)
-  tab.reload()
-  expect tab.is_visible("0 runs · 2 gates")
-  choose_race(tab, sample_title)
-  expect tab.is_visible("6 runs · 12 gates")
-}
-
 test "a gate that's added changes no total, and one that's in use can't be taken away" {
   tab = open_tab("/")
   totals = column(tab, "results", 5)
@@ -50,38 +40,6 @@ test "a race is only deleted once that's confirmed" {
   expect tab.is_visible("Sprint")
   delete_open_race(tab)
   expect tab.is_visible(sample_title) and not tab.is_visible("Sprint")
-}
-
-test "the race that's deleted is the one that was named, even if another opens meanwhile" {
-  set_time_limit(120s)
-  tab = open_tab("/")
-  new_race(tab, "Sprint", 2)
-  new_race(tab, "Final", 3)
-  tab.click("This race")
-  tab.click("Delete…")
-  delete_open_race(open_tab("/"))
-  expect tab.is_visible("Delete “Final”?")
-  tab.click("Delete")
-  expect race_titles(tab) == [sample_title, "Sprint"]
-}
-
-test "a run isn't saved into the wrong race when another tab deletes its own" {
-  tab = open_tab("/")
-  new_race(tab, "Same course", 12)
-  tab.click("Add a run")
-  tab.type("Paddler's name", "Ana")
-  delete_open_race(open_tab("/"))
-  tab.click("Save run")
-  expect tab.has_text(css(".toast"), "can't be saved") and tab.value("Paddler's name") == "Ana"
-  expect open_tab("/").is_visible("6 runs · 12 gates")
-}
-
-test "an older race that was opened last comes back after a reload" {
-  tab = open_tab("/")
-  new_race(tab, "Sprint", 2)
-  choose_race(tab, sample_title)
-  tab.reload()
-  expect tab.is_visible("6 runs · 12 gates")
 }
 
 test "Undo puts a run back in its own race, even if another is open by then" {

@@ -1,6 +1,10 @@
-// A form or an Undo holds a copy of what was saved, which another tab may change meanwhile.
+// A form, a question or an Undo holds a copy of what was saved, which another tab may change
+// meanwhile.
 import test_tabs { BrowserTab, css, open_tab }
-import ./helpers { open_sheet, set_gates, switch_timing }
+import ./helpers {
+  begin_run, column, delete_open_race, download_unread, new_race, open_saved, open_sheet,
+  race_titles, sample_title, set_gates, switch_timing,
+}
 import ./rules/fixtures { few_splits }
 
 with test_tabs
@@ -100,6 +104,76 @@ test "a choice of timing keeps what another tab chose for other gates" {
   set_gates(other, 3)
   tab.click("Save race")
   expect other.texts(css(".board:not(.untimed)")) == ["Start", "1", "2", "3", "Finish"]
+}
+
+test "two tabs that each add a run at once keep both" {
+  (one, other) = (open_tab("/"), open_tab("/"))
+  begin_run(one, "Ana", "80")
+  begin_run(other, "Bo", "81")
+  one.click("Save run")
+  other.click("Save run")
+  expect column(one, "results", 2).starts_with("7 Ana, 8 Bo")
+}
+
+test "each tab's run comes back for its own race" {
+  set_time_limit(120s)
+  (tab, other) = (open_tab("/"), open_tab("/"))
+  tab.click("Add a run")
+  tab.type("Paddler's name", "Eli")
+  new_race(other, "Sprint", 12)
+  other.click("Add a run")
+  other.type("Paddler's name", "Flo")
+  tab.reload()
+  expect tab.value("Paddler's name") == "Eli"
+  tab.click("Save run")
+  other.click("Save run")
+  expect tab.is_visible("7 runs · 12 gates") and column(other, "results", 2) == "1 Flo"
+}
+
+test "a run that comes back still asks before it replaces another tab's change" {
+  set_time_limit(120s)
+  (tab, other) = (open_tab("/"), open_tab("/"))
+  for it in [tab, other] { it.click("Edit Maya, boat 3") }
+  tab.type("Penalty at gate 1", "2")
+  other.type("Penalty at gate 2", "50")
+  other.click("Save run")
+  tab.reload()
+  tab.click("Save run")
+  expect tab.is_visible("Replace Maya's run?")
+}
+
+test "a run isn't saved into the wrong race when another tab deletes its own" {
+  tab = open_tab("/")
+  new_race(tab, "Same course", 12)
+  tab.click("Add a run")
+  tab.type("Paddler's name", "Ana")
+  delete_open_race(open_tab("/"))
+  tab.click("Save run")
+  expect tab.has_text(css(".toast"), "can't be saved") and tab.value("Paddler's name") == "Ana"
+  expect open_tab("/").is_visible("6 runs · 12 gates")
+}
+
+test "the race that's deleted is the one that was named, even if another opens meanwhile" {
+  set_time_limit(120s)
+  tab = open_tab("/")
+  new_race(tab, "Sprint", 2)
+  new_race(tab, "Final", 3)
+  tab.click("This race")
+  tab.click("Delete…")
+  delete_open_race(open_tab("/"))
+  expect tab.is_visible("Delete “Final”?")
+  tab.click("Delete")
+  expect race_titles(tab) == [sample_title, "Sprint"]
+}
+
+test "a yes dismisses just the text that it was asked about, in every tab" {
+  set_time_limit(120s)
+  tab = open_saved("first damage")
+  other = open_tab("/")
+  tab.click("Dismiss…")
+  other.store(:unsent, "logbook", "second damage")
+  tab.click("Delete")
+  expect download_unread(tab) == "second damage" and download_unread(other) == "second damage"
 }
 
 type Change = new_run | penalty | title | gates

@@ -133,3 +133,6 @@ pub fn championship() -> Race {
 
   race
 }
+
+// This is just as an older page wrote it, when it saved in :local.
+pub const older_logbook = `{"entries":[{"id":2,"race":{"title":"Monday","gates":1,"runs":[{"boat":1,"name":"Ana","marks":[{"split":1111,"penalty":200},{"split":2222,"penalty":0}]}],"next_boat":2}},{"id":3,"race":{"title":"Friday","gates":1,"runs":[],"next_boat":1}}],"last_opened":2,"next_id":4}`

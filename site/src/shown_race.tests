@@ -1,7 +1,7 @@
-// A tab stays on the race that it shows, so that the next run is saved there.
+// Which race a tab shows. It stays on that race, so that the next run is saved there.
 import test_tabs { BrowserTab, css, open_tab }
 import ./helpers {
-  add_run, add_sheet, choose_race, delete_open_race, open_sheet, paddlers, sample_title,
+  add_run, add_sheet, choose_race, delete_open_race, new_race, open_sheet, paddlers, sample_title,
   two_tabs_on,
 }
 import ./rules/fixtures { ana_and_ben }
@@ -9,6 +9,23 @@ import ./rules/fixtures { ana_and_ben }
 with test_tabs
 
 fn title(tab: BrowserTab) -> Text { tab.texts(css(".strip h2")).join("") }
+
+test "the last race to be opened comes back after a reload, and the others are kept" {
+  tab = open_tab("/")
+  new_race(tab, "Sprint", 2)
+  tab.reload()
+  expect tab.is_visible("0 runs · 2 gates")
+  choose_race(tab, sample_title)
+  expect tab.is_visible("6 runs · 12 gates")
+}
+
+test "an older race that was opened last comes back after a reload" {
+  tab = open_tab("/")
+  new_race(tab, "Sprint", 2)
+  choose_race(tab, sample_title)
+  tab.reload()
+  expect tab.is_visible("6 runs · 12 gates")
+}
 
 test "a tab whose race was deleted stays on the one that took its place" {
   set_time_limit(120s)
