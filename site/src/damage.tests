@@ -3,7 +3,7 @@ import json
 import test_tabs { BrowserTab, css, open_tab }
 import ./helpers {
   add_run, choose_race, column, delete_open_race, download_unread, new_race, open_saved, open_sheet,
-  race_titles,
+  race_titles, retitle, shown_title,
 }
 import ./rules/fixtures { ana_and_ben }
 import ./rules/logbook { Entry, Logbook }
@@ -27,7 +27,7 @@ fn is_warned(tab: BrowserTab) -> Bool {
 
 test "a damaged race doesn't hide the others, and its text outlasts a new race" {
   tab = open_saved(monday_and_friday().replace("4444", "1"), area: each(:local, :unsent))
-  expect tab.texts(css(".strip h2")) == ["Monday"]
+  expect shown_title(tab) == "Monday"
   expect tab.texts(css(".results tbody strong")) == ["22.22"]
   text = download_unread(tab)
   expect is_warned(tab) and ["Friday", "Ben", "3333"].all(it => text.contains(it))
@@ -113,9 +113,7 @@ test "a race that was read only in part is named for as long as the warning last
 test "the warning follows a new title, and outlasts more damage" {
   set_time_limit(120s)
   tab = open_damaged_club()
-  for step in ["This race", "Title and gates…"] { tab.click(step) }
-  tab.type("Title", "Final")
-  tab.click("Save race")
+  retitle(tab, "Final")
   expect warning(tab).contains("“Club” (now “Final”) was read only in part")
 
   tab.store(:unsent, "unread", none)

@@ -2,8 +2,8 @@
 import json
 import test_tabs { BrowserTab, css }
 import ./helpers {
-  add_run, add_sheet, choose_race, delete_open_race, paddlers, race_titles, sample_title,
-  two_tabs_on, warns_of_unstored,
+  add_run, add_sheet, choose_race, delete_open_race, paddlers, race_titles, retitle, sample_title,
+  shown_title, two_tabs_on, warns_of_unstored,
 }
 import ./rules/fixtures { ana_and_ben }
 import ./rules/logbook { Logbook }
@@ -36,6 +36,38 @@ test "a race that both tabs changed is kept from each" {
     expect paddlers_in(it, "Club") == "Ana Ben Fay"
     expect paddlers_in(it, "Club (copy)") == "Ana Ben Eve Gus"
   }
+}
+
+test "a race and its copy can each be changed or deleted afterward, and the other is left alone" {
+  set_time_limit(120s)
+  (tab, other) = two_tabs_on(["Club"])
+  without_room(tab, () => add_run(tab, "Eve", 70))
+  add_run(other, "Fay", 71)
+  tab.click("Try again")
+  expect shown_title(tab) == "Club (copy)"
+  retitle(tab, "Final")
+  choose_race(tab, "Club")
+  add_run(tab, "Gus", 72)
+  for it in [tab, other] {
+    expect shown_title(it) == "Club" and paddlers(it) == "Ana Ben Fay Gus"
+  }
+
+  expect paddlers_in(tab, "Final") == "Ana Ben Eve"
+  delete_open_race(tab)
+  tab.reload()
+  expect shown_title(tab) == "Club" and paddlers(tab) == "Ana Ben Fay Gus"
+  expect race_titles(tab) == [sample_title, "Club"]
+}
+
+test "a race that this tab deleted and the other changed is kept, and this tab doesn't go back to it" {
+  set_time_limit(120s)
+  (tab, other) = two_tabs_on(["Club"])
+  without_room(tab, () => delete_open_race(tab))
+  expect warns_of_unstored(tab) and shown_title(tab) == sample_title
+  add_run(other, "Fay", 71)
+  tab.click("Try again")
+  expect not warns_of_unstored(tab) and shown_title(tab) == sample_title
+  expect stored_races(tab) == [("Club", "Ana Ben Fay")]
 }
 
 test "a deletion catches up too, and a race that only one tab changed isn't copied" {

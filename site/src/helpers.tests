@@ -122,6 +122,8 @@ pub fn new_race(tab: BrowserTab, title: Str, gates: Int) {
   tab.click("Save race")
 }
 
+pub fn shown_title(tab: BrowserTab) -> Text { tab.texts(css(".strip h2")).join("") }
+
 pub fn race_titles(tab: BrowserTab) -> List<Text> {
   tab.click("Races")
   titles = tab.texts(css("[role=menuitemradio]"))
@@ -138,16 +140,24 @@ pub fn delete_open_race(tab: BrowserTab, answer: Str = "Delete") {
   for step in ["This race", "Delete…", answer] { tab.click(step) }
 }
 
+pub fn open_race_form(tab: BrowserTab) {
+  for step in ["This race", "Title and gates…"] { tab.click(step) }
+}
+
+pub fn retitle(tab: BrowserTab, title: Str) {
+  open_race_form(tab)
+  tab.type("Title", title)
+  tab.click("Save race")
+}
+
 pub fn set_gates(tab: BrowserTab, gates: Int) {
-  tab.click("This race")
-  tab.click("Title and gates…")
+  open_race_form(tab)
   tab.type("Gates", "{gates}")
   tab.click("Save race")
 }
 
 pub fn switch_timing(tab: BrowserTab, gate: Int) {
-  tab.click("This race")
-  tab.click("Title and gates…")
+  open_race_form(tab)
   tab.click("Gate {gate} is timed")
   tab.click("Save race")
 }

@@ -1,8 +1,9 @@
 import test_tabs { css, open_tab, wait }
 import ./helpers {
-  choose_race, column, delete_open_race, new_race, open_race, sample_title, seek, set_gates,
+  choose_race, column, delete_open_race, new_race, open_race, open_sheet, race_titles, sample_title,
+  seek, set_gates, shown_title,
 }
-import ./rules/fixtures { race_of }
+import ./rules/fixtures { ana_and_ben, race_of }
 
 with test_tabs
 
@@ -20,6 +21,17 @@ test "a new race starts with an empty river, even from the middle of a replay on
   tab.press_in("Time at the finish", "enter")
   expect tab.texts(css(".clock")) == ["0.00"] and tab.count(css(".kayak")) == 2
   expect tab.count(css(".tile[aria-pressed=true]")) == 0
+}
+
+test "a race with a blank title is called Untitled race, and Time all undoes Time none" {
+  tab = open_tab("/")
+  for step in ["Races", "New race…"] { tab.click(step) }
+  tab.type("Title", "  ")
+  tab.type("Gates", "3")
+  for step in ["Time none", "Time all", "Save race"] { tab.click(step) }
+  if each(false, true) { tab.reload() }
+  expect shown_title(tab) == "Untitled race"
+  expect tab.texts(css(".board:not(.untimed)")) == ["Start", "1", "2", "3", "Finish"]
 }
 
 test "a gate that's added changes no total, and one that's in use can't be taken away" {
@@ -50,6 +62,15 @@ test "Undo puts a run back in its own race, even if another is open by then" {
   expect tab.is_visible("0 runs · 12 gates")
   choose_race(tab, sample_title)
   expect tab.is_visible("6 runs · 12 gates")
+}
+
+test "Undo says so if the run's race has been deleted, and puts it in no other" {
+  tab = open_sheet(ana_and_ben, titles: ["Club"])
+  tab.click("Delete Ben, boat 2")
+  delete_open_race(tab)
+  tab.click("Undo")
+  expect tab.is_visible("That run's race has since been deleted.")
+  expect race_titles(tab) == [sample_title] and tab.is_visible("6 runs · 12 gates")
 }
 
 test "Undo puts a run back on a course that has gained a gate" {

@@ -1,4 +1,4 @@
-import test_tabs { BrowserTab, css, open_tab, wait }
+import test_tabs { BrowserTab, css, open_tab, role, wait }
 import ./geometry/point { Point }
 import ./helpers { ends, place, rank, seek }
 
@@ -147,6 +147,20 @@ test "the keys step the clock, but not from inside a form" {
   tab.click("Discard")
   tab.press("k")
   expect tab.is_visible("Pause")
+}
+
+test "the keys list themselves, turn Close-up on, and put the chart away" {
+  tab = open_tab("/")
+  tab.press("?")
+  expect tab.is_visible(role(:dialog, "Keys"))
+  tab.click("Close")
+  expect tab.count(css("dialog")) == 0 and tab.attribute("Close-up", "aria-pressed") == "false"
+  tab.press("c")
+  expect tab.attribute("Close-up", "aria-pressed") == "true"
+  tab.click("Closest contest: 0.04 s")
+  expect tab.count(css(".charted")) == 1 and tab.count(css(".tile[aria-pressed=true]")) == 2
+  tab.press("escape")
+  expect tab.count(css(".charted, .leads, .gains, .tile[aria-pressed=true]")) == 0
 }
 
 fn middle_of_view(tab: BrowserTab) -> Point {

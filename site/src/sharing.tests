@@ -1,5 +1,7 @@
 import test_tabs { css, open_tab }
-import ./helpers { column, copied_link, downloaded, open_sheet, race_titles }
+import ./helpers {
+  add_sheet, column, copied_link, downloaded, open_sheet, race_titles, sample_title,
+}
 
 with test_tabs
 
@@ -17,6 +19,13 @@ test "a sheet opens as a race of its own, and downloads as it came" {
 test "a bad sheet leaves the race as it was" {
   tab = open_sheet(sprint.replace("9.00", "soon"))
   expect tab.has_text(css(".toast"), "Run 1, Gate 1") and tab.is_visible("6 runs · 12 gates")
+}
+
+test "a sheet in Latin-1 is refused, with advice" {
+  tab = open_tab("/")
+  add_sheet(tab, "Club", concat(["Paddler,Gate 1,Penalty 1,Finish\nIn", [0xEA], "s,30.00,,45.00"]))
+  expect tab.is_visible("Club.csv couldn't be opened. Save it as CSV, in UTF-8.")
+  expect race_titles(tab) == [sample_title]
 }
 
 test "a link gives a friend the race, once, beside their own" {

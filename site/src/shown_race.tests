@@ -1,14 +1,12 @@
 // Which race a tab shows. It stays on that race, so that the next run is saved there.
-import test_tabs { BrowserTab, css, open_tab }
+import test_tabs { open_tab }
 import ./helpers {
   add_run, add_sheet, choose_race, delete_open_race, new_race, open_sheet, paddlers, sample_title,
-  two_tabs_on,
+  shown_title, two_tabs_on,
 }
 import ./rules/fixtures { ana_and_ben }
 
 with test_tabs
-
-fn title(tab: BrowserTab) -> Text { tab.texts(css(".strip h2")).join("") }
 
 test "the last race to be opened comes back after a reload, and the others are kept" {
   tab = open_tab("/")
@@ -30,13 +28,13 @@ test "an older race that was opened last comes back after a reload" {
 test "a tab whose race was deleted stays on the one that took its place" {
   set_time_limit(120s)
   (other, tab) = two_tabs_on(["Monday", "Copy"])
-  expect title(tab) == "Copy"
+  expect shown_title(tab) == "Copy"
   delete_open_race(other)
-  expect title(tab) == "Monday"
+  expect shown_title(tab) == "Monday"
   has_eve = each(true, false)
   if has_eve { add_run(tab, "Eve", 70) }
   add_sheet(other, "Tuesday", ana_and_ben)
-  expect title(tab) == "Monday"
+  expect shown_title(tab) == "Monday"
   add_run(tab, "Fay", 71)
   expect paddlers(other) == "Ana Ben"
   choose_race(other, "Monday")
@@ -72,7 +70,7 @@ test "however a tab came to its race, nothing but its deletion takes the tab awa
       else => tab.reload()
     }
 
-    expect title(tab) == "Monday"
+    expect shown_title(tab) == "Monday"
   }
 }
 
@@ -82,7 +80,7 @@ test "a first visit's sample is only come back to once it's been changed" {
   is_changed = each(true, false)
   if is_changed { tab.click("Delete Maya, boat 3") }
   add_sheet(open_tab("/"), "Monday", ana_and_ben)
-  expect title(tab) == sample_title
+  expect shown_title(tab) == sample_title
   tab.reload()
-  expect title(tab) == if is_changed { sample_title } else { "Monday" }
+  expect shown_title(tab) == if is_changed { sample_title } else { "Monday" }
 }

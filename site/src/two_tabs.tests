@@ -2,8 +2,8 @@
 // meanwhile.
 import test_tabs { BrowserTab, css, open_tab }
 import ./helpers {
-  begin_run, column, delete_open_race, download_unread, new_race, open_saved, open_sheet,
-  race_titles, sample_title, set_gates, switch_timing,
+  begin_run, column, delete_open_race, download_unread, new_race, open_race_form, open_saved,
+  open_sheet, race_titles, sample_title, set_gates, switch_timing, two_tabs_on,
 }
 import ./rules/fixtures { few_splits }
 
@@ -45,8 +45,7 @@ test "Undo doesn't replace a run that another tab has saved since" {
 test "a new title keeps the gates that another tab has added" {
   set_time_limit(120s)
   (tab, other) = (open_tab("/"), open_tab("/"))
-  tab.click("This race")
-  tab.click("Title and gates…")
+  open_race_form(tab)
   set_gates(other, 14)
   tab.type("Title", "Final")
   tab.click("Save race")
@@ -166,6 +165,18 @@ test "the race that's deleted is the one that was named, even if another opens m
   expect race_titles(tab) == [sample_title, "Sprint"]
 }
 
+test "a race's form stays open, and says why, if another tab has deleted the race" {
+  set_time_limit(120s)
+  (tab, other) = two_tabs_on(["Club"])
+  open_race_form(tab)
+  tab.type("Title", "Final")
+  delete_open_race(other)
+  tab.click("Save race")
+  expect tab.value("Title") == "Final" and tab.is_visible("This race was deleted in another tab.")
+  tab.click("Cancel")
+  expect race_titles(tab) == [sample_title]
+}
+
 test "a yes dismisses just the text that it was asked about, in every tab" {
   set_time_limit(120s)
   tab = open_saved("first damage")
@@ -190,8 +201,7 @@ fn begin(tab: BrowserTab, change: Change, turn: Int) -> Text {
       tab.type("Penalty at gate {turn}", "{10 + turn}")
     }
     :title | :gates => {
-      tab.click("This race")
-      tab.click("Title and gates…")
+      open_race_form(tab)
       if change is :title {
         tab.type("Title", "Heat {turn}")
       } else {
