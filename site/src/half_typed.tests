@@ -1,7 +1,8 @@
 // A form that's half filled in. Closing the tab loses it, so the browser has to ask first, and it
 // can't tell that from a reload. A half-typed run outlasts the reload.
 import test_tabs { css, open_tab }
-import ./helpers { asks_before_reload, column, open_each_form }
+import ./helpers { asks_before_reload, begin_run, column, open_each_form, open_sheet }
+import ./rules/fixtures { ana_and_ben }
 
 with test_tabs
 
@@ -40,4 +41,19 @@ test "a half-typed run comes back after each reload, until it's saved or cancell
   tab.reload()
   expect tab.count(css("dialog")) == 0
   expect column(tab, "results", 2).count("Eli") == if is_saved { 1 } else { 0 }
+}
+
+// This is just as the page has always kept it, so a run comes back even into a newer page.
+const kept_run = [
+  `{"subject":{"race_id":2,"untimed":[],"original":{"name":"","entries":[`,
+  `{"split":"","penalty":""},{"split":"","penalty":""}],"class":""}},`,
+  `"typed":{"name":"Eve","entries":[{"split":"","penalty":""},{"split":"70","penalty":""}],"class":""}}`,
+]
+  .map(line => Text(line))
+  .join("")
+
+test "a half-typed run and the tab's race are kept as they always were" {
+  tab = open_sheet(ana_and_ben)
+  begin_run(tab, "Eve", "70")
+  expect tab.stored(:session, "typing") == kept_run and tab.stored(:session, "shown") == "2"
 }

@@ -1,10 +1,11 @@
 // Which race a tab shows. It stays on that race, so that the next run is saved there.
 import test_tabs { open_tab }
 import ./helpers {
-  add_run, add_sheet, choose_race, delete_open_race, new_race, open_sheet, paddlers, sample_title,
-  shown_title, two_tabs_on,
+  add_run, add_sheet, begin_run, choose_race, delete_open_race, new_race, open_sheet, paddlers,
+  sample_title, shown_title, two_tabs_on,
 }
-import ./rules/fixtures { ana_and_ben }
+import ./rules/fixtures { ana_and_ben, race_of }
+import ./rules/sheet
 
 with test_tabs
 
@@ -83,4 +84,13 @@ test "a first visit's sample is only come back to once it's been changed" {
   expect shown_title(tab) == sample_title
   tab.reload()
   expect shown_title(tab) == if is_changed { sample_title } else { "Monday" }
+}
+
+test "a reload goes back to a half-typed run's race, even if a link has opened another behind it" {
+  tab = open_sheet(ana_and_ben, titles: ["Club"])
+  begin_run(tab, "Eve", "70")
+  tab.visit("/#race={sheet.to_link(race_of(["10 20"]))}")
+  expect shown_title(tab) == "Test race"
+  tab.reload()
+  expect shown_title(tab) == "Club" and tab.value("Paddler's name") == "Eve"
 }
