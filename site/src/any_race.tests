@@ -11,7 +11,7 @@ type Timing = caught | caught_with_touch | missed | missed_with_touch
 data Leg { delay: Delay, timing: Timing }
 
 fn Leg.took(self) -> Int { 1001 + 100 * @delay }
-fn Leg.is_timed(self) -> Bool { @timing is :caught | :caught_with_touch }
+fn Leg.is_caught(self) -> Bool { @timing is :caught | :caught_with_touch }
 
 fn penalty(run: [Leg], at: Int) -> Int {
   if at < 2 and run[at].timing is :caught_with_touch | :missed_with_touch { 200 } else { 0 }
@@ -24,7 +24,7 @@ fn row(run: [Leg], timed_marks: [Int]) -> Text {
   var cells: List<Text> = ["Ana"]
   for at, leg in run {
     if timed_marks.has(at) {
-      cells.push(if leg.is_timed() { seconds(run[..at + 1].sum(it => it.took())) } else { "" })
+      cells.push(if leg.is_caught() { seconds(run[..at + 1].sum(it => it.took())) } else { "" })
     }
 
     if at < 2 { cells.push(seconds(penalty(run, at))) }
@@ -48,7 +48,7 @@ test "any race's results, ghost and final running order follow the brief" (
 
   var finishers = List<(Int, Int)>()
   for i, run in field {
-    if run[2].is_timed() {
+    if run[2].is_caught() {
       finishers.push((cost(run, 0) + cost(run, 1) + cost(run, 2), i + 1))
     }
   }
@@ -65,7 +65,8 @@ test "any race's results, ghost and final running order follow the brief" (
   for i, last in timed_marks {
     first = if i == 0 { 0 } else { timed_marks[i - 1] + 1 }
     legs = [0, 1, 2].filter(at => first <= at <= last)
-    suppliers = field.filter(run => run[last].is_timed() and (i == 0 or run[first - 1].is_timed()))
+    suppliers =
+      field.filter(run => run[last].is_caught() and (i == 0 or run[first - 1].is_caught()))
     best.push(suppliers.map(run => legs.sum(at => cost(run, at))).min().map(seconds) else "–")
   }
 

@@ -66,12 +66,13 @@ pub fn Chart.river(self) -> River {
   }
 
   level = points[points.size - 1].y
-  flow(edit points, @x(@legs), level, (@legs - @last_timed_gate()) * steps)
+  flow(edit points, @x(@legs), level, (@legs - @last_gate_with_lead()) * steps)
   flow(edit points, @frame.width + 10.0, level, pool_steps)
   River { points, legs: @legs, width: (@leg_width() * 0.5).clamp(20.0, 36.0) }
 }
 
-pub fn Chart.last_timed_gate(self) -> Size { @stretches.last()?.to else 0 }
+// The last gate where both boats have a time, which may be short of the last that is timed.
+pub fn Chart.last_gate_with_lead(self) -> Size { @stretches.last()?.to else 0 }
 
 // A touch or two and a slow line cost no more than this, so a bar of this size is never cut short.
 const ordinary_gain = 6 * second

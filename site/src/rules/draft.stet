@@ -5,32 +5,35 @@ import unicode
 import ./hundredths { Hundredths, show, show_short }
 import ./run { Mark, Run }
 
-pub data Entry { split: Text = "", penalty: Text = "" }
-pub data Draft { name: Text, entries: List<Entry>, class: Text = "" }
-pub Entry is Json
-pub Draft is Json
+// The split and the penalty that were typed for one gate, or for the finish.
+pub data TypedMark { split: Text = "", penalty: Text = "" }
+pub data Draft { name: Text, marks: List<TypedMark>, class: Text = "" }
+pub TypedMark is Json
+pub Draft is Json { marks as "entries" }
 
 pub type Field = name | class | split(mark: Size) | penalty(mark: Size)
 pub data Mistake { field: Field, advice: Text }
 
-pub fn Draft.blank(legs: Size) -> Draft { Draft { name: "", entries: List.filled(legs, Entry {}) } }
+pub fn Draft.blank(legs: Size) -> Draft {
+  Draft { name: "", marks: List.filled(legs, TypedMark {}) }
+}
 
 pub fn Draft.of(run: Run) -> Draft {
   claim result.name == run.name and result.class == run.class
 
-  entries = run.marks.map(mark => Entry {
+  marks = run.marks.map(mark => TypedMark {
     split: mark.split.map(it => show(it)) else "",
     penalty: if mark.penalty == 0 { "" } else { show_short(mark.penalty) },
   })
 
-  Draft { name: run.name, entries, class: run.class }
+  Draft { name: run.name, marks, class: run.class }
 }
 
 // Fails with the first Mistake.
 pub fn Draft.to_run(self, boat: Int) -> Run {
-  claim succeeds == (not @name.is_blank() and @marks() succeeds)
+  claim succeeds == (not @name.is_blank() and @read_marks() succeeds)
   claim if succeeds {
-    result.boat == boat and result.name == @name.trim() and result.marks == @marks()
+    result.boat == boat and result.name == @name.trim() and result.marks == @read_marks()
   }
 
   claim if succeeds { result.class == unicode.trim(@class) }
@@ -39,44 +42,44 @@ pub fn Draft.to_run(self, boat: Int) -> Run {
     fail Mistake { field: :name, advice: "Give the paddler's name." }
   }
 
-  Run(boat, @name.trim(), @marks(), class: unicode.trim(@class))
+  Run(boat, @name.trim(), @read_marks(), class: unicode.trim(@class))
 }
 
-pub fn Draft.marks(self) -> List<Mark> {
-  claim if succeeds { result.size == @entries.size and run.is_in_order(result) }
+pub fn Draft.read_marks(self) -> List<Mark> {
+  claim if succeeds { result.size == @marks.size and run.is_in_order(result) }
 
   // Each mark has just what was typed beside it.
   claim if succeeds {
-    every at, entry in @entries { as_typed(entry) == result[at] }
+    every at, typed in @marks { as_typed(typed) == result[at] }
   }
 
   // A draft is only refused for a real mistake.
-  claim succeeds == every at in 0..@entries.size { makes_sense(@entries, at) }
+  claim succeeds == every at in 0..@marks.size { makes_sense(@marks, at) }
 
-  var marks = List<Mark>(), latest = 0
-  for mark, entry in @entries {
-    invariant run.is_in_order(marks) and latest >= 0
-    invariant every earlier in marks { (earlier.split else 0) <= latest }
-    invariant latest == 0 or any at in 0..mark { as_typed(@entries[at])?.split == latest }
-    invariant marks.size == mark and every at in 0..mark { as_typed(@entries[at]) == marks[at] }
-    invariant every at in 0..mark { makes_sense(@entries, at) }
+  var so_far = List<Mark>(), latest = 0
+  for mark, typed in @marks {
+    invariant run.is_in_order(so_far) and latest >= 0
+    invariant every earlier in so_far { (earlier.split else 0) <= latest }
+    invariant latest == 0 or any at in 0..mark { as_typed(@marks[at])?.split == latest }
+    invariant so_far.size == mark and every at in 0..mark { as_typed(@marks[at]) == so_far[at] }
+    invariant every at in 0..mark { makes_sense(@marks, at) }
 
-    split = read_split(entry.split.trim(), mark, latest)
-    penalty = read_penalty(entry.penalty.trim(), mark)
-    if penalty > 0 and mark == @entries.size - 1 {
+    split = read_split(typed.split.trim(), mark, latest)
+    penalty = read_penalty(typed.penalty.trim(), mark)
+    if penalty > 0 and mark == @marks.size - 1 {
       fail Mistake { field: :penalty(mark), advice: "The finish can't have a penalty." }
     }
 
-    marks.push(Mark { split, penalty })
+    so_far.push(Mark { split, penalty })
     latest = split else latest
   }
 
-  marks
+  so_far
 }
 
 // A blank is a missing split, or no penalty. Anything else has to be a time.
-spec fn as_typed(entry: Entry) -> Mark? {
-  (split, penalty) = (entry.split.trim(), entry.penalty.trim())
+spec fn as_typed(typed: TypedMark) -> Mark? {
+  (split, penalty) = (typed.split.trim(), typed.penalty.trim())
   Mark {
     split: if split.is_empty() { none } else { some(try hundredths.parse(split)) },
     penalty: if penalty.is_empty() {
@@ -87,11 +90,11 @@ spec fn as_typed(entry: Entry) -> Mark? {
   }
 }
 
-spec fn makes_sense(entries: [Entry], at: Int) -> Bool {
-  mark = as_typed(entries[at]) else return false
-  if mark.penalty > 0 and at == entries.size - 1 { return false }
+spec fn makes_sense(marks: [TypedMark], at: Int) -> Bool {
+  mark = as_typed(marks[at]) else return false
+  if mark.penalty > 0 and at == marks.size - 1 { return false }
   split = mark.split else return true
-  split > 0 and every earlier in 0..at { (as_typed(entries[earlier])?.split else 0) < split }
+  split > 0 and every earlier in 0..at { (as_typed(marks[earlier])?.split else 0) < split }
 }
 
 fn read_split(text: Str, mark: Size, latest: Int) -> Hundredths? {
@@ -127,7 +130,7 @@ pub fn pasted_cells(text: Str) -> List<Text>? {
 // The marks that take a time, from this one down to the finish.
 pub fn Draft.timed_from(self, mark: Size, untimed: Set<Int>) -> List<Size> {
   claim every at: Size {
-    result.has(at) == (mark <= at < @entries.size and not untimed.has(at + 1))
+    result.has(at) == (mark <= at < @marks.size and not untimed.has(at + 1))
   }
 
   claim every later in 0..result.size {
@@ -135,7 +138,7 @@ pub fn Draft.timed_from(self, mark: Size, untimed: Set<Int>) -> List<Size> {
   }
 
   var marks = List<Size>()
-  for at in mark..@entries.size {
+  for at in mark..@marks.size {
     if not untimed.has(at + 1) { marks.push(at) }
   }
 
@@ -146,27 +149,27 @@ pub fn Draft.timed_from(self, mark: Size, untimed: Set<Int>) -> List<Size> {
 pub fn Draft.fill_from(edit self, mark: Size, splits: [Text], untimed: Set<Int>) -> Bool {
   spec boxes = old @timed_from(mark, untimed)
   claim result == (splits.size <= boxes.size)
-  claim @name == old @name and @class == old @class and @entries.size == old @entries.size
+  claim @name == old @name and @class == old @class and @marks.size == old @marks.size
   claim if result {
-    every i, split in splits { @entries[boxes[i]].split == split }
+    every i, split in splits { @marks[boxes[i]].split == split }
   }
 
-  claim every at, entry in old @entries {
-    @entries[at].penalty == entry.penalty
-      and (@entries[at].split == entry.split or (result and boxes[..splits.size].has(at)))
+  claim every at, typed in old @marks {
+    @marks[at].penalty == typed.penalty
+      and (@marks[at].split == typed.split or (result and boxes[..splits.size].has(at)))
   }
 
-  marks = @timed_from(mark, untimed)
-  if splits.size > marks.size { return false }
-  for i, split in splits { @entries[marks[i]].split = split }
+  timed = @timed_from(mark, untimed)
+  if splits.size > timed.size { return false }
+  for i, split in splits { @marks[timed[i]].split = split }
 
   true
 }
 
 pub proof fn opening_a_run_changes_no_time(run: Run) {
-  claim Draft.of(run).marks() == run.marks
+  claim Draft.of(run).read_marks() == run.marks
 
-  prove every at, mark in run.marks { as_typed(Draft.of(run).entries[at]) == mark } by {
+  prove every at, mark in run.marks { as_typed(Draft.of(run).marks[at]) == mark } by {
     hundredths.a_time_reads_back(mark.split else 0)
     hundredths.a_time_reads_back(mark.penalty)
   }

@@ -1,7 +1,7 @@
 import ./fixtures { Effort, paddled }
 
 fn typed(splits: [Text]) -> Draft {
-  Draft { name: " Ana ", entries: splits.map(split => Entry { split }) }
+  Draft { name: " Ana ", marks: splits.map(split => TypedMark { split }) }
 }
 
 test "opening a run and saving it changes nothing" (efforts: [Effort; 4]) {
@@ -10,7 +10,7 @@ test "opening a run and saving it changes nothing" (efforts: [Effort; 4]) {
 
 test "spaces are ignored, and a blank is a missing split" {
   var draft = typed([" 9,5 ", " ", "1:02.03"])
-  draft.entries[1].penalty = "+2"
+  draft.marks[1].penalty = "+2"
   expect draft.to_run(1)
     == Run(1, "Ana", [Mark { split: 950 }, Mark { penalty: 200 }, Mark { split: 6203 }])
 }
@@ -21,13 +21,13 @@ test "a mistake names its field" {
   expect typed(["9", "9.123"]).to_run(1) fails Mistake { field: :split(1), .. }
   expect typed(["9", "", "9"]).to_run(1) fails Mistake { field: :split(2), .. }
   var draft = typed(["9", "10"])
-  draft.entries[0].penalty = "-2"
+  draft.marks[0].penalty = "-2"
   expect draft.to_run(1) fails Mistake { field: :penalty(0), .. }
 }
 
 test "the finish can't have a penalty" {
   var draft = typed(["9", "10"])
-  draft.entries[1].penalty = "2"
+  draft.marks[1].penalty = "2"
   expect draft.to_run(1) fails Mistake { field: :penalty(1), .. }
 }
 

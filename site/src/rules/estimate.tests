@@ -34,7 +34,7 @@ test "the longest course is estimated, with the slowest time and the largest pen
 // A plain model, from what happened on the water. Each of these lists has the start first.
 fn stopwatch(efforts: [Effort], gates: [Int]) -> List<Int?> {
   List.filled_by(efforts.size + 1, gate => {
-    is_caught = gate == 0 or (gates.has(gate) and efforts[gate - 1].is_timed)
+    is_caught = gate == 0 or (gates.has(gate) and efforts[gate - 1].is_caught)
     if is_caught { some(efforts[..gate].sum(it => Int(it.took) + 1)) } else { none }
   })
 }
@@ -72,7 +72,7 @@ test "any race's sections are the model's, and a finisher's add up to its total"
   for i, efforts in field {
     race.put(paddled(i + 1, List.filled_by(6, at => Effort {
       ..efforts[at],
-      is_timed: watches[i][at + 1] is not none,
+      is_caught: watches[i][at + 1] is not none,
     })))
   }
 

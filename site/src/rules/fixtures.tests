@@ -24,15 +24,15 @@ pub fn entered(rows: [Text]) -> List<Run> {
   })
 }
 
-// What happened in one section of a generated run. The last leads to the finish, which isn't a
-// gate, so its penalty is ignored.
-pub data Effort { took: u8, penalty: u8, is_timed: Bool }
+// What happened in one leg of a generated run, and whether the split at its end was caught. The
+// last leads to the finish, which isn't a gate, so its penalty is ignored.
+pub data Effort { took: u8, penalty: u8, is_caught: Bool }
 
 pub fn paddled(boat: Int, efforts: [Effort]) -> Run {
   var marks = List<Mark>(), clock = 0
   for effort in efforts {
     clock += Int(effort.took) + 1
-    marks.push(Mark { split: if effort.is_timed { clock } else { none }, penalty: effort.penalty })
+    marks.push(Mark { split: if effort.is_caught { clock } else { none }, penalty: effort.penalty })
   }
 
   marks[marks.size - 1].penalty = 0

@@ -18,7 +18,7 @@ test "of two runs with no finish time, the results and the water both put the fu
   expect placings(race.runs).map(it => it.run.boat) == [3, 2, 1]
 }
 
-test "a boat moves evenly down a section, and gets no further while it spins" {
+test "a boat moves evenly down a leg, and gets no further while it spins" {
   boat = launch_all(race_of(["10+2 30"]))[1]
   expect [0, 250, 1000, 1200, 2200, 3200, 9000].map(clock => boat.progress(clock))
     == [0.0, 0.25, 1.0, 1.0, 1.5, 2.0, 2.0]

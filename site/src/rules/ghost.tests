@@ -36,14 +36,14 @@ test "the ghost crosses untimed gates, has no time at them, and counts their pen
   expect ghost.checkpoints() == [0, none, 2000, none, 4000]
 }
 
-test "the ghost's sections are the least of the efforts that were timed" (
+test "the ghost's sections are the least of the efforts whose splits were caught" (
   field: List<[Effort; 4]>,
 ) {
   var race = Race("Generated", 3)
   for boat, efforts in field { race.put(paddled(boat + 1, efforts)) }
 
   for section, stitch in Ghost.of(race).stitches {
-    seen = field.filter(it => it[section].is_timed and (section == 0 or it[section - 1].is_timed))
+    seen = field.filter(it => it[section].is_caught and (section == 0 or it[section - 1].is_caught))
     times =
       seen.map(it => Int(it[section].took) + 1 + if section < 3 { it[section].penalty } else { 0 })
     expect stitch?.time == times.min()

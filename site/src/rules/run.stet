@@ -1,6 +1,8 @@
 // One paddler's timed run. A course has a mark at each gate and one at the finish, and leg n is the
-// water that leads to mark n, so a gate's penalty belongs to the leg that ends there. Marks and
-// legs count from 0. So do gates, but "gate" 0 is the start, and mark n is at gate n + 1.
+// water that leads to mark n, so a gate's penalty belongs to the leg that ends there.
+//
+// Marks and legs count from 0. Gates have the numbers that they wear on the river, which count from
+// 1, so mark n is at gate n + 1. Where the start needs a gate's number, it has 0.
 import json { Json }
 import ./hundredths { Hundredths, hour }
 

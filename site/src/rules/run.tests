@@ -16,7 +16,7 @@ test "a long section has the penalties after its first gate, up to and including
   expect took(timed(1, "10+1 ?+2 ?+50 30+4 ?+8 40"), 1, 4) == 7600
 }
 
-test "a missing split leaves the sections on both sides of it untimed" {
+test "a missing split leaves the sections on both sides of it without a time" {
   run = timed(1, "10 ? 30 41")
   expect took(run, 0, 1) == 1000 and took(run, 3, 4) == 1100
   expect took(run, 1, 2) is none and took(run, 2, 3) is none

@@ -37,8 +37,8 @@ pub fn to_csv(race: Race) -> Text {
     out.write_row(fields.map(field => match field {
       :name => typed.name
       :class => typed.class
-      :split(mark) => typed.entries[mark].split
-      :penalty(mark) => typed.entries[mark].penalty
+      :split(mark) => typed.marks[mark].split
+      :penalty(mark) => typed.marks[mark].penalty
     }))
   }
 
@@ -92,8 +92,8 @@ fn draft_in(row: [Text], fields: [Field], legs: Size) -> Draft {
     match field {
       :name => typed.name = csv.unescape_formula(row[i])
       :class => typed.class = csv.unescape_formula(row[i])
-      :split(mark) => typed.entries[mark].split = row[i]
-      :penalty(mark) => typed.entries[mark].penalty = row[i]
+      :split(mark) => typed.marks[mark].split = row[i]
+      :penalty(mark) => typed.marks[mark].penalty = row[i]
     }
   }
 

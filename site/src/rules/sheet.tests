@@ -38,7 +38,7 @@ test "a Class column that's all blank isn't written again" {
 test "a link keeps which gates are timed" (is_timed: [Bool; 3], efforts: [Effort; 4]) {
   var race = Race("Generated", 3)
   race.put(Run(1, "a;b;c;d;e;f;g", paddled(1, efforts).marks))
-  for mark, choice in is_timed { race.set_timed(mark + 1, choice or efforts[mark].is_timed) }
+  for mark, choice in is_timed { race.set_timed(mark + 1, choice or efforts[mark].is_caught) }
 
   expect from_link(to_link(race)) == race
 }

@@ -62,7 +62,7 @@ test "whichever gates are timed, the ghost serves its suppliers' penalties and i
     // The last run has every split, so that the ghost gets home.
     race.put(paddled(i + 1, List.filled_by(6, at => Effort {
       ..efforts[at],
-      is_timed: race.is_timed(at + 1) and (i == 2 or efforts[at].is_timed),
+      is_caught: race.is_timed(at + 1) and (i == 2 or efforts[at].is_caught),
     })))
   }
 

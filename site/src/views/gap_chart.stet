@@ -86,7 +86,8 @@ pub view Leads(chart: Chart, pair: HeadToHead, river: River, reading: Int?) {
   has_room = has_room_for_figures(chart, pair)
 
   <g class="leads">
-    if chart.last_timed_gate() < chart.legs or chart.stretches.any(it => it.gained.is_estimate) {
+    if chart.last_gate_with_lead() < chart.legs
+        or chart.stretches.any(it => it.gained.is_estimate) {
       <text class="note" x={chart.frame.width - 16.0} y="24">
         "Dotted where a split is missing"
       </text>
@@ -99,8 +100,8 @@ pub view Leads(chart: Chart, pair: HeadToHead, river: River, reading: Int?) {
         is_guess={stretch.gained.is_estimate}
       />
     }
-    if chart.last_timed_gate() < chart.legs {
-      <Trace river={river} from={chart.last_timed_gate()} to={chart.legs} is_guess={true}/>
+    if chart.last_gate_with_lead() < chart.legs {
+      <Trace river={river} from={chart.last_gate_with_lead()} to={chart.legs} is_guess={true}/>
     }
     for i, stretch in chart.stretches {
       <g

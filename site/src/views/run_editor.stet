@@ -7,7 +7,7 @@ import unicode
 import widgets/combobox { Combobox }
 import widgets/dialog
 import widgets/toasts
-import ../rules/draft { Draft, Entry, Field, Mistake, pasted_cells }
+import ../rules/draft { Draft, TypedMark, Field, Mistake, pasted_cells }
 import ../rules/hundredths { show, show_short }
 import ../rules/race { GateUntimed, RunChanged }
 import ../rules/roster { match_key }
@@ -21,7 +21,7 @@ import ./words { mark_name }
 data Subject { race_id: Int, untimed: Set<Int>, run: Run?, original: Draft }
 Subject is Json
 
-data Typing { subject: Subject, typed: Draft } where 1 <= typed.entries.size <= max_gates + 1
+data Typing { subject: Subject, typed: Draft } where 1 <= typed.marks.size <= max_gates + 1
 Typing is Json
 
 // What's half typed is kept for this tab alone, and outlasts its being reloaded or discarded.
@@ -78,7 +78,7 @@ fn id_of(field: Field) -> HtmlName {
 view Form(subject: Subject, on.done) {
   var typed = @typing.value?.typed else subject.original
   var mistake: Mistake? = none
-  live gates = @typed.entries.size - 1
+  live gates = @typed.marks.size - 1
   live is_changed = @typed != subject.original
 
   live names = roster.by_name(club.race.runs).map(group => copy group.first().name)
@@ -198,7 +198,7 @@ view Form(subject: Subject, on.done) {
       <div class="marks">
         for mark in 0..=@gates {
           <MarkFields
-            entry={edit @typed.entries[mark]}
+            typed={edit @typed.marks[mark]}
             mark={mark}
             gates={@gates}
             is_timed={not subject.untimed.has(mark + 1)}
@@ -249,7 +249,7 @@ fn may_replace(run: Run) -> Bool {
 }
 
 view MarkFields(
-  edit entry: Entry,
+  edit typed: TypedMark,
   mark: Size,
   gates: Int,
   is_timed: Bool,
@@ -269,7 +269,7 @@ view MarkFields(
         placeholder="time"
         inputmode="decimal"
         autocomplete="off"
-        value={edit @entry.split}
+        value={edit @typed.split}
         on.keydown.enter={
           // Enter goes on to the next timed gate, and only saves the run at the finish.
           if mark < gates {
@@ -299,7 +299,7 @@ view MarkFields(
         placeholder="penalty"
         inputmode="decimal"
         autocomplete="off"
-        value={edit @entry.penalty}
+        value={edit @typed.penalty}
         on.keydown.enter.prevent={on.next()}
         on.paste={
           if is_one_cell(event.text) { return }
@@ -324,7 +324,7 @@ view Advice(mistake: Mistake?, field: Field) {
 
 // This is blank until the times can be read and there's one at the finish.
 fn sum_so_far(typed: Draft) -> Text {
-  marks = typed.marks() catch _ { return "" }
+  marks = typed.read_marks() catch _ { return "" }
   so_far = Run(0, "", marks)
   (some(time), some(total)) = (so_far.time(), so_far.total()) else return ""
   "{show(time)} + {show_short(so_far.penalties())} = {show(total)}"
