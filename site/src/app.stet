@@ -8,6 +8,7 @@ import ./rules/race { Race }
 import ./rules/roster
 import ./state/club
 import ./state/selection
+import ./state/unread
 import ./state/vault
 import ./views/caption { Caption }
 import ./views/chooser { Chooser }
@@ -30,16 +31,16 @@ claim before club.remove_race(_) { dialog.confirm returned true }
 claim never uses Logbook.remove except [club.remove_race, merge.merge]
 
 // Nor can dismissing the text that couldn't be read.
-claim before vault.dismiss_unread(_) { dialog.confirm returned true }
-claim never uses Logbook.dismiss except [vault.dismiss_unread, merge.merge]
+claim before unread.dismiss(_) { dialog.confirm returned true }
+claim never uses Logbook.dismiss except [unread.dismiss, merge.merge]
 
 // Every other save is one that keeps both.
-claim never uses vault.save except [club.update, club.remove_race, vault.dismiss_unread]
+claim never uses vault.save except [club.update, club.remove_race, unread.dismiss]
 
 claim never uses Storage.set except [
   vault.save,
-  vault.keep_spare,
-  vault.dismiss_unread,
+  unread.keep_spare,
+  unread.dismiss,
   run_editor.keep,
   club.remember_race,
 ]
@@ -63,7 +64,7 @@ view Page() {
   <main class="dark" on.keydown={keys.press(event)}>
     <Masthead/>
     if vault.has_unstored_changes { <UnstoredWarning/> }
-    if not vault.unread.is_empty() { <UnreadWarning/> }
+    if not unread.texts.is_empty() { <UnreadWarning/> }
     <div class="arena">
       <section id="replay" class="panel" aria-label="Replay">
         <Caption/>

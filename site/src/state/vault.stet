@@ -1,5 +1,4 @@
 // How the browser keeps the logbook, through crashes, damage and older versions of the page.
-import json { Json }
 import router
 import storage
 import widgets/toasts
@@ -159,46 +158,4 @@ task await_recovery {
   // Recovery reads from where files are kept, so a later read of a file waits behind it.
   _ = await Storage.get_file("none")
   @is_recovered = true
-}
-
-// A second copy of the unread text, which later damage to the logbook doesn't reach.
-data Spare { unread: List<Text> = [] }
-Spare is Json
-
-live spare = storage.slot("unread", Spare {}, from_text: read_spare, area: :unsent)
-
-pub live unread = merged(@spare.value.unread, @book.unread)
-
-fn read_spare(text: Str) -> Spare? {
-  json.decode_strict<Spare>(text) catch _ { Spare { unread: [text] } }
-}
-
-fn merged(texts: [Text], more: [Text]) -> List<Text> {
-  texts.list() + more.filter(text => not texts.has(text))
-}
-
-task copy_unread {
-  run while @is_recovered
-  restart on @book.unread
-
-  keep_spare(@book.unread)
-}
-
-fn keep_spare(texts: [Text]) {
-  if not texts.is_empty() { change_spare(kept => merged(kept, texts)) }
-}
-
-// This goes around the slot, which would show a change that it had failed to store.
-fn change_spare(make_change: pure fn([Text]) -> List<Text>) {
-  @spare.read_again()
-  texts = make_change(@spare.value.unread)
-  written = if texts.is_empty() { none } else { some(json.encode(Spare { unread: texts })) }
-  _ = Storage.set(:unsent, "unread", written)
-  @spare.read_again()
-}
-
-// This names the texts that the coach was asked about, since more may have come meanwhile.
-pub fn dismiss_unread(texts: [Text]) {
-  save(it => it.dismiss(texts))
-  change_spare(kept => kept.filter(text => not texts.has(text)))
 }

@@ -3,10 +3,11 @@ import browser
 import widgets/dialog
 import ../rules/logbook { Entry }
 import ../rules/salvage
+import ../state/unread
 import ../state/vault
 
 pub view UnreadWarning() {
-  live partly_read = vault.unread.flat_map(text => salvage.partly_read(text))
+  live partly_read = unread.texts.flat_map(text => salvage.partly_read(text))
 
   <div class="alert warning unread" role="alert">
     <p>
@@ -16,7 +17,7 @@ pub view UnreadWarning() {
       }
     </p>
     <button class="small" on.click={download()}>"Download the text"</button>
-    <button class="small" on.click={dismiss(vault.unread)}>"Dismiss…"</button>
+    <button class="small" on.click={dismiss(unread.texts)}>"Dismiss…"</button>
   </div>
 }
 
@@ -32,7 +33,7 @@ fn name_of(was: Entry) -> Text {
 }
 
 fn download() {
-  Files.download(File([vault.unread.join("\n\n")], "Unread races.txt"))
+  Files.download(File([unread.texts.join("\n\n")], "Unread races.txt"))
 }
 
 action dismiss(texts: List<Text>) {
@@ -44,6 +45,6 @@ action dismiss(texts: List<Text>) {
     accept: "Delete",
     is_destructive: true,
   ) {
-    vault.dismiss_unread(texts)
+    unread.dismiss(texts)
   }
 }
