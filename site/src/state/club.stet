@@ -6,6 +6,7 @@ import ../rules/draft { Draft }
 import ../rules/logbook { Entry, Logbook, RaceDeleted }
 import ../rules/race { GateCount, Race }
 import ../rules/run { Run }
+import ./store
 import ./vault
 
 // This is none until it's known which race was opened last.
@@ -27,17 +28,17 @@ pub live race = @entry.race
 
 // A race that only stood in for a missing one would give way to the next that another tab adds.
 task settle_on_a_race {
-  run while vault.is_recovered and @opened != @race_id
+  run while store.is_recovered and @opened != @race_id
 
   @opened = @race_id
 }
 
 // The sample that a first visit shows isn't the tab's own until it's changed.
 task remember_race {
-  run while vault.is_recovered
+  run while store.is_recovered
   restart on vault.id_after_reload(@race_id), @race
 
-  if vault.has_logbook { @shown.set(vault.id_after_reload(@race_id)) }
+  if store.has_logbook { @shown.set(vault.id_after_reload(@race_id)) }
 }
 
 // Every change but deleting a race or dismissing unread text goes through here.

@@ -4,7 +4,7 @@ import router
 import widgets/toasts
 import ../rules/sheet
 import ./club
-import ./vault
+import ./store
 import ./water
 
 // Excel needs the byte-order mark to read the accents in names.
@@ -37,7 +37,7 @@ pub action copy_link() {
 }
 
 task follow_link {
-  run while vault.is_recovered
+  run while store.is_recovered
   restart on router.url
 
   fragment = router.fragment()

@@ -2,6 +2,7 @@
 // later damage to the logbook doesn't reach.
 import json { Json }
 import storage
+import ./store
 import ./vault
 
 data Spare { unread: List<Text> = [] }
@@ -20,7 +21,7 @@ fn union(first: [Text], second: [Text]) -> List<Text> {
 }
 
 task copy_from_logbook {
-  run while vault.is_recovered
+  run while store.is_recovered
   restart on vault.book.unread
 
   keep_spare(vault.book.unread)
