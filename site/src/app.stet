@@ -7,6 +7,7 @@ import ./rules/merge
 import ./rules/race { Race }
 import ./rules/roster
 import ./state/club
+import ./state/half_typed
 import ./state/selection
 import ./state/unread
 import ./state/vault
@@ -41,7 +42,7 @@ claim never uses Storage.set except [
   vault.save,
   unread.keep_spare,
   unread.dismiss,
-  run_editor.keep,
+  half_typed.keep,
   club.remember_race,
 ]
 

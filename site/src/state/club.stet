@@ -1,29 +1,33 @@
 // The club's races, which are saved in the browser, and the one that this tab has open. Each
-// change names its race, since another may be open by the time that it's made. The ids that come
-// and go here are this tab's own, which a race keeps even if the logbook has to give it another.
+// change names its race, since another may be open by the time that it's made.
 import storage
 import ../rules/draft { Draft }
-import ../rules/logbook { Entry, Logbook, RaceDeleted }
+import ../rules/logbook { Logbook, RaceDeleted }
 import ../rules/race { GateCount, Race }
 import ../rules/run { Run }
+import ./race_ids { RaceId, no_race }
 import ./store
 import ./vault
 
 // This is none until it's known which race was opened last.
-var opened: Int? = none
+var opened: RaceId? = none
 
 // A tab comes back to its own race after it's reloaded or discarded.
-live shown = storage.slot("shown", 0, area: :session, shows_notice: false)
+live shown = storage.slot("shown", no_race, area: :session, shows_notice: false)
 
-live first_id = if vault.book.find(@shown.value) is none {
+live first_id = if vault.book.find(Int(@shown.value)) is none {
   vault.book.last_opened
 } else {
-  @shown.value
+  Int(@shown.value)
 }
 
-pub live entries = vault.book.entries.map(it => Entry { ..it, id: vault.id_in_tab(it.id) })
-live entry = vault.book.entry(@opened.map(id => vault.id_in_book(id)) else @first_id)
-pub live race_id = vault.id_in_tab(@entry.id)
+pub data Listing { key id: RaceId, race: Race }
+
+pub live races =
+  vault.book.entries.map(it => Listing { id: race_ids.from_book(it.id), race: it.race })
+
+live entry = vault.book.entry(@opened.map(id => race_ids.in_book(id)) else @first_id)
+pub live race_id = race_ids.from_book(@entry.id)
 pub live race = @entry.race
 
 // A race that only stood in for a missing one would give way to the next that another tab adds.
@@ -36,9 +40,9 @@ task settle_on_a_race {
 // The sample that a first visit shows isn't the tab's own until it's changed.
 task remember_race {
   run while store.is_recovered
-  restart on vault.id_after_reload(@race_id), @race
+  restart on race_ids.bookmark(@race_id), @race
 
-  if store.has_logbook { @shown.set(vault.id_after_reload(@race_id)) }
+  if store.has_logbook { @shown.set(race_ids.bookmark(@race_id)) }
 }
 
 // Every change but deleting a race or dismissing unread text goes through here.
@@ -59,32 +63,35 @@ fn keeping_races<R: Owned, E>(
   make_change(edit book)
 }
 
-fn change_race<R: Owned, E>(id: Int, make_change: pure fn(edit Race) -> R fails E) -> R
+fn change_race<R: Owned, E>(id: RaceId, make_change: pure fn(edit Race) -> R fails E) -> R
     fails E | RaceDeleted {
-  id_in_book = vault.id_in_book(id)
+  id_in_book = race_ids.in_book(id)
   update(book => book.change(id_in_book, make_change))
 }
 
-pub fn show(id: Int) { @opened = id }
+pub fn show(id: RaceId) { @opened = id }
 
-pub fn open(id: Int) {
+pub fn open(id: RaceId) {
   show(id)
-  id_in_book = vault.id_in_book(id)
+  id_in_book = race_ids.in_book(id)
   update(book => book.last_opened = id_in_book)
 }
 
-// An id that's new to the logbook is the same in this tab.
-pub fn add_race(added: Race) { open(update(book => book.add(added))) }
+// Any change stores all that this tab holds. Opening the race that it's on is the smallest there
+// is.
+pub fn save_again() { open(@race_id) }
 
-pub fn remove_race(id: Int) {
-  id_in_book = vault.id_in_book(id)
+pub fn add_race(added: Race) { open(race_ids.of_added(update(book => book.add(added)))) }
+
+pub fn remove_race(id: RaceId) {
+  id_in_book = race_ids.in_book(id)
   vault.save(book => book.remove(id_in_book))
   open(@race_id)
 }
 
 // What's none here is left as it is, since another tab may have changed it. So is a gate that isn't
 // in `timing`, which pairs a gate with whether it's to be timed.
-pub fn set_course(id: Int, title: Str?, gates: GateCount?, timing: [(Int, Bool)]) {
+pub fn set_course(id: RaceId, title: Str?, gates: GateCount?, timing: [(Int, Bool)]) {
   change_race(id, it => {
     it.set_course(title else it.title, gates else it.gates)
     for (gate, is_timed) in timing {
@@ -95,12 +102,12 @@ pub fn set_course(id: Int, title: Str?, gates: GateCount?, timing: [(Int, Bool)]
 }
 
 // A draft that replaces nothing is a new run.
-pub fn save_run(id: Int, draft: Draft, replacing: Run?) {
+pub fn save_run(id: RaceId, draft: Draft, replacing: Run?) {
   change_race(id, it => {
     it.fit_in(draft.to_run(replacing?.boat else it.next_boat), replacing: replacing)
   })
 }
 
-pub fn remove_run(id: Int, boat: Int) -> Run? { change_race(id, it => it.remove(boat)) }
+pub fn remove_run(id: RaceId, boat: Int) -> Run? { change_race(id, it => it.remove(boat)) }
 
-pub fn restore_run(id: Int, run: Run) { change_race(id, it => it.fit_in(run)) }
+pub fn restore_run(id: RaceId, run: Run) { change_race(id, it => it.fit_in(run)) }

@@ -42,7 +42,7 @@ task follow_link {
 
   fragment = router.fragment()
   link = fragment.strip_prefix("race=") else return
-  if club.entries.first_where(entry => sheet.to_link(entry.race) == link) is some(known) {
+  if club.races.first_where(it => sheet.to_link(it.race) == link) is some(known) {
     club.open(known.id)
 
     // A link shows the whole race, even if that's the one that was open.

@@ -4,7 +4,7 @@ import router
 import storage
 import widgets/toasts
 import ../rules/logbook { Logbook }
-import ../rules/merge { Merged, Move, copy_title, moved }
+import ../rules/merge { Merged, Move, copy_title }
 import ./older_page
 import ./store { Snapshot }
 
@@ -13,8 +13,14 @@ data Unstored { book: Logbook, base: Snapshot }
 
 var unstored: Unstored? = none
 
+// Catching up can give a race another id in the logbook. These are all the times that it has.
+pub var moves = List<Move>()
+
 pub live book = @unstored?.book else store.latest()
 pub live has_unstored_changes = @unstored is not none
+
+// Whether this id was given out here and never stored, so that another tab may yet give it out too.
+pub fn is_provisional(id: Int) -> Bool { @unstored is some(it) and id >= it.base.book.next_id }
 
 // The change is made even if it can't be stored, and each later one tries to store them all.
 pub fn save<R: Owned, E>(make_change: pure fn(edit Logbook) -> R fails E) -> R fails E {
@@ -69,18 +75,4 @@ task guard_unstored_changes {
   run while @has_unstored_changes
 
   await router.ask_before_leaving("Leave, and lose the changes that couldn't be saved?")
-}
-
-// Catching up can give a race another id. The rest of this tab, such as a form or an Undo, goes on
-// knowing it by its first.
-var moves = List<Move>()
-
-pub fn id_in_book(id_in_tab: Int) -> Int { moved(id_in_tab, @moves) }
-pub fn id_in_tab(id_in_book: Int) -> Int { moved(id_in_book, @moves.reversed()) }
-
-// The id that a race will have after a reload, or else 0, which no race has. One that isn't stored
-// may be another race's by then.
-pub fn id_after_reload(id_in_tab: Int) -> Int {
-  id = id_in_book(id_in_tab)
-  if @unstored is some(it) and id >= it.base.book.next_id { 0 } else { id }
 }

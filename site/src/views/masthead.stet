@@ -4,6 +4,7 @@ import uploads
 import widgets/dialog
 import widgets/menus { Menu, MenuItem, RadioItem }
 import ../state/club
+import ../state/race_ids { RaceId }
 import ../state/sharing
 import ./race_editor
 import ./run_editor
@@ -26,9 +27,9 @@ pub view Masthead() {
       </Menu>
       <Menu>
         view label() { "Races" <Icon name={icons.chevron_down}/> }
-        for entry in club.entries {
-          <RadioItem checked={entry.id == club.race_id} on.click={club.open(entry.id)}>
-            {entry.race.title}
+        for listing in club.races {
+          <RadioItem checked={listing.id == club.race_id} on.click={club.open(listing.id)}>
+            {listing.race.title}
           </RadioItem>
         }
         <hr/>
@@ -44,7 +45,7 @@ pub view Masthead() {
   </header>
 }
 
-action delete_race(id: Int, title: Text) {
+action delete_race(id: RaceId, title: Text) {
   skip if running
 
   detail = "All of its runs go with it, and this can't be undone."

@@ -4,9 +4,10 @@ import widgets/dialog
 import ../rules/race { GateCount, GateHasTime, Race }
 import ../rules/run { GateInUse, max_gates }
 import ../state/club
+import ../state/race_ids { RaceId }
 
 // `race_id` is none for a new race.
-data Subject { race_id: Int?, title: Text, gates: GateCount, untimed: Set<Int> = Set() }
+data Subject { race_id: RaceId?, title: Text, gates: GateCount, untimed: Set<Int> = Set() }
 
 var subject: Subject? = none
 

@@ -8,6 +8,7 @@ import ../rules/race { GateUntimed, RunChanged }
 import ../rules/results { Placing }
 import ../rules/run { GateInUse, Run }
 import ../state/club
+import ../state/race_ids { RaceId }
 import ../state/water
 import ./paint { Bib }
 import ./run_editor
@@ -103,7 +104,7 @@ view Changes(boat: Int, name: Str) {
   </button>
 }
 
-action delete_run(race_id: Int, boat: Int) {
+action delete_run(race_id: RaceId, boat: Int) {
   overlap if running
 
   {
@@ -121,7 +122,7 @@ action delete_run(race_id: Int, boat: Int) {
 }
 
 // This has the only copy of the run, so it holds on to it for as long as it's wanted.
-fn restore(race_id: Int, run: Run) {
+fn restore(race_id: RaceId, run: Run) {
   loop {
     advice = try_restoring(race_id, run) else return
     if not await toasts.show_with_button(advice, "Undo", kind: :warning, duration: 0s) { return }
@@ -129,7 +130,7 @@ fn restore(race_id: Int, run: Run) {
 }
 
 // Says what the run is waiting for, if it doesn't fit the course.
-fn try_restoring(race_id: Int, run: Run) -> Text? {
+fn try_restoring(race_id: RaceId, run: Run) -> Text? {
   {
     club.restore_run(race_id, run) catch GateInUse(used) {
       return "{run.name}'s run needs gate {used.gate}. Put that back, and then undo."

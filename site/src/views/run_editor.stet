@@ -1,7 +1,4 @@
 // The form in which a coach enters a run. Nothing is saved until all of it makes sense.
-import json { Json }
-import router
-import storage
 import text_search
 import unicode
 import widgets/combobox { Combobox }
@@ -11,36 +8,21 @@ import ../rules/draft { Draft, TypedMark, Field, Mistake, pasted_cells }
 import ../rules/hundredths { show, show_short }
 import ../rules/race { GateUntimed, RunChanged }
 import ../rules/roster { match_key }
-import ../rules/run { GateInUse, Run, max_gates }
+import ../rules/run { GateInUse, Run }
 import ../state/club
-import ../state/vault
+import ../state/half_typed { Subject }
 import ./words { mark_name }
 
-// `run` is none for a new run. The form keeps the boxes that it opened with, whatever another tab
-// does to the gates, so that nothing that's been typed is hidden.
-data Subject { race_id: Int, untimed: Set<Int>, run: Run?, original: Draft }
-Subject is Json
-
-data Typing { subject: Subject, typed: Draft } where 1 <= typed.marks.size <= max_gates + 1
-Typing is Json
-
-// What's half typed is kept for this tab alone, and outlasts its being reloaded or discarded.
-live typing = storage.slot<Typing?>("typing", none, area: :session, shows_notice: false)
-
-var subject: Subject? = @typing.value?.subject
+var subject: Subject? = half_typed.kept_subject()
 
 // Another tab may have opened a different race since.
 task return_to_race {
   if @subject is some(subject) { club.show(subject.race_id) }
 }
 
-fn keep(now: Typing?) {
-  if now != @typing.value { @typing.set(now) }
-}
-
 fn close() {
   @subject = none
-  keep(none)
+  half_typed.forget()
 }
 
 pub fn add_run(name: Str = "", class: Str = "") {
@@ -76,33 +58,18 @@ fn id_of(field: Field) -> HtmlName {
 }
 
 view Form(subject: Subject, on.done) {
-  var typed = @typing.value?.typed else subject.original
+  var typed = half_typed.kept_draft() else subject.original
   var mistake: Mistake? = none
   live gates = @typed.marks.size - 1
-  live is_changed = @typed != subject.original
+  live keeper = half_typed.keeper(subject, @typed)
 
   live names = roster.by_name(club.race.runs).map(group => copy group.first().name)
   live classes = roster.by_class(club.race.runs).map(group => copy group.first().class)
-
-  live kept_subject = Subject { ..subject, race_id: vault.id_after_reload(subject.race_id) }
-
-  task keep_typing {
-    restart on @typed, @kept_subject
-
-    keep(if @is_changed { Typing { subject: @kept_subject, typed: @typed } } else { none })
-  }
 
   task forget_mistake {
     restart on @typed
 
     @mistake = none
-  }
-
-  // Closing the tab would still lose it.
-  task guard_typing {
-    run while @is_changed
-
-    await router.ask_before_leaving("Leave without saving this run?")
   }
 
   action save() {
@@ -146,7 +113,7 @@ view Form(subject: Subject, on.done) {
   action cancel() {
     skip if running
 
-    if not @is_changed
+    if not @keeper.is_changed
         or await dialog.confirm(
           "Discard what you've entered?",
           accept: "Discard",
@@ -208,7 +175,7 @@ view Form(subject: Subject, on.done) {
           />
         }
       </div>
-      if @is_changed and @typing.has_failed {
+      if @keeper.has_failed {
         <p class="muted" role="status">
           "The browser can't keep what you've typed through a reload."
         </p>

@@ -7,6 +7,6 @@ pub view UnstoredWarning() {
       <strong>"Your changes couldn't be saved on this device. "</strong>
       "They aren't stored, and will be lost if this tab closes. The browser's storage is full or blocked. To keep a race, download it under This race. To make room, delete one that you don't need."
     </p>
-    <button class="small" on.click={club.open(club.race_id)}>"Try again"</button>
+    <button class="small" on.click={club.save_again()}>"Try again"</button>
   </div>
 }
