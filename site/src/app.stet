@@ -9,6 +9,7 @@ import ./rules/roster
 import ./state/club
 import ./state/half_typed
 import ./state/selection
+import ./state/shown
 import ./state/unread
 import ./state/vault
 import ./views/caption { Caption }
@@ -43,7 +44,7 @@ claim never uses Storage.set except [
   unread.keep_spare,
   unread.dismiss,
   half_typed.keep,
-  club.remember_race,
+  shown.stay,
 ]
 
 // A run is deleted without asking, so that's only done where Undo is offered.
@@ -69,10 +70,10 @@ view Page() {
     <div class="arena">
       <section id="replay" class="panel" aria-label="Replay">
         <Caption/>
-        if not club.race.runs.is_empty() { <Chooser/> }
+        if not shown.race.runs.is_empty() { <Chooser/> }
         <div class="picture">
           <Stage/>
-          if club.race.runs.is_empty() { <Invitation/> }
+          if shown.race.runs.is_empty() { <Invitation/> }
         </div>
         <Transport/>
       </section>
@@ -80,7 +81,7 @@ view Page() {
     </div>
     <Standings/>
     <Results/>
-    if not club.race.runs.is_empty() { <GhostSections/> }
+    if not shown.race.runs.is_empty() { <GhostSections/> }
     <footer class="row muted">
       <span>"Your races are kept in this browser only."</span>
       <KeysHelp/>

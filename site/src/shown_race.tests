@@ -1,10 +1,12 @@
 // Which race a tab shows. It stays on that race, so that the next run is saved there.
+import json
 import test_tabs { open_tab }
 import ./helpers {
   add_run, add_sheet, begin_run, choose_race, delete_open_race, new_race, open_sheet, paddlers,
-  sample_title, shown_title, two_tabs_on,
+  race_titles, sample_title, shown_title, two_tabs_on,
 }
 import ./rules/fixtures { ana_and_ben, race_of }
+import ./rules/logbook { Logbook }
 import ./rules/sheet
 
 with test_tabs
@@ -73,6 +75,18 @@ test "however a tab came to its race, nothing but its deletion takes the tab awa
 
     expect shown_title(tab) == "Monday"
   }
+}
+
+test "a tab that opens a race without knowing that it's been deleted stays on the newest" {
+  set_time_limit(120s)
+  tab = open_sheet(ana_and_ben, titles: ["Sunday", "Monday"])
+  var book = json.decode<Logbook>(tab.stored(:unsent, "logbook") else "")
+  book.remove(book.entries[1].id)
+  tab.store(:unsent, "logbook", json.encode(book), is_heard: false)
+  choose_race(tab, "Sunday")
+  expect race_titles(tab) == [sample_title, "Monday"]
+  add_sheet(open_tab("/"), "Tuesday", ana_and_ben)
+  expect shown_title(tab) == "Monday"
 }
 
 test "a first visit's sample is only come back to once it's been changed" {

@@ -1,49 +1,17 @@
-// The club's races, which are saved in the browser, and the one that this tab has open. Each
-// change names its race, since another may be open by the time that it's made.
-import storage
+// The club's races, and the changes that can be made to them. Each change names its race, since
+// another may be shown by the time that it's made.
 import ../rules/draft { Draft }
 import ../rules/logbook { Logbook, RaceDeleted }
 import ../rules/race { GateCount, Race }
 import ../rules/run { Run }
-import ./race_ids { RaceId, no_race }
-import ./store
+import ./race_ids { RaceId }
+import ./shown
 import ./vault
-
-// This is none until it's known which race was opened last.
-var opened: RaceId? = none
-
-// A tab comes back to its own race after it's reloaded or discarded.
-live shown = storage.slot("shown", no_race, area: :session, shows_notice: false)
-
-live first_id = if vault.book.find(Int(@shown.value)) is none {
-  vault.book.last_opened
-} else {
-  Int(@shown.value)
-}
 
 pub data Listing { key id: RaceId, race: Race }
 
 pub live races =
   vault.book.entries.map(it => Listing { id: race_ids.from_book(it.id), race: it.race })
-
-live entry = vault.book.entry(@opened.map(id => race_ids.in_book(id)) else @first_id)
-pub live race_id = race_ids.from_book(@entry.id)
-pub live race = @entry.race
-
-// A race that only stood in for a missing one would give way to the next that another tab adds.
-task settle_on_a_race {
-  run while store.is_recovered and @opened != @race_id
-
-  @opened = @race_id
-}
-
-// The sample that a first visit shows isn't the tab's own until it's changed.
-task remember_race {
-  run while store.is_recovered
-  restart on race_ids.bookmark(@race_id), @race
-
-  if store.has_logbook { @shown.set(race_ids.bookmark(@race_id)) }
-}
 
 // Every change but deleting a race or dismissing unread text goes through here.
 fn update<R: Owned, E>(make_change: pure fn(edit Logbook) -> R fails E) -> R fails E {
@@ -69,24 +37,22 @@ fn change_race<R: Owned, E>(id: RaceId, make_change: pure fn(edit Race) -> R fai
   update(book => book.change(id_in_book, make_change))
 }
 
-pub fn show(id: RaceId) { @opened = id }
-
 pub fn open(id: RaceId) {
-  show(id)
+  shown.go_to(id)
   id_in_book = race_ids.in_book(id)
   update(book => book.last_opened = id_in_book)
 }
 
-// Any change stores all that this tab holds. Opening the race that it's on is the smallest there
-// is.
-pub fn save_again() { open(@race_id) }
+// Any change tries to store all that this tab holds, so this makes a small one: the race that's
+// shown becomes the one that was opened last.
+pub fn save_again() { open(shown.id) }
 
 pub fn add_race(added: Race) { open(race_ids.of_added(update(book => book.add(added)))) }
 
 pub fn remove_race(id: RaceId) {
   id_in_book = race_ids.in_book(id)
   vault.save(book => book.remove(id_in_book))
-  open(@race_id)
+  open(shown.id)
 }
 
 // What's none here is left as it is, since another tab may have changed it. So is a gate that isn't

@@ -1,6 +1,6 @@
 // The replay's clock.
 import ../rules/fleet
-import ./club
+import ./shown
 import ./water
 
 pub const speeds = [1, 2, 4, 8]
@@ -30,7 +30,7 @@ task run_clock {
 }
 
 task rewind_for_other_boats {
-  restart on club.race_id, water.who, water.is_best_only
+  restart on shown.id, water.who, water.is_best_only
 
   rewind()
 }

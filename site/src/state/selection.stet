@@ -3,7 +3,7 @@ import ../rules/duel { Stretch }
 import ../rules/fleet { Boat, Crew }
 import ../rules/results
 import ../rules/run { Section }
-import ./club
+import ./shown
 import ./water
 
 pub data HeadToHead { first: Boat, second: Boat, stretches: List<Stretch>, sections: List<Section> }
@@ -18,7 +18,7 @@ pub live head_to_head: HeadToHead? = match @picked {
     first,
     second,
     stretches: duel.stretches(first.timeline, second.timeline),
-    sections: club.race.sections(),
+    sections: shown.race.sections(),
   }
   else => none
 }
@@ -26,7 +26,7 @@ pub live head_to_head: HeadToHead? = match @picked {
 pub live closest = results.closest_contest(water.race.runs)
 
 task clear_for_another_race {
-  restart on club.race_id
+  restart on shown.id
 
   clear()
 }

@@ -4,12 +4,13 @@ import router
 import widgets/toasts
 import ../rules/sheet
 import ./club
+import ./shown
 import ./store
 import ./water
 
 // Excel needs the byte-order mark to read the accents in names.
 pub fn download() {
-  Files.download(File(["\u{feff}{sheet.to_csv(club.race)}"], "{club.race.title}.csv"))
+  Files.download(File(["\u{feff}{sheet.to_csv(shown.race)}"], "{shown.race.title}.csv"))
 }
 
 pub action open_file(file: File) {
@@ -29,7 +30,7 @@ pub action open_file(file: File) {
 pub action copy_link() {
   skip if running
 
-  if await Clipboard.write("{window.location.href.cut('#').0}#race={sheet.to_link(club.race)}") {
+  if await Clipboard.write("{window.location.href.cut('#').0}#race={sheet.to_link(shown.race)}") {
     toasts.show("Copied a link that holds this race as it is now.", kind: :success)
   } else {
     toasts.show("This browser wouldn't copy the link.", kind: :error)

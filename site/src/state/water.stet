@@ -4,12 +4,12 @@ import ../rules/colors { color_count, distinct_colors, usual_color }
 import ../rules/estimate
 import ../rules/fleet
 import ../rules/ghost { Ghost }
-import ./club
+import ./shown
 
 var asked = Who.everyone
 pub var is_best_only = false
 
-pub live options = choice.options(club.race)
+pub live options = choice.options(shown.race)
 pub live option = @options.first_where(it => it.who == @asked) else choice.everyone
 pub live who = @option.who
 
@@ -17,7 +17,7 @@ pub live who = @option.who
 pub live chosen_name: Text? = if @who is :everyone { none } else { @option.label }
 
 // The ghost draws on all of `chosen`, even when only some of those runs are in `race`.
-pub live chosen = choice.runs_of(@who, club.race)
+pub live chosen = choice.runs_of(@who, shown.race)
 pub live race = if @is_best_only { choice.best_runs(@chosen) } else { @chosen }
 pub live ideal = Ghost.of(@chosen)
 pub live section_times = estimate.section_times(@chosen)
@@ -40,7 +40,7 @@ pub fn color_of(boat: Int) -> Int {
 }
 
 task open_with_all {
-  restart on club.race_id
+  restart on shown.id
 
   race_all()
 }

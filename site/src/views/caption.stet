@@ -2,8 +2,8 @@
 import icons { Icon }
 import ../rules/fleet { Boat }
 import ../rules/hundredths { show }
-import ../state/club
 import ../state/selection { HeadToHead }
+import ../state/shown
 import ./paint { Bib }
 
 pub view Caption() {
@@ -14,9 +14,9 @@ pub view Caption() {
         <Icon name={icons.x}/>"Back to the river"
       </button>
     } else {
-      <h2>{club.race.title}</h2>
+      <h2>{shown.race.title}</h2>
       <span class="muted counts">
-        "{club.race.runs.size.with_noun("run", "runs")} · {club.race.gates.with_noun("gate", "gates")}"
+        "{shown.race.runs.size.with_noun("run", "runs")} · {shown.race.gates.with_noun("gate", "gates")}"
       </span>
     }
   </div>

@@ -1,5 +1,5 @@
 // The controls for who races.
-import ../state/club
+import ../state/shown
 import ../state/water
 
 pub view Chooser() {
@@ -27,7 +27,7 @@ pub view Chooser() {
       </button>
     </div>
     <span class="muted afloat" role="status">
-      "{water.race.runs.size} of {club.race.runs.size.with_noun("run", "runs")} on the water"
+      "{water.race.runs.size} of {shown.race.runs.size.with_noun("run", "runs")} on the water"
     </span>
   </div>
 }

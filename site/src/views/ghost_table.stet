@@ -8,6 +8,7 @@ import ../rules/ghost { Ghost }
 import ../rules/hundredths { show, show_short }
 import ../rules/race { GateHasTime, Race }
 import ../state/club
+import ../state/shown
 import ../state/water
 import ./about { About }
 import ./paint { Bib, paint_of }
@@ -52,7 +53,7 @@ pub view GhostSections() {
             {water.ideal.stitches[row.section].map(it => show(it.time)) else "–"}
           </strong>
           none if field == "supplier" => <Supplier section={row.section}/>
-          none => "To {end_of(water.ideal.sections[row.section], club.race.gates)}"
+          none => "To {end_of(water.ideal.sections[row.section], shown.race.gates)}"
         }
       }
     </data_table.Table>
@@ -64,10 +65,10 @@ pub view GhostSections() {
 
 // Nobody can supply a section that ends at one of these gates, so the ghost is stopped.
 view OfferToUntime() {
-  live gates = club.race.gates_without_times()
+  live gates = shown.race.gates_without_times()
 
   fn accept() {
-    club.set_course(club.race_id, none, none, @gates.map(gate => (gate, false))) catch e {
+    club.set_course(shown.id, none, none, @gates.map(gate => (gate, false))) catch e {
       why = match e {
         GateHasTime(used) => "{used.name} now has a time at gate {used.gate}."
         else => "This race was deleted in another tab."

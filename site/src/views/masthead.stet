@@ -6,6 +6,7 @@ import widgets/menus { Menu, MenuItem, RadioItem }
 import ../state/club
 import ../state/race_ids { RaceId }
 import ../state/sharing
+import ../state/shown
 import ./race_editor
 import ./run_editor
 
@@ -23,12 +24,12 @@ pub view Masthead() {
         <MenuItem on.click={sharing.copy_link()}>"Copy a link"</MenuItem>
         <MenuItem on.click={sharing.download()}>"Download as CSV"</MenuItem>
         <hr/>
-        <MenuItem on.click={delete_race(club.race_id, club.race.title)}>"Delete…"</MenuItem>
+        <MenuItem on.click={delete_race(shown.id, shown.race.title)}>"Delete…"</MenuItem>
       </Menu>
       <Menu>
         view label() { "Races" <Icon name={icons.chevron_down}/> }
         for listing in club.races {
-          <RadioItem checked={listing.id == club.race_id} on.click={club.open(listing.id)}>
+          <RadioItem checked={listing.id == shown.id} on.click={club.open(listing.id)}>
             {listing.race.title}
           </RadioItem>
         }

@@ -5,6 +5,7 @@ import ../rules/race { GateCount, GateHasTime, Race }
 import ../rules/run { GateInUse, max_gates }
 import ../state/club
 import ../state/race_ids { RaceId }
+import ../state/shown
 
 // `race_id` is none for a new race.
 data Subject { race_id: RaceId?, title: Text, gates: GateCount, untimed: Set<Int> = Set() }
@@ -12,15 +13,15 @@ data Subject { race_id: RaceId?, title: Text, gates: GateCount, untimed: Set<Int
 var subject: Subject? = none
 
 pub fn new_race() {
-  @subject = Subject { race_id: none, title: "", gates: club.race.gates }
+  @subject = Subject { race_id: none, title: "", gates: shown.race.gates }
 }
 
 pub fn edit_race() {
   @subject = Subject {
-    race_id: club.race_id,
-    title: club.race.title,
-    gates: club.race.gates,
-    untimed: club.race.untimed,
+    race_id: shown.id,
+    title: shown.race.title,
+    gates: shown.race.gates,
+    untimed: shown.race.untimed,
   }
 }
 

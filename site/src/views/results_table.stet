@@ -9,6 +9,7 @@ import ../rules/results { Placing }
 import ../rules/run { GateInUse, Run }
 import ../state/club
 import ../state/race_ids { RaceId }
+import ../state/shown
 import ../state/water
 import ./paint { Bib }
 import ./run_editor
@@ -57,7 +58,7 @@ pub view Results() {
       <h2>"Results"</h2>
       <p>
         "Time plus penalties, in seconds."
-        if @rows.size < club.race.runs.size { " These are just the runs on the water." }
+        if @rows.size < shown.race.runs.size { " These are just the runs on the water." }
       </p>
     </hgroup>
     <data_table.Table
@@ -98,7 +99,7 @@ view Changes(boat: Int, name: Str) {
     class="ghost icon small"
     aria-label="Delete {name}, boat {boat}"
     data-tip="Delete"
-    on.click={delete_run(club.race_id, boat)}
+    on.click={delete_run(shown.id, boat)}
   >
     <Icon name={icons.trash_2}/>
   </button>

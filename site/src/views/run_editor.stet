@@ -11,14 +11,10 @@ import ../rules/roster { match_key }
 import ../rules/run { GateInUse, Run }
 import ../state/club
 import ../state/half_typed { Subject }
+import ../state/shown
 import ./words { mark_name }
 
 var subject: Subject? = half_typed.kept_subject()
-
-// Another tab may have opened a different race since.
-task return_to_race {
-  if @subject is some(subject) { club.show(subject.race_id) }
-}
 
 fn close() {
   @subject = none
@@ -27,18 +23,18 @@ fn close() {
 
 pub fn add_run(name: Str = "", class: Str = "") {
   @subject = Subject {
-    race_id: club.race_id,
-    untimed: club.race.untimed,
+    race_id: shown.id,
+    untimed: shown.race.untimed,
     run: none,
-    original: Draft { ..Draft.blank(club.race.legs()), name, class },
+    original: Draft { ..Draft.blank(shown.race.legs()), name, class },
   }
 }
 
 pub fn edit_run(boat: Int) {
-  found = club.race.find(boat) else return
+  found = shown.race.find(boat) else return
   @subject = Subject {
-    race_id: club.race_id,
-    untimed: club.race.untimed,
+    race_id: shown.id,
+    untimed: shown.race.untimed,
     run: found,
     original: Draft.of(found),
   }
@@ -63,8 +59,8 @@ view Form(subject: Subject, on.done) {
   live gates = @typed.marks.size - 1
   live keeper = half_typed.keeper(subject, @typed)
 
-  live names = roster.by_name(club.race.runs).map(group => copy group.first().name)
-  live classes = roster.by_class(club.race.runs).map(group => copy group.first().class)
+  live names = roster.by_name(shown.race.runs).map(group => copy group.first().name)
+  live classes = roster.by_class(shown.race.runs).map(group => copy group.first().class)
 
   task forget_mistake {
     restart on @typed
@@ -130,7 +126,7 @@ view Form(subject: Subject, on.done) {
 
   // A run that skipped its class would make a second paddler of that name.
   fn go_on_from_name() {
-    if club.race.has_classes() and unicode.trim(@typed.class).is_empty() {
+    if shown.race.has_classes() and unicode.trim(@typed.class).is_empty() {
       Window.focus(id_of(:class))
     } else {
       focus_time_from(0)

@@ -4,9 +4,9 @@ import ../geometry/motion
 import ../geometry/river { Frame, River }
 import ../state/animation
 import ../state/camera
-import ../state/club
 import ../state/playback
 import ../state/selection
+import ../state/shown
 import ../state/water
 import ./boats { Boats, Thread }
 import ./gap_chart { Gains, Grid, LeadReader, Leads }
@@ -18,7 +18,7 @@ fn fitting_frame() -> Frame {
 
 var frame = fitting_frame()
 
-live legs = club.race.legs()
+live legs = shown.race.legs()
 live meander = River.meandering(@frame, @legs)
 live plot = selection.head_to_head.map(pair => Chart(@frame, @legs, pair.stretches))
 
@@ -82,7 +82,7 @@ pub view Stage() {
     }
     <Water river={@drawn}/>
     <g class="land">
-      <Rocks river={@meander}/><Course river={@meander} untimed={club.race.untimed}/>
+      <Rocks river={@meander}/><Course river={@meander} untimed={shown.race.untimed}/>
     </g>
     if @plot is some(plot) and selection.head_to_head is some(pair) {
       <Leads chart={plot} pair={pair} river={@drawn} reading={@reading}/>

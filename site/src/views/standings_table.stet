@@ -4,7 +4,7 @@ import icons { Icon }
 import extra/data_table { column }
 import ../rules/hundredths { show, show_signed }
 import ../rules/standings { ClassTable, Standing }
-import ../state/club
+import ../state/shown
 import ./run_editor
 import ./words { ordinal }
 
@@ -12,10 +12,10 @@ data Row { paddler: Text, position: Size }
 Row is fields.Fields
 
 pub view Standings() {
-  live classes = standings.tables(club.race.runs)
+  live classes = standings.tables(shown.race.runs)
 
   // With no classes and one run each, they would only repeat the results.
-  if club.race.has_classes() or @classes.sum(class => class.rows.size) < club.race.runs.size {
+  if shown.race.has_classes() or @classes.sum(class => class.rows.size) < shown.race.runs.size {
     <section class="sheet standings">
       <hgroup>
         <h2>"Standings"</h2>
