@@ -24,7 +24,7 @@ test "the bent river passes through every lead, inside the scale" (
 test "a lead is drawn upward, on a scale of round numbers" {
   chart = Chart(:wide, 2, between([0, 1000, 2000], [0, 1230, 1990]))
   expect chart.ticks() == [-50, 0, 50, 100, 150, 200, 250]
-  expect chart.y(250) == top and chart.y(-50) == chart.bottom()
+  expect chart.y(250) == top_margin and chart.y(-50) == chart.bottom()
 }
 
 fn full_bar(gains: [Int]) -> Int {
@@ -43,4 +43,15 @@ test "only bars that would flatten the others are cut short, however many there 
   expect full_bar([5000, -5100, 10_000, 200]) == 250
   expect full_bar([1, -400]) == 400 and full_bar([700, 2000]) == 2000
   expect full_bar([0, 5000]) == 5000 and full_bar([0]) == 1
+}
+
+test "a crowded axis has letters for the start and the finish, and leaves out numbers" {
+  (frame, legs, labels) = each(
+    (Frame.wide, 3, "Start,1,2,Finish"),
+    (Frame.tall, 10, "S,1,2,3,4,5,6,7,8,9,F"),
+    (Frame.tall, 19, "S,,2,,4,,6,,8,,10,,12,,14,,16,,18,F"),
+    (Frame.tall, 25, "S,,2,,4,,6,,8,,10,,12,,14,,16,,18,,20,,22,,,F"),
+  )
+  chart = Chart(frame, legs, [])
+  expect List.filled_by(legs + 1, gate => chart.axis_label(gate)).join(",") == labels
 }

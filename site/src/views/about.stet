@@ -2,12 +2,7 @@
 import ../rules/figure { Figure }
 import ../rules/hundredths { show_signed }
 
-// A lead or a gain, as it's drawn on the chart.
-pub fn signed(figure: Figure) -> Text {
-  "{if figure.is_estimate { "≈" } else { "" }}{show_signed(figure.time)}"
-}
-
-// The same, for a screen reader.
+// A lead or a gain, as a screen reader says it.
 pub fn spoken(figure: Figure) -> Text {
   "{if figure.is_estimate { "about " } else { "" }}{show_signed(figure.time)}"
 }

@@ -1,5 +1,4 @@
 // The big picture, which is the river or the chart that it bends into.
-import ../geometry/chart { Chart }
 import ../geometry/motion
 import ../geometry/river { Frame, River }
 import ../state/animation
@@ -9,7 +8,7 @@ import ../state/selection
 import ../state/shown
 import ../state/water
 import ./boats { Boats, Thread }
-import ./gap_chart { Gains, Grid, LeadReader, Leads }
+import ./gap_chart { Gains, Grid, LeadReader, Leads, Plot }
 import ./landscape { Course, Rocks, Water, Woods }
 
 fn fitting_frame() -> Frame {
@@ -20,22 +19,22 @@ var frame = fitting_frame()
 
 live legs = shown.race.legs()
 live meander = River.meandering(@frame, @legs)
-live plot = selection.head_to_head.map(pair => Chart(@frame, @legs, pair.stretches))
+live plot = selection.head_to_head.map(pair => Plot(@frame, @legs, pair))
 
 // The river as it's drawn now, which is on its way to the shape that's wanted.
-live wanted = @plot?.river() else @meander
+live wanted = @plot?.chart.river() else @meander
 var drawn = @meander
 
 // How far across the chart the coach last pointed. Until then, it's the last lead that's read.
 var pointed: F64? = none
-live reading = @plot?.stretch_near(@pointed else @frame.width)
+live reading = @plot?.chart.stretch_near(@pointed else @frame.width)
 
 fn point_at(event: PointerEvent) {
   if @plot is not none { @pointed = event.x * @frame.width / event.width }
 }
 
 task read_last_lead_first {
-  restart on @plot
+  restart on @plot?.chart
 
   @pointed = none
 }
@@ -76,23 +75,23 @@ pub view Stage() {
     }
   >
     <g class="land"><Woods frame={@frame} river={@meander}/></g>
-    if @plot is some(plot) and selection.head_to_head is some(pair) {
-      <Grid chart={plot} pair={pair}/>
-      <Gains chart={plot} pair={pair}/>
+    if @plot is some(plot) {
+      <Grid plot={plot}/>
+      <Gains plot={plot}/>
     }
     <Water river={@drawn}/>
     <g class="land">
       <Rocks river={@meander}/><Course river={@meander} untimed={shown.race.untimed}/>
     </g>
-    if @plot is some(plot) and selection.head_to_head is some(pair) {
-      <Leads chart={plot} pair={pair} river={@drawn} reading={@reading}/>
+    if @plot is some(plot) {
+      <Leads plot={plot} river={@drawn} reading={@reading}/>
       <Boats boats={selection.picked} lanes={[-0.3, 0.3]} river={@drawn}/>
     } else if water.boats.first() is some(ghost) {
       <Thread ghost={ghost} river={@drawn}/>
       <Boats boats={water.boats} lanes={motion.lanes(water.boats.size)} river={@drawn}/>
     }
   </svg>
-  if @plot is some(plot) and selection.head_to_head is some(pair) {
-    <LeadReader chart={plot} pair={pair} reading={@reading} on.point={@pointed = value}/>
+  if @plot is some(plot) {
+    <LeadReader plot={plot} reading={@reading} on.point={@pointed = value}/>
   }
 }
