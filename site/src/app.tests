@@ -1,5 +1,5 @@
 import test_tabs { css, open_tab, wait }
-import ./helpers { column, open_race }
+import ./helpers { column, open_race, open_sheet }
 import ./rules/fixtures { race_of, timed }
 
 with test_tabs
@@ -36,6 +36,28 @@ test "the ghost's table has everyone's sections, and marks the ones that it take
     == "6.64, 6.62, 8.92, 6.74, 7.22, 9.21, about ≈6.75, about ≈7.90, 8.65, 6.80, (2 s) 10.15, 7.93, 6.62"
   expect tab.texts(css("mark.paint-1")) == ["8.42", "6.17", "7.03", "5.86"]
   expect tab.count(css("mark")) == 13
+}
+
+const readme_sheet = """
+  Paddler,Gate 1,Penalty 1,Gate 2,Penalty 2,Finish
+  Ana,20.00,,41.00,,60.00
+  Ben,19.00,2,38.50,,59.00
+  Cleo,21.00,,,,59.50
+  """
+
+test "the sheet in README.md gives the results and the ghost that are shown there" {
+  tab = open_sheet(readme_sheet)
+  expect tab.texts(css(".results tbody tr")) == [
+    "1st 3 Cleo 59.50 Clean 59.50 0.00",
+    "2nd 1 Ana 60.00 Clean 60.00 +0.50",
+    "3rd 2 Ben 59.00 +2 61.00 +1.50",
+  ]
+  expect tab.texts(css(".sections tbody tr")) == [
+    "To gate 1 20.00 1 Ana 20.00 (2 s) 21.00 21.00",
+    "To gate 2 19.50 2 Ben 21.00 19.50 about ≈19.48",
+    "To the finish 19.00 1 Ana 19.00 20.50 about ≈19.02",
+  ]
+  expect tab.has_text(css(".summary"), "58.50, which is 1.00 s quicker than the winner.")
 }
 
 test "the longest course shows all of its sections" {
